@@ -1,0 +1,16 @@
+# Notes
+
+## Open questions
+SPEC.md is silent on these, so they were decided here.
+- **What is a weight?** A whole number, 0 or more. Negative lengths are refused, since a detour through a split point would then look shorter than the real path. There are no fractions, since distances have to be exact.
+- **Which node is "earliest"?** The one with the lowest number, and not the one that was marked first. That holds even against the node that's asked about, if an edge of length 0 ties them.
+- **Is a mark at exactly the radius "within" it?** Yes.
+- **Does a skeleton keep the nodes where paths merely pass through?** No. It has the chosen nodes, and the nodes where the paths between them fork.
+
+## Rules that must always hold
+1. The nearest mark is the one that a walk of the whole tree finds, at the distance that the walk measures, and a tie goes to the earliest node.
+2. A count is the one that a walk of the whole tree gives. No mark is missed or counted twice, however often it was marked.
+3. Marking or unmarking a node changes that node's mark and no other.
+4. A nearest-mark query consults only logarithmically many split points, whatever the tree's shape.
+5. A skeleton is a tree that has every chosen node, and the distance between any two of them is exactly what it is in the whole tree.
+6. Every tree is accepted, and whatever isn't a tree is refused with a reason, and never given answers.
