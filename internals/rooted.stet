@@ -1,0 +1,106 @@
+// Checks that some edges make a tree, and hangs that tree from node 0.
+//
+// The other modules know a node by its *position* in a depth-first walk from there. A parent comes
+// before its children, so a pass over the tree is a plain loop, however deep the tree is.
+
+import graph { Network }
+
+// The most nodes, and the most edges, that the graph package can hold.
+const max_size = 1 << 30
+
+pub type Length = Int where it >= 0
+
+// Joins two nodes, in both directions.
+pub data Edge { from: Int, to: Int, length: Int }
+
+// Why some edges were refused. `edge` is an index into the list of edges.
+pub type TreeError =
+  | bad_size
+  | unknown_node(edge: Int)
+  | negative_length(edge: Int)
+  | cycle(edge: Int)
+  | disconnected
+  | path_too_long
+
+pub TreeError is Shown {
+  fn text(self) -> Text {
+    match self {
+      :bad_size => "the numbers of nodes and edges have to be from 0 to {max_size}"
+      :unknown_node(edge) => "edge {edge} ends at a node that isn't in the tree"
+      :negative_length(edge) => "edge {edge} has a negative length"
+      :cycle(edge) => "edge {edge} is part of a cycle"
+      :disconnected => "the edges don't connect all of the nodes"
+      :path_too_long => "a path is longer than {Int.max_value()}"
+    }
+  }
+}
+
+// The edge from a position up to its parent. The root's leads to itself, and has no length.
+pub data Link { parent: u32, length: Length }
+
+pub type Rooted {
+  // These two are indexed by position.
+  pub readonly links: List<Link>,
+  pub readonly nodes: List<u32>,
+  // This is indexed by node.
+  pub readonly positions: List<u32>,
+}
+
+pub fn Rooted.new(node_count: Int, edges: [Edge]) -> Rooted fails TreeError {
+  if not 0 <= node_count <= max_size or edges.size > max_size { fail :bad_size }
+  for index, edge in edges {
+    if not (0 <= edge.from < node_count and 0 <= edge.to < node_count) { fail :unknown_node(index) }
+    if edge.length < 0 { fail :negative_length(index) }
+  }
+
+  // This comes first, so that a huge count with few edges doesn't allocate.
+  if edges.size < node_count - 1 { fail :disconnected }
+  if node_count == 0 { return Rooted { links: [], nodes: [], positions: [] } }
+
+  tree = hang(node_count, edges)
+  if not paths_fit(tree.links) { fail :path_too_long }
+  tree
+}
+
+// A node that the walk has yet to visit, and the edge that led to it.
+data Visit { node: u32, link: Link, edge: u32? }
+
+fn hang(node_count: Size, edges: [Edge]) -> Rooted fails TreeError {
+  network = Network.undirected(node_count, edges.map(edge => (edge.from, edge.to)))
+    else panic("the edges were checked")
+  var links = List<Link>(), nodes = List<u32>(), positions = List.filled(node_count, u32(0))
+  var is_found = List.filled(node_count, false)
+  var pending: List<Visit> = [Visit { node: 0, link: Link { parent: 0, length: 0 }, edge: none }]
+  is_found[0] = true
+  while pending.pop() is some(visit) {
+    at = u32(nodes.size)
+    positions[visit.node] = at
+    nodes.push(visit.node)
+    links.push(visit.link)
+    neighbors = network.successors(visit.node)
+    for i, edge in network.out_edges(visit.node) {
+      if visit.edge == edge { continue }
+      node = neighbors[i]
+      if is_found[node] { fail :cycle(edge) }
+      is_found[node] = true
+      pending.push(Visit { node, link: Link { parent: at, length: edges[edge].length }, edge })
+    }
+  }
+
+  if nodes.size < node_count { fail :disconnected }
+  Rooted { links, nodes, positions }
+}
+
+// Whether the length of every path fits in an Int.
+fn paths_fit(links: [Link]) -> Bool {
+  // The longest path down from each position, through the children that have been seen so far.
+  var heights = List.filled(links.size, 0)
+  for at in reverse 1..links.size {
+    link = links[at]
+    height = heights[at].checked_add(link.length) else return false
+    if height.checked_add(heights[link.parent]) is none { return false }
+    heights[link.parent] = max(heights[link.parent], height)
+  }
+
+  true
+}

@@ -1,0 +1,74 @@
+import centroid { Edge, Tree }
+import ./trees { edge }
+
+test "a tree may have one node, or none" {
+  expect Tree.new(0, []).node_count() == 0
+  expect Tree.new(1, []).node_count() == 1
+}
+
+test "what isn't a tree is refused, with the reason" {
+  expect Tree.new(-1, []) fails :bad_size
+  expect Tree.new(Int.max_value(), []) fails :bad_size
+  expect Tree.new(0, [edge(0, 0, 1)]) fails :unknown_node(0)
+  expect Tree.new(3, [edge(0, 1, 1), edge(1, 3, 1)]) fails :unknown_node(1)
+  expect Tree.new(2, [edge(-1, 1, 1)]) fails :unknown_node(0)
+  expect Tree.new(3, [edge(0, 1, 1), edge(1, 2, -1)]) fails :negative_length(1)
+  expect Tree.new(2, [edge(0, 1, 1), edge(1, 1, 0)]) fails :cycle(1)
+  expect Tree.new(2, [edge(0, 1, 1), edge(1, 0, 1)]) fails :cycle(1)
+  expect Tree.new(3, [edge(0, 1, 1)]) fails :disconnected
+  expect Tree.new(1 << 30, []) fails :disconnected
+}
+
+test "a path may be as long as the largest Int, and no longer" {
+  most = Int.max_value()
+  expect Tree.new(3, [edge(0, 1, most - 1), edge(1, 2, 1)]) succeeds
+  expect Tree.new(3, [edge(0, 1, most), edge(1, 2, 1)]) fails :path_too_long
+  expect Tree.new(3, [edge(0, 1, most), edge(0, 2, 1)]) fails :path_too_long
+
+  // The lengths add up to more than an Int, but no one path does.
+  expect Tree.new(4, [edge(0, 1, most / 2), edge(0, 2, most / 2), edge(0, 3, most / 2)]) succeeds
+}
+
+fn are_joined(edges: [Edge], from: Int, to: Int) -> Bool {
+  var reached = Set.of([from])
+  for _ in edges {
+    for each in edges {
+      if reached.has(each.from) or reached.has(each.to) { reached.extend([each.from, each.to]) }
+    }
+  }
+
+  reached.has(to)
+}
+
+test "all small graphs are accepted exactly if they're trees, and each reason is true" {
+  for node_count in 1..=4 {
+    pairs = node_count * node_count
+    for edge_count in 0..=4 {
+      for code in 0..pairs.pow(edge_count) {
+        edges = List.filled_by(edge_count, i => {
+          pair = code / pairs.pow(i) % pairs
+          edge(pair / node_count, pair % node_count, 1)
+        })
+
+        check_verdict(node_count, edges)
+      }
+    }
+  }
+}
+
+fn check_verdict(node_count: Size, edges: [Edge]) {
+  is_connected = List.filled_by(node_count, node => node).all(node => are_joined(edges, 0, node))
+  _ = Tree.new(node_count, edges) catch e {
+    if e is :cycle(index) {
+      var others = copy edges
+      blamed = others.remove(index)
+      expect are_joined(others, blamed.from, blamed.to)
+    } else {
+      expect e == :disconnected and not is_connected
+    }
+
+    return
+  }
+
+  expect is_connected and edges.size == node_count - 1
+}
