@@ -1,0 +1,37 @@
+// The index: what each round of splitting found out about each node.
+//
+// Two nodes stay in one piece until a round's center separates them. That center is on the path
+// between them, so their distance is the sum of their distances to it.
+
+import ./rooted { Length, Rooted }
+import ./splitting { Pieces }
+
+pub type Level {
+  // How far each position is from the center of its piece.
+  pub readonly distances: List<Length>,
+  // The piece that each position is in once the centers have been cut out.
+  pub readonly branches: List<u32>,
+}
+
+pub type Index { pub readonly tree: Rooted, pub readonly levels: List<Level> }
+
+pub fn Index.new(take tree: Rooted) -> Index {
+  var levels = List<Level>(), pieces = Pieces.whole(tree.links.size)
+  while pieces.can_split() {
+    split = pieces.split(tree.links)
+    levels.push(Level { distances: split.distances, branches: split.branches.labels })
+    pieces = split.branches
+  }
+
+  Index { tree, levels }
+}
+
+// The distance between two positions.
+pub fn Index.distance(self, a: Size, b: Size) -> Length {
+  for level in @levels {
+    if level.branches[a] != level.branches[b] { return level.distances[a] + level.distances[b] }
+  }
+
+  // Only a node and itself are never separated.
+  0
+}
