@@ -3,9 +3,11 @@
 pub module
 
 import ./internals/levels { Index }
+import ./internals/marking { Marking }
 import ./internals/rooted { Rooted }
 
 pub type Edge = rooted.Edge
+pub type Nearest = marking.Nearest
 pub type TreeError = rooted.TreeError
 
 // A call was given a number that isn't one of the tree's nodes.
@@ -35,4 +37,33 @@ pub fn Tree.distance(self, from: Int, to: Int) -> Int fails NoSuchNode {
 
 fn Tree.position(self, node: Int) -> Size fails NoSuchNode {
   @index.tree.positions.get(node) else fail NoSuchNode { node }
+}
+
+// A changing set of marked nodes. One tree can have any number of these.
+pub type Marks { pub readonly tree: Tree, marking: Marking }
+
+// Starts with no node marked.
+pub fn Marks.new(take tree: Tree) -> Marks { Marks { marking: Marking.new(tree.index), tree } }
+
+pub fn Marks.has(self, node: Int) -> Bool fails NoSuchNode {
+  @marking.is_marked[@tree.position(node)]
+}
+
+// Returns false, and changes nothing, if the node was already marked.
+pub fn Marks.mark(edit self, node: Int) -> ignorable Bool fails NoSuchNode { @set(node, true) }
+
+// Returns false, and changes nothing, if the node wasn't marked.
+pub fn Marks.unmark(edit self, node: Int) -> ignorable Bool fails NoSuchNode { @set(node, false) }
+
+fn Marks.set(edit self, node: Int, is_marked: Bool) -> Bool fails NoSuchNode {
+  at = @tree.position(node)
+  if @marking.is_marked[at] == is_marked { return false }
+  @marking.toggle(@tree.index, at)
+  true
+}
+
+// The mark that's nearest to a node, which may be the node itself, or none if nothing is marked.
+// A tie goes to the node with the lowest number.
+pub fn Marks.nearest(self, from: Int) -> Nearest? fails NoSuchNode {
+  @marking.nearest(@tree.index, @tree.position(from))
 }
