@@ -67,3 +67,9 @@ fn Marks.set(edit self, node: Int, is_marked: Bool) -> Bool fails NoSuchNode {
 pub fn Marks.nearest(self, from: Int) -> Nearest? fails NoSuchNode {
   @marking.nearest(@tree.index, @tree.position(from))
 }
+
+// How many marks are no farther than radius from a node, including its own.
+pub fn Marks.count_within(self, from: Int, radius: Int) -> Int fails NoSuchNode {
+  at = @tree.position(from)
+  if radius < 0 { 0 } else { @marking.count_within(@tree.index, at, radius) }
+}

@@ -12,8 +12,8 @@ pub type Level {
   pub readonly distances: List<Length>,
   // The positions of each piece, nearest first, and earliest node first among equals.
   pub readonly pieces: Ranking,
-  // The piece that each position is in once the centers have been cut out.
-  pub readonly branches: List<u32>,
+  // The same for each piece that's left once the centers have been cut out, by the same distances.
+  pub readonly branches: Ranking,
 }
 
 fn Level.new(tree: Rooted, pieces: Pieces, split: Split) -> Level {
@@ -23,7 +23,7 @@ fn Level.new(tree: Rooted, pieces: Pieces, split: Split) -> Level {
   Level {
     distances: split.distances,
     pieces: Ranking.new(pieces.labels, pieces.count(), nearest_first),
-    branches: split.branches.labels,
+    branches: Ranking.new(split.branches.labels, split.branches.count(), nearest_first),
   }
 }
 
@@ -43,7 +43,9 @@ pub fn Index.new(take tree: Rooted) -> Index {
 // The distance between two positions.
 pub fn Index.distance(self, a: Size, b: Size) -> Length {
   for level in @levels {
-    if level.branches[a] != level.branches[b] { return level.distances[a] + level.distances[b] }
+    if level.branches.groups[a] != level.branches.groups[b] {
+      return level.distances[a] + level.distances[b]
+    }
   }
 
   // Only a node and itself are never separated.

@@ -2,25 +2,30 @@
 
 import ./counted_set { CountedSet }
 import ./levels { Index, Level }
+import ./ranking { Ranking }
+import ./rooted { Length }
 
 pub data Nearest { node: Int, distance: Int }
 
 // The marks, as one level sees them.
 type LevelMarks {
-  // The marked ranks of the level's pieces.
+  // The marked ranks of the level's pieces, and of its branches.
   by_piece: CountedSet,
+  by_branch: CountedSet,
   // For each piece, the first marked rank in it, or else the rank at which it ends.
   firsts: List<u32>,
 }
 
 fn LevelMarks.new(level: Level) -> LevelMarks {
-  LevelMarks { by_piece: CountedSet.new(level.distances.size), firsts: level.pieces.starts[1..] }
+  empty = CountedSet.new(level.distances.size)
+  LevelMarks { by_piece: empty, by_branch: empty, firsts: level.pieces.starts[1..] }
 }
 
 fn LevelMarks.toggle(edit self, level: Level, at: Size) {
   piece = Size(level.pieces.groups[at])
   rank = level.pieces.ranks[at]
   @by_piece.toggle(rank)
+  @by_branch.toggle(level.branches.ranks[at])
   if rank < @firsts[piece] {
     @firsts[piece] = rank
   } else if rank == @firsts[piece] {
@@ -34,6 +39,29 @@ fn LevelMarks.nearest_to_center(self, level: Level, at: Size) -> u32? {
   piece = Size(level.pieces.groups[at])
   rank = @firsts[piece]
   if rank < level.pieces.starts[piece + 1] { level.pieces.order[rank] } else { none }
+}
+
+// Counts the marks within a radius of `at` that this level's center separates from it.
+fn LevelMarks.count_across(self, level: Level, at: Size, radius: Length) -> Int {
+  reach = radius - level.distances[at]
+  if reach < 0 { return 0 }
+  count_in_group(@by_piece, level.pieces, level.distances, at, reach)
+    - count_in_group(@by_branch, level.branches, level.distances, at, reach)
+}
+
+// Counts the marks that are in the same group as `at`, and within reach of the center.
+fn count_in_group(
+  marked: CountedSet,
+  ranking: Ranking,
+  distances: [Length],
+  at: Size,
+  reach: Int,
+) -> Int {
+  group = Size(ranking.groups[at])
+  start = Size(ranking.starts[group])
+  members = ranking.order[start..ranking.starts[group + 1]]
+  end = start + members.partition_point(member => distances[member] <= reach)
+  marked.count_below(end) - marked.count_below(start)
 }
 
 pub type Marking { pub readonly is_marked: List<Bool>, levels: List<LevelMarks> }
@@ -65,4 +93,11 @@ pub fn Marking.nearest(self, index: Index, at: Size) -> Nearest? {
 
   (distance, node) = try best
   Nearest { node, distance: Int(distance) }
+}
+
+// Exactly one level separates any other node from this one, so each mark is counted once.
+pub fn Marking.count_within(self, index: Index, at: Size, radius: Length) -> Int {
+  var count = Int(@is_marked[at])
+  for depth, level in index.levels { count += @levels[depth].count_across(level, at, radius) }
+  count
 }

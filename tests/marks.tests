@@ -31,9 +31,20 @@ test "a marked node loses a tie to an earlier one at no distance" {
   expect marks.nearest(1) == Nearest { node: 0, distance: 0 }
 }
 
+test "a count includes the node's own mark, and those at exactly the radius" {
+  var marks = Marks.new(fork())
+  expect marks.count_within(0, 99) == 0
+  for node in [0, 2, 3] { marks.mark(node) }
+  counts = [Int.min_value(), -1, 0, 6, 7, 11, 12, Int.max_value()].map(
+    radius => marks.count_within(0, radius)
+  )
+  expect counts == [0, 0, 1, 1, 2, 2, 3, 3]
+}
+
 test "marking twice is marking once" {
   var marks = Marks.new(fork())
   expect marks.mark(1) and not marks.mark(1)
+  expect marks.count_within(0, 99) == 1
   expect marks.unmark(1) and not marks.unmark(1)
   expect not marks.has(1) and marks.nearest(1) is none
 }
@@ -46,6 +57,7 @@ test "a number that isn't a node is refused, and changes nothing" {
   expect marks.unmark(node) fails NoSuchNode { .. }
   expect marks.has(node) fails NoSuchNode { .. }
   expect marks.nearest(node) fails NoSuchNode { .. }
+  expect marks.count_within(node, each(-1, 5)) fails NoSuchNode { .. }
   expect marks.nearest(0) == Nearest { node: 2, distance: 12 }
 }
 
@@ -64,6 +76,7 @@ test "a detour that's longer than any Int isn't mistaken for the answer" {
   marks.mark(4)
   expect marks.nearest(3) == Nearest { node: 4, distance: 0 }
   expect marks.nearest(1) == Nearest { node: 4, distance: most }
+  expect marks.count_within(3, most) == 1 and marks.count_within(1, most - 1) == 0
 }
 
 fn check_against_walk(sample: Sample, marks: Marks, marked: Set<Int>, from: Int) {
@@ -71,6 +84,13 @@ fn check_against_walk(sample: Sample, marks: Marks, marked: Set<Int>, from: Int)
   best = marked.map(node => (distances[node], node)).min()
   expect marks.nearest(from) == best.map(((distance, node)) => Nearest { node, distance })
   expect marks.has(from) == marked.has(from)
+
+  // A count can only change at a mark's distance, so try those and the radii just under them.
+  for limit in marked.keys().first_items(6).map(node => distances[node]) + [0, Int.max_value()] {
+    for radius in [limit - 1, limit] {
+      expect marks.count_within(from, radius) == marked.count(node => distances[node] <= radius)
+    }
+  }
 }
 
 // Marks and unmarks at random, mostly marking at first and mostly unmarking later.
