@@ -5,9 +5,11 @@ pub module
 import ./internals/levels { Index }
 import ./internals/marking { Marking }
 import ./internals/rooted { Rooted }
+import ./internals/skeletons { Chains }
 
 pub type Edge = rooted.Edge
 pub type Nearest = marking.Nearest
+pub type Skeleton = skeletons.Skeleton
 pub type TreeError = rooted.TreeError
 
 // A call was given a number that isn't one of the tree's nodes.
@@ -18,11 +20,12 @@ NoSuchNode is Shown {
 }
 
 // A tree that never changes. Its copies share their memory, so they cost nothing.
-pub type Tree { index: Frozen<Index> }
+pub type Tree { index: Frozen<Index>, chains: Frozen<Chains> }
 
 // Indexes the tree that the edges make, whose nodes are numbered from 0 to node_count - 1.
 pub fn Tree.new(node_count: Int, edges: [Edge]) -> Tree fails TreeError {
-  Tree { index: Frozen.of(Index.new(Rooted.new(node_count, edges))) }
+  tree = Rooted.new(node_count, edges)
+  Tree { chains: Frozen.of(Chains.new(tree.links)), index: Frozen.of(Index.new(tree)) }
 }
 
 pub fn Tree.node_count(self) -> Size { @index.tree.nodes.size }
@@ -33,6 +36,12 @@ pub fn Tree.level_count(self) -> Size { @index.levels.size }
 // The length of the path between two nodes.
 pub fn Tree.distance(self, from: Int, to: Int) -> Int fails NoSuchNode {
   @index.distance(@position(from), @position(to))
+}
+
+// The smallest tree that connects the chosen nodes and keeps their distances. It has those nodes,
+// and the ones where the paths between them fork. Their order and any repeats don't matter.
+pub fn Tree.skeleton(self, chosen: [Int]) -> Skeleton fails NoSuchNode {
+  @chains.skeleton(@index.tree, chosen.map(node => u32(@position(node))))
 }
 
 fn Tree.position(self, node: Int) -> Size fails NoSuchNode {
