@@ -1,0 +1,114 @@
+// Times each call on large trees of several shapes, and checks some answers against a full walk.
+// The argument is the number of nodes, which is a million if it's left out.
+
+import centroid { Edge, Marks, Nearest, Tree }
+import random
+
+const call_count = 100_000
+
+type Shape = line | star | binary | bushy
+
+fn make_edges(shape: Shape, node_count: Size, edit rng: random.Rng) -> List<Edge> {
+  var names = List.filled_by(node_count, i => i)
+  rng.shuffle(edit names)
+  List.filled_by(node_count - 1, i => {
+    parent = match shape {
+      :line => i
+      :star => 0
+      :binary => i / 2
+      :bushy => rng.below(i + 1)
+    }
+
+    Edge { from: names[parent], to: names[i + 1], length: rng.below(1000) }
+  })
+}
+
+// The distance from start to every node.
+fn walk(neighbors: [List<(Int, Int)>], start: Int) -> List<Int> {
+  var distances = List.filled(neighbors.size, 0), pending: List<(Int, Int)> = [(start, start)]
+  while pending.pop() is some((node, previous)) {
+    for (next, length) in neighbors[node] {
+      if next == previous { continue }
+      distances[next] = distances[node] + length
+      pending.push((next, node))
+    }
+  }
+
+  distances
+}
+
+fn check_answers(edges: [Edge], marks: Marks, starts: [Int]) {
+  var neighbors = List.filled(edges.size + 1, List<(Int, Int)>())
+  for edge in edges {
+    neighbors[edge.from].push((edge.to, edge.length))
+    neighbors[edge.to].push((edge.from, edge.length))
+  }
+
+  marked = List.filled_by(neighbors.size, node => node).filter(node => marks.has(node))
+  skeleton = marks.tree.skeleton(starts + marked)
+  for start in starts {
+    distances = walk(neighbors, start)
+    best = marked.map(node => (distances[node], node)).min()
+    expected = best.map(((distance, node)) => Nearest { node, distance })
+    if marks.nearest(start) != expected { panic("a nearest mark is wrong") }
+    radius = distances[0]
+    count = marked.count(node => distances[node] <= radius)
+    if marks.count_within(start, radius) != count { panic("a count is wrong") }
+
+    // Each edge has to lead straight toward the start, or straight away from it.
+    if skeleton.edges.any(
+      edge => (distances[edge.from] - distances[edge.to]).abs() != edge.length
+    ) {
+      panic("a skeleton is wrong")
+    }
+  }
+}
+
+// Prints the mean time of a call. The answers are added up so that the work can't be skipped.
+fn time(name: Str, nodes: [Int], call: fn(Int) -> Int fails centroid.NoSuchNode) {
+  start = Clock.monotonic()
+  total = nodes.sum(node => call(node))
+  micros = (Clock.monotonic() - start).float_seconds() * 1e6 / F64(nodes.size)
+  Console.print("  {name.pad_end(13)} {micros.to_fixed(2).pad_start(8)} us  (sum {total})")
+}
+
+fn run(shape: Shape, node_count: Size) {
+  var rng = random.new(1)
+  edges = make_edges(shape, node_count, edit rng)
+  start = Clock.monotonic()
+  tree = Tree.new(node_count, edges)
+  elapsed = Clock.monotonic() - start
+  Console.print("{shape}: {tree.level_count()} levels, built in {elapsed.ms()} ms")
+
+  var marks = Marks.new(tree)
+  marked = List.filled_by(call_count, _ => rng.below(node_count))
+  asked = List.filled_by(call_count, _ => rng.below(node_count))
+  time("mark", marked, node => Int(marks.mark(node)))
+  time("nearest", asked, node => marks.nearest(node)?.distance else 0)
+  time("distance", asked, node => tree.distance(node, rng.below(node_count)))
+
+  // Each radius is the length of a random path, so that a count covers much of the tree.
+  radii = asked.map(node => tree.distance(node, rng.below(node_count)))
+  time(
+    "count_within",
+    List.filled_by(call_count, i => i),
+    i => marks.count_within(asked[i], radii[i]),
+  )
+  time("skeleton(100)", List.filled_by(call_count / 100, i => i), i => {
+    tree.skeleton(asked.chunk(i, 100)).nodes.size
+  })
+
+  time("unmark", marked[..call_count / 2], node => Int(marks.unmark(node)))
+  check_answers(edges, marks, asked[..3])
+}
+
+fn main() -> u8 {
+  requested = if Env.args().first() is some(arg) { arg.to_int() } else { 1_000_000 }
+  if requested is some(node_count) and 1 <= node_count <= 1 << 30 {
+    for shape in Shape.all { run(shape, node_count) }
+    return 0
+  }
+
+  Log.line("the argument has to be a number of nodes")
+  2
+}
