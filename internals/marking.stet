@@ -2,7 +2,7 @@
 
 import ./counted_set { CountedSet }
 import ./levels { Index, Level }
-import ./ranking { Ranking }
+import ./ranking { Span }
 import ./rooted { Length }
 
 pub data Nearest { node: Int, distance: Int }
@@ -22,46 +22,34 @@ fn LevelMarks.new(level: Level) -> LevelMarks {
 }
 
 fn LevelMarks.toggle(edit self, level: Level, at: Size) {
-  piece = Size(level.pieces.groups[at])
+  piece = level.pieces.groups[at]
   rank = level.pieces.ranks[at]
   @by_piece.toggle(rank)
-  @by_branch.toggle(level.branches.ranks[at])
+  @by_branch.toggle(level.branches.ranks[rank])
   if rank < @firsts[piece] {
     @firsts[piece] = rank
   } else if rank == @firsts[piece] {
-    end = Size(level.pieces.starts[piece + 1])
+    end = level.pieces.span(at).end
     @firsts[piece] = u32(min(@by_piece.first_from(rank) else end, end))
   }
 }
 
-// The marked position that's nearest to the center of the piece that `at` is in.
+// The rank of the mark that's nearest to the center of the piece that `at` is in.
 fn LevelMarks.nearest_to_center(self, level: Level, at: Size) -> u32? {
-  piece = Size(level.pieces.groups[at])
-  rank = @firsts[piece]
-  if rank < level.pieces.starts[piece + 1] { level.pieces.order[rank] } else { none }
+  rank = @firsts[level.pieces.groups[at]]
+  if rank < level.pieces.span(at).end { rank } else { none }
 }
 
 // Counts the marks within a radius of `at` that this level's center separates from it.
 fn LevelMarks.count_across(self, level: Level, at: Size, radius: Length) -> Int {
-  reach = radius - level.distances[at]
+  reach = radius - level.distance(at)
   if reach < 0 { return 0 }
-  count_in_group(@by_piece, level.pieces, level.distances, at, reach)
-    - count_in_group(@by_branch, level.branches, level.distances, at, reach)
+  near = level.piece_within(at, reach)
+  count_in(@by_piece, near) - count_in(@by_branch, level.branch_within(at, near))
 }
 
-// Counts the marks that are in the same group as `at`, and within reach of the center.
-fn count_in_group(
-  marked: CountedSet,
-  ranking: Ranking,
-  distances: [Length],
-  at: Size,
-  reach: Int,
-) -> Int {
-  group = Size(ranking.groups[at])
-  start = Size(ranking.starts[group])
-  members = ranking.order[start..ranking.starts[group + 1]]
-  end = start + members.partition_point(member => distances[member] <= reach)
-  marked.count_below(end) - marked.count_below(start)
+fn count_in(marked: CountedSet, span: Span) -> Int {
+  marked.count_below(span.end) - marked.count_below(span.start)
 }
 
 pub type Marking { pub readonly is_marked: List<Bool>, levels: List<LevelMarks> }
@@ -85,8 +73,9 @@ pub fn Marking.nearest(self, index: Index, at: Size) -> Nearest? {
   nodes = index.tree.nodes
   var best: (u64, u32)? = if @is_marked[at] { (0, nodes[at]) } else { none }
   for depth, level in index.levels {
-    mark = @levels[depth].nearest_to_center(level, at) else continue
-    offer = (u64(level.distances[at]) + u64(level.distances[mark]), nodes[mark])
+    rank = @levels[depth].nearest_to_center(level, at) else continue
+    length = u64(level.distance(at)) + u64(level.distances[rank])
+    offer = (length, nodes[level.pieces.order[rank]])
     if best is some(held) and held <= offer { continue }
     best = offer
   }
