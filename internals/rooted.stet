@@ -4,6 +4,7 @@
 // before its children, so a pass over the tree is a plain loop, however deep the tree is.
 
 import graph { Network }
+import ./walking { is_hung }
 
 // The most nodes, and the most edges, that the graph package can hold.
 const max_size = 1 << 30
@@ -45,8 +46,33 @@ pub type Rooted {
   // This is indexed by node.
   pub readonly positions: List<u32>,
 }
+  claim @links.size == @nodes.size <= max_size and is_hung(@links)
+  claim are_inverses(@nodes, @positions)
+
+// Whether each list undoes the other, so that both are shuffles of their indexes.
+pub spec fn are_inverses(there: [u32], back: [u32]) -> Bool {
+  there.size == back.size
+    and (every i in 0..there.size { there[i] < back.size and back[there[i]] == i })
+    and (every i in 0..back.size { back[i] < there.size and there[back[i]] == i })
+}
+
+// Whether every link is one of these edges.
+pub spec fn Rooted.is_made_of(self, edges: [Edge]) -> Bool {
+  every at in 1..@links.size {
+    has_edge(edges, @nodes[at], @nodes[@links[at].parent], @links[at].length)
+  }
+}
+
+spec fn has_edge(edges: [Edge], a: Int, b: Int, length: Int) -> Bool {
+  any edge in edges {
+    edge.length == length
+      and ((edge.from == a and edge.to == b) or (edge.from == b and edge.to == a))
+  }
+}
 
 pub fn Rooted.new(node_count: Int, edges: [Edge]) -> Rooted fails TreeError {
+  claim if succeeds { result.nodes.size == node_count and result.is_made_of(edges) }
+
   if not 0 <= node_count <= max_size or edges.size > max_size { fail :bad_size }
   for index, edge in edges {
     if not (0 <= edge.from < node_count and 0 <= edge.to < node_count) { fail :unknown_node(index) }
@@ -66,6 +92,9 @@ pub fn Rooted.new(node_count: Int, edges: [Edge]) -> Rooted fails TreeError {
 data Visit { node: u32, link: Link, edge: u32? }
 
 fn hang(node_count: Size, edges: [Edge]) -> Rooted fails TreeError {
+  require 0 < node_count <= max_size
+  claim if succeeds { result.nodes.size == node_count and result.is_made_of(edges) }
+
   network = Network.undirected(node_count, edges.map(edge => (edge.from, edge.to)))
     else panic("the edges were checked")
   var links = List<Link>(), nodes = List<u32>(), positions = List.filled(node_count, u32(0))
@@ -73,12 +102,28 @@ fn hang(node_count: Size, edges: [Edge]) -> Rooted fails TreeError {
   var pending: List<Visit> = [Visit { node: 0, link: Link { parent: 0, length: 0 }, edge: none }]
   is_found[0] = true
   while pending.pop() is some(visit) {
+    invariant links.size == nodes.size and positions.size == node_count == is_found.size
+    invariant is_hung(links)
+    invariant every i, node in nodes {
+      node < node_count and is_found[node] and positions[node] == i
+    }
+
+    invariant every i in 1..links.size {
+      has_edge(edges, nodes[i], nodes[links[i].parent], links[i].length)
+    }
+
+    invariant are_due(pending, nodes, is_found, edges)
+    invariant nodes.size > 0 or pending.size == 1
+
     at = u32(nodes.size)
     positions[visit.node] = at
     nodes.push(visit.node)
     links.push(visit.link)
     neighbors = network.successors(visit.node)
     for i, edge in network.out_edges(visit.node) {
+      invariant is_found.size == node_count and every node in nodes { is_found[node] }
+      invariant are_due(pending, nodes, is_found, edges)
+
       if visit.edge == edge { continue }
       node = neighbors[i]
       if is_found[node] { fail :cycle(edge) }
@@ -88,7 +133,21 @@ fn hang(node_count: Size, edges: [Edge]) -> Rooted fails TreeError {
   }
 
   if nodes.size < node_count { fail :disconnected }
+  proof pigeonhole_in_range(nodes, node => node, 0, node_count)
   Rooted { links, nodes, positions }
+}
+
+// The pending nodes are all different and new, and each hangs from a visited node by a real edge.
+spec fn are_due(pending: [Visit], nodes: [u32], is_found: [Bool], edges: [Edge]) -> Bool {
+  every i, visit in pending {
+    visit.node < is_found.size
+      and is_found[visit.node]
+      and (every node in nodes { node != visit.node })
+      and (every j in 0..i { pending[j].node != visit.node })
+      and (nodes.size == 0
+        or (visit.link.parent < nodes.size
+          and has_edge(edges, visit.node, nodes[visit.link.parent], visit.link.length)))
+  }
 }
 
 // Whether the length of every path fits in an Int.
