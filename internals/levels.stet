@@ -59,6 +59,8 @@ pub type Index { pub readonly tree: Rooted, pub readonly levels: List<Level> }
 pub fn Index.new(take tree: Rooted) -> Index {
   var levels = List<Level>(), pieces = Pieces.whole(tree.links.size)
   while pieces.can_split() {
+    invariant pieces.fits(tree.links)
+
     split = pieces.split(tree.links)
     levels.push(Level.new(tree, pieces, split))
     pieces = split.branches

@@ -34,6 +34,14 @@ pub spec fn is_above(links: [Link], upper: Int, lower: Int) -> Bool {
   is_above(links, upper, links[lower].parent)
 }
 
+pub proof fn parent_is_above(links: [Link], upper: Int, lower: Int) {
+  require is_hung(links), 0 < upper < links.size, is_above(links, upper, lower)
+  decreases lower
+  claim is_above(links, links[upper].parent, lower)
+
+  if lower > upper { parent_is_above(links, upper, links[lower].parent) }
+}
+
 // A step up leads away from what's below, and toward everything else.
 pub proof fn step_up(links: [Link], at: Int, target: Int) {
   require is_hung(links), 0 < at < links.size, 0 <= target < links.size
