@@ -5,7 +5,9 @@
 
 import ./ranking { Ranking, Span }
 import ./rooted { Length, Rooted }
+import ./shuffles { has_every_index, is_shuffle }
 import ./splitting { Pieces, Split }
+import ./walking { walk }
 
 pub type Level {
   // Ranks the positions of each piece by their distance from its center, and then by their nodes'
@@ -16,11 +18,35 @@ pub type Level {
   // Groups those ranks by the piece that each is in once the centers have been cut out.
   pub readonly branches: Ranking,
 }
+  claim @pieces.order.size == @distances.size == @branches.order.size
+  claim every j in 0..@distances.size {
+    every i in 0..j {
+      if @branches.groups[i] == @branches.groups[j] { @branches.ranks[i] < @branches.ranks[j] }
+    }
+  }
 
 fn Level.new(tree: Rooted, before: Pieces, split: Split) -> Level {
+  proved require before.is_split_by(tree.links, split)
+  claim result.is_ranked(tree)
+  claim every at in 0..tree.links.size {
+    result.piece_of(at) == before.labels[at]
+      and result.branch_of(at) == split.branches.labels[at]
+      and result.distance_of(at) == split.distances[at]
+  }
+
   // The sort is stable, and starts in the order of the nodes' numbers.
   var nearest_first = copy tree.positions
   nearest_first.sort_by_int(at => split.distances[at])
+  prove is_shuffle(nearest_first)
+  prove every j in 0..nearest_first.size {
+    every i in 0..j {
+      (a, b) = (nearest_first[i], nearest_first[j])
+      split.distances[a] < split.distances[b]
+        or (split.distances[a] == split.distances[b] and tree.nodes[a] < tree.nodes[b])
+    }
+  }
+
+  proof has_every_index(nearest_first)
   pieces = Ranking.new(nearest_first, before.labels, before.count())
 
   all_ranks = List.filled_by(pieces.order.size, rank => u32(rank))
@@ -55,11 +81,48 @@ fn narrow<T>(span: Span, keys: [T], is_near: fn(T) -> Bool) -> Span {
 }
 
 pub type Index { pub readonly tree: Rooted, pub readonly levels: List<Level> }
+  claim every level in @levels { level.is_ranked(@tree) and level.is_cut(@tree) }
+  // Two positions start in one piece, the branches of each level are the pieces of the next, and
+  // in the end each position is alone.
+  claim every depth in 0..@levels.size {
+    every a in 0..@tree.links.size {
+      every b in 0..@tree.links.size {
+        (@levels[depth].piece_of(a) == @levels[depth].piece_of(b))
+          == are_together(@levels, depth, a, b)
+      }
+    }
+  }
+  claim every a in 0..@tree.links.size {
+    every b in 0..@tree.links.size { are_together(@levels, @levels.size, a, b) == (a == b) }
+  }
+  claim @levels.size == 0 or 1 << @levels.size <= @tree.links.size
 
 pub fn Index.new(take tree: Rooted) -> Index {
+  claim result.tree == tree
+
   var levels = List<Level>(), pieces = Pieces.whole(tree.links.size)
   while pieces.can_split() {
     invariant pieces.fits(tree.links)
+    invariant every level in levels { level.is_ranked(tree) and level.is_cut(tree) }
+    invariant every depth in 0..levels.size {
+      every a in 0..tree.links.size {
+        every b in 0..tree.links.size {
+          (levels[depth].piece_of(a) == levels[depth].piece_of(b))
+            == are_together(levels, depth, a, b)
+        }
+      }
+    }
+
+    invariant every a in 0..tree.links.size {
+      every b in 0..tree.links.size {
+        are_together(levels, levels.size, a, b) == (pieces.labels[a] == pieces.labels[b])
+      }
+    }
+
+    invariant levels.size == 0 or 1 << levels.size <= tree.links.size
+    invariant every at in 0..tree.links.size {
+      pieces.size_around(at) == 1 or pieces.size_around(at) <= tree.links.size >> levels.size
+    }
 
     split = pieces.split(tree.links)
     levels.push(Level.new(tree, pieces, split))
@@ -71,10 +134,61 @@ pub fn Index.new(take tree: Rooted) -> Index {
 
 // The distance between two positions.
 pub fn Index.distance(self, a: Size, b: Size) -> Length {
-  for level in @levels {
+  require a < @tree.links.size, b < @tree.links.size
+  claim result == walk(@tree.links, a, b)
+
+  for depth, level in @levels {
+    invariant are_together(@levels, depth, a, b)
+
     if level.branch(a) != level.branch(b) { return level.distance(a) + level.distance(b) }
   }
 
   // Only a node and itself are never separated.
   0
+}
+
+// The claims above are written in these terms.
+
+pub spec fn Level.has(self, at: Int) -> Bool { 0 <= at < @distances.size }
+
+pub spec fn Level.piece_of(self, at: Int) -> Int {
+  if @has(at) { @pieces.groups[at] } else { -1 }
+}
+
+pub spec fn Level.branch_of(self, at: Int) -> Int {
+  if @has(at) { @branches.groups[@pieces.ranks[at]] } else { -1 }
+}
+
+pub spec fn Level.distance_of(self, at: Int) -> Int {
+  if @has(at) { @distances[@pieces.ranks[at]] } else { 0 }
+}
+
+// Within a piece, the nearer of two positions has the lower rank, or else the earlier node does.
+pub spec fn Level.is_ranked(self, tree: Rooted) -> Bool {
+  @distances.size == tree.links.size and every a in 0..@distances.size {
+    every b in 0..@distances.size {
+      if @piece_of(a) == @piece_of(b) and @pieces.ranks[a] < @pieces.ranks[b] {
+        @distance_of(a) < @distance_of(b)
+          or (@distance_of(a) == @distance_of(b) and tree.nodes[a] < tree.nodes[b])
+      }
+    }
+  }
+}
+
+pub spec fn Level.is_cut(self, tree: Rooted) -> Bool {
+  every a in 0..tree.links.size {
+    every b in 0..tree.links.size {
+      through_center = @distance_of(a) + @distance_of(b)
+      if @branch_of(a) == @branch_of(b) {
+        @piece_of(a) == @piece_of(b) and walk(tree.links, a, b) <= through_center
+      } else {
+        @piece_of(a) != @piece_of(b) or walk(tree.links, a, b) == through_center
+      }
+    }
+  }
+}
+
+// Whether two positions are still in one piece after this many levels.
+pub spec fn are_together(levels: [Level], depth: Int, a: Int, b: Int) -> Bool {
+  not 0 < depth <= levels.size or levels[depth - 1].branch_of(a) == levels[depth - 1].branch_of(b)
 }

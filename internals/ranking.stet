@@ -1,6 +1,8 @@
 // Puts the items 0..n in one list, a group after another. An item's place in that list is
 // its *rank*.
 
+import ./shuffles { are_inverses, count_in_any_order, has_every_index, is_shuffle }
+
 pub type Ranking {
   // These two are indexed by item.
   pub readonly groups: List<u32>,
@@ -10,23 +12,104 @@ pub type Ranking {
   // Group g has the ranks starts[g]..starts[g + 1].
   pub readonly starts: List<u32>,
 }
+  claim are_inverses(@ranks, @order) and @groups.size == @ranks.size
+  claim @starts.size > 0 and every g in 0..@starts.size {
+    @starts[g] <= @order.size and every earlier in 0..g { @starts[earlier] <= @starts[g] }
+  }
+  claim every item, group in @groups {
+    group + 1 < @starts.size and @starts[group] <= @ranks[item] < @starts[group + 1]
+  }
 
 // A counting sort. Within a group, the items keep the order that they're given in.
 pub fn Ranking.new(items: [u32], take groups: List<u32>, group_count: Size) -> Ranking {
-  var starts = List.filled(group_count + 1, u32(0))
-  for group in groups { starts[Int(group) + 1] += 1 }
-  for group in 0..group_count { starts[group + 1] += starts[group] }
+  proved require is_shuffle(items) and groups.size == items.size
+  proved require every group in groups { group < group_count }
+  claim result.groups == groups
+  claim every j in 0..items.size {
+    every i in 0..j {
+      if groups[items[i]] == groups[items[j]] { result.ranks[items[i]] < result.ranks[items[j]] }
+    }
+  }
+
+  starts = find_starts(groups, group_count)
+  prove every g in 0..group_count {
+    starts[g + 1] == starts[g] + tally(items, groups, g, items.size)
+  } by {
+    tally_is_group_size(items, groups, g)
+  }
 
   var next_ranks = copy starts
   var ranks = List.filled(groups.size, u32(0)), order = List.filled(groups.size, u32(0))
-  for item in items {
+  for done, item in items {
+    invariant every g in 0..group_count {
+      next_ranks[g] == starts[g] + tally(items, groups, g, done)
+    }
+
+    invariant every j in 0..done {
+      group = groups[items[j]]
+      starts[group] <= ranks[items[j]] < next_ranks[group] and order[ranks[items[j]]] == items[j]
+    }
+
+    invariant every j in 0..done {
+      every i in 0..j {
+        if groups[items[i]] == groups[items[j]] { ranks[items[i]] < ranks[items[j]] }
+      }
+    }
+
+    prove every g in 0..group_count {
+      tally(items, groups, g, done + 1) <= tally(items, groups, g, items.size)
+    } by {
+      tally_grows(items, groups, g, done + 1, items.size)
+    }
+
     rank = next_ranks[groups[item]]
     next_ranks[groups[item]] += 1
     ranks[item] = rank
     order[rank] = item
   }
 
+  proof has_every_index(items)
+  prove every item in 0..items.size { ranks[item] < items.size and order[ranks[item]] == item }
+  proof has_every_index(ranks)
   Ranking { groups, ranks, order, starts }
+}
+
+// Where each group starts, and then where the last one ends.
+fn find_starts(groups: [u32], group_count: Size) -> List<u32> {
+  proved require every group in groups { group < group_count }
+  claim result.size == group_count + 1
+  claim every g in 0..=group_count { result[g] == groups.count(group => group < g) }
+  claim every g in 0..group_count {
+    result[g + 1] == result[g] + groups.count(group => group == g)
+  }
+
+  claim every g in 0..=group_count {
+    result[g] <= groups.size and every earlier in 0..g { result[earlier] <= result[g] }
+  }
+
+  var starts = List.filled(group_count + 1, u32(0))
+  for done, group in groups {
+    invariant starts[0] == 0
+    invariant every g in 0..group_count { starts[g + 1] == groups[..done].count(each => each == g) }
+
+    starts[Int(group) + 1] += 1
+  }
+
+  for group in 0..group_count {
+    invariant every g in 0..=group { starts[g] == groups.count(each => each < g) }
+    invariant every g in group..group_count { starts[g + 1] == groups.count(each => each == g) }
+
+    proof one_more_group(groups, group)
+    starts[group + 1] += starts[group]
+  }
+
+  prove every g in 0..group_count {
+    starts[g + 1] == starts[g] + groups.count(group => group == g)
+  } by {
+    one_more_group(groups, g)
+  }
+
+  starts
 }
 
 // The ranks start..end.
@@ -36,4 +119,45 @@ pub data Span { start: Size, end: Size }
 pub fn Ranking.span(self, item: Size) -> Span {
   group = Size(@groups[item])
   Span { start: @starts[group], end: @starts[group + 1] }
+}
+
+proof fn one_more_group(groups: [u32], g: Int) {
+  claim groups.count(group => group < g + 1)
+    == groups.count(group => group < g) + groups.count(group => group == g)
+}
+
+// How many of the first `end` items are in a group.
+spec fn tally(items: [u32], groups: [u32], group: Int, end: Int) -> Int {
+  decreases end
+  claim result >= 0
+
+  if not 0 < end <= items.size { return 0 }
+  tally(items, groups, group, end - 1) + Int(is_in(groups, items[end - 1], group))
+}
+
+spec fn is_in(groups: [u32], item: Int, group: Int) -> Bool {
+  0 <= item < groups.size and groups[item] == group
+}
+
+proof fn tally_grows(items: [u32], groups: [u32], group: Int, from: Int, to: Int) {
+  require 0 <= from <= to <= items.size
+  claim tally(items, groups, group, from) <= tally(items, groups, group, to)
+}
+
+proof fn tally_counts(items: [u32], groups: [u32], group: Int, end: Int) {
+  require 0 <= end <= items.size == groups.size
+  decreases end
+  claim tally(items, groups, group, end) == items[..end].count(item => is_in(groups, item, group))
+  claim groups[..end].count(each => each == group)
+    == range_list(0, end).count(item => is_in(groups, item, group))
+
+  if end > 0 { tally_counts(items, groups, group, end - 1) }
+}
+
+proof fn tally_is_group_size(items: [u32], groups: [u32], group: Int) {
+  require is_shuffle(items), groups.size == items.size
+  claim tally(items, groups, group, items.size) == groups.count(each => each == group)
+
+  tally_counts(items, groups, group, items.size)
+  count_in_any_order(items, item => is_in(groups, item, group))
 }

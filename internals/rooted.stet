@@ -4,6 +4,7 @@
 // before its children, so a pass over the tree is a plain loop, however deep the tree is.
 
 import graph { Network }
+import ./shuffles { are_inverses }
 import ./walking { is_hung }
 
 // The most nodes, and the most edges, that the graph package can hold.
@@ -48,13 +49,6 @@ pub type Rooted {
 }
   claim @links.size == @nodes.size <= max_size and is_hung(@links)
   claim are_inverses(@nodes, @positions)
-
-// Whether each list undoes the other, so that both are shuffles of their indexes.
-pub spec fn are_inverses(there: [u32], back: [u32]) -> Bool {
-  there.size == back.size
-    and (every i in 0..there.size { there[i] < back.size and back[there[i]] == i })
-    and (every i in 0..back.size { back[i] < there.size and there[back[i]] == i })
-}
 
 // Whether every link is one of these edges.
 pub spec fn Rooted.is_made_of(self, edges: [Edge]) -> Bool {

@@ -27,7 +27,21 @@ pub fn Pieces.whole(node_count: Size) -> Pieces {
 pub fn Pieces.count(self) -> Size { @tops.size }
 
 // Whether any piece still has more than one node.
-pub fn Pieces.can_split(self) -> Bool { @tops.size < @labels.size }
+pub fn Pieces.can_split(self) -> Bool {
+  claim if result {
+    any at in 0..@labels.size { @size_around(at) > 1 }
+  }
+
+  claim if not result {
+    every a in 0..@labels.size {
+      every b in 0..a { @labels[a] != @labels[b] }
+    }
+  }
+
+  proof pigeonhole_in_range(@tops, top => top, 0, @labels.size)
+  proof if @tops.size < @labels.size { some_piece_is_shared(self) }
+  @tops.size < @labels.size
+}
 
 pub data Split {
   // How far each position is from the center of the piece that it was in.
