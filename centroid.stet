@@ -2,10 +2,13 @@
 
 pub module
 
+import cost
 import ./internals/levels { Index }
 import ./internals/marking { Marking }
 import ./internals/rooted { Rooted }
+import ./internals/shuffles { count_through }
 import ./internals/skeletons { Chains }
+import ./internals/walking { walk }
 
 pub type Edge = rooted.Edge
 pub type Nearest = marking.Nearest
@@ -24,6 +27,10 @@ pub type Tree { index: Frozen<Index>, chains: Frozen<Chains> }
 
 // Indexes the tree that the edges make, whose nodes are numbered from 0 to node_count - 1.
 pub fn Tree.new(node_count: Int, edges: [Edge]) -> Tree fails TreeError {
+  claim if succeeds {
+    result.node_count() == node_count and result.index.tree.is_made_of(edges)
+  }
+
   tree = Rooted.new(node_count, edges)
   Tree { chains: Frozen.of(Chains.new(tree.links)), index: Frozen.of(Index.new(tree)) }
 }
@@ -31,10 +38,17 @@ pub fn Tree.new(node_count: Int, edges: [Edge]) -> Tree fails TreeError {
 pub fn Tree.node_count(self) -> Size { @index.tree.nodes.size }
 
 // How many split points a query consults. It's at most log2 of the number of nodes.
-pub fn Tree.level_count(self) -> Size { @index.levels.size }
+pub fn Tree.level_count(self) -> Size {
+  claim result == 0 or 1 << result <= @node_count()
+
+  @index.levels.size
+}
 
 // The length of the path between two nodes.
 pub fn Tree.distance(self, from: Int, to: Int) -> Int fails NoSuchNode {
+  claim succeeds == (@has(from) and @has(to))
+  claim if succeeds { result == @walk(from, to) }
+
   @index.distance(@position(from), @position(to))
 }
 
@@ -50,19 +64,45 @@ fn Tree.position(self, node: Int) -> Size fails NoSuchNode {
 
 // A changing set of marked nodes. One tree can have any number of these.
 pub type Marks { pub readonly tree: Tree, marking: Marking }
+  claim @marking.fits(@tree.index)
 
 // Starts with no node marked.
-pub fn Marks.new(take tree: Tree) -> Marks { Marks { marking: Marking.new(tree.index), tree } }
+pub fn Marks.new(take tree: Tree) -> Marks {
+  claim result.tree == tree and every node in 0..tree.node_count() { not result.is_marked(node) }
+
+  Marks { marking: Marking.new(tree.index), tree }
+}
 
 pub fn Marks.has(self, node: Int) -> Bool fails NoSuchNode {
+  claim succeeds == @tree.has(node)
+  claim if succeeds { result == @is_marked(node) }
+
   @marking.is_marked[@tree.position(node)]
 }
 
 // Returns false, and changes nothing, if the node was already marked.
-pub fn Marks.mark(edit self, node: Int) -> ignorable Bool fails NoSuchNode { @set(node, true) }
+pub fn Marks.mark(edit self, node: Int) -> ignorable Bool fails NoSuchNode {
+  claim succeeds == @tree.has(node)
+  claim if succeeds {
+    @is_marked(node) and result == not (old self).is_marked(node)
+  }
+
+  claim @differs_only_at(node, old self)
+
+  @set(node, true)
+}
 
 // Returns false, and changes nothing, if the node wasn't marked.
-pub fn Marks.unmark(edit self, node: Int) -> ignorable Bool fails NoSuchNode { @set(node, false) }
+pub fn Marks.unmark(edit self, node: Int) -> ignorable Bool fails NoSuchNode {
+  claim succeeds == @tree.has(node)
+  claim if succeeds {
+    not @is_marked(node) and result == (old self).is_marked(node)
+  }
+
+  claim @differs_only_at(node, old self)
+
+  @set(node, false)
+}
 
 fn Marks.set(edit self, node: Int, is_marked: Bool) -> Bool fails NoSuchNode {
   at = @tree.position(node)
@@ -74,11 +114,61 @@ fn Marks.set(edit self, node: Int, is_marked: Bool) -> Bool fails NoSuchNode {
 // The mark that's nearest to a node, which may be the node itself, or none if nothing is marked.
 // A tie goes to the node with the lowest number.
 pub fn Marks.nearest(self, from: Int) -> Nearest? fails NoSuchNode {
+  claim cost.steps() <= @tree.level_count() + 1
+  claim succeeds == @tree.has(from)
+  claim if succeeds and result is some(found) {
+    @is_marked(found.node) and found.distance == @tree.walk(from, found.node)
+  }
+
+  claim if succeeds {
+    every other in 0..@tree.node_count() {
+      if @is_marked(other) {
+        rival = @tree.walk(from, other)
+        result is some(found)
+          and (found.distance < rival or (found.distance == rival and found.node <= other))
+      }
+    }
+  }
+
   @marking.nearest(@tree.index, @tree.position(from))
 }
 
 // How many marks are no farther than radius from a node, including its own.
 pub fn Marks.count_within(self, from: Int, radius: Int) -> Int fails NoSuchNode {
+  spec nodes = range_list(0, @tree.node_count())
+  claim succeeds == @tree.has(from)
+  claim if succeeds {
+    result == nodes.count(node => @is_marked(node) and @tree.walk(from, node) <= radius)
+  }
+
   at = @tree.position(from)
+  proof count_through(
+    @tree.index.tree.positions,
+    other => @marking.is_within(@tree.index, at, radius, other),
+  )
   if radius < 0 { 0 } else { @marking.count_within(@tree.index, at, radius) }
+}
+
+// The claims above are written in these terms, which are never compiled.
+
+pub spec fn Tree.has(self, node: Int) -> Bool { 0 <= node < @index.tree.nodes.size }
+
+// The distance between two nodes, found by walking from one to the other an edge at a time.
+pub spec fn Tree.walk(self, from: Int, to: Int) -> Int {
+  tree = @index.tree
+  if @has(from) and @has(to) {
+    walk(tree.links, tree.positions[from], tree.positions[to])
+  } else {
+    0
+  }
+}
+
+pub spec fn Marks.is_marked(self, node: Int) -> Bool {
+  @tree.has(node) and @marking.is_marked[@tree.index.tree.positions[node]]
+}
+
+pub spec fn Marks.differs_only_at(self, node: Int, before: Marks) -> Bool {
+  identical(@tree, before.tree) and every other in 0..@tree.node_count() {
+    other == node or @is_marked(other) == before.is_marked(other)
+  }
 }

@@ -21,6 +21,13 @@ pub type Level {
   claim @pieces.order.size == @distances.size == @branches.order.size
   claim every j in 0..@distances.size {
     every i in 0..j {
+      if @pieces.groups[@pieces.order[i]] == @pieces.groups[@pieces.order[j]] {
+        @distances[i] <= @distances[j]
+      }
+    }
+  }
+  claim every j in 0..@distances.size {
+    every i in 0..j {
       if @branches.groups[i] == @branches.groups[j] { @branches.ranks[i] < @branches.ranks[j] }
     }
   }
@@ -49,6 +56,15 @@ fn Level.new(tree: Rooted, before: Pieces, split: Split) -> Level {
   proof has_every_index(nearest_first)
   pieces = Ranking.new(nearest_first, before.labels, before.count())
 
+  prove every a in 0..tree.links.size {
+    every b in 0..tree.links.size {
+      if before.labels[a] == before.labels[b] and pieces.ranks[a] < pieces.ranks[b] {
+        split.distances[a] < split.distances[b]
+          or (split.distances[a] == split.distances[b] and tree.nodes[a] < tree.nodes[b])
+      }
+    }
+  }
+
   all_ranks = List.filled_by(pieces.order.size, rank => u32(rank))
   labels = pieces.order.map(at => split.branches.labels[at])
   Level {
@@ -65,17 +81,54 @@ fn Level.branch(self, at: Size) -> u32 { @branches.groups[@pieces.ranks[at]] }
 
 // The ranks in the same piece as a position that are within reach of the center.
 pub fn Level.piece_within(self, at: Size, reach: Int) -> Span {
-  narrow(@pieces.span(at), @distances, distance => distance <= reach)
+  proved require @has(at)
+  claim result.start == @pieces.starts[@pieces.groups[at]]
+    and result.start <= result.end <= @distances.size
+  claim every other in 0..@distances.size {
+    result.has(@pieces.ranks[other])
+      == (@piece_of(other) == @piece_of(at) and @distance_of(other) <= reach)
+  }
+
+  piece = @pieces.span(at)
+  prove every rank in piece.start..piece.end {
+    other = @pieces.order[rank]
+    @piece_of(other) == @piece_of(at)
+      and @distance_of(other) == @distances[rank]
+      and @pieces.ranks[other] == rank
+  }
+
+  narrow(piece, @distances, distance => distance <= reach)
 }
 
 // The part of `near` that's in the same branch as a position, as a span of the branches' ranks.
 pub fn Level.branch_within(self, at: Size, near: Span) -> Span {
-  narrow(@branches.span(@pieces.ranks[at]), @branches.order, rank => rank < near.end)
+  proved require @has(at)
+  claim result.start <= result.end <= @distances.size
+  claim every rank in 0..@distances.size {
+    result.has(@branches.ranks[rank])
+      == (@branches.groups[rank] == @branch_of(at) and rank < near.end)
+  }
+
+  branch = @branches.span(@pieces.ranks[at])
+  prove every i in branch.start..branch.end {
+    @branches.groups[@branches.order[i]] == @branch_of(at)
+      and @branches.ranks[@branches.order[i]] == i
+  }
+
+  narrow(branch, @branches.order, rank => rank < near.end)
 }
 
 // Narrows a span to the ranks whose keys are near, which have to come first. In a small piece
 // that's usually all of them, and trying that first saves most of a query's cache misses.
 fn narrow<T>(span: Span, keys: [T], is_near: fn(T) -> Bool) -> Span {
+  proved require span.start < span.end <= keys.size
+  proved require every j in span.start..span.end {
+    every i in span.start..j { is_near(keys[i]) or not is_near(keys[j]) }
+  }
+
+  claim result.start == span.start <= result.end <= span.end
+  claim every rank in span.start..span.end { (rank < result.end) == is_near(keys[rank]) }
+
   if is_near(keys[span.end - 1]) { return span }
   Span { ..span, end: span.start + keys[span.start..span.end].partition_point(is_near) }
 }
@@ -175,6 +228,16 @@ pub spec fn Level.is_ranked(self, tree: Rooted) -> Bool {
   }
 }
 
+// Each branch is inside one piece.
+pub spec fn Level.is_nested(self) -> Bool {
+  every a in 0..@distances.size {
+    every b in 0..@distances.size {
+      if @branch_of(a) == @branch_of(b) { @piece_of(a) == @piece_of(b) }
+    }
+  }
+}
+
+// Within a piece, the way through the center is never too short, and between branches it's exact.
 pub spec fn Level.is_cut(self, tree: Rooted) -> Bool {
   every a in 0..tree.links.size {
     every b in 0..tree.links.size {

@@ -115,8 +115,15 @@ fn find_starts(groups: [u32], group_count: Size) -> List<u32> {
 // The ranks start..end.
 pub data Span { start: Size, end: Size }
 
+pub spec fn Span.has(self, rank: Int) -> Bool { @start <= rank < @end }
+
 // The ranks of the group that an item is in.
 pub fn Ranking.span(self, item: Size) -> Span {
+  claim result.start < result.end <= @order.size
+  claim every other in 0..@order.size {
+    result.has(@ranks[other]) == (@groups[other] == @groups[item])
+  }
+
   group = Size(@groups[item])
   Span { start: @starts[group], end: @starts[group + 1] }
 }
