@@ -3,11 +3,12 @@
 pub module
 
 import cost
+import ./internals/chains { Chains }
 import ./internals/levels { Index }
 import ./internals/marking { Marking }
 import ./internals/rooted { Rooted }
 import ./internals/shuffles { count_through }
-import ./internals/skeletons { Chains }
+import ./internals/skeletons
 import ./internals/walking { walk }
 
 pub type Edge = rooted.Edge
@@ -55,7 +56,7 @@ pub fn Tree.distance(self, from: Int, to: Int) -> Int fails NoSuchNode {
 // The smallest tree that connects the chosen nodes and keeps their distances. It has those nodes,
 // and the ones where the paths between them fork. Their order and any repeats don't matter.
 pub fn Tree.skeleton(self, chosen: [Int]) -> Skeleton fails NoSuchNode {
-  @chains.skeleton(@index.tree, chosen.map(node => u32(@position(node))))
+  skeletons.extract(@index.tree, @chains, chosen.map(node => u32(@position(node))))
 }
 
 fn Tree.position(self, node: Int) -> Size fails NoSuchNode {
