@@ -8,8 +8,7 @@ import ./internals/levels { Index }
 import ./internals/marking { Marking }
 import ./internals/rooted { Rooted }
 import ./internals/shuffles { count_through }
-import ./internals/skeletons
-import ./internals/walking { walk }
+import ./internals/skeletons { keeps_distances }
 
 pub type Edge = rooted.Edge
 pub type Nearest = marking.Nearest
@@ -25,6 +24,7 @@ NoSuchNode is Shown {
 
 // A tree that never changes. Its copies share their memory, so they cost nothing.
 pub type Tree { index: Frozen<Index>, chains: Frozen<Chains> }
+  claim @chains.fits(@index.tree.links)
 
 // Indexes the tree that the edges make, whose nodes are numbered from 0 to node_count - 1.
 pub fn Tree.new(node_count: Int, edges: [Edge]) -> Tree fails TreeError {
@@ -56,6 +56,15 @@ pub fn Tree.distance(self, from: Int, to: Int) -> Int fails NoSuchNode {
 // The smallest tree that connects the chosen nodes and keeps their distances. It has those nodes,
 // and the ones where the paths between them fork. Their order and any repeats don't matter.
 pub fn Tree.skeleton(self, chosen: [Int]) -> Skeleton fails NoSuchNode {
+  claim succeeds == every node in chosen { @has(node) }
+  claim if succeeds {
+    every node in chosen { result.nodes.has(node) }
+  }
+
+  claim if succeeds {
+    keeps_distances(result, @index.tree) and result.nodes.size <= 2 * chosen.size
+  }
+
   skeletons.extract(@index.tree, @chains, chosen.map(node => u32(@position(node))))
 }
 
@@ -152,17 +161,10 @@ pub fn Marks.count_within(self, from: Int, radius: Int) -> Int fails NoSuchNode 
 
 // The claims above are written in these terms, which are never compiled.
 
-pub spec fn Tree.has(self, node: Int) -> Bool { 0 <= node < @index.tree.nodes.size }
+pub spec fn Tree.has(self, node: Int) -> Bool { @index.tree.has(node) }
 
 // The distance between two nodes, found by walking from one to the other an edge at a time.
-pub spec fn Tree.walk(self, from: Int, to: Int) -> Int {
-  tree = @index.tree
-  if @has(from) and @has(to) {
-    walk(tree.links, tree.positions[from], tree.positions[to])
-  } else {
-    0
-  }
-}
+pub spec fn Tree.walk(self, from: Int, to: Int) -> Int { @index.tree.walk(from, to) }
 
 pub spec fn Marks.is_marked(self, node: Int) -> Bool {
   @tree.has(node) and @marking.is_marked[@tree.index.tree.positions[node]]

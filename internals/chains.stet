@@ -3,7 +3,13 @@
 // The tree is divided into chains. A child continues its parent's chain if it has more than half of
 // the parent's nodes at or below it, so a climb crosses only logarithmically many chains.
 
+part proofs/chains
+
+import ./ancestors {
+  above_is_transitive, between_is_below, is_depth_first, rise, rise_is_above, rise_through,
+}
 import ./rooted { Length, Link }
+import ./walking { is_above, walk }
 
 pub type Chains {
   // For each position, the top of its chain, and its distance from the root.
@@ -12,9 +18,19 @@ pub type Chains {
 }
 
 pub fn Chains.new(links: [Link]) -> Chains {
+  proved require is_depth_first(links)
+  claim result.fits(links)
+
   heirs = find_heirs(links)
   var heads = List.filled(links.size, u32(0)), depths = List<Length>.filled(links.size, 0)
   for at in 1..links.size {
+    invariant every done in 0..min(at, links.size) {
+      heads[done] <= done
+        and depths[done] == walk(links, 0, done)
+        and (heads[done] == done
+          or (heirs[links[done].parent] == done and heads[done] == heads[links[done].parent]))
+    }
+
     link = links[at]
     heads[at] = if heirs[link.parent] == at { heads[link.parent] } else { u32(at) }
     depths[at] = depths[link.parent] + link.length
@@ -36,10 +52,51 @@ fn find_heirs(links: [Link]) -> List<u32> {
 
 // The lowest common ancestor of two positions.
 pub fn Chains.meeting(self, links: [Link], earlier: u32, later: u32) -> u32 {
+  spec goal = rise(links, later, earlier)
+  proved require @fits(links) and earlier <= later < links.size
+  claim result == goal
+
+  proof rise_is_above(links, later, earlier)
+  proof between_is_below(links, goal, earlier, later)
   var a = earlier, b = later
   while @heads[a] != @heads[b] {
+    invariant is_above(links, a, earlier) and is_above(links, b, later)
+    invariant is_above(links, goal, a) and is_above(links, goal, b)
+
+    proof {
+      leave_chain(self, links, goal, a)
+      leave_chain(self, links, goal, b)
+      if @heads[a] > 0 {
+        above_is_transitive(links, links[@heads[a]].parent, a, earlier)
+      }
+
+      if @heads[b] > 0 {
+        above_is_transitive(links, links[@heads[b]].parent, b, later)
+      }
+    }
+
     if @heads[a] > @heads[b] { a = links[@heads[a]].parent } else { b = links[@heads[b]].parent }
   }
 
+  proof {
+    chain_is_a_path(self, links, min(a, b), max(a, b))
+    above_is_transitive(links, min(a, b), b, later)
+    rise_through(links, later, min(a, b), earlier)
+  }
+
   min(a, b)
+}
+
+// Whether these are chains of that tree. No two children continue one chain.
+pub spec fn Chains.fits(self, links: [Link]) -> Bool {
+  is_depth_first(links)
+    and @heads.size == links.size == @depths.size
+    and every at in 0..links.size {
+      @heads[at] <= at
+        and @depths[at] == walk(links, 0, at)
+        and (@heads[at] == at or @heads[at] == @heads[links[at].parent])
+        and every other in 0..at {
+          @heads[at] == at or @heads[other] == other or links[other].parent != links[at].parent
+        }
+    }
 }

@@ -4,8 +4,9 @@
 // before its children, so a pass over the tree is a plain loop, however deep the tree is.
 
 import graph { Network }
+import ./ancestors { is_depth_first }
 import ./shuffles { are_inverses }
-import ./walking { is_hung }
+import ./walking { walk }
 
 // The most nodes, and the most edges, that the graph package can hold.
 const max_size = 1 << 30
@@ -47,8 +48,15 @@ pub type Rooted {
   // This is indexed by node.
   pub readonly positions: List<u32>,
 }
-  claim @links.size == @nodes.size <= max_size and is_hung(@links)
+  claim @links.size == @nodes.size <= max_size and is_depth_first(@links)
   claim are_inverses(@nodes, @positions)
+
+pub spec fn Rooted.has(self, node: Int) -> Bool { 0 <= node < @nodes.size }
+
+// The distance between two nodes, found by walking from one to the other an edge at a time.
+pub spec fn Rooted.walk(self, from: Int, to: Int) -> Int {
+  if @has(from) and @has(to) { walk(@links, @positions[from], @positions[to]) } else { 0 }
+}
 
 // Whether every link is one of these edges.
 pub spec fn Rooted.is_made_of(self, edges: [Edge]) -> Bool {
@@ -57,7 +65,8 @@ pub spec fn Rooted.is_made_of(self, edges: [Edge]) -> Bool {
   }
 }
 
-spec fn has_edge(edges: [Edge], a: Int, b: Int, length: Int) -> Bool {
+// Whether an edge of this length joins two nodes.
+pub spec fn has_edge(edges: [Edge], a: Int, b: Int, length: Int) -> Bool {
   any edge in edges {
     edge.length == length
       and ((edge.from == a and edge.to == b) or (edge.from == b and edge.to == a))
@@ -97,7 +106,7 @@ fn hang(node_count: Size, edges: [Edge]) -> Rooted fails TreeError {
   is_found[0] = true
   while pending.pop() is some(visit) {
     invariant links.size == nodes.size and positions.size == node_count == is_found.size
-    invariant is_hung(links)
+    invariant is_depth_first(links) and are_nested(pending, links)
     invariant every i, node in nodes {
       node < node_count and is_found[node] and positions[node] == i
     }
@@ -116,7 +125,7 @@ fn hang(node_count: Size, edges: [Edge]) -> Rooted fails TreeError {
     neighbors = network.successors(visit.node)
     for i, edge in network.out_edges(visit.node) {
       invariant is_found.size == node_count and every node in nodes { is_found[node] }
-      invariant are_due(pending, nodes, is_found, edges)
+      invariant are_due(pending, nodes, is_found, edges) and are_nested(pending, links)
 
       if visit.edge == edge { continue }
       node = neighbors[i]
@@ -141,6 +150,16 @@ spec fn are_due(pending: [Visit], nodes: [u32], is_found: [Bool], edges: [Edge])
       and (nodes.size == 0
         or (visit.link.parent < nodes.size
           and has_edge(edges, visit.node, nodes[visit.link.parent], visit.link.length)))
+  }
+}
+
+// Visiting the pending nodes from the last to the first would keep the order depth-first.
+spec fn are_nested(pending: [Visit], links: [Link]) -> Bool {
+  every i, visit in pending {
+    (every j in 0..i { pending[j].link.parent <= visit.link.parent })
+      and every later in visit.link.parent + 1..links.size {
+        links[later].parent >= visit.link.parent
+      }
   }
 }
 
