@@ -60,19 +60,13 @@ pub fn Chains.meeting(self, links: [Link], earlier: u32, later: u32) -> u32 {
   proof between_is_below(links, goal, earlier, later)
   var a = earlier, b = later
   while @heads[a] != @heads[b] {
-    invariant is_above(links, a, earlier) and is_above(links, b, later)
-    invariant is_above(links, goal, a) and is_above(links, goal, b)
+    // Both climb toward the meeting point, and neither passes it.
+    invariant is_above(links, goal, a) and is_above(links, a, earlier)
+    invariant is_above(links, goal, b) and is_above(links, b, later)
 
     proof {
       leave_chain(self, links, goal, a)
       leave_chain(self, links, goal, b)
-      if @heads[a] > 0 {
-        above_is_transitive(links, links[@heads[a]].parent, a, earlier)
-      }
-
-      if @heads[b] > 0 {
-        above_is_transitive(links, links[@heads[b]].parent, b, later)
-      }
     }
 
     if @heads[a] > @heads[b] { a = links[@heads[a]].parent } else { b = links[@heads[b]].parent }

@@ -20,12 +20,7 @@ pub fn CountedSet.new(limit: Size) -> CountedSet {
     and every number in 0..result.capacity() { not result.holds(number) }
 
   size = limit / 64 + 1
-  words = List.filled(size, u64(0))
-  prove every end in 0..=64 * size { members_below(words, end) == 0 } by {
-    counts_grow(words, 0, end)
-  }
-
-  CountedSet { words, sums: List.filled(size, u32(0)) }
+  CountedSet { words: List.filled(size, u64(0)), sums: List.filled(size, u32(0)) }
 }
 
 pub fn CountedSet.has(self, number: Size) -> Bool {
@@ -44,15 +39,11 @@ pub fn CountedSet.toggle(edit self, number: Size) {
   @words[index] ^= u64(1) << (number % 64)
   prove every other in 0..64 * @words.size {
     has_bit(@words, other) == (has_bit(old @words, other) != (other == number))
-  } by {
-    flip_changes_one_bit((old @words)[number / 64], number % 64, other % 64)
   }
 
   prove every limit in 0..=64 * @words.size {
     members_below(@words, limit)
       == members_below(old @words, limit) + if limit <= number { 0 } else { change }
-  } by {
-    flip_changes_counts(old @words, @words, number, limit)
   }
 
   while index < @sums.size {
@@ -116,13 +107,7 @@ pub fn CountedSet.first_from(self, from: Size) -> Size? {
     }
   }
 
-  proof {
-    counts_grow(@words, from, 64 * (from / 64 + 1))
-    if passed <= from / 64 { counts_grow(@words, 64 * (passed + 1), 64 * (from / 64 + 1)) }
-    counts_grow(@words, from, 64 * passed)
-    counts_grow(@words, 64 * passed, 64 * (passed + 1))
-  }
-
+  proof counts_grow(@words, from, 64 * passed)
   word = try @words.get(passed)
   proof word_from(@words, 64 * passed)
   passed * 64 + word.trailing_zeros()

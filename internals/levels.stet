@@ -19,6 +19,7 @@ pub type Level {
   pub readonly branches: Ranking,
 }
   claim @pieces.order.size == @distances.size == @branches.order.size
+  // Distances ascend within a piece, and ranks within a branch, so both can be searched by halves.
   claim every j in 0..@distances.size {
     every i in 0..j {
       if @pieces.groups[@pieces.order[i]] == @pieces.groups[@pieces.order[j]] {
@@ -89,15 +90,7 @@ pub fn Level.piece_within(self, at: Size, reach: Int) -> Span {
       == (@piece_of(other) == @piece_of(at) and @distance_of(other) <= reach)
   }
 
-  piece = @pieces.span(at)
-  prove every rank in piece.start..piece.end {
-    other = @pieces.order[rank]
-    @piece_of(other) == @piece_of(at)
-      and @distance_of(other) == @distances[rank]
-      and @pieces.ranks[other] == rank
-  }
-
-  narrow(piece, @distances, distance => distance <= reach)
+  narrow(@pieces.span(at), @distances, distance => distance <= reach)
 }
 
 // The part of `near` that's in the same branch as a position, as a span of the branches' ranks.
@@ -109,13 +102,7 @@ pub fn Level.branch_within(self, at: Size, near: Span) -> Span {
       == (@branches.groups[rank] == @branch_of(at) and rank < near.end)
   }
 
-  branch = @branches.span(@pieces.ranks[at])
-  prove every i in branch.start..branch.end {
-    @branches.groups[@branches.order[i]] == @branch_of(at)
-      and @branches.ranks[@branches.order[i]] == i
-  }
-
-  narrow(branch, @branches.order, rank => rank < near.end)
+  narrow(@branches.span(@pieces.ranks[at]), @branches.order, rank => rank < near.end)
 }
 
 // Narrows a span to the ranks whose keys are near, which have to come first. In a small piece
@@ -155,16 +142,7 @@ pub fn Index.new(take tree: Rooted) -> Index {
 
   var levels = List<Level>(), pieces = Pieces.whole(tree.links.size)
   while pieces.can_split() {
-    invariant pieces.fits(tree.links)
     invariant every level in levels { level.is_ranked(tree) and level.is_cut(tree) }
-    invariant every depth in 0..levels.size {
-      every a in 0..tree.links.size {
-        every b in 0..tree.links.size {
-          (levels[depth].piece_of(a) == levels[depth].piece_of(b))
-            == are_together(levels, depth, a, b)
-        }
-      }
-    }
 
     invariant every a in 0..tree.links.size {
       every b in 0..tree.links.size {

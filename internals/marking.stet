@@ -100,15 +100,7 @@ pub fn Marking.toggle(edit self, index: Index, at: Size) {
   claim @is_marked == (old @is_marked).with_item_at(at, not (old @is_marked)[at])
 
   @is_marked[at] = not @is_marked[at]
-  for depth, level in index.levels {
-    invariant @levels.size == index.levels.size
-    invariant every done in 0..depth { @levels[done].tracks(index.levels[done], @is_marked) }
-    invariant every left in depth..@levels.size {
-      @levels[left].tracks(index.levels[left], old @is_marked)
-    }
-
-    @levels[depth].toggle(level, at)
-  }
+  for depth, level in index.levels { @levels[depth].toggle(level, at) }
 }
 
 // Each level offers one mark, by way of its center. That way may be a detour, but then a later

@@ -1,6 +1,8 @@
 // Puts the items 0..n in one list, a group after another. An item's place in that list is
 // its *rank*.
 
+part proofs/ranking
+
 import ./shuffles { are_inverses, count_in_any_order, has_every_index, is_shuffle }
 
 pub type Ranking {
@@ -50,16 +52,8 @@ pub fn Ranking.new(items: [u32], take groups: List<u32>, group_count: Size) -> R
       starts[group] <= ranks[items[j]] < next_ranks[group] and order[ranks[items[j]]] == items[j]
     }
 
-    invariant every j in 0..done {
-      every i in 0..j {
-        if groups[items[i]] == groups[items[j]] { ranks[items[i]] < ranks[items[j]] }
-      }
-    }
-
     prove every g in 0..group_count {
       tally(items, groups, g, done + 1) <= tally(items, groups, g, items.size)
-    } by {
-      tally_grows(items, groups, g, done + 1, items.size)
     }
 
     rank = next_ranks[groups[item]]
@@ -88,9 +82,8 @@ fn find_starts(groups: [u32], group_count: Size) -> List<u32> {
   }
 
   var starts = List.filled(group_count + 1, u32(0))
-  for done, group in groups {
+  for group in groups {
     invariant starts[0] == 0
-    invariant every g in 0..group_count { starts[g + 1] == groups[..done].count(each => each == g) }
 
     starts[Int(group) + 1] += 1
   }
@@ -99,14 +92,7 @@ fn find_starts(groups: [u32], group_count: Size) -> List<u32> {
     invariant every g in 0..=group { starts[g] == groups.count(each => each < g) }
     invariant every g in group..group_count { starts[g + 1] == groups.count(each => each == g) }
 
-    proof one_more_group(groups, group)
     starts[group + 1] += starts[group]
-  }
-
-  prove every g in 0..group_count {
-    starts[g + 1] == starts[g] + groups.count(group => group == g)
-  } by {
-    one_more_group(groups, g)
   }
 
   starts
@@ -126,45 +112,4 @@ pub fn Ranking.span(self, item: Size) -> Span {
 
   group = Size(@groups[item])
   Span { start: @starts[group], end: @starts[group + 1] }
-}
-
-proof fn one_more_group(groups: [u32], g: Int) {
-  claim groups.count(group => group < g + 1)
-    == groups.count(group => group < g) + groups.count(group => group == g)
-}
-
-// How many of the first `end` items are in a group.
-spec fn tally(items: [u32], groups: [u32], group: Int, end: Int) -> Int {
-  decreases end
-  claim result >= 0
-
-  if not 0 < end <= items.size { return 0 }
-  tally(items, groups, group, end - 1) + Int(is_in(groups, items[end - 1], group))
-}
-
-spec fn is_in(groups: [u32], item: Int, group: Int) -> Bool {
-  0 <= item < groups.size and groups[item] == group
-}
-
-proof fn tally_grows(items: [u32], groups: [u32], group: Int, from: Int, to: Int) {
-  require 0 <= from <= to <= items.size
-  claim tally(items, groups, group, from) <= tally(items, groups, group, to)
-}
-
-proof fn tally_counts(items: [u32], groups: [u32], group: Int, end: Int) {
-  require 0 <= end <= items.size == groups.size
-  decreases end
-  claim tally(items, groups, group, end) == items[..end].count(item => is_in(groups, item, group))
-  claim groups[..end].count(each => each == group)
-    == range_list(0, end).count(item => is_in(groups, item, group))
-
-  if end > 0 { tally_counts(items, groups, group, end - 1) }
-}
-
-proof fn tally_is_group_size(items: [u32], groups: [u32], group: Int) {
-  require is_shuffle(items), groups.size == items.size
-  claim tally(items, groups, group, items.size) == groups.count(each => each == group)
-
-  tally_counts(items, groups, group, items.size)
-  count_in_any_order(items, item => is_in(groups, item, group))
 }

@@ -111,10 +111,6 @@ fn hang(node_count: Size, edges: [Edge]) -> Rooted fails TreeError {
       node < node_count and is_found[node] and positions[node] == i
     }
 
-    invariant every i in 1..links.size {
-      has_edge(edges, nodes[i], nodes[links[i].parent], links[i].length)
-    }
-
     invariant are_due(pending, nodes, is_found, edges)
     invariant nodes.size > 0 or pending.size == 1
 

@@ -29,11 +29,6 @@ pub proof fn count_in_any_order(items: [u32], passes: fn(Int) -> Bool) {
 
   has_every_index(items)
   count_some(items, items.size, passes)
-  count_same(
-    range_list(0, items.size),
-    index => is_among(items, items.size, index) and passes(index),
-    passes,
-  )
 }
 
 pub proof fn count_through(items: [u32], passes: fn(Int) -> Bool) {
@@ -43,16 +38,6 @@ pub proof fn count_through(items: [u32], passes: fn(Int) -> Bool) {
   claim indexes.count(i => 0 <= i < items.size and passes(items[i])) == indexes.count(passes)
 
   count_in_any_order(items, passes)
-  count_by_index(items, items.size, passes)
-}
-
-proof fn count_by_index(items: [u32], end: Int, passes: fn(Int) -> Bool) {
-  require 0 <= end <= items.size
-  decreases end
-  claim items[..end].count(item => passes(item))
-    == range_list(0, end).count(i => 0 <= i < items.size and passes(items[i]))
-
-  if end > 0 { count_by_index(items, end - 1, passes) }
 }
 
 spec fn is_among(items: [u32], end: Int, index: Int) -> Bool {

@@ -8,7 +8,7 @@ import ./ancestors {
 }
 import ./chains { Chains }
 import ./rooted { Edge, Length, Link, Rooted, has_edge }
-import ./walking { is_above, walk, walk_is_symmetric }
+import ./walking { is_above, walk }
 
 // The nodes are in ascending order, and keep the numbers that they have in the whole tree. Each
 // edge stands for a path there. It goes from its lower number to its higher, and the edges are
@@ -42,7 +42,6 @@ fn with_forks(links: [Link], chains: Chains, chosen: [u32]) -> List<u32> {
   ends = sort_unique(chosen)
   var kept = copy ends
   for i in 1..ends.size {
-    invariant kept.size <= ends.size + i - 1
     invariant every end in ends { is_among(kept, end) }
     invariant every done in 1..min(i, ends.size) {
       is_among(kept, rise(links, ends[done], ends[done - 1]))
@@ -55,7 +54,6 @@ fn with_forks(links: [Link], chains: Chains, chosen: [u32]) -> List<u32> {
   }
 
   sorted = sort_unique(kept)
-  prove has_forks(links, ends, sorted)
   prove every i in 1..sorted.size { is_among(sorted, rise(links, sorted[i], sorted[i - 1])) } by {
     forks_meet_at_a_fork(links, ends, sorted, sorted[i - 1], sorted[i])
   }
@@ -82,12 +80,6 @@ fn join_up(links: [Link], chains: Chains, kept: [u32]) -> List<Join> {
   var joins = List<Join>()
   for i in 1..kept.size {
     invariant joins.size == i - 1
-    invariant every done, join in joins {
-      join.later == kept[done + 1]
-        and join.earlier < join.later
-        and is_among(kept, join.earlier)
-        and every j in 0..=done { leads_to(links, join, kept[j]) }
-    }
 
     earlier = chains.meeting(links, kept[i - 1], kept[i])
     proof rise_is_above(links, kept[i], kept[i - 1])
@@ -95,10 +87,6 @@ fn join_up(links: [Link], chains: Chains, kept: [u32]) -> List<Join> {
       walk(links, target, kept[i]) == walk(links, earlier, kept[i]) + walk(links, target, earlier)
     } by {
       path_rises(links, kept[i], kept[i - 1], target)
-    }
-
-    prove chains.depths[kept[i]] - chains.depths[earlier] == walk(links, earlier, kept[i]) by {
-      path_rises(links, kept[i], kept[i - 1], 0)
     }
 
     joins.push(Join {
@@ -122,13 +110,10 @@ fn straighten(links: ProofOnly<List<Link>>, edit kept: List<u32>, edit joins: Li
   last =
     joins.find_last_where(join => join.earlier == first.earlier) else panic("the first matches")
   if last == 0 or joins[1..last].any(join => join.earlier == first.earlier) { return }
-  prove first.earlier == kept[0]
   prove every j in 1..=last {
     walk(links, kept[j], kept[0]) == first.length + walk(links, kept[j], kept[1])
   } by {
     first_join_is_shared(links, kept, joins, last, j)
-    walk_is_symmetric(links, kept[j], kept[0])
-    walk_is_symmetric(links, kept[j], kept[1])
   }
 
   joins[last].earlier = first.later
@@ -151,28 +136,10 @@ fn describe(tree: Rooted, kept: [u32], joins: [Join]) -> Skeleton {
     walk(tree.links, join.earlier, join.later)
       == join.length
       == walk(tree.links, join.later, join.earlier)
-  } by {
-    walk_is_symmetric(tree.links, join.earlier, join.later)
   }
 
   nodes = kept.map(at => Int(tree.nodes[at])).sorted()
-  prove every at in kept { nodes.has(tree.nodes[at]) }
-  prove every node in nodes {
-    any at in kept { tree.nodes[at] == node }
-  }
-
-  prove every edge in edges {
-    nodes.has(edge.from) and nodes.has(edge.to) and edge.length == tree.walk(edge.from, edge.to)
-  }
-
-  prove every i, join in joins {
-    has_edge([edges[i]], tree.nodes[join.earlier], tree.nodes[join.later], join.length)
-  }
-
   edges.sort_by(edge => (edge.from, edge.to))
-  prove every join in joins {
-    has_edge(edges, tree.nodes[join.earlier], tree.nodes[join.later], join.length)
-  }
 
   prove every i in 0..kept.size {
     every j in 0..kept.size {

@@ -6,7 +6,7 @@
 part proofs/splitting
 
 import ./rooted { Length, Link }
-import ./walking { is_above, is_hung, parent_is_above, step_up, triangle, walk, walk_is_symmetric }
+import ./walking { is_above, is_hung, parent_is_above, step_up, triangle, walk }
 
 // A division of the tree into connected pieces, which are numbered from 0.
 pub type Pieces {
@@ -96,6 +96,8 @@ fn Pieces.weigh(self, links: [Link]) -> List<u32> {
   }
 
   for at in reverse 0..links.size {
+    // Children come later than their parents, so a weight is complete by the time that it's passed
+    // up.
     invariant every done in at..links.size { weights[done] == @weight(links, done) }
     invariant every upper in 0..at { weights[upper] == @gathered(links, upper, at, links.size) }
 
@@ -120,13 +122,7 @@ fn Pieces.find_centers(self, links: [Link]) -> List<u32> {
 
   var centers = copy @tops
   for at, piece in @labels {
-    invariant @are_inside(centers)
     invariant every center in centers { 2 * weights[center] > @size_around(center) }
-    invariant every done in 0..at {
-      done <= centers[@labels[done]] or 2 * weights[done] <= @size_around(done)
-    }
-
-    invariant every each, center in centers { center < at or center == @tops[each] }
 
     if weights[at] > weights[@tops[piece]] / 2 { centers[piece] = u32(at) }
   }
@@ -151,16 +147,9 @@ fn Pieces.measure_from(self, centers: [u32], links: [Link]) -> List<Length> {
   // First climb from each center to the top of its piece.
   for at in reverse 0..links.size {
     invariant every center in centers { is_measured[center] }
-    invariant every done in at..links.size {
-      if is_measured[done] and @joins(links, done) { is_measured[links[done].parent] }
-    }
 
     invariant every each in 0..links.size {
       if is_measured[each] { is_above(links, each, centers[@labels[each]]) }
-    }
-
-    invariant every each in 0..links.size {
-      if is_measured[each] { distances[each] == walk(links, each, centers[@labels[each]]) }
     }
 
     if is_measured[at] and @is_joined(links, at) {
@@ -182,7 +171,6 @@ fn Pieces.measure_from(self, centers: [u32], links: [Link]) -> List<Length> {
     if not is_measured[at] {
       proof top_is_above(self, links, centers[@labels[at]])
       proof climb_is_measured(self, links, is_measured, centers[@labels[at]], at)
-      proof step_up(links, at, centers[@labels[at]])
       distances[at] = distances[link.parent] + link.length
     }
   }
@@ -196,18 +184,6 @@ fn Pieces.cut_around(self, centers: [u32], links: [Link]) -> Pieces {
 
   var labels = List<u32>(), tops = List<u32>()
   for at, link in links {
-    invariant labels.size == at
-    invariant every done, piece in labels { piece < tops.size and tops[piece] <= done }
-    invariant every piece, top in tops { top < at and labels[top] == piece }
-    invariant every done in 0..at {
-      middle = centers[@labels[done]]
-      if @joins(links, done) and done != middle and links[done].parent != middle {
-        labels[done] == labels[links[done].parent]
-      } else {
-        tops[labels[done]] == done
-      }
-    }
-
     center = centers[@labels[at]]
     if @is_joined(links, at) and at != center and link.parent != center {
       labels.push(labels[link.parent])

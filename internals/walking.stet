@@ -52,7 +52,6 @@ pub proof fn step_up(links: [Link], at: Int, target: Int) {
     == walk(links, at, target)
       + if is_above(links, at, target) { link.length } else { -link.length }
 
-  walk_is_symmetric(links, link.parent, target)
   if target > at { step_up(links, at, links[target].parent) }
 }
 
@@ -62,16 +61,12 @@ pub proof fn triangle(links: [Link], a: Int, via: Int, b: Int) {
   decreases a + via + b
   claim walk(links, a, b) <= walk(links, a, via) + walk(links, b, via)
 
-  if a == via or b == via or a == b {
-    walk_is_symmetric(links, a, b)
-  } else if via > max(a, b) {
+  if a == via or b == via or a == b { return }
+  if via > max(a, b) {
     triangle(links, a, links[via].parent, b)
   } else if a > b {
     triangle(links, links[a].parent, via, b)
-    walk_is_symmetric(links, links[a].parent, via)
-    walk_is_symmetric(links, links[a].parent, b)
   } else {
     triangle(links, a, via, links[b].parent)
-    walk_is_symmetric(links, links[b].parent, via)
   }
 }

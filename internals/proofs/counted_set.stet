@@ -20,26 +20,6 @@ proof fn low_bits_are_counted(words: [u64], index: Int, bit: Int) {
   }
 }
 
-proof fn flip_changes_one_bit(word: u64, flipped: Int, bit: Int) {
-  require 0 <= flipped < 64, 0 <= bit < 64
-  claim (((word ^ (u64(1) << flipped)) >> bit) & 1 == 1)
-    == (((word >> bit) & 1 == 1) != (bit == flipped)) by bits
-}
-
-proof fn flip_changes_counts(before: [u64], after: [u64], number: Int, limit: Int) {
-  require 0 <= number,
-    every other in 0..limit {
-      has_bit(after, other) == (has_bit(before, other) != (other == number))
-    }
-
-  decreases limit
-  claim members_below(after, limit)
-    == members_below(before, limit)
-      + if limit <= number { 0 } else if has_bit(before, number) { -1 } else { 1 }
-
-  if limit > 0 { flip_changes_counts(before, after, number, limit - 1) }
-}
-
 // Going from one sum to the next passes over none that covers the word.
 proof fn next_sum(word: Size, index: Size, other: Size) {
   require span_start(index) <= word <= index
@@ -54,15 +34,6 @@ proof fn aligned_span(passed: Size, power: Int) {
   claim passed & ((1 << power) - 1) == 0 by bits
 }
 
-proof fn lowest_bit(word: u64, from: Int, bit: Int) {
-  require 0 <= from < 64, from <= bit < 64
-
-  spec first = from + (word >> from).trailing_zeros()
-  claim if bit < first { (word >> bit) & 1 != 1 } by bits
-  claim if word >> from != 0 { first < 64 and (word >> first) & 1 == 1 } by bits
-  claim if word >> from == 0 { first >= 64 } by bits
-}
-
 proof fn word_from(words: [u64], from: Int) {
   require 0 <= from < 64 * words.size
 
@@ -71,11 +42,6 @@ proof fn word_from(words: [u64], from: Int) {
   spec first = if rest == 0 { end } else { from + rest.trailing_zeros() }
   claim rest == 0 or (first < end and has_bit(words, first))
   claim every number in from..first { not has_bit(words, number) }
-
-  lowest_bit(words[from / 64], from % 64, from % 64)
-  prove every number in from..first { not has_bit(words, number) } by {
-    lowest_bit(words[from / 64], from % 64, number % 64)
-  }
 }
 
 proof fn counts_grow(words: [u64], from: Int, to: Int) {

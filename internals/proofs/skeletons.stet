@@ -38,7 +38,6 @@ proof fn ends_meet_at_a_fork(links: [Link], ends: [u32], kept: [u32], i: Int, j:
       rise_through(links, ends[j - 1], fork, ends[i])
       ends_meet_at_a_fork(links, ends, kept, i, j - 1)
     } else {
-      rise_is_above(links, ends[j], ends[i])
       rise_through(links, ends[j], rise(links, ends[j], ends[i]), ends[j - 1])
     }
   }
@@ -57,13 +56,9 @@ proof fn forks_meet_at_a_fork(links: [Link], ends: [u32], kept: [u32], a: Int, b
     if b <= ends[i] { between_is_below(links, a, b, ends[i]) }
     fork = rise(links, b, ends[i])
     rise_is_above(links, b, ends[i])
-    if fork >= a {
-      between_is_below(links, a, fork, ends[i])
-      above_is_transitive(links, a, fork, b)
-    }
+    if fork >= a { above_is_transitive(links, a, fork, b) }
 
     rise_through(links, b, fork, a)
-    rise_is_above(links, b, a)
     rise_through(links, b, rise(links, b, a), ends[i])
     rise_through(links, ends[j], b, ends[i])
     ends_meet_at_a_fork(links, ends, kept, i, j)
@@ -165,11 +160,8 @@ proof fn joins_make_a_route(
 
   if i != j and kept.find(joins[max(i, j) - 1].earlier) is some(earlier) {
     join = joins[max(i, j) - 1]
-    prove earlier < max(i, j) and leads_to(tree.links, join, kept[min(i, j)])
     if i > j {
       joins_make_a_route(tree, kept, joins, edges, earlier, j)
-      walk_is_symmetric(tree.links, kept[i], kept[j])
-      walk_is_symmetric(tree.links, kept[earlier], kept[j])
     } else {
       joins_make_a_route(tree, kept, joins, edges, i, earlier)
       route_extends(

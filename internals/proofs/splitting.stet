@@ -193,8 +193,6 @@ proof fn center_separates(
 
   (earlier, later) = (min(a, b), max(a, b))
   parent = links[later].parent
-  prove pieces.joins(links, later)
-  walk_is_symmetric(links, a, b)
   step_up(links, later, center)
   if later != center and parent != center {
     center_separates(pieces, links, centers, branches, earlier, parent)
@@ -239,25 +237,9 @@ proof fn branch_is_half(pieces: Pieces, links: [Link], centers: [u32], branches:
   branch_is_outweighed(pieces, links, centers, branches, branches.top_of(at), links.size)
 }
 
-proof fn two_members(pieces: Pieces, a: Int, b: Int, end: Int) {
-  require 0 <= a < b < end <= pieces.labels.size, pieces.labels[a] == pieces.labels[b]
-  decreases end
-  claim pieces.members(pieces.labels[a], end) > 1
-
-  if end > b + 1 { two_members(pieces, a, b, end - 1) }
-}
-
 proof fn some_piece_is_shared(pieces: Pieces) {
   require pieces.tops.size < pieces.labels.size
   claim any at in 0..pieces.labels.size { pieces.size_around(at) > 1 }
-
-  prove every b in 0..pieces.labels.size {
-    every a in 0..b {
-      pieces.labels[a] != pieces.labels[b] or pieces.size_around(a) > 1
-    }
-  } by {
-    if pieces.labels[a] == pieces.labels[b] { two_members(pieces, a, b, pieces.labels.size) }
-  }
 
   if pieces.labels.all_distinct(piece => piece) {
     pigeonhole_in_range(pieces.labels, piece => piece, 0, pieces.tops.size)
