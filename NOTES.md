@@ -14,3 +14,8 @@ SPEC.md is silent on these, so they were decided here.
 4. A nearest-mark query consults only logarithmically many split points, whatever the tree's shape.
 5. A skeleton is a tree that has every chosen node, and the distance between any two of them is exactly what it is in the whole tree.
 6. Every tree is accepted, and whatever isn't a tree is refused with a reason, and never given answers.
+
+## Other rules
+- A tree may have no nodes. It then has only the empty skeleton.
+- If the edges have several faults, `Tree.new` reports one of them. For a cycle, it names some edge on that cycle, which needn't be the last one given.
+- A skeleton's edge goes from its lower number to its higher. A skeleton doesn't depend on the order of the chosen nodes, or on any repeats among them.

@@ -47,5 +47,23 @@ The times are for the slowest of the four shapes in test/large.stet, on one core
 
 Lengths are whole numbers, 0 or more. `Tree.new` fails with a `TreeError` if the edges don't make one tree, a length is negative, a path is too long for an Int, or there are more than 2^30 nodes. The other calls fail with `NoSuchNode` if they're given a number that isn't a node.
 
-## What's proved, and what's tested
-Nothing is proved yet. The tests compare every call with a full walk, on trees of seven shapes, and test/large.stet checks some answers on trees of a million nodes.
+## What's proved
+These hold for every tree that `Tree.new` accepts, after any sequence of marks and unmarks. A "walk" goes from one node to another an edge at a time, along edges that you gave. The claims are in centroid.stet.
+- `distance` is the length of the walk.
+- `nearest` returns a marked node and its distance by the walk. No mark is nearer, and none that's as near has a lower number. It returns none only if nothing is marked.
+- `count_within` is exactly the number of marked nodes that the walk puts within the radius.
+- New `Marks` are empty. `mark` and `unmark` change that one node's mark and no other, and say whether it changed.
+- A tree of n nodes has at most log2(n) levels, whatever its shape, and `nearest` takes at most one step for each, plus one. That rests on Stet's model of a step, which is roughly one pass of a loop.
+- A skeleton is a tree that has every chosen node, and at most twice as many nodes as were chosen. The distance between any two of its nodes is exactly what it is in the whole tree.
+- Each of these calls fails exactly when it's given a number that isn't a node.
+
+## What's only tested
+- That `Tree.new` accepts every tree and refuses everything else, for the right reason. It's tried on every graph of up to four nodes and four edges.
+- That a skeleton has no node that it could do without, and that its edges are sorted.
+- That no call panics, and that all of them end. The proofs are about calls that return. Indexes and sums that aren't proved safe are checked at run time, and the tests use paths as long as the largest Int.
+- The costs in the table are by design and by measurement, apart from that of `nearest`.
+
+The tests also compare every call with a separate full walk, on trees of seven shapes, and test/large.stet checks some answers on trees of a million nodes.
+
+## How it works
+The code is in internals/. rooted.stet checks the edges, splitting.stet cuts each piece at its centroid, levels.stet ranks the nodes by their distance from each centroid, and marking.stet keeps the marks in those orders. skeletons.stet and chains.stet extract skeletons. walking.stet, ancestors.stet, shuffles.stet and internals/proofs/ are only for the proofs.

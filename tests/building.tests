@@ -1,4 +1,4 @@
-import centroid { Edge, Tree }
+import centroid { Edge, NoSuchNode, Tree, TreeError }
 import ./trees { edge }
 
 test "a tree may have one node, or none" {
@@ -71,4 +71,10 @@ fn check_verdict(node_count: Size, edges: [Edge]) {
   }
 
   expect is_connected and edges.size == node_count - 1
+}
+
+test "a failure says what was wrong" {
+  expect "{TreeError.cycle(3)}" == "edge 3 is part of a cycle"
+  expect "{TreeError.unknown_node(0)}" == "edge 0 ends at a node that isn't in the tree"
+  expect "{NoSuchNode { node: -1 }}" == "the tree has no node -1"
 }
