@@ -41,19 +41,19 @@ demo/main.stet is a whole program. Build it with `stet build demo/main.stet -o t
 | `marks.mark(node)`, `marks.unmark(node)` | Return whether that changed anything. | log² n | 5 µs |
 | `marks.has(node)` | Whether a node is marked. | 1 | |
 | `marks.nearest(from)` | The nearest mark and its distance, or none if nothing is marked. A tie goes to the lowest number. | log n | 2 µs |
-| `marks.count_within(from, radius)` | How many marks are at most `radius` away, including the node's own. A negative radius has none. | log² n | 23 µs |
+| `marks.count_within(from, radius)` | How many marks are at most `radius` away, including the node's own. A negative radius has none. | log² n | 25 µs |
 
-The times are for the slowest of the four shapes in test/large.stet, on one core. That program peaks at 800 MB, on a line of a million nodes, since the index takes about 32 bytes for each node on each level.
+The times are for the slowest of the four shapes in test/large.stet, on one core. That program peaks at about 850 MB, on a line of a million nodes, since the index takes about 32 bytes for each node on each level.
 
 Lengths are whole numbers, 0 or more. `Tree.new` fails with a `TreeError` if the edges don't make one tree, a length is negative, a path is too long for an Int, or there are more than 2^30 nodes. The other calls fail with `NoSuchNode` if they're given a number that isn't a node.
 
 ## What's proved
-These hold for every tree that `Tree.new` accepts, after any sequence of marks and unmarks. A "walk" goes from one node to another an edge at a time, along edges that you gave. The claims are in centroid.stet.
+These hold for every tree that `Tree.new` accepts, after any sequence of marks and unmarks. A "walk" goes from one node to another an edge at a time, along edges that you gave. The claims are in centroid.stet, apart from the count of split points, which is in internals/marking.stet.
 - `distance` is the length of the walk.
 - `nearest` returns a marked node and its distance by the walk. No mark is nearer, and none that's as near has a lower number. It returns none only if nothing is marked.
 - `count_within` is exactly the number of marked nodes that the walk puts within the radius.
 - New `Marks` are empty. `mark` and `unmark` change that one node's mark and no other, and say whether it changed.
-- A tree of n nodes has at most log2(n) levels, whatever its shape, and `nearest` takes at most one step for each, plus one. That rests on Stet's model of a step, which is roughly one pass of a loop.
+- A tree of n nodes has at most log2(n) levels, whatever its shape, and `nearest` consults at most one split point for each level.
 - A skeleton is a tree that has every chosen node, and at most twice as many nodes as were chosen. The distance between any two of its nodes is exactly what it is in the whole tree.
 - Each of these calls fails exactly when it's given a number that isn't a node.
 
@@ -61,7 +61,7 @@ These hold for every tree that `Tree.new` accepts, after any sequence of marks a
 - That `Tree.new` accepts every tree and refuses everything else, for the right reason. It's tried on every graph of up to four nodes and four edges.
 - That a skeleton has no node that it could do without, and that its edges are sorted.
 - That no call panics, and that all of them end. The proofs are about calls that return. Indexes and sums that aren't proved safe are checked at run time, and the tests use paths as long as the largest Int.
-- The costs in the table are by design and by measurement, apart from that of `nearest`.
+- The costs in the table, which are by design and by measurement.
 
 The tests also compare every call with a separate full walk, on trees of seven shapes, and test/large.stet checks some answers on trees of a million nodes.
 

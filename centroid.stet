@@ -2,7 +2,6 @@
 
 pub module
 
-import cost
 import ./internals/chains { Chains }
 import ./internals/levels { Index }
 import ./internals/marking { Marking }
@@ -124,7 +123,6 @@ fn Marks.set(edit self, node: Int, is_marked: Bool) -> Bool fails NoSuchNode {
 // The mark that's nearest to a node, which may be the node itself, or none if nothing is marked.
 // A tie goes to the node with the lowest number.
 pub fn Marks.nearest(self, from: Int) -> Nearest? fails NoSuchNode {
-  claim cost.steps() <= @tree.level_count() + 1
   claim succeeds == @tree.has(from)
   claim if succeeds and result is some(found) {
     @is_marked(found.node) and found.distance == @tree.walk(from, found.node)

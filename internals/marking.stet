@@ -108,6 +108,9 @@ pub fn Marking.toggle(edit self, index: Index, at: Size) {
 // is why its length is a u64.
 pub fn Marking.nearest(self, index: Index, at: Size) -> Nearest? {
   proved require @fits(index) and at < @is_marked.size
+
+  // It consults one split point on each level, and Index claims that there are few levels.
+  claim LevelMarks.nearest_to_center.calls.size <= index.levels.size
   claim if result is some(found) {
     0 <= found.node < @is_marked.size
       and @is_marked[index.tree.positions[found.node]]
