@@ -89,7 +89,6 @@ fn find_starts(groups: [u32], group_count: Size) -> List<u32> {
   }
 
   for group in 0..group_count {
-    invariant every g in 0..=group { starts[g] == groups.count(each => each < g) }
     invariant every g in group..group_count { starts[g + 1] == groups.count(each => each == g) }
 
     starts[group + 1] += starts[group]

@@ -136,13 +136,7 @@ fn Pieces.measure_from(self, centers: [u32], links: [Link]) -> List<Length> {
   claim every at in 0..links.size { result[at] == walk(links, at, centers[@labels[at]]) }
 
   var distances = List<Length>.filled(links.size, 0), is_measured = List.filled(links.size, false)
-  for piece, center in centers {
-    invariant every at in 0..links.size {
-      is_measured[at] == (@labels[at] < piece and centers[@labels[at]] == at)
-    }
-
-    is_measured[center] = true
-  }
+  for center in centers { is_measured[center] = true }
 
   // First climb from each center to the top of its piece.
   for at in reverse 0..links.size {
