@@ -39,6 +39,7 @@ pub fn Tree.node_count(self) -> Size { @index.tree.nodes.size }
 
 // How many split points a query consults. It's at most log2 of the number of nodes.
 pub fn Tree.level_count(self) -> Size {
+  claim result == @index.levels.size
   claim result == 0 or 1 << result <= @node_count()
 
   @index.levels.size
