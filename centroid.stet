@@ -2,24 +2,19 @@
 
 pub module
 
-import ./internals/chains { Chains }
-import ./internals/levels { Index }
-import ./internals/marking { Marking }
-import ./internals/rooted { Rooted }
-import ./internals/shuffles { count_through }
-import ./internals/skeletons { keeps_distances }
+import ./tests/plain/chains { Chains }
+import ./tests/plain/levels { Index }
+import ./tests/plain/marking { Marking }
+import ./tests/plain/rooted { Rooted }
+import ./tests/plain/shuffles { count_through }
+import ./tests/plain/skeletons { keeps_distances }
+import ./internals/values
 
-pub type Edge = rooted.Edge
-pub type Nearest = marking.Nearest
-pub type Skeleton = skeletons.Skeleton
-pub type TreeError = rooted.TreeError
-
-// A call was given a number that isn't one of the tree's nodes.
-pub data NoSuchNode { node: Int }
-
-NoSuchNode is Shown {
-  fn text(self) -> Text { "the tree has no node {@node}" }
-}
+pub type Edge = values.Edge
+pub type Nearest = values.Nearest
+pub type NoSuchNode = values.NoSuchNode
+pub type Skeleton = values.Skeleton
+pub type TreeError = values.TreeError
 
 // A tree that never changes. Its copies share their memory, so they cost nothing.
 pub type Tree { index: Frozen<Index>, chains: Frozen<Chains> }

@@ -7,9 +7,8 @@ import ./levels { Index, Level, are_together }
 import ./ranking { Ranking, Span }
 import ./rooted { Length }
 import ./shuffles { count_through }
+import /internals/values { Nearest }
 import ./walking { walk }
-
-pub data Nearest { node: Int, distance: Int }
 
 // The marks, as one level sees them.
 type LevelMarks {

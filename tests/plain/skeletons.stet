@@ -7,13 +7,9 @@ import ./ancestors {
   rise_through,
 }
 import ./chains { Chains }
-import ./rooted { Edge, Length, Link, Rooted, has_edge }
+import ./rooted { Length, Link, Rooted, has_edge }
+import /internals/values { Edge, Skeleton }
 import ./walking { is_above, walk }
-
-// The nodes are in ascending order, and keep the numbers that they have in the whole tree. Each
-// edge stands for a path there. It goes from its lower number to its higher, and the edges are
-// sorted.
-pub data Skeleton { nodes: List<Int>, edges: List<Edge> }
 
 // An edge of a skeleton, from a position to an earlier one.
 data Join { later: u32, earlier: u32, length: Length }

@@ -6,37 +6,10 @@
 import graph { Network }
 import ./ancestors { is_depth_first }
 import ./shuffles { are_inverses }
+import /internals/values { Edge, TreeError, max_size }
 import ./walking { walk }
 
-// The most nodes, and the most edges, that the graph package can hold.
-const max_size = 1 << 30
-
 pub type Length = Int where it >= 0
-
-// Joins two nodes, in both directions.
-pub data Edge { from: Int, to: Int, length: Int }
-
-// Why some edges were refused. `edge` is an index into the list of edges.
-pub type TreeError =
-  | bad_size
-  | unknown_node(edge: Int)
-  | negative_length(edge: Int)
-  | cycle(edge: Int)
-  | disconnected
-  | path_too_long
-
-pub TreeError is Shown {
-  fn text(self) -> Text {
-    match self {
-      :bad_size => "the numbers of nodes and edges have to be from 0 to {max_size}"
-      :unknown_node(edge) => "edge {edge} ends at a node that isn't in the tree"
-      :negative_length(edge) => "edge {edge} has a negative length"
-      :cycle(edge) => "edge {edge} is part of a cycle"
-      :disconnected => "the edges don't connect all of the nodes"
-      :path_too_long => "a path is longer than {Int.max_value()}"
-    }
-  }
-}
 
 // The edge from a position up to its parent. The root's leads to itself, and has no length.
 pub data Link { parent: u32, length: Length }
