@@ -1,0 +1,107 @@
+// Checks that some edges make a tree, and hangs that tree from node 0.
+//
+// The other modules know a node by its *position* in a depth-first walk from there. A parent comes
+// before its children, and the positions at or below any one are consecutive.
+
+import parallel
+import ./faults
+import ./tour
+import ./values { Edge, TreeError }
+
+pub type Rooted {
+  // These three are indexed by position. The root is its own parent, and a depth is the distance
+  // from the root.
+  pub readonly nodes: List<u32>,
+  pub readonly parents: List<u32>,
+  pub readonly depths: List<Int>,
+  // This is indexed by node.
+  pub readonly positions: List<u32>,
+  // The lengths of the longest edge, and of the longest path from the root.
+  pub readonly longest_edge: Int,
+  pub readonly height: Int,
+}
+
+// Returns the tree, and for each position, how many nodes are at or below it.
+pub fn hang(node_count: Int, edges: [Edge]) -> (Rooted, List<u32>) fails TreeError {
+  faults.check_each(node_count, edges)
+  steps = if node_count <= 1 and edges.is_empty() {
+    List<u32>()
+  } else {
+    tour.find(node_count, edges) else fail faults.explain(node_count, edges)
+  }
+
+  Nesting { parents, weights, ways_in } = Nesting.new(node_count, steps)
+  var nodes = ways_in, depths = List.filled(node_count, 0)
+  read_edges(edges, edit nodes, edit depths)
+
+  var positions = List.filled(node_count, u32(0)), longest_edge = 0, height = 0
+  for at in 1..node_count {
+    if nodes.get(at + 32) is some(later) { positions.prefetch(later) }
+    positions[nodes[at]] = u32(at)
+    longest_edge = max(longest_edge, depths[at])
+    depths[at] = depths[at].checked_add(depths[parents[at]]) else fail :path_too_long
+    height = max(height, depths[at])
+  }
+
+  if height > Int.max_value() / 2 and not paths_fit(parents, depths) { fail :path_too_long }
+  (Rooted { nodes, parents, depths, positions, longest_edge, height }, weights)
+}
+
+// For each position, its parent, the number of nodes at or below it, and the step down to it.
+data Nesting { parents: List<u32>, weights: List<u32>, ways_in: List<u32> }
+
+fn Nesting.new(node_count: Size, steps: [u32]) -> Nesting {
+  // Whether a step goes down can't be predicted, so each is recorded as if it did, and one that
+  // goes up is overwritten. That takes one spare item.
+  var parents = List.filled(node_count + 1, u32(0)), weights = List.filled(node_count, u32(1))
+  var ways_in = List.filled(node_count + 1, u32.max_value())
+  var at: u32 = 0, count: u32 = 1
+  for step in steps {
+    is_down = step != ways_in[at] ^ 1
+    parent = parents[at]
+    weights[at] = count - at
+    (parents[count], ways_in[count]) = (at, step)
+    at = if is_down { count } else { parent }
+    count += u32(is_down)
+  }
+
+  if node_count > 0 { weights[0] = count }
+  parents.truncate(node_count)
+  ways_in.truncate(node_count)
+  Nesting { parents, weights, ways_in }
+}
+
+// Replaces each position's step with the node that it leads to, and notes the step's length.
+fn read_edges(edges: [Edge], edit steps: [u32], edit lengths: [Int]) {
+  size = 1 << 14
+  parallel.each_index(steps.size.ceil_div(size), number => {
+    edit part = steps.chunk_up_to(number, size)
+    edit part_lengths = lengths.chunk_up_to(number, size)
+    for i in 0..part.size {
+      if part.get(i + 32) is some(later) { edges.prefetch(later / 2) }
+      if number == 0 and i == 0 {
+        part[0] = 0
+        continue
+      }
+
+      edge = edges[part[i] / 2]
+      (from, to) = (edge.from, edge.to)
+      part[i] = u32(if part[i] % 2 == 0 { to } else { from })
+      part_lengths[i] = edge.length
+    }
+  })
+}
+
+// Whether the length of every path fits in an Int.
+fn paths_fit(parents: [u32], depths: [Int]) -> Bool {
+  // The greatest depth at or below each position, through the children that have been seen so far.
+  var deepest = copy depths
+  for at in reverse 1..parents.size {
+    parent = parents[at]
+    top = depths[parent]
+    if (deepest[at] - top).checked_add(deepest[parent] - top) is none { return false }
+    deepest[parent] = max(deepest[parent], deepest[at])
+  }
+
+  true
+}
