@@ -2,12 +2,13 @@
 
 pub module
 
-import ./tests/plain/chains { Chains }
 import ./tests/plain/levels { Index }
 import ./tests/plain/marking { Marking }
-import ./tests/plain/rooted { Rooted }
+import ./tests/plain/rooted as plain_rooted
+import ./internals/rooted { Rooted }
+import ./internals/skeletons
 import ./tests/plain/shuffles { count_through }
-import ./tests/plain/skeletons { keeps_distances }
+import ./internals/walking
 import ./internals/values
 
 pub type Edge = values.Edge
@@ -17,8 +18,8 @@ pub type Skeleton = values.Skeleton
 pub type TreeError = values.TreeError
 
 // A tree that never changes. Its copies share their memory, so they cost nothing.
-pub type Tree { index: Frozen<Index>, chains: Frozen<Chains> }
-  claim @chains.fits(@index.tree.links)
+pub type Tree { index: Frozen<Index>, rooted: Frozen<Rooted> }
+  tested claim walking.is_sound(@rooted) and @index.tree.nodes.size == @rooted.nodes.size
 
 // Indexes the tree that the edges make, whose nodes are numbered from 0 to node_count - 1.
 pub fn Tree.new(node_count: Int, edges: [Edge]) -> Tree fails TreeError {
@@ -26,8 +27,9 @@ pub fn Tree.new(node_count: Int, edges: [Edge]) -> Tree fails TreeError {
     result.node_count() == node_count and result.index.tree.is_made_of(edges)
   }
 
-  tree = Rooted.new(node_count, edges)
-  Tree { chains: Frozen.of(Chains.new(tree.links)), index: Frozen.of(Index.new(tree)) }
+  (tree, _) = rooted.hang(node_count, edges)
+  index = Index.new(plain_rooted.Rooted.new(node_count, edges))
+  Tree { rooted: Frozen.of(tree), index: Frozen.of(index) }
 }
 
 pub fn Tree.node_count(self) -> Size { @index.tree.nodes.size }
@@ -51,16 +53,16 @@ pub fn Tree.distance(self, from: Int, to: Int) -> Int fails NoSuchNode {
 // The smallest tree that connects the chosen nodes and keeps their distances. It has those nodes,
 // and the ones where the paths between them fork. Their order and any repeats don't matter.
 pub fn Tree.skeleton(self, chosen: [Int]) -> Skeleton fails NoSuchNode {
-  claim succeeds == every node in chosen { @has(node) }
-  claim if succeeds {
+  tested claim succeeds == every node in chosen { @has(node) }
+  tested claim if succeeds {
     every node in chosen { result.nodes.has(node) }
   }
 
-  claim if succeeds {
-    keeps_distances(result, @index.tree) and result.nodes.size <= 2 * chosen.size
+  tested claim if succeeds {
+    walking.keeps_distances(result, @rooted) and result.nodes.size <= 2 * chosen.size
   }
 
-  skeletons.extract(@index.tree, @chains, chosen.map(node => u32(@position(node))))
+  skeletons.extract(@rooted, chosen)
 }
 
 fn Tree.position(self, node: Int) -> Size fails NoSuchNode {

@@ -5,20 +5,31 @@
 
 import parallel
 import ./faults
+import ./minima { Minima }
 import ./tour
-import ./values { Edge, TreeError }
+import ./values { Edge, NoSuchNode, TreeError }
 
 pub type Rooted {
   // These three are indexed by position. The root is its own parent, and a depth is the distance
   // from the root.
   pub readonly nodes: List<u32>,
-  pub readonly parents: List<u32>,
+  pub readonly parents: Minima,
   pub readonly depths: List<Int>,
   // This is indexed by node.
   pub readonly positions: List<u32>,
   // The lengths of the longest edge, and of the longest path from the root.
   pub readonly longest_edge: Int,
   pub readonly height: Int,
+}
+
+pub fn Rooted.position(self, node: Int) -> Size fails NoSuchNode {
+  @positions.get(node) else fail NoSuchNode { node }
+}
+
+// The lowest common ancestor of two positions. Every position after the earlier one, up to the
+// later, hangs from there or from something below it.
+pub inline fn Rooted.meeting(self, earlier: u32, later: u32) -> u32 {
+  min(earlier, @parents.least(earlier + 1, later + 1))
 }
 
 // Returns the tree, and for each position, how many nodes are at or below it.
@@ -44,7 +55,7 @@ pub fn hang(node_count: Int, edges: [Edge]) -> (Rooted, List<u32>) fails TreeErr
   }
 
   if height > Int.max_value() / 2 and not paths_fit(parents, depths) { fail :path_too_long }
-  (Rooted { nodes, parents, depths, positions, longest_edge, height }, weights)
+  (Rooted { nodes, parents: Minima.new(parents), depths, positions, longest_edge, height }, weights)
 }
 
 // For each position, its parent, the number of nodes at or below it, and the step down to it.

@@ -6,7 +6,7 @@ fn check_hung(sample: Sample) {
   model = plain.Rooted.new(sample.node_count, sample.edges)
   var counted = List.filled(sample.node_count, u32(1))
   for at in reverse 1..sample.node_count {
-    parent = tree.parents[at]
+    parent = tree.parents.items[at]
     link = model.links[model.positions[tree.nodes[at]]]
     expect tree.positions[tree.nodes[at]] == at and tree.nodes[parent] == model.nodes[link.parent]
     expect tree.depths[at] == tree.depths[parent] + link.length
