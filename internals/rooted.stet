@@ -32,6 +32,12 @@ pub inline fn Rooted.meeting(self, earlier: u32, later: u32) -> u32 {
   min(earlier, @parents.least(earlier + 1, later + 1))
 }
 
+// The distance between two positions.
+pub inline fn Rooted.distance(self, a: u32, b: u32) -> Int {
+  turn = @depths[@meeting(min(a, b), max(a, b))]
+  (@depths[a] - turn) + (@depths[b] - turn)
+}
+
 // Returns the tree, and for each position, how many nodes are at or below it.
 pub fn hang(node_count: Int, edges: [Edge]) -> (Rooted, List<u32>) fails TreeError {
   faults.check_each(node_count, edges)
