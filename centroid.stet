@@ -2,14 +2,14 @@
 
 pub module
 
-import ./tests/plain/levels { Index }
-import ./tests/plain/marking { Marking }
-import ./tests/plain/rooted as plain_rooted
+import ./internals/addresses
+import ./internals/index { Index }
+import ./internals/keys
+import ./internals/marking { Marking }
 import ./internals/rooted { Rooted }
 import ./internals/skeletons
-import ./tests/plain/shuffles { count_through }
-import ./internals/walking
 import ./internals/values
+import ./internals/walking
 
 pub type Edge = values.Edge
 pub type Nearest = values.Nearest
@@ -17,37 +17,56 @@ pub type NoSuchNode = values.NoSuchNode
 pub type Skeleton = values.Skeleton
 pub type TreeError = values.TreeError
 
+// Most trees' lengths fit in narrow numbers, which are faster and take half of the memory.
+type AnyIndex = narrow(Frozen<Index<u32>>) | wide(Frozen<Index<Int>>)
+type AnyMarking = narrow(Marking<u32, Int>) | wide(Marking<Int, i128>)
+
+fn AnyIndex.new(tree: Rooted, take weights: List<u32>) -> AnyIndex {
+  // Large cells keep a large tree's upper levels in the cache. Small ones have fewer marks to try.
+  limit = (tree.nodes.size / 2048).clamp(7, 127)
+  if addresses.fit_u32(tree) and keys.fit_int(tree.span(), tree.node_bits()) {
+    :narrow(Frozen.of(Index.new(tree, weights, limit)))
+  } else {
+    :wide(Frozen.of(Index.new(tree, weights, limit)))
+  }
+}
+
 // A tree that never changes. Its copies share their memory, so they cost nothing.
-pub type Tree { index: Frozen<Index>, rooted: Frozen<Rooted> }
-  tested claim walking.is_sound(@rooted) and @index.tree.nodes.size == @rooted.nodes.size
+pub type Tree { rooted: Frozen<Rooted>, index: AnyIndex }
+  tested claim walking.is_sound(@rooted)
+    and identical(@index, AnyIndex.new(@rooted, walking.weigh(@rooted)))
 
 // Indexes the tree that the edges make, whose nodes are numbered from 0 to node_count - 1.
 pub fn Tree.new(node_count: Int, edges: [Edge]) -> Tree fails TreeError {
-  claim if succeeds {
-    result.node_count() == node_count and result.index.tree.is_made_of(edges)
+  tested claim if succeeds {
+    result.node_count() == node_count and walking.is_made_of(result.rooted, edges)
   }
 
-  (tree, _) = rooted.hang(node_count, edges)
-  index = Index.new(plain_rooted.Rooted.new(node_count, edges))
-  Tree { rooted: Frozen.of(tree), index: Frozen.of(index) }
+  (tree, weights) = rooted.hang(node_count, edges)
+  Tree { index: AnyIndex.new(tree, weights), rooted: Frozen.of(tree) }
 }
 
-pub fn Tree.node_count(self) -> Size { @index.tree.nodes.size }
+pub fn Tree.node_count(self) -> Size { @rooted.positions.size }
 
-// How many split points a query consults. It's at most log2 of the number of nodes.
+// The most split points that a query consults. It's at most log2 of the number of nodes.
 pub fn Tree.level_count(self) -> Size {
-  claim result == @index.levels.size
-  claim result == 0 or 1 << result <= @node_count()
+  tested claim result == 0 or 1 << result <= @node_count()
 
-  @index.levels.size
+  match @index {
+    :narrow(narrow) => narrow.level_count
+    :wide(wide) => wide.level_count
+  }
 }
 
 // The length of the path between two nodes.
 pub fn Tree.distance(self, from: Int, to: Int) -> Int fails NoSuchNode {
-  claim succeeds == (@has(from) and @has(to))
-  claim if succeeds { result == @walk(from, to) }
+  tested claim succeeds == (@has(from) and @has(to))
+  tested claim if succeeds { result == @walk(from, to) }
 
-  @index.distance(@position(from), @position(to))
+  match @index {
+    :narrow(narrow) => narrow.distance(from, to)
+    :wide(wide) => wide.distance(from, to)
+  }
 }
 
 // The smallest tree that connects the chosen nodes and keeps their distances. It has those nodes,
@@ -65,68 +84,77 @@ pub fn Tree.skeleton(self, chosen: [Int]) -> Skeleton fails NoSuchNode {
   skeletons.extract(@rooted, chosen)
 }
 
-fn Tree.position(self, node: Int) -> Size fails NoSuchNode {
-  @index.tree.positions.get(node) else fail NoSuchNode { node }
-}
-
 // A changing set of marked nodes. One tree can have any number of these.
-pub type Marks { pub readonly tree: Tree, marking: Marking }
-  claim @marking.fits(@tree.index)
+pub type Marks { pub readonly tree: Tree, marking: AnyMarking }
+  tested claim match @marking {
+    :narrow(narrow) =>
+      identical(@tree.index, :narrow(narrow.index)) and narrow.is_sound(@tree.rooted)
+    :wide(wide) => identical(@tree.index, :wide(wide.index)) and wide.is_sound(@tree.rooted)
+  }
 
 // Starts with no node marked.
 pub fn Marks.new(take tree: Tree) -> Marks {
-  claim result.tree == tree and every node in 0..tree.node_count() { not result.is_marked(node) }
+  tested claim result.tree == tree
+    and every node in 0..tree.node_count() { not result.is_marked(node) }
 
-  Marks { marking: Marking.new(tree.index), tree }
+  empty: AnyMarking = match tree.index {
+    :narrow(narrow) => :narrow(Marking.new(tree.rooted, narrow))
+    :wide(wide) => :wide(Marking.new(tree.rooted, wide))
+  }
+
+  Marks { marking: empty, tree }
 }
 
 pub fn Marks.has(self, node: Int) -> Bool fails NoSuchNode {
-  claim succeeds == @tree.has(node)
-  claim if succeeds { result == @is_marked(node) }
+  tested claim succeeds == @tree.has(node)
+  tested claim if succeeds { result == @is_marked(node) }
 
-  @marking.is_marked[@tree.position(node)]
+  if not 0 <= node < @tree.node_count() { fail NoSuchNode { node } }
+  match @marking {
+    :narrow(narrow) => narrow.has(node)
+    :wide(wide) => wide.has(node)
+  }
 }
 
 // Returns false, and changes nothing, if the node was already marked.
 pub fn Marks.mark(edit self, node: Int) -> ignorable Bool fails NoSuchNode {
-  claim succeeds == @tree.has(node)
-  claim if succeeds {
+  tested claim succeeds == @tree.has(node)
+  tested claim if succeeds {
     @is_marked(node) and result == not (old self).is_marked(node)
   }
 
-  claim @differs_only_at(node, old self)
+  tested claim @differs_only_at(node, old self)
 
-  @set(node, true)
+  match edit @marking {
+    :narrow(narrow) => narrow.mark(node)
+    :wide(wide) => wide.mark(node)
+  }
 }
 
 // Returns false, and changes nothing, if the node wasn't marked.
 pub fn Marks.unmark(edit self, node: Int) -> ignorable Bool fails NoSuchNode {
-  claim succeeds == @tree.has(node)
-  claim if succeeds {
+  tested claim succeeds == @tree.has(node)
+  tested claim if succeeds {
     not @is_marked(node) and result == (old self).is_marked(node)
   }
 
-  claim @differs_only_at(node, old self)
+  tested claim @differs_only_at(node, old self)
 
-  @set(node, false)
-}
-
-fn Marks.set(edit self, node: Int, is_marked: Bool) -> Bool fails NoSuchNode {
-  at = @tree.position(node)
-  if @marking.is_marked[at] == is_marked { return false }
-  @marking.toggle(@tree.index, at)
-  true
+  match edit @marking {
+    :narrow(narrow) => narrow.unmark(node)
+    :wide(wide) => wide.unmark(node)
+  }
 }
 
 // The mark that's nearest to a node, which may be the node itself, or none if nothing is marked.
 // A tie goes to the node with the lowest number.
 pub fn Marks.nearest(self, from: Int) -> Nearest? fails NoSuchNode {
-  claim succeeds == @tree.has(from)
-  claim if succeeds and result is some(found) {
+  tested claim succeeds == @tree.has(from)
+  tested claim if succeeds and result is some(found) {
     @is_marked(found.node) and found.distance == @tree.walk(from, found.node)
   }
 
-  claim if succeeds {
+  tested claim if succeeds {
     every other in 0..@tree.node_count() {
       if @is_marked(other) {
         rival = @tree.walk(from, other)
@@ -136,34 +164,38 @@ pub fn Marks.nearest(self, from: Int) -> Nearest? fails NoSuchNode {
     }
   }
 
-  @marking.nearest(@tree.index, @tree.position(from))
+  match @marking {
+    :narrow(narrow) => narrow.nearest(from)
+    :wide(wide) => wide.nearest(from)
+  }
 }
 
 // How many marks are no farther than radius from a node, including its own.
 pub fn Marks.count_within(self, from: Int, radius: Int) -> Int fails NoSuchNode {
   spec nodes = range_list(0, @tree.node_count())
-  claim succeeds == @tree.has(from)
-  claim if succeeds {
+  tested claim succeeds == @tree.has(from)
+  tested claim if succeeds {
     result == nodes.count(node => @is_marked(node) and @tree.walk(from, node) <= radius)
   }
 
-  at = @tree.position(from)
-  proof count_through(
-    @tree.index.tree.positions,
-    other => @marking.is_within(@tree.index, at, radius, other),
-  )
-  if radius < 0 { 0 } else { @marking.count_within(@tree.index, at, radius) }
+  match @marking {
+    :narrow(narrow) => narrow.count_within(from, radius)
+    :wide(wide) => wide.count_within(from, radius)
+  }
 }
 
 // The claims above are written in these terms, which are never compiled.
 
-pub spec fn Tree.has(self, node: Int) -> Bool { @index.tree.has(node) }
+pub spec fn Tree.has(self, node: Int) -> Bool { walking.has_node(@rooted, node) }
 
 // The distance between two nodes, found by walking from one to the other an edge at a time.
-pub spec fn Tree.walk(self, from: Int, to: Int) -> Int { @index.tree.walk(from, to) }
+pub spec fn Tree.walk(self, from: Int, to: Int) -> Int { walking.walk(@rooted, from, to) }
 
 pub spec fn Marks.is_marked(self, node: Int) -> Bool {
-  @tree.has(node) and @marking.is_marked[@tree.index.tree.positions[node]]
+  @tree.has(node) and match @marking {
+    :narrow(narrow) => narrow.has(node)
+    :wide(wide) => wide.has(node)
+  }
 }
 
 pub spec fn Marks.differs_only_at(self, node: Int, before: Marks) -> Bool {

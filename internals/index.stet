@@ -95,6 +95,12 @@ pub inline fn Index.locate(self, node: Int) -> (u32, Point<L>) fails NoSuchNode 
   (label.cell, Point { node: u32(node), address: label.address })
 }
 
+pub spec fn Index.places(self, cell: Int, point: Point<L>) -> Bool {
+  @labels.get(point.node) is some(label)
+    and label.cell == cell
+    and identical(label.address, point.address)
+}
+
 pub simd fn Index.distance(self, from: Int, to: Int) -> Int fails NoSuchNode {
   ((from_cell, from_point), (to_cell, to_point)) = (@locate(from), @locate(to))
   if from_cell == to_cell { return from_point.distance(to_point) }

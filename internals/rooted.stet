@@ -5,6 +5,7 @@
 
 import parallel
 import ./faults
+import ./keys { NodeBits }
 import ./minima { Minima }
 import ./tour
 import ./values { Edge, NoSuchNode, TreeError }
@@ -21,6 +22,11 @@ pub type Rooted {
   pub readonly longest_edge: Int,
   pub readonly height: Int,
 }
+
+pub fn Rooted.node_bits(self) -> NodeBits { max(@nodes.size - 1, 0).bit_width() }
+
+// No path is longer than this.
+pub fn Rooted.span(self) -> Int { @height.checked_mul(2) else Int.max_value() }
 
 pub fn Rooted.position(self, node: Int) -> Size fails NoSuchNode {
   @positions.get(node) else fail NoSuchNode { node }

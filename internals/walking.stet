@@ -21,6 +21,16 @@ pub spec fn is_sound(tree: Rooted) -> Bool {
     }
 }
 
+// For each position, how many nodes are at or below it.
+pub spec fn weigh(tree: Rooted) -> List<u32> {
+  require is_sound(tree)
+
+  size = tree.nodes.size
+  range_list(0, size).map(at => {
+    u32(1 + (tree.parents.items[at + 1..size].find_where(parent => parent < at) else size - at - 1))
+  })
+}
+
 pub spec fn has_node(tree: Rooted, node: Int) -> Bool { 0 <= node < tree.positions.size }
 
 // The distance between two nodes, found by walking from one to the other an edge at a time.
