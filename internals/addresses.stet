@@ -3,6 +3,7 @@
 // Each node of a cell has an *address*, and two addresses are enough to give the distance between
 // their nodes. So a query reads one small record for its node, and nothing else that's large.
 
+import arrays
 import ./pieces { Member }
 import ./rooted { Rooted }
 import ./splitting { CellPlan }
@@ -15,8 +16,10 @@ const depth = 7
 const path_shifts: [u8; depth] = [0, 7, 13, 18, 22, 25, 27]
 
 // The level that each bit of a path belongs to.
-const path_levels: List<u8> =
-  List.filled_by(33, bit => u8(path_shifts.count(shift => shift <= bit) - 1))
+type Level = u8 where it < depth
+
+const path_levels: [Level; 33] =
+  arrays.filled_by(bit => u8(path_shifts.count(shift => shift <= bit) - 1))
 
 // A type that distances within a cell are stored as.
 pub trait Length: Plain {
@@ -47,13 +50,13 @@ pub fn Point.blank() -> Point<L> {
   Point { node: 0, address: Address { path: 0, distances: [L.of_int(0); depth] } }
 }
 
-pub inline fn Point.distance_to_center(self) -> Int { @address.distances[0].to_int() }
+pub inline fn Address.distance_to_center(self) -> Int { @distances[0].to_int() }
 
-// The distance to a point of the same cell, by way of the center that separates the two.
-pub inline fn Point.distance(self, other: Point<L>) -> Int {
-  if @node == other.node { return 0 }
-  level = path_levels[(@address.path ^ other.address.path).trailing_zeros()]
-  @address.distances[level].to_int() + other.address.distances[level].to_int()
+// The distance to a node of the same cell, by way of the center that separates the two.
+pub inline fn Point.distance(self, node: u32, address: Address<L>) -> Int {
+  if @node == node { return 0 }
+  level = path_levels[(@address.path ^ address.path).trailing_zeros()]
+  @address.distances[level].to_int() + address.distances[level].to_int()
 }
 
 // A cell's nodes, and the number of levels that it took to separate them.

@@ -5,42 +5,49 @@
 
 import parallel
 import ./addresses { Address, Length, Point, Survey }
+import ./pieces { Member }
 import ./rooted { Rooted }
 import ./splitting { BranchLimit, CellPlan, Plan }
 import ./values { NoSuchNode }
 
-// A side that a cell is on, and the distance from one of its gates to that side's center.
-pub data Stop { beyond: Int, side: u32, gate: u8 }
-
 // Gate 0 is the cell's center. Each of the others is a point next to the center of an upper level.
 const max_gates = 32
 
-pub type Cell<L: Length> {
-  // These go from the first center down.
-  pub readonly stops: List<Stop>,
-  gates: List<Point<L>>,
+type Gate = u8 where it < max_gates
+
+// A side that a cell is on.
+pub data Stop {
+  // The distance from the gate to the side's center.
+  beyond: Int,
+  side: u32,
+  // The least `beyond` of this stop and those above it, or else as much of it as fits.
+  clearance: u32,
+  gate: Gate,
+}
+
+// A cell's ranges of the index's stops and gates.
+pub data Cell {
+  first_stop: Size,
+  first_gate: u32,
+  stop_count: u8,
+  gate_count: Gate,
   // Whether the last two stops are opposite sides, as a hub's are.
-  pub readonly is_on_both_sides: Bool,
+  is_on_both_sides: Bool,
 }
 
-// A point's distance to each of its cell's gates.
-pub type Reach { to_gates: [Int; max_gates] }
-
-pub inline fn Cell.reach(self, point: Point<L>) -> Reach {
-  var to_gates = [0; max_gates]
-  to_gates[0] = point.distance_to_center()
-  for i, gate in @gates { to_gates[i + 1] = point.distance(gate) }
-  Reach { to_gates }
-}
+// A node's distance to each of its cell's gates, and the least of those.
+pub type Reach { to_gates: [Int; max_gates], pub readonly least: Int }
 
 pub inline fn Reach.distance(self, stop: Stop) -> Int { @to_gates[stop.gate] + stop.beyond }
 
-data Label<L: Length> { cell: u32, address: Address<L> }
+pub data Label<L: Length> { cell: u32, address: Address<L> }
 
 pub type Index<L: Length> {
   // This is indexed by node.
   labels: List<Label<L>>,
-  pub readonly cells: List<Cell<L>>,
+  pub readonly cells: List<Cell>,
+  stops: List<Stop>,
+  gates: List<Point<L>>,
   pub readonly side_count: Size,
   pub readonly level_count: Size,
 }
@@ -48,29 +55,51 @@ pub type Index<L: Length> {
 pub fn Index.new(tree: Rooted, take weights: List<u32>, limit: BranchLimit) -> Index<L> {
   plan = Plan.new(tree, weights, limit)
   blank = Label { cell: 0, address: Point<L>.blank().address }
-  var labels = List.filled(tree.nodes.size, blank), cells = List<Cell<L>>(), level_count: Size = 0
+  var index = Index {
+    labels: List.filled(tree.nodes.size, blank),
+    cells: [],
+    stops: [],
+    gates: [],
+    side_count: plan.side_count,
+    level_count: 0,
+  }
 
   // A batch is small enough to stay in the cache until its points have been put in their places.
   for batch in plan.cells.chunks(128) {
-    surveyed = parallel.map(batch, cell => {
-      survey = Survey<L>.new(tree, plan.members, cell)
-      (Cell<L>.new(tree, cell, survey), survey.points, cell.level + survey.level_count)
-    })
-
-    for (cell, points, levels) in take surveyed {
-      for point in points {
-        labels[point.node] = Label { cell: u32(cells.size), address: point.address }
-      }
-
-      cells.push(cell)
-      level_count = max(level_count, levels)
-    }
+    for row in parallel.map(batch, cell => Row<L>.new(tree, plan.members, cell)) { index.add(row) }
   }
 
-  Index { labels, cells, side_count: plan.side_count, level_count }
+  index
 }
 
-simd fn Cell.new(tree: Rooted, plan: CellPlan, survey: Survey<L>) -> Cell<L> {
+// All that the index keeps about one cell.
+data Row<L: Length> {
+  points: List<Point<L>>,
+  stops: List<Stop>,
+  gates: List<Point<L>>,
+  is_on_both_sides: Bool,
+  level_count: Size,
+}
+
+fn Index.add(edit self, row: Row<L>) {
+  cell = u32(@cells.size)
+  for point in row.points { @labels[point.node] = Label { cell, address: point.address } }
+  @cells.push(Cell {
+    first_stop: @stops.size,
+    first_gate: u32(@gates.size),
+    stop_count: u8(row.stops.size),
+    gate_count: u8(row.gates.size),
+    is_on_both_sides: row.is_on_both_sides,
+  })
+
+  @stops.extend(row.stops)
+  @gates.extend(row.gates)
+  @level_count = max(@level_count, row.level_count)
+}
+
+simd fn Row.new(tree: Rooted, members: [Member], plan: CellPlan) -> Row<L> {
+  survey = Survey<L>.new(tree, members, plan)
+  var clearance = u32.max_value()
   var gates = List<Point<L>>(), positions = List<u32>()
   stops = plan.routes.map(route => {
     var gate: Size = 0, from = plan.center
@@ -83,16 +112,41 @@ simd fn Cell.new(tree: Rooted, plan: CellPlan, survey: Survey<L>) -> Cell<L> {
       (gate, from) = (1 + (positions.find(route.gate) else panic("it was just added")), route.gate)
     }
 
-    Stop { beyond: tree.distance(from, route.center), side: route.side, gate: u8(gate) }
+    beyond = tree.distance(from, route.center)
+    clearance = u32(min(Int(clearance), beyond))
+    Stop { beyond, side: route.side, clearance, gate: u8(gate) }
   })
 
-  Cell { stops, gates, is_on_both_sides: plan.is_on_both_sides }
+  level_count = plan.level + survey.level_count
+  Row { points: survey.points, stops, gates, is_on_both_sides: plan.is_on_both_sides, level_count }
 }
 
-// The number of a node's cell, and its point there.
-pub inline fn Index.locate(self, node: Int) -> (u32, Point<L>) fails NoSuchNode {
-  label = @labels.get(node) else fail NoSuchNode { node }
-  (label.cell, Point { node: u32(node), address: label.address })
+pub inline fn Index.label(self, node: Int) -> read Label<L> fails NoSuchNode {
+  @labels.get(node) else fail NoSuchNode { node }
+}
+
+// Starts loading a cell's gates and its lowest stops.
+pub inline fn Index.prefetch(self, number: u32) {
+  cell = @cells[number]
+  @gates.prefetch(cell.first_gate)
+  @stops.prefetch(cell.first_stop + cell.stop_count - 1)
+  @stops.prefetch(cell.first_stop + cell.stop_count - 4)
+}
+
+// These go from the first center down.
+pub inline fn Index.stops_of(self, cell: Cell) -> [Stop] {
+  @stops[cell.first_stop..][..cell.stop_count]
+}
+
+pub inline fn Index.reach(self, cell: Cell, node: u32, address: Address<L>) -> Reach {
+  var reach = Reach { to_gates: [0; max_gates], least: address.distance_to_center() }
+  reach.to_gates[0] = reach.least
+  for i, gate in @gates[cell.first_gate..][..cell.gate_count] {
+    reach.to_gates[i + 1] = gate.distance(node, address)
+    reach.least = min(reach.least, reach.to_gates[i + 1])
+  }
+
+  reach
 }
 
 pub spec fn Index.places(self, cell: Int, point: Point<L>) -> Bool {
@@ -102,13 +156,23 @@ pub spec fn Index.places(self, cell: Int, point: Point<L>) -> Bool {
 }
 
 pub simd fn Index.distance(self, from: Int, to: Int) -> Int fails NoSuchNode {
-  ((from_cell, from_point), (to_cell, to_point)) = (@locate(from), @locate(to))
-  if from_cell == to_cell { return from_point.distance(to_point) }
+  (start, end) = (@label(from), @label(to))
+  if start.cell == end.cell {
+    return Point { node: u32(from), address: start.address }.distance(u32(to), end.address)
+  }
 
   // The two rows agree until they reach opposite sides, or the center of a hub.
-  (a, b) = (@cells[from_cell], @cells[to_cell])
-  last = min(a.stops.size - Int(a.is_on_both_sides), b.stops.size - Int(b.is_on_both_sides)) - 1
+  (a, b) = (@cells[start.cell], @cells[end.cell])
+  last = min(a.stop_count - u8(a.is_on_both_sides), b.stop_count - u8(b.is_on_both_sides)) - 1
+  (a_stops, b_stops) = (@stops_of(a), @stops_of(b))
   var i = 0
-  while i < last and a.stops[i].side == b.stops[i].side { i += 1 }
-  a.reach(from_point).distance(a.stops[i]) + b.reach(to_point).distance(b.stops[i])
+  while i < last and a_stops[i].side == b_stops[i].side { i += 1 }
+  @distance_to(a, u32(from), start.address, a_stops[i])
+    + @distance_to(b, u32(to), end.address, b_stops[i])
+}
+
+// The distance from a node to one stop's center.
+inline fn Index.distance_to(self, cell: Cell, node: u32, address: Address<L>, stop: Stop) -> Int {
+  if stop.gate == 0 { return address.distance_to_center() + stop.beyond }
+  @gates[cell.first_gate + stop.gate - 1].distance(node, address) + stop.beyond
 }

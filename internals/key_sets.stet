@@ -4,6 +4,7 @@
 // searching or changing one is a few vector instructions and no branches.
 
 import hint
+import masks
 import ./keys { Packed }
 
 // A node is split as soon as it's full, and joined to a neighbor when it's under a quarter full.
@@ -22,8 +23,8 @@ pub data Head<K: Packed> {
 data Fork<K: Packed> {
   // The keys of child i + 1 start at bounds[i].
   bounds: [K; width],
-  // How many keys there are in the children before each one.
-  before: [i32; width],
+  // How many keys each child has.
+  counts: [i32; width],
   children: [u32; width],
 }
 
@@ -33,6 +34,8 @@ pub type KeySets<K: Packed> {
   forks: List<Fork<K>>,
   free_leaves: List<u32> = [],
   free_forks: List<u32> = [],
+  // This is only kept to reuse its memory.
+  changes: List<Change<K>> = [],
 }
 
 pub fn KeySets.new(count: Size) -> KeySets<K> {
@@ -46,12 +49,7 @@ pub fn KeySets.new(count: Size) -> KeySets<K> {
 
 // How many of a row's keys are at most this one.
 inline fn rank<K: Packed>(row: [K; width], key: K) -> Size {
-  var later: u32 = 1 << width
-  for k in 0..width {
-    later |= if row[k] > key { u32(1) << k } else { 0 }
-  }
-
-  later.trailing_zeros()
+  width - masks.bitmask_x16(k => row[k] > key).count_ones()
 }
 
 // How many of a set's keys are at most `limit`, which has to come before the absent key.
@@ -61,45 +59,70 @@ pub inline fn KeySets.count_through(self, set: u32, limit: K) -> Int {
   for _ in 0..head.height {
     fork = @forks[node]
     i = rank(fork.bounds, limit)
-    count += fork.before[i]
+    for k in 0..width {
+      count += if k < i { fork.counts[k] } else { 0 }
+    }
+
     node = fork.children[i]
   }
 
   count + rank(@leaves[node], limit)
 }
 
-// Adds a key that isn't in the set.
-pub inline fn KeySets.insert(edit self, set: u32, key: K) {
-  edit head = @heads[set]
-  (head.first, head.ceiling) = (min(head.first, key), max(head.ceiling, key))
-  head.count += 1
-  edit leaf = @leaves[descend(edit @forks, head, key, 1)]
-  var shifted = [key; width]
-  for k in 0..width {
-    shifted[k] = if k == 0 { key } else { leaf[k - 1] }
-  }
+// A key that's being added to a set or removed from it, and the leaf where that happens.
+data Change<K: Packed> { key: K, set: u32, leaf: u32 }
 
-  for k in 0..width { leaf[k] = min(leaf[k], max(shifted[k], key)) }
-  if leaf[width - 1] != K.absent() { @rebalance(set, key) }
+// Adds one key to each of some different sets, which don't have it yet.
+pub inline fn KeySets.insert_each<K, T>(edit self, items: [T], entry: fn(T) -> (u32, K)) {
+  @find_leaves(items, entry, 1)
+  for i in 0..items.size {
+    Change { key, set, leaf: node } = @changes[i]
+    edit head = @heads[set]
+    (head.first, head.ceiling) = (min(head.first, key), max(head.ceiling, key))
+    edit leaf = @leaves[node]
+    var shifted = [key; width]
+    for k in 0..width {
+      shifted[k] = if k == 0 { key } else { leaf[k - 1] }
+    }
+
+    for k in 0..width { leaf[k] = min(leaf[k], max(shifted[k], key)) }
+    if leaf[width - 1] != K.absent() { @rebalance(set, key) }
+  }
 }
 
-// Removes a key that's in the set.
-pub inline fn KeySets.remove(edit self, set: u32, key: K) {
-  edit head = @heads[set]
-  head.count -= 1
-  edit leaf = @leaves[descend(edit @forks, head, key, -1)]
-  var shifted = [key; width]
-  for k in 0..width {
-    shifted[k] = if k == width - 1 { K.absent() } else { leaf[k + 1] }
-  }
+// Removes one key from each of some different sets, which have it.
+pub inline fn KeySets.remove_each<K, T>(edit self, items: [T], entry: fn(T) -> (u32, K)) {
+  @find_leaves(items, entry, -1)
+  for i in 0..items.size {
+    Change { key, set, leaf: node } = @changes[i]
+    edit head = @heads[set]
+    edit leaf = @leaves[node]
+    var shifted = [key; width]
+    for k in 0..width {
+      shifted[k] = if k == width - 1 { K.absent() } else { leaf[k + 1] }
+    }
 
-  for k in 0..width {
-    leaf[k] = if leaf[k] < key { leaf[k] } else { shifted[k] }
-  }
+    for k in 0..width {
+      leaf[k] = if leaf[k] < key { leaf[k] } else { shifted[k] }
+    }
 
-  // Only a root is ever left empty, so the next key is in the same leaf.
-  head.first = if head.first == key { leaf[0] } else { head.first }
-  if (head.height > 0) & (leaf[width / 4 - 1] == K.absent()) { @rebalance(set, key) }
+    // Only a root is ever left empty, so the next key is in the same leaf.
+    head.first = if head.first == key { leaf[0] } else { head.first }
+    if (head.height > 0) & (leaf[width / 4 - 1] == K.absent()) { @rebalance(set, key) }
+  }
+}
+
+// Changes the counts, and has all of the leaves start loading before any is needed.
+inline fn KeySets.find_leaves<K, T>(edit self, items: [T], entry: fn(T) -> (u32, K), change: i32) {
+  @changes.clear()
+  for item in reverse items {
+    (set, key) = entry(item)
+    edit head = @heads[set]
+    head.count += change
+    leaf = descend(edit @forks, head, key, change)
+    @leaves.prefetch(leaf)
+    @changes.push(Change { key, set, leaf })
+  }
 }
 
 // Returns the leaf that a key belongs in, and changes the counts on the way there.
@@ -107,11 +130,8 @@ inline fn descend<K: Packed>(edit forks: [Fork<K>], head: Head<K>, key: K, chang
   var node = head.root
   for _ in 0..head.height {
     edit fork = forks[node]
-    i = u32(rank(fork.bounds, key))
-    for k in 0..width {
-      fork.before[k] += if u32(k) > i { change } else { 0 }
-    }
-
+    i = rank(fork.bounds, key)
+    fork.counts[i] += change
     node = fork.children[i]
   }
 
@@ -181,9 +201,8 @@ fn KeySets.size_of(self, node: u32, height: Size) -> Size {
 
 fn KeySets.child(self, parent: Entry<K>, i: Size) -> Entry<K> {
   fork = @forks[parent.node]
-  end = if fork.bounds[i] == K.absent() { parent.count } else { fork.before[i + 1] }
   low = if i == 0 { parent.low } else { fork.bounds[i - 1] }
-  Entry { low, count: end - fork.before[i], node: fork.children[i] }
+  Entry { low, count: fork.counts[i], node: fork.children[i] }
 }
 
 fn KeySets.unload(self, parent: Entry<K>, height: Size, edit entries: List<Entry<K>>) {
@@ -212,12 +231,11 @@ fn KeySets.store(edit self, entries: [Entry<K>], height: Size) -> Entry<K> {
 }
 
 fn fork_of<K: Packed>(entries: [Entry<K>]) -> Fork<K> {
-  var fork = Fork { bounds: [K.absent(); width], before: [0; width], children: [0; width] }
+  var fork = Fork { bounds: [K.absent(); width], counts: [0; width], children: [0; width] }
+
   for i, entry in entries {
-    fork.children[i] = entry.node
-    if i == 0 { continue }
-    fork.bounds[i - 1] = entry.low
-    fork.before[i] = fork.before[i - 1] + entries[i - 1].count
+    (fork.children[i], fork.counts[i]) = (entry.node, entry.count)
+    if i > 0 { fork.bounds[i - 1] = entry.low }
   }
 
   fork

@@ -19,10 +19,10 @@ fn check_sets<K: Packed>(size: Size, adding: Order, removing: Order, seed: Int) 
       edit model = models[set]
       at = model.partition_point(each => each < number)
       if is_adding and model.get(at) != number {
-        sets.insert(set, K.pack(number, 1, 4))
+        sets.insert_each([set], each => (each, K.pack(number, 1, 4)))
         model.insert(at, number)
       } else if not is_adding and (round == 3 or rng.chance(0.9)) {
-        sets.remove(set, K.pack(number, 1, 4))
+        sets.remove_each([set], each => (each, K.pack(number, 1, 4)))
         model.remove(at)
       }
 

@@ -12,8 +12,8 @@ import ./values { Nearest, NoSuchNode }
 
 pub type Marking<L: Length, K: Packed> {
   pub readonly index: Frozen<Index<L>>,
-  // A bit for each node.
-  is_marked: List<u64>,
+  // The cell of each mark, which saves unmarking from reading the large table of labels.
+  homes: Map<u32, u32>,
   by_cell: List<List<Point<L>>>,
   by_side: KeySets<K>,
   bits: NodeBits,
@@ -23,7 +23,7 @@ pub type Marking<L: Length, K: Packed> {
 
 pub fn Marking.new(tree: Rooted, take index: Frozen<Index<L>>) -> Marking<L, K> {
   Marking {
-    is_marked: List.filled(tree.nodes.size.ceil_div(64), u64(0)),
+    homes: Map(),
     by_cell: List.filled(index.cells.size, List<Point<L>>()),
     by_side: KeySets.new(index.side_count),
     bits: tree.node_bits(),
@@ -32,53 +32,54 @@ pub fn Marking.new(tree: Rooted, take index: Frozen<Index<L>>) -> Marking<L, K> 
   }
 }
 
-pub inline fn Marking.has(self, node: Size) -> Bool {
-  (@is_marked[node / 64] >> (node % 64)) & 1 == 1
-}
+pub inline fn Marking.has(self, node: Int) -> Bool { u32.of(node) is some(key) and @homes.has(key) }
 
 pub simd fn Marking.mark(edit self, node: Int) -> Bool fails NoSuchNode {
-  (number, point) = @index.locate(node)
-  if @has(point.node) { return false }
-  @is_marked[node / 64] ^= u64(1) << (node % 64)
-  @by_cell[number].push(point)
+  label = @index.label(node)
+  point = Point { node: u32(node), address: label.address }
+  if @homes.put(point.node, label.cell) is not none { return false }
+  @index.prefetch(label.cell)
+  @by_cell[label.cell].push(point)
 
-  cell = @index.cells[number]
-  reach = cell.reach(point)
-  for stop in cell.stops {
-    @by_side.insert(stop.side, K.pack(reach.distance(stop), point.node, @bits))
-  }
-
+  (cell, bits) = (@index.cells[label.cell], @bits)
+  reach = @index.reach(cell, point.node, point.address)
+  @by_side.insert_each(
+    @index.stops_of(cell),
+    stop => (stop.side, K.pack(reach.distance(stop), point.node, bits)),
+  )
   true
 }
 
 pub simd fn Marking.unmark(edit self, node: Int) -> Bool fails NoSuchNode {
-  (number, point) = @index.locate(node)
-  if not @has(point.node) { return false }
-  @is_marked[node / 64] ^= u64(1) << (node % 64)
-  edit marks = @by_cell[number]
-  marks.swap_remove(marks.find_where(mark => mark.node == node) else panic("it was marked"))
+  _ = @index.label(node)  // This checks the number, and reads nothing.
+  home = @homes.swap_remove(u32(node)) else return false
+  @index.prefetch(home)
+  edit marks = @by_cell[home]
+  point = marks.swap_remove(marks.find_where(mark => mark.node == node) else panic("it was marked"))
 
-  cell = @index.cells[number]
-  reach = cell.reach(point)
-  for stop in cell.stops {
-    @by_side.remove(stop.side, K.pack(reach.distance(stop), point.node, @bits))
-  }
-
+  (cell, bits) = (@index.cells[home], @bits)
+  reach = @index.reach(cell, point.node, point.address)
+  @by_side.remove_each(
+    @index.stops_of(cell),
+    stop => (stop.side, K.pack(reach.distance(stop), point.node, bits)),
+  )
   true
 }
 
 // A hub's opposite sides also offer its own marks, by a detour, which is never shorter.
 pub simd fn Marking.nearest(self, from: Int) -> Nearest? fails NoSuchNode {
-  (number, point) = @index.locate(from)
-  cell = @index.cells[number]
-  reach = cell.reach(point)
+  label = @index.label(from)
+  @index.prefetch(label.cell)
   var best = K.absent()
-  for stop in cell.stops {
-    best = min(best, @by_side.heads[stop.side ^ 1].first.farther(reach.distance(stop), @bits))
+  for mark in @by_cell[label.cell] {
+    best = min(best, K.pack(mark.distance(u32(from), label.address), mark.node, @bits))
   }
 
-  for mark in @by_cell[number] {
-    best = min(best, K.pack(point.distance(mark), mark.node, @bits))
+  cell = @index.cells[label.cell]
+  reach = @index.reach(cell, u32(from), label.address)
+  for stop in reverse @index.stops_of(cell) {
+    if K.pack(reach.least + stop.clearance, 0, @bits) > best { break }
+    best = min(best, @by_side.heads[stop.side ^ 1].first.farther(reach.distance(stop), @bits))
   }
 
   if best == K.absent() { return none }
@@ -87,16 +88,18 @@ pub simd fn Marking.nearest(self, from: Int) -> Nearest? fails NoSuchNode {
 }
 
 pub simd fn Marking.count_within(self, from: Int, radius: Int) -> Int fails NoSuchNode {
-  (number, point) = @index.locate(from)
+  label = @index.label(from)
+  @index.prefetch(label.cell)
   if radius < 0 { return 0 }
 
   // A larger radius has no more marks, and wouldn't fit in a key.
   limit = min(radius, @span)
-  cell = @index.cells[number]
-  reach = cell.reach(point)
+  cell = @index.cells[label.cell]
+  reach = @index.reach(cell, u32(from), label.address)
   last_node = u32((1 << @bits) - 1)
   var count = 0
-  for stop in cell.stops {
+  for stop in reverse @index.stops_of(cell) {
+    if stop.clearance > limit - reach.least { break }
     head = @by_side.heads[stop.side ^ 1]
     last = K.pack(limit - reach.distance(stop), last_node, @bits)
     if last >= head.ceiling {
@@ -108,10 +111,10 @@ pub simd fn Marking.count_within(self, from: Int, radius: Int) -> Int fails NoSu
 
   // Each of a hub's last two sides has counted its own marks, by way of the center.
   echoes = 2 * Int(cell.is_on_both_sides)
-  past_center = limit - point.distance_to_center()
-  for mark in @by_cell[number] {
-    count += Int(point.distance(mark) <= limit)
-      - echoes * Int(mark.distance_to_center() <= past_center)
+  past_center = limit - label.address.distance_to_center()
+  for mark in @by_cell[label.cell] {
+    count += Int(mark.distance(u32(from), label.address) <= limit)
+      - echoes * Int(mark.address.distance_to_center() <= past_center)
   }
 
   count
@@ -119,20 +122,20 @@ pub simd fn Marking.count_within(self, from: Int, radius: Int) -> Int fails NoSu
 
 // Whether each cell lists exactly its marked nodes, and each side has as many keys as marks.
 pub spec fn Marking.is_sound(self, tree: Rooted) -> Bool {
-  nodes = range_list(0, tree.nodes.size)
   cells = @index.cells
   @bits == tree.node_bits()
     and @span == tree.span()
-    and @is_marked.size == nodes.size.ceil_div(64)
     and @by_cell.size == cells.size
     and @by_side.heads.size == @index.side_count
-    and @by_cell.sum(marks => marks.size) == nodes.count(node => @has(node))
+    and @by_cell.sum(marks => marks.size) == @homes.size
     and (every number, marks in @by_cell {
-      every mark in marks { @index.places(number, mark) and @has(mark.node) }
+      every mark in marks {
+        @index.places(number, mark) and @homes.get(mark.node) == number
+      }
     })
     and every side, head in @by_side.heads {
       head.count == range_list(0, cells.size).sum(number => {
-        @by_cell[number].size * cells[number].stops.count(stop => stop.side == side)
+        @by_cell[number].size * @index.stops_of(cells[number]).count(stop => stop.side == side)
       })
     }
 }
