@@ -6,6 +6,7 @@ import ./internals/addresses
 import ./internals/index { Index }
 import ./internals/keys
 import ./internals/marking { Marking }
+import ./internals/pieces { Member }
 import ./internals/rooted { Rooted }
 import ./internals/skeletons
 import ./internals/values
@@ -21,20 +22,20 @@ pub type TreeError = values.TreeError
 type AnyIndex = narrow(Frozen<Index<u32>>) | wide(Frozen<Index<Int>>)
 type AnyMarking = narrow(Marking<u32, Int>) | wide(Marking<Int, i128>)
 
-fn AnyIndex.new(tree: Rooted, take weights: List<u32>) -> AnyIndex {
+fn AnyIndex.new(tree: Rooted, take whole: List<Member>) -> AnyIndex {
   // Large cells keep a large tree's upper levels in the cache. Small ones have fewer marks to try.
   limit = (tree.nodes.size / 2048).clamp(7, 127)
   if addresses.fit_u32(tree) and keys.fit_int(tree.span(), tree.node_bits()) {
-    :narrow(Frozen.of(Index.new(tree, weights, limit)))
+    :narrow(Frozen.of(Index.new(tree, whole, limit)))
   } else {
-    :wide(Frozen.of(Index.new(tree, weights, limit)))
+    :wide(Frozen.of(Index.new(tree, whole, limit)))
   }
 }
 
 // A tree that never changes. Its copies share their memory, so they cost nothing.
 pub type Tree { rooted: Frozen<Rooted>, index: AnyIndex }
   tested claim walking.is_sound(@rooted)
-    and identical(@index, AnyIndex.new(@rooted, walking.weigh(@rooted)))
+    and identical(@index, AnyIndex.new(@rooted, walking.as_piece(@rooted)))
 
 // Indexes the tree that the edges make, whose nodes are numbered from 0 to node_count - 1.
 pub fn Tree.new(node_count: Int, edges: [Edge]) -> Tree fails TreeError {
@@ -42,8 +43,8 @@ pub fn Tree.new(node_count: Int, edges: [Edge]) -> Tree fails TreeError {
     result.node_count() == node_count and walking.is_made_of(result.rooted, edges)
   }
 
-  (tree, weights) = rooted.hang(node_count, edges)
-  Tree { index: AnyIndex.new(tree, weights), rooted: Frozen.of(tree) }
+  (tree, whole) = rooted.hang(node_count, edges)
+  Tree { index: AnyIndex.new(tree, whole), rooted: Frozen.of(tree) }
 }
 
 pub fn Tree.node_count(self) -> Size { @rooted.positions.size }

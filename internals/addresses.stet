@@ -130,17 +130,29 @@ fn Survey.split_branches(edit self, edit branches: [Member], level: Size, path: 
     edit branch = branches[start..start + branches[start].weight]
     start += branch.size
     if branch.size == 1 {
-      edit address = @points[branch[0].at].address
-      address.path = path
-      address.distances[depth - 1] = address.distances[level]
+      @finish(branch[0], path, @points[branch[0].at].address.distances[level])
+      continue
+    }
+
+    number += 1
+    inner_path = path | number << path_shifts[level]
+    @level_count = max(@level_count, level + 2)
+    if branch.size == 2 {
+      (own, above) = @depths[branch[1].at]
+      @finish(branch[0], inner_path, L.of_int(0))
+      @finish(branch[1], inner_path, L.of_int(own - above))
       continue
     }
 
     center = pieces.find_center(branch)
     @measure(branch[..center], @depths[branch[center].at], branch[center + 1..], level + 1)
     pieces.cut_around(edit branch, center)
-    @level_count = max(@level_count, level + 2)
-    number += 1
-    @split_branches(edit branch, level + 1, path | number << path_shifts[level])
+    @split_branches(edit branch, level + 1, inner_path)
   }
+}
+
+inline fn Survey.finish(edit self, member: Member, path: u32, distance: L) {
+  edit address = @points[member.at].address
+  address.path = path
+  address.distances[depth - 1] = distance
 }

@@ -52,8 +52,10 @@ pub type Index<L: Length> {
   pub readonly level_count: Size,
 }
 
-pub fn Index.new(tree: Rooted, take weights: List<u32>, limit: BranchLimit) -> Index<L> {
-  plan = Plan.new(tree, weights, limit)
+const batch_size = 64
+
+pub fn Index.new(tree: Rooted, take whole: List<Member>, limit: BranchLimit) -> Index<L> {
+  plan = Plan.new(tree, whole, limit)
   blank = Label { cell: 0, address: Point<L>.blank().address }
   var index = Index {
     labels: List.filled(tree.nodes.size, blank),
@@ -64,11 +66,18 @@ pub fn Index.new(tree: Rooted, take weights: List<u32>, limit: BranchLimit) -> I
     level_count: 0,
   }
 
-  // A batch is small enough to stay in the cache until its points have been put in their places.
-  for batch in plan.cells.chunks(128) {
-    for row in parallel.map(batch, cell => Row<L>.new(tree, plan.members, cell)) { index.add(row) }
+  // Only one core can put the points in their places, so the others survey the next batch
+  // meanwhile.
+  var rows = List<Row<L>>()
+  for batch in plan.cells.chunks(batch_size) {
+    (_, next) = parallel.both_complete(
+      () => index.add_all(rows),
+      () => parallel.map(batch, cell => Row<L>.new(tree, plan.members, cell)),
+    )
+    rows = next
   }
 
+  index.add_all(rows)
   index
 }
 
@@ -81,9 +90,17 @@ data Row<L: Length> {
   level_count: Size,
 }
 
+fn Index.add_all(edit self, rows: [Row<L>]) {
+  for row in rows { @add(row) }
+}
+
 fn Index.add(edit self, row: Row<L>) {
   cell = u32(@cells.size)
-  for point in row.points { @labels[point.node] = Label { cell, address: point.address } }
+  for i, point in row.points {
+    if row.points.get(i + 16) is some(later) { @labels.prefetch(later.node) }
+    @labels[point.node] = Label { cell, address: point.address }
+  }
+
   @cells.push(Cell {
     first_stop: @stops.size,
     first_gate: u32(@gates.size),

@@ -3,8 +3,8 @@ import /tests/plain/plain
 import /tests/trees { Lengths, Sample, Shape, edge }
 
 fn check_index<L: Length>(sample: Sample, limit: BranchLimit, seed: Int) {
-  (tree, weights) = rooted.hang(sample.node_count, sample.edges)
-  index = Index<L>.new(tree, weights, limit)
+  (tree, whole) = rooted.hang(sample.node_count, sample.edges)
+  index = Index<L>.new(tree, whole, limit)
   model = plain.Tree.new(sample.node_count, sample.edges)
   expect index.level_count == model.level_count()
 

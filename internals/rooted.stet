@@ -7,6 +7,7 @@ import parallel
 import ./faults
 import ./keys { NodeBits }
 import ./minima { Minima }
+import ./pieces { Member }
 import ./tour
 import ./values { Edge, NoSuchNode, TreeError }
 
@@ -44,8 +45,8 @@ pub inline fn Rooted.distance(self, a: u32, b: u32) -> Int {
   (@depths[a] - turn) + (@depths[b] - turn)
 }
 
-// Returns the tree, and for each position, how many nodes are at or below it.
-pub fn hang(node_count: Int, edges: [Edge]) -> (Rooted, List<u32>) fails TreeError {
+// Returns the tree, and all of its positions as one piece.
+pub fn hang(node_count: Int, edges: [Edge]) -> (Rooted, List<Member>) fails TreeError {
   faults.check_each(node_count, edges)
   steps = if node_count <= 1 and edges.is_empty() {
     List<u32>()
@@ -53,7 +54,7 @@ pub fn hang(node_count: Int, edges: [Edge]) -> (Rooted, List<u32>) fails TreeErr
     tour.find(node_count, edges) else fail faults.explain(node_count, edges)
   }
 
-  Nesting { parents, weights, ways_in } = Nesting.new(node_count, steps)
+  Nesting { parents, whole, ways_in } = Nesting.new(node_count, steps)
   var nodes = ways_in, depths = List.filled(node_count, 0)
   read_edges(edges, edit nodes, edit depths)
 
@@ -67,31 +68,35 @@ pub fn hang(node_count: Int, edges: [Edge]) -> (Rooted, List<u32>) fails TreeErr
   }
 
   if height > Int.max_value() / 2 and not paths_fit(parents, depths) { fail :path_too_long }
-  (Rooted { nodes, parents: Minima.new(parents), depths, positions, longest_edge, height }, weights)
+  (Rooted { nodes, parents: Minima.new(parents), depths, positions, longest_edge, height }, whole)
 }
 
 // For each position, its parent, the number of nodes at or below it, and the step down to it.
-data Nesting { parents: List<u32>, weights: List<u32>, ways_in: List<u32> }
+data Nesting { parents: List<u32>, whole: List<Member>, ways_in: List<u32> }
 
-fn Nesting.new(node_count: Size, steps: [u32]) -> Nesting {
+fn Nesting.new(node_count: Size, take steps: List<u32>) -> Nesting {
   // Whether a step goes down can't be predicted, so each is recorded as if it did, and one that
   // goes up is overwritten. That takes one spare item.
-  var parents = List.filled(node_count + 1, u32(0)), weights = List.filled(node_count, u32(1))
+  var parents = List.filled(node_count + 1, u32(0))
+  var whole = List.filled_by(node_count, at => Member { at: u32(at), weight: 1 })
   var ways_in = List.filled(node_count + 1, u32.max_value())
-  var at: u32 = 0, count: u32 = 1
+  var at: u32 = 0, parent: u32 = 0, way_in = u32.max_value(), count: u32 = 1
   for step in steps {
-    is_down = step != ways_in[at] ^ 1
-    parent = parents[at]
-    weights[at] = count - at
+    is_down = step != way_in ^ 1
+    (grandparent, parents_way_in) = (parents[parent], ways_in[parent])
+    whole[at].weight = count - at
     (parents[count], ways_in[count]) = (at, step)
-    at = if is_down { count } else { parent }
+    way_in = if is_down { step } else { parents_way_in }
+    next = if is_down { count } else { parent }
+    parent = if is_down { at } else { grandparent }
+    at = next
     count += u32(is_down)
   }
 
-  if node_count > 0 { weights[0] = count }
+  if node_count > 0 { whole[0].weight = count }
   parents.truncate(node_count)
   ways_in.truncate(node_count)
-  Nesting { parents, weights, ways_in }
+  Nesting { parents, whole, ways_in }
 }
 
 // Replaces each position's step with the node that it leads to, and notes the step's length.

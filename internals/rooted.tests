@@ -2,7 +2,8 @@ import /tests/plain/rooted as plain
 import /tests/trees { Lengths, Sample, Shape, edge }
 
 fn check_hung(sample: Sample) {
-  (tree, weights) = hang(sample.node_count, sample.edges)
+  (tree, whole) = hang(sample.node_count, sample.edges)
+  weights = whole.map(member => member.weight)
   model = plain.Rooted.new(sample.node_count, sample.edges)
   var counted = List.filled(sample.node_count, u32(1))
   for at in reverse 1..sample.node_count {

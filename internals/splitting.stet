@@ -38,12 +38,10 @@ pub type Plan {
   pub readonly side_count: Size,
 }
 
-pub fn Plan.new(tree: Rooted, take weights: List<u32>, limit: BranchLimit) -> Plan {
-  members = List.filled_by(weights.size, at => Member { at: u32(at), weight: weights[at] })
+pub fn Plan.new(tree: Rooted, take members: List<Member>, limit: BranchLimit) -> Plan {
+  whole = Run { start: 0, end: u32(members.size) }
   var plan = Plan { members, cells: [], side_count: 0 }
-  if weights.size > 0 {
-    plan.split(tree, limit, Run { start: 0, end: u32(weights.size) }, 0, [])
-  }
+  if whole.end > 0 { plan.split(tree, limit, whole, 0, []) }
 
   plan
 }

@@ -1,8 +1,8 @@
 import /tests/trees { Sample, Shape }
 
 fn plan_for(shape: Shape, node_count: Size, limit: BranchLimit, seed: Int) -> Plan {
-  (tree, weights) = rooted.hang(node_count, Sample.new(shape, :one, node_count, seed).edges)
-  Plan.new(tree, weights, limit)
+  (tree, whole) = rooted.hang(node_count, Sample.new(shape, :one, node_count, seed).edges)
+  Plan.new(tree, whole, limit)
 }
 
 test "each node is in one cell, and no cell is too large" (shape: Shape, seed: Int) {

@@ -89,6 +89,10 @@ fn follow(rings: [u32], start: u32, first_steps: [u32]) -> Job {
   var walkers =
     List.filled_by(started, i => Walker { lane: u32(i), leg: u32(i), step: first_steps[i] })
   var trails = List.filled(started, List<u32>())
+  for edit trail in trails {
+    trail.reserve_exact(first_steps.size * leg_spacing / 2 / started * 9 / 8)
+  }
+
   var legs = List.filled(first_steps.size, Leg { lane: 0, start: 0, end: 0, next: 0 })
   while not walkers.is_empty() {
     for turn in reverse 0..walkers.size {

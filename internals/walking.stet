@@ -1,6 +1,7 @@
 // What the package's claims mean by a walk, and by a skeleton that keeps distances.
 
 import ./minima { Minima }
+import ./pieces { Member }
 import ./rooted { Rooted }
 import ./values { Edge, Skeleton }
 
@@ -21,13 +22,14 @@ pub spec fn is_sound(tree: Rooted) -> Bool {
     }
 }
 
-// For each position, how many nodes are at or below it.
-pub spec fn weigh(tree: Rooted) -> List<u32> {
+// All of the positions, each with the number of nodes at or below it.
+pub spec fn as_piece(tree: Rooted) -> List<Member> {
   require is_sound(tree)
 
   size = tree.nodes.size
   range_list(0, size).map(at => {
-    u32(1 + (tree.parents.items[at + 1..size].find_where(parent => parent < at) else size - at - 1))
+    below = tree.parents.items[at + 1..size].find_where(parent => parent < at) else size - at - 1
+    Member { at: u32(at), weight: u32(1 + below) }
   })
 }
 
