@@ -112,8 +112,8 @@ pub fn Marks.has(self, node: Int) -> Bool fails NoSuchNode {
 
   if not 0 <= node < @tree.node_count() { fail NoSuchNode { node } }
   match @marking {
-    :narrow(narrow) => narrow.has(node)
-    :wide(wide) => wide.has(node)
+    :narrow(narrow) => narrow.has(u32(node))
+    :wide(wide) => wide.has(u32(node))
   }
 }
 
@@ -194,8 +194,8 @@ pub spec fn Tree.walk(self, from: Int, to: Int) -> Int { walking.walk(@rooted, f
 
 pub spec fn Marks.is_marked(self, node: Int) -> Bool {
   @tree.has(node) and match @marking {
-    :narrow(narrow) => narrow.has(node)
-    :wide(wide) => wide.has(node)
+    :narrow(narrow) => narrow.has(u32(node))
+    :wide(wide) => wide.has(u32(node))
   }
 }
 

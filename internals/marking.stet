@@ -10,10 +10,15 @@ import ./keys { NodeBits, Packed }
 import ./rooted { Rooted }
 import ./values { Nearest, NoSuchNode }
 
+const group_size = 16
+
+// The marks of some nodes with consecutive numbers, and the cell of the one that was marked last.
+// That's usually the cell to unmark in, which saves reading the large table of labels.
+data Group { marks: u16, latest_cell: u32 }
+
 pub type Marking<L: Length, K: Packed> {
   pub readonly index: Frozen<Index<L>>,
-  // The cell of each mark, which saves unmarking from reading the large table of labels.
-  homes: Map<u32, u32>,
+  groups: List<Group>,
   by_cell: List<List<Point<L>>>,
   by_side: KeySets<K>,
   bits: NodeBits,
@@ -23,7 +28,7 @@ pub type Marking<L: Length, K: Packed> {
 
 pub fn Marking.new(tree: Rooted, take index: Frozen<Index<L>>) -> Marking<L, K> {
   Marking {
-    homes: Map(),
+    groups: List.filled(tree.nodes.size.ceil_div(group_size), Group { marks: 0, latest_cell: 0 }),
     by_cell: List.filled(index.cells.size, List<Point<L>>()),
     by_side: KeySets.new(index.side_count),
     bits: tree.node_bits(),
@@ -32,12 +37,18 @@ pub fn Marking.new(tree: Rooted, take index: Frozen<Index<L>>) -> Marking<L, K> 
   }
 }
 
-pub inline fn Marking.has(self, node: Int) -> Bool { u32.of(node) is some(key) and @homes.has(key) }
+inline fn bit_of(node: u32) -> u16 { u16(1) << (node % group_size) }
+
+pub inline fn Marking.has(self, node: u32) -> Bool {
+  @groups[node / group_size].marks & bit_of(node) != 0
+}
 
 pub simd fn Marking.mark(edit self, node: Int) -> Bool fails NoSuchNode {
   label = @index.label(node)
   point = Point { node: u32(node), address: label.address }
-  if @homes.put(point.node, label.cell) is not none { return false }
+  if @has(point.node) { return false }
+  edit group = @groups[node / group_size]
+  group = Group { marks: group.marks | bit_of(point.node), latest_cell: label.cell }
   @index.prefetch(label.cell)
   @by_cell[label.cell].push(point)
 
@@ -51,12 +62,18 @@ pub simd fn Marking.mark(edit self, node: Int) -> Bool fails NoSuchNode {
 }
 
 pub simd fn Marking.unmark(edit self, node: Int) -> Bool fails NoSuchNode {
-  _ = @index.label(node)  // This checks the number, and reads nothing.
-  home = @homes.swap_remove(u32(node)) else return false
+  label = @index.label(node)
+  if not @has(u32(node)) { return false }
+  edit group = @groups[node / group_size]
+  group.marks ^= bit_of(u32(node))
+  var home = group.latest_cell
   @index.prefetch(home)
-  edit marks = @by_cell[home]
-  point = marks.swap_remove(marks.find_where(mark => mark.node == node) else panic("it was marked"))
+  found = @by_cell[home].find_where(mark => mark.node == node) else {
+    home = label.cell
+    @by_cell[home].find_where(mark => mark.node == node) else panic("it was marked")
+  }
 
+  point = @by_cell[home].swap_remove(found)
   (cell, bits) = (@index.cells[home], @bits)
   reach = @index.reach(cell, point.node, point.address)
   @by_side.remove_each(
@@ -127,11 +144,11 @@ pub spec fn Marking.is_sound(self, tree: Rooted) -> Bool {
     and @span == tree.span()
     and @by_cell.size == cells.size
     and @by_side.heads.size == @index.side_count
-    and @by_cell.sum(marks => marks.size) == @homes.size
+    and @groups.size == tree.nodes.size.ceil_div(group_size)
+    and @groups.all(group => group.latest_cell < cells.size)
+    and @by_cell.sum(marks => marks.size) == @groups.sum(group => group.marks.count_ones())
     and (every number, marks in @by_cell {
-      every mark in marks {
-        @index.places(number, mark) and @homes.get(mark.node) == number
-      }
+      every mark in marks { @index.places(number, mark) and @has(mark.node) }
     })
     and every side, head in @by_side.heads {
       head.count == range_list(0, cells.size).sum(number => {

@@ -38,6 +38,12 @@ simd fn pad_and_reduce(edit items: List<u32>) -> List<u32> {
   })
 }
 
+// Starts loading what's needed for a range that starts or ends here.
+pub inline fn Minima.prefetch(self, at: u32) {
+  @items.prefetch(at)
+  @blocks.prefetch(at / block)
+}
+
 // The least of items[start..end], or the largest u32 if that's empty.
 pub inline fn Minima.least(self, start: u32, end: u32) -> u32 {
   var lanes = [u32.max_value(); block]

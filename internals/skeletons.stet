@@ -32,8 +32,10 @@ fn second_of(both: u64) -> u32 { u32(both & 0xffff_ffff) }
 
 // In depth-first order, every fork is where two neighbors meet.
 simd fn find_meetings(tree: Rooted, ends: [u64]) -> List<u32> {
+  lookahead = 24
+  for end in ends.first_items(lookahead) { tree.parents.prefetch(first_of(end) + 1) }
   List.filled_by(ends.size - 1, i => {
-    if ends.get(i + 24) is some(later) { tree.parents.items.prefetch(first_of(later)) }
+    if ends.get(i + lookahead) is some(later) { tree.parents.prefetch(first_of(later) + 1) }
     meeting = tree.meeting(first_of(ends[i]), first_of(ends[i + 1]))
     tree.nodes.prefetch(meeting)
     meeting
@@ -52,6 +54,8 @@ fn join_up(tree: Rooted, ends: [u64], meetings: [u32]) -> (List<Kept>, u32) {
   // the one before it.
   var top: u32 = 0
   for i, meeting in meetings {
+    tree.depths.prefetch(meeting)
+    tree.depths.prefetch(kept[i].at)
     var below = u32(i)
     while below != top and kept[kept[below].parent].at >= meeting { below = kept[below].parent }
     if kept[below].at == meeting {
