@@ -52,6 +52,9 @@ pub fn Point.blank() -> Point<L> {
 
 pub inline fn Address.distance_to_center(self) -> Int { @distances[0].to_int() }
 
+// Whether the cell's center leaves this node in a branch by itself.
+pub inline fn Address.is_alone(self) -> Bool { @path == 0 }
+
 // The distance to a node of the same cell, by way of the center that separates the two.
 pub inline fn Point.distance(self, node: u32, address: Address<L>) -> Int {
   if @node == node { return 0 }

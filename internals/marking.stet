@@ -1,9 +1,10 @@
 // Keeps the marks, and answers queries from them.
 //
 // Each side has a set of its marks' keys, by their distance from its center. A mark in another cell
-// is on just one of the sides opposite a node's own. The few in the node's cell are tried in turn.
+// is on just one of the sides opposite a node's own. Those in its cell are kept apart.
 
 import ./addresses { Length, Point }
+import ./cell_marks { CellMarks }
 import ./index { Index }
 import ./key_sets { KeySets }
 import ./keys { NodeBits, Packed }
@@ -19,7 +20,7 @@ data Group { marks: u16, latest_cell: u32 }
 pub type Marking<L: Length, K: Packed> {
   pub readonly index: Frozen<Index<L>>,
   groups: List<Group>,
-  by_cell: List<List<Point<L>>>,
+  by_cell: List<CellMarks<L>>,
   by_side: KeySets<K>,
   bits: NodeBits,
   // No path is longer than this.
@@ -29,7 +30,7 @@ pub type Marking<L: Length, K: Packed> {
 pub fn Marking.new(tree: Rooted, take index: Frozen<Index<L>>) -> Marking<L, K> {
   Marking {
     groups: List.filled(tree.nodes.size.ceil_div(group_size), Group { marks: 0, latest_cell: 0 }),
-    by_cell: List.filled(index.cells.size, List<Point<L>>()),
+    by_cell: List.filled(index.cells.size, CellMarks<L>.new()),
     by_side: KeySets.new(index.side_count),
     bits: tree.node_bits(),
     span: tree.span(),
@@ -50,7 +51,7 @@ pub simd fn Marking.mark(edit self, node: Int) -> Bool fails NoSuchNode {
   edit group = @groups[node / group_size]
   group = Group { marks: group.marks | bit_of(point.node), latest_cell: label.cell }
   @index.prefetch(label.cell)
-  @by_cell[label.cell].push(point)
+  @by_cell[label.cell].add(point)
 
   (cell, bits) = (@index.cells[label.cell], @bits)
   reach = @index.reach(cell, point.node, point.address)
@@ -68,12 +69,11 @@ pub simd fn Marking.unmark(edit self, node: Int) -> Bool fails NoSuchNode {
   group.marks ^= bit_of(u32(node))
   var home = group.latest_cell
   @index.prefetch(home)
-  found = @by_cell[home].find_where(mark => mark.node == node) else {
+  point = @by_cell[home].remove(u32(node)) else {
     home = label.cell
-    @by_cell[home].find_where(mark => mark.node == node) else panic("it was marked")
+    @by_cell[home].remove(u32(node)) else panic("it was marked")
   }
 
-  point = @by_cell[home].swap_remove(found)
   (cell, bits) = (@index.cells[home], @bits)
   reach = @index.reach(cell, point.node, point.address)
   @by_side.remove_each(
@@ -87,11 +87,7 @@ pub simd fn Marking.unmark(edit self, node: Int) -> Bool fails NoSuchNode {
 pub simd fn Marking.nearest(self, from: Int) -> Nearest? fails NoSuchNode {
   label = @index.label(from)
   @index.prefetch(label.cell)
-  var best = K.absent()
-  for mark in @by_cell[label.cell] {
-    best = min(best, K.pack(mark.distance(u32(from), label.address), mark.node, @bits))
-  }
-
+  var best = @by_cell[label.cell].nearest<K>(u32(from), label.address, () => @has(u32(from)), @bits)
   cell = @index.cells[label.cell]
   reach = @index.reach(cell, u32(from), label.address)
   for stop in reverse @index.stops_of(cell) {
@@ -127,14 +123,8 @@ pub simd fn Marking.count_within(self, from: Int, radius: Int) -> Int fails NoSu
   }
 
   // Each of a hub's last two sides has counted its own marks, by way of the center.
-  echoes = 2 * Int(cell.is_on_both_sides)
-  past_center = limit - label.address.distance_to_center()
-  for mark in @by_cell[label.cell] {
-    count += Int(mark.distance(u32(from), label.address) <= limit)
-      - echoes * Int(mark.address.distance_to_center() <= past_center)
-  }
-
-  count
+  own = @by_cell[label.cell].count(u32(from), label.address, () => @has(u32(from)), limit)
+  count + own.within - 2 * own.by_center * Int(cell.is_on_both_sides)
 }
 
 // Whether each cell lists exactly its marked nodes, and each side has as many keys as marks.
@@ -146,13 +136,14 @@ pub spec fn Marking.is_sound(self, tree: Rooted) -> Bool {
     and @by_side.heads.size == @index.side_count
     and @groups.size == tree.nodes.size.ceil_div(group_size)
     and @groups.all(group => group.latest_cell < cells.size)
-    and @by_cell.sum(marks => marks.size) == @groups.sum(group => group.marks.count_ones())
+    and @by_cell.sum(marks => marks.points.size) == @groups.sum(group => group.marks.count_ones())
     and (every number, marks in @by_cell {
-      every mark in marks { @index.places(number, mark) and @has(mark.node) }
+      every mark in marks.points { @index.places(number, mark) and @has(mark.node) }
     })
     and every side, head in @by_side.heads {
       head.count == range_list(0, cells.size).sum(number => {
-        @by_cell[number].size * @index.stops_of(cells[number]).count(stop => stop.side == side)
+        @by_cell[number].points.size
+          * @index.stops_of(cells[number]).count(stop => stop.side == side)
       })
     }
 }
