@@ -73,7 +73,7 @@ pub fn Tree.distance(self, from: Int, to: Int) -> Int fails NoSuchNode {
 // The smallest tree that connects the chosen nodes and keeps their distances. It has those nodes,
 // and the ones where the paths between them fork. Their order and any repeats don't matter.
 pub fn Tree.skeleton(self, chosen: [Int]) -> Skeleton fails NoSuchNode {
-  tested claim succeeds == every node in chosen { @has(node) }
+  claim succeeds == every node in chosen { @has(node) }
   tested claim if succeeds {
     every node in chosen { result.nodes.has(node) }
   }
@@ -107,8 +107,8 @@ pub fn Marks.new(take tree: Tree) -> Marks {
 }
 
 pub fn Marks.has(self, node: Int) -> Bool fails NoSuchNode {
-  tested claim succeeds == @tree.has(node)
-  tested claim if succeeds { result == @is_marked(node) }
+  claim succeeds == @tree.has(node)
+  claim if succeeds { result == @is_marked(node) }
 
   if not 0 <= node < @tree.node_count() { fail NoSuchNode { node } }
   match @marking {

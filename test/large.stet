@@ -8,7 +8,7 @@ const call_count = 100_000
 
 type Shape = line | star | binary | bushy
 
-fn make_edges(shape: Shape, node_count: Size, edit rng: random.Rng) -> List<Edge> {
+fn make_edges(shape: Shape, node_count: Size, longest: Int, edit rng: random.Rng) -> List<Edge> {
   var names = List.filled_by(node_count, i => i)
   rng.shuffle(edit names)
   List.filled_by(node_count - 1, i => {
@@ -19,7 +19,7 @@ fn make_edges(shape: Shape, node_count: Size, edit rng: random.Rng) -> List<Edge
       :bushy => rng.below(i + 1)
     }
 
-    Edge { from: names[parent], to: names[i + 1], length: rng.below(1000) }
+    Edge { from: names[parent], to: names[i + 1], length: rng.below(longest) }
   })
 }
 
@@ -72,9 +72,9 @@ fn time(name: Str, nodes: [Int], call: fn(Int) -> Int fails centroid.NoSuchNode)
   Console.print("  {name.pad_end(13)} {micros.to_fixed(2).pad_start(8)} us  (sum {total})")
 }
 
-fn run(shape: Shape, node_count: Size) {
+fn run(shape: Shape, node_count: Size, longest: Int) {
   var rng = random.new(1)
-  edges = make_edges(shape, node_count, edit rng)
+  edges = make_edges(shape, node_count, longest, edit rng)
   start = Clock.monotonic()
   tree = Tree.new(node_count, edges)
   elapsed = Clock.monotonic() - start
@@ -105,7 +105,10 @@ fn run(shape: Shape, node_count: Size) {
 fn main() -> u8 {
   requested = if Env.args().first() is some(arg) { arg.to_int() } else { 1_000_000 }
   if requested is some(node_count) and 1 <= node_count <= 1 << 30 {
-    for shape in Shape.all { run(shape, node_count) }
+    for shape in Shape.all { run(shape, node_count, 1000) }
+
+    // On a million nodes, the first of these only just fits in narrow keys, and the second doesn't.
+    for longest in [2_000_000, 30_000_000] { run(:line, node_count, longest) }
     return 0
   }
 
