@@ -3,7 +3,6 @@
 // Each node of a cell has an *address*, and two addresses are enough to give the distance between
 // their nodes. So a query reads one small record for its node, and nothing else that's large.
 
-import arrays
 import ./pieces { Member }
 import ./rooted { Rooted }
 import ./splitting { CellPlan }
@@ -15,11 +14,16 @@ const depth = 7
 // numbered, from 1, so the first level has at most 127 of them, the next 63, and so on.
 const path_shifts: [u8; depth] = [0, 7, 13, 18, 22, 25, 27]
 
-// The level that each bit of a path belongs to.
 type Level = u8 where it < depth
 
-const path_levels: [Level; 33] =
-  arrays.filled_by(bit => u8(path_shifts.count(shift => shift <= bit) - 1))
+// The level that each bit of a path belongs to. Equal paths have no bit to differ at, and get 32.
+const path_levels: [Level; 33] = find_path_levels()
+
+fn find_path_levels() -> [Level; 33] {
+  var levels: [Level; 33] = [0; 33]
+  for level, shift in path_shifts { levels[shift..].fill(u8(level)) }
+  levels
+}
 
 // A type that distances within a cell are stored as.
 pub trait Length: Plain {

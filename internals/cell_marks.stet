@@ -4,7 +4,6 @@
 // cell's center. That order settles the marks in a node's other branches, and one in its own branch
 // is at least as far from it as their distances from the center differ.
 
-import hint
 import ./addresses { Address, Length, Point }
 import ./keys { NodeBits, Packed }
 
@@ -61,7 +60,6 @@ fn CellMarks.nearest_in_order<L, K: Packed>(
   is_marked: Bool,
   bits: NodeBits,
 ) -> K {
-  hint.no_inline()
   var best = K.pack(@points[0].distance(from.node, from.address), @points[0].node, bits)
   if is_marked { best = min(best, K.pack(0, from.node, bits)) }
   if from.address.is_alone() { return best }
@@ -105,7 +103,6 @@ pub inline fn CellMarks.count(
 }
 
 fn CellMarks.count_in_order(self, from: Point<L>, is_marked: Bool, radius: Int) -> Counts {
-  hint.no_inline()
   own = from_center(from)
   by_center = @points.partition_point(mark => from_center(mark) <= radius - own)
   if from.address.is_alone() {

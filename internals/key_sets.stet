@@ -3,7 +3,6 @@
 // Each set is a B-tree. Its nodes are sorted rows of a fixed size, padded with absent keys, so that
 // searching or changing one is a few vector instructions and no branches.
 
-import hint
 import masks
 import ./keys { Packed }
 
@@ -143,7 +142,6 @@ data Entry<K: Packed> { low: K, count: i32, node: u32 }
 
 // Splits and joins the nodes on the way to a key, wherever they're too full or too empty.
 fn KeySets.rebalance(edit self, set: u32, key: K) {
-  hint.no_inline()
   head = @heads[set]
   var height: Size = head.height
   var top: List<Entry<K>> = [Entry { low: head.first, count: head.count, node: head.root }]
