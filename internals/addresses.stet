@@ -81,7 +81,8 @@ pub fn Survey.new(tree: Rooted, all_members: [Member], cell: CellPlan) -> Survey
   var survey = Survey {
     points: positions.map(at => Point { ..Point<L>.blank(), node: tree.nodes[at] }),
     depths: positions.map(at => depths_of(tree, at)),
-    level_count: Int(members.size > 1 or cell.is_on_both_sides or positions[0] != cell.center),
+    // The cell's center is a level, unless it has nothing to separate.
+    level_count: Int(tree.nodes.size > 1),
     positions,
   }
 

@@ -52,6 +52,7 @@ pub type Index<L: Length> {
   pub readonly level_count: Size,
 }
 
+// This many cells' points stay in the cache until they've been put in their places.
 const batch_size = 64
 
 pub fn Index.new(tree: Rooted, take whole: List<Member>, limit: BranchLimit) -> Index<L> {
@@ -66,8 +67,7 @@ pub fn Index.new(tree: Rooted, take whole: List<Member>, limit: BranchLimit) -> 
     level_count: 0,
   }
 
-  // Only one core can put the points in their places, so the others survey the next batch
-  // meanwhile.
+  // Only one core can write the labels, so the others survey the next batch meanwhile.
   var rows = List<Row<L>>()
   for batch in plan.cells.chunks(batch_size) {
     (_, next) = parallel.both_complete(
@@ -116,17 +116,14 @@ fn Index.add(edit self, row: Row<L>) {
 
 simd fn Row.new(tree: Rooted, members: [Member], plan: CellPlan) -> Row<L> {
   survey = Survey<L>.new(tree, members, plan)
-  var clearance = u32.max_value()
-  var gates = List<Point<L>>(), positions = List<u32>()
+  var gates = List<Point<L>>(), clearance = u32.max_value()
   stops = plan.routes.map(route => {
     var gate: Size = 0, from = plan.center
     if route.gate != plan.center and survey.positions.find(route.gate) is some(found) {
-      if not positions.has(route.gate) {
-        positions.push(route.gate)
-        gates.push(survey.points[found])
-      }
-
-      (gate, from) = (1 + (positions.find(route.gate) else panic("it was just added")), route.gate)
+      point = survey.points[found]
+      number = gates.find_where(each => each.node == point.node) else gates.size
+      if number == gates.size { gates.push(point) }
+      (gate, from) = (number + 1, route.gate)
     }
 
     beyond = tree.distance(from, route.center)

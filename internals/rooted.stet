@@ -71,7 +71,7 @@ pub fn hang(node_count: Int, edges: [Edge]) -> (Rooted, List<Member>) fails Tree
   (Rooted { nodes, parents: Minima.new(parents), depths, positions, longest_edge, height }, whole)
 }
 
-// For each position, its parent, the number of nodes at or below it, and the step down to it.
+// For each position, its parent, its weight in the whole tree, and the step down to it.
 data Nesting { parents: List<u32>, whole: List<Member>, ways_in: List<u32> }
 
 fn Nesting.new(node_count: Size, take steps: List<u32>) -> Nesting {

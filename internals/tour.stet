@@ -89,6 +89,8 @@ fn follow(rings: [u32], start: u32, first_steps: [u32]) -> Job {
   var walkers =
     List.filled_by(started, i => Walker { lane: u32(i), leg: u32(i), step: first_steps[i] })
   var trails = List.filled(started, List<u32>())
+
+  // The lanes share the steps almost evenly, and a leg has 128 of them on average.
   for edit trail in trails {
     trail.reserve_exact(first_steps.size * leg_spacing / 2 / started * 9 / 8)
   }
