@@ -3,6 +3,7 @@
 pub module
 
 import ./internals/addresses
+import ./internals/graphs
 import ./internals/index { Index }
 import ./internals/keys
 import ./internals/marking { Marking }
@@ -34,13 +35,14 @@ fn AnyIndex.new(tree: Rooted, take whole: List<Member>) -> AnyIndex {
 
 // A tree that never changes. Its copies share their memory, so they cost nothing.
 pub type Tree { rooted: Frozen<Rooted>, index: AnyIndex }
-  tested claim walking.is_sound(@rooted)
-    and identical(@index, AnyIndex.new(@rooted, walking.as_piece(@rooted)))
 
 // Indexes the tree that the edges make, whose nodes are numbered from 0 to node_count - 1.
 pub fn Tree.new(node_count: Int, edges: [Edge]) -> Tree fails TreeError {
-  tested claim if succeeds {
-    result.node_count() == node_count and walking.is_made_of(result.rooted, edges)
+  // Exactly the trees are accepted, apart from those with a path that's too long.
+  claim (succeeds or fails :path_too_long) == graphs.is_tree(node_count, edges)
+  claim if fails :path_too_long { rooted.is_too_long(node_count, edges) }
+  claim if succeeds {
+    result.node_count() == node_count and result.rooted.outline.is_made_of(edges)
   }
 
   (tree, whole) = rooted.hang(node_count, edges)
@@ -79,7 +81,7 @@ pub fn Tree.skeleton(self, chosen: [Int]) -> Skeleton fails NoSuchNode {
   }
 
   tested claim if succeeds {
-    walking.keeps_distances(result, @rooted) and result.nodes.size <= 2 * chosen.size
+    walking.keeps_distances(result, @rooted.outline) and result.nodes.size <= 2 * chosen.size
   }
 
   skeletons.extract(@rooted, chosen)
@@ -187,10 +189,10 @@ pub fn Marks.count_within(self, from: Int, radius: Int) -> Int fails NoSuchNode 
 
 // The claims above are written in these terms, which are never compiled.
 
-pub spec fn Tree.has(self, node: Int) -> Bool { walking.has_node(@rooted, node) }
+pub spec fn Tree.has(self, node: Int) -> Bool { 0 <= node < @node_count() }
 
 // The distance between two nodes, found by walking from one to the other an edge at a time.
-pub spec fn Tree.walk(self, from: Int, to: Int) -> Int { walking.walk(@rooted, from, to) }
+pub spec fn Tree.walk(self, from: Int, to: Int) -> Int { @rooted.outline.walk(from, to) }
 
 pub spec fn Marks.is_marked(self, node: Int) -> Bool {
   @tree.has(node) and match @marking {

@@ -1,11 +1,23 @@
 // A rooted tree as the proofs see it, and the facts about its paths that they use.
 
-// Each parent comes before its child, and what comes between them hangs from there or later.
+import ./values { Edge }
+
+// Each parent comes before its child, and is above all that comes between them.
 pub spec fn is_depth_first(parents: [u32]) -> Bool {
   opaque
-  every at in 1..parents.size {
-    parents[at] < at and every between in parents[at] + 1..at { parents[between] >= parents[at] }
-  }
+  every at in 1..parents.size { parents[at] < at and hangs_below(parents, parents[at], at) }
+}
+
+// Whether the positions between `top` and `end` all hang from it or from each other.
+pub spec fn hangs_below(parents: [u32], top: Int, end: Int) -> Bool {
+  0 <= top < end <= parents.size and every at in top + 1..end { parents[at] >= top }
+}
+
+// Whether top..end are exactly the positions at or below `top`, among the first `count`.
+pub spec fn is_subtree(parents: [u32], count: Int, top: Int, end: Int) -> Bool {
+  hangs_below(parents, top, end)
+    and end <= count <= parents.size
+    and (end == count or parents[end] < top)
 }
 
 // The root has no depth, and no edge has a negative length.
@@ -101,6 +113,36 @@ pub spec fn Outline.distance(self, a: Int, b: Int) -> Int {
   (earlier, later) = (min(a, b), max(a, b))
   if not 0 <= earlier < later { return 0 }
   @depth(later) - @depth(@parent(later)) + @distance(earlier, @parent(later))
+}
+
+// Whether the edge from each position to its parent is one of these.
+pub spec fn Outline.is_made_of(self, edges: [Edge]) -> Bool {
+  every at in 1..@size() {
+    (node, above) = (@node(at), @node(@parent(at)))
+    has_edge(edges, node, above, @walk(node, above))
+  }
+}
+
+// Whether an edge of this length joins two nodes.
+pub spec fn has_edge(edges: [Edge], a: Int, b: Int, length: Int) -> Bool {
+  any edge in edges {
+    edge.length == length
+      and ((edge.from == a and edge.to == b) or (edge.from == b and edge.to == a))
+  }
+}
+
+// Whether no path is longer than this.
+pub spec fn Outline.is_within(self, span: Int) -> Bool {
+  opaque
+  every a in 0..@size() {
+    every b in 0..@size() { @distance(a, b) <= span }
+  }
+}
+
+// Whether no edge is longer than this.
+pub spec fn Outline.has_edges_within(self, length: Int) -> Bool {
+  opaque
+  length >= 0 and every at in 1..@size() { @depth(at) - @depth(@parent(at)) <= length }
 }
 
 // The highest position on the path between two.

@@ -3,8 +3,20 @@
 // A piece is a slice of members in depth-first order. After a split, that slice is a row of smaller
 // pieces, its *branches*, and each one's first weight is its size.
 
-// `weight` is how many of the piece's members are at or below this one.
-pub data Member { at: u32, weight: u32 }
+import ./outlines { is_subtree }
+
+// `weight` is how many of the piece's members are at or below this one. `at` starts as its
+// position, but a caller may use it for something else.
+pub data Member { at: u32, weight: u32, position: ProofOnly<u32> }
+
+pub inline fn Member.new(at: u32) -> Member { Member { at, weight: 1, position: proof_only(at) } }
+
+// Whether these are all of the positions, with their weights in the whole tree.
+pub spec fn is_whole(parents: [u32], whole: [Member]) -> Bool {
+  whole.size == parents.size and every at, member in whole {
+    member.at == member.position == at and is_subtree(parents, parents.size, at, at + member.weight)
+  }
+}
 
 // The index of the last member that has more than half of the piece at or below it.
 pub inline fn find_center(piece: [Member]) -> Size {

@@ -87,7 +87,7 @@ fn Plan.sort_out(self, piece: Run, center: u32, limit: BranchLimit) -> List<Part
   var parts: List<Part> = [Part { runs: [], weight: 1, is_large: false }], open: Size = 0
   var start = piece.start
   while start < piece.end {
-    Member { at, weight } = @members[start]
+    Member { at, weight, .. } = @members[start]
     branch = Run { start, end: start + weight }
     start = branch.end
     if weight > limit {
