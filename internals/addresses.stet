@@ -3,6 +3,7 @@
 // Each node of a cell has an *address*, and two addresses are enough to give the distance between
 // their nodes. So a query reads one small record for its node, and nothing else that's large.
 
+import ./outlines { Outline }
 import ./pieces { Member }
 import ./rooted { Rooted }
 import ./splitting { CellPlan }
@@ -73,6 +74,7 @@ pub type Survey<L: Length> {
   pub readonly level_count: Size,
   // For each of those nodes, its depth in the tree and its parent's.
   depths: List<(Int, Int)>,
+  tree: ProofOnly<Outline>,
 }
 
 pub fn Survey.new(tree: Rooted, all_members: [Member], cell: CellPlan) -> Survey<L> {
@@ -84,6 +86,7 @@ pub fn Survey.new(tree: Rooted, all_members: [Member], cell: CellPlan) -> Survey
     // The cell's center is a level, unless it has nothing to separate.
     level_count: Int(tree.nodes.size > 1),
     positions,
+    tree: tree.outline,
   }
 
   // From here on, a member's `at` is an index into those lists.
@@ -154,7 +157,7 @@ fn Survey.split_branches(edit self, edit branches: [Member], level: Size, path: 
 
     center = pieces.find_center(branch)
     @measure(branch[..center], @depths[branch[center].at], branch[center + 1..], level + 1)
-    pieces.cut_around(edit branch, center)
+    pieces.cut_around(@tree, edit branch, center)
     @split_branches(edit branch, level + 1, inner_path)
   }
 }

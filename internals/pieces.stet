@@ -3,7 +3,11 @@
 // A piece is a slice of members in depth-first order. After a split, that slice is a row of smaller
 // pieces, its *branches*, and each one's first weight is its size.
 
-import ./outlines { is_subtree }
+part proofs/pieces
+
+import ./outlines {
+  Outline, is_subtree, is_symmetric, leaves_by, meetings_in_order, meets_at_parent,
+}
 
 // `weight` is how many of the piece's members are at or below this one. `at` starts as its
 // position, but a caller may use it for something else.
@@ -20,9 +24,17 @@ pub spec fn is_whole(parents: [u32], whole: [Member]) -> Bool {
 
 // The index of the last member that has more than half of the piece at or below it.
 pub inline fn find_center(piece: [Member]) -> Size {
+  proved require 0 < piece.size <= 1 << 30 and piece[0].weight == piece.size
+  proved require every i, member in piece { i + member.weight <= piece.size }
+  claim is_center(piece, result)
+  claim never panics
+
   half = u32(piece.size / 2)
   var center: u32 = 0
   for i, member in piece[..piece.size - half] {
+    invariant center <= i and center < piece.size and piece[center].weight > half
+    invariant every later in center + 1..i { piece[later].weight <= half }
+
     center = max(center, if member.weight > half { u32(i) } else { 0 })
   }
 
@@ -30,7 +42,28 @@ pub inline fn find_center(piece: [Member]) -> Size {
 }
 
 // Cuts the edges around the center, which is left as a branch by itself.
-pub inline fn cut_around(edit piece: [Member], center: Size) {
+pub inline fn cut_around(tree: ProofOnly<Outline>, edit piece: [Member], center: Size) {
+  proved require is_piece(tree, piece) and is_center(piece, center) and piece.size <= 1 << 30
+  claim is_row(tree, (old piece)[center].position, piece, piece.size / 2)
+  claim has_same_members(piece, old piece)
+  claim never panics
+
+  proof only_ancestors_are_heavy(tree, piece, center)
+  prove center + piece[center].weight <= piece.size
+  rearrange(edit piece, center)
+  proof a_cut_makes_a_row(tree, old piece, center, piece)
+  proof a_cut_loses_nothing(old piece, center, piece)
+}
+
+inline fn rearrange(edit piece: [Member], center: Size) {
+  proved require is_center(piece, center) and center + piece[center].weight <= piece.size <= 1 << 30
+  proved require every i in 0..center {
+    piece[i].weight <= piece.size / 2 or piece[i].weight >= piece[center].weight
+  }
+
+  claim is_cut(old piece, center, piece)
+  claim never panics
+
   (half, below) = (u32(piece.size / 2), piece[center].weight)
 
   // Only the center's ancestors are as heavy as it is.
@@ -40,4 +73,88 @@ pub inline fn cut_around(edit piece: [Member], center: Size) {
 
   piece[center].weight = 1
   if center + below < piece.size { piece[center..].rotate_left(below) }
+}
+
+// The claims above are written in these terms.
+
+pub spec fn holds(members: [Member], position: Int) -> Bool {
+  any member in members { member.position == position }
+}
+
+pub spec fn has_same_members(a: [Member], b: [Member]) -> Bool {
+  opaque
+  (every member in b { holds(a, member.position) }) and every member in a {
+    any other in b { other.at == member.at and other.position == member.position }
+  }
+}
+
+// The members are in order, all but the first hang from others, and the weights are right.
+pub spec fn is_piece(tree: Outline, piece: [Member]) -> Bool {
+  opaque
+  piece.size > 0
+    and piece[0].weight == piece.size
+    and (every i, member in piece {
+      tree.has(member.position) and i < i + member.weight <= piece.size
+    })
+    and (every i in 1..piece.size { holds(piece, tree.parent(piece[i].position)) })
+    and every i, upper in piece {
+      every j, lower in piece {
+        (upper.position < lower.position) == (i < j)
+          and tree.is_above(upper.position, lower.position) == (i <= j < i + upper.weight)
+      }
+    }
+}
+
+pub spec fn is_center(piece: [Member], center: Int) -> Bool {
+  0 <= center < piece.size
+    and piece[center].weight > piece.size / 2
+    and every i in center + 1..piece.size { piece[i].weight <= piece.size / 2 }
+}
+
+// The position that's next to a center, in the branch that starts at `top`.
+pub spec fn neighbor(tree: Outline, center: u32, top: u32) -> Int {
+  if top > center { top } else { tree.parent(center) }
+}
+
+// A branch is the center by itself, or else a piece that's joined to it by an edge.
+pub spec fn is_branch(tree: Outline, center: u32, branch: [Member]) -> Bool {
+  branch.size > 0
+    and is_piece(tree, branch)
+    and if holds(branch, center) {
+      branch.size == 1
+    } else {
+      top = branch[0].position
+      (top < center or tree.parent(top) == center)
+        and holds(branch, neighbor(tree, center, top))
+        and all_pass(tree, branch, neighbor(tree, center, top), center)
+    }
+}
+
+pub spec fn all_pass(tree: Outline, members: [Member], via: Int, to: Int) -> Bool {
+  every member in members { tree.passes(member.position, via, to) }
+}
+
+// Whether no member is in both, and every path from one to the other passes the center.
+pub spec fn are_parted(tree: Outline, center: u32, a: [Member], b: [Member]) -> Bool {
+  opaque
+  every x in a {
+    every y in b {
+      x.position != y.position and tree.passes(x.position, center, y.position)
+    }
+  }
+}
+
+// Whether these are some of a center's branches, and none with several members has more than
+// `most`.
+pub spec fn is_row(tree: Outline, center: u32, row: [Member], most: Int) -> Bool {
+  opaque
+
+  decreases row.size
+
+  if row.is_empty() { return true }
+  size = row[0].weight
+  1 <= size <= min(row.size, max(most, 1))
+    and is_branch(tree, center, row[..size])
+    and are_parted(tree, center, row[..size], row[size..])
+    and is_row(tree, center, row[size..], most)
 }

@@ -8,6 +8,7 @@
 //
 // A hub is on both of its center's first two sides. That keeps it from needing a third.
 
+import ./outlines { Outline }
 import ./pieces { Member }
 import ./rooted { Rooted }
 
@@ -58,7 +59,7 @@ fn Plan.split(
   level: Size,
   routes: [Route],
 ) {
-  center = cut_at_center(edit @members[piece.start..piece.end])
+  center = cut_at_center(tree.outline, edit @members[piece.start..piece.end])
   var parts = @sort_out(piece, center, limit)
   hub = parts.swap_remove(0)
   parts.sort_by(part => -part.weight)
@@ -75,10 +76,10 @@ fn Plan.split(
   if is_on_both_sides { @take_sides(tree, limit, center, level, parts, routes) }
 }
 
-simd fn cut_at_center(edit piece: [Member]) -> u32 {
+simd fn cut_at_center(tree: ProofOnly<Outline>, edit piece: [Member]) -> u32 {
   index = pieces.find_center(piece)
   center = piece[index].at
-  pieces.cut_around(edit piece, index)
+  pieces.cut_around(tree, edit piece, index)
   center
 }
 

@@ -1,0 +1,346 @@
+// Why a cut leaves a row of branches, and some facts about rows.
+
+part of pieces
+
+pub proof fn the_whole_is_a_piece(tree: Outline, whole: [Member]) {
+  require is_whole(tree.parents, whole), whole.size > 0
+  claim is_piece(tree, whole)
+
+  prove every top, member in whole {
+    every at in 0..whole.size { tree.is_above(top, at) == (top <= at < top + member.weight) }
+  } by {
+    subtree_is_below(tree, top, top + member.weight, at)
+  }
+
+  prove every at in 0..whole.size { whole[tree.parent(at)].position == tree.parent(at) }
+}
+
+proof fn subtree_is_below(tree: Outline, top: Int, end: Int, at: Int) {
+  require is_subtree(tree.parents, tree.size(), top, end), tree.has(at)
+  decreases at
+  claim tree.is_above(top, at) == (top <= at < end)
+
+  if at >= end {
+    outlines.meets_at_least_parent(tree, top, at)
+    prove tree.meeting(top, at) <= tree.parent(end)
+  } else if at > top {
+    subtree_is_below(tree, top, end, tree.parent(at))
+  }
+}
+
+pub proof fn a_branch_is_a_row(tree: Outline, center: u32, branch: [Member], most: Int) {
+  require is_branch(tree, center, branch), branch.size <= max(most, 1)
+  claim is_row(tree, center, branch, most)
+
+  prove branch.size > 0 and branch[0].weight == branch.size
+  prove identical(branch[..branch[0].weight], branch)
+  prove is_row(tree, center, branch[branch[0].weight..], most)
+}
+
+pub proof fn rows_join(tree: Outline, center: u32, a: [Member], b: [Member], most: Int) {
+  require is_row(tree, center, a, most),
+    is_row(tree, center, b, most),
+    are_parted(tree, center, a, b)
+  decreases a.size
+  claim is_row(tree, center, a + b, most)
+
+  if a.is_empty() { return }
+  size = a[0].weight
+  take_a_branch(tree, center, a, most)
+  rows_join(tree, center, a[size..], b, most)
+  prove identical((a + b)[..size], a[..size]) and identical((a + b)[size..], a[size..] + b)
+  prove are_parted(tree, center, a[..size], a[size..] + b)
+}
+
+pub proof fn take_a_branch(tree: Outline, center: u32, row: [Member], most: Int) {
+  require is_row(tree, center, row, most), row.size > 0
+
+  spec size = row[0].weight
+  claim 1 <= size <= min(row.size, max(most, 1))
+    and is_branch(tree, center, row[..size])
+    and is_row(tree, center, row[size..], most)
+    and are_parted(tree, center, row[..size], row[size..])
+}
+
+// A loop over a row is at the start of a branch.
+pub spec fn is_boundary(tree: Outline, center: u32, row: [Member], most: Int, start: Int) -> Bool {
+  0 <= start <= row.size
+    and is_row(tree, center, row[start..], most)
+    and are_parted(tree, center, row[..start], row[start..])
+}
+
+pub proof fn next_branch(tree: Outline, center: u32, row: [Member], most: Int, start: Int) {
+  require is_boundary(tree, center, row, most, start), start < row.size
+
+  spec end = start + row[start].weight
+  claim start < end <= min(row.size, start + max(most, 1))
+    and is_branch(tree, center, row[start..end])
+    and are_parted(tree, center, row[..start], row[start..end])
+    and is_boundary(tree, center, row, most, end)
+
+  take_a_branch(tree, center, row[start..], most)
+  prove identical(row[start..][..end - start], row[start..end])
+  prove identical(row[start..][end - start..], row[end..])
+  prove identical(row[..end], row[..start] + row[start..end])
+}
+
+pub proof fn a_row_has_no_repeats(tree: Outline, center: u32, row: [Member], most: Int) {
+  require is_row(tree, center, row, most)
+  decreases row.size
+  claim row.all_distinct(member => member.position)
+    and every member in row { tree.has(member.position) }
+
+  if row.is_empty() { return }
+  take_a_branch(tree, center, row, most)
+  a_row_has_no_repeats(tree, center, row[row[0].weight..], most)
+  prove identical(row, row[..row[0].weight] + row[row[0].weight..])
+}
+
+pub proof fn parting_is_mutual(tree: Outline, center: u32, a: [Member], b: [Member]) {
+  require are_parted(tree, center, a, b)
+  claim are_parted(tree, center, b, a)
+
+  prove every x in a {
+    every y in b {
+      tree.distance(x.position, y.position) == tree.distance(y.position, x.position)
+    }
+  } by {
+    is_symmetric(tree, x.position, y.position)
+  }
+}
+
+spec fn parent_index(tree: Outline, piece: [Member], i: Int) -> Int {
+  opaque
+
+  require is_piece(tree, piece), 0 < i < piece.size
+  claim 0 <= result < i and piece[result].position == tree.parent(piece[i].position)
+
+  piece.find_where(member => member.position == tree.parent(piece[i].position)) else 0
+}
+
+proof fn weights_nest(tree: Outline, piece: [Member], i: Int, j: Int) {
+  require is_piece(tree, piece), 0 <= i <= j < piece.size, j < i + piece[i].weight
+  claim j + piece[j].weight <= i + piece[i].weight
+
+  last = j + piece[j].weight - 1
+  meetings_in_order(tree, piece[i].position, piece[j].position, piece[last].position)
+}
+
+// Whatever is above a member is above its parent too.
+proof fn parent_is_inside(tree: Outline, piece: [Member], top: Int, i: Int) {
+  require is_piece(tree, piece), 0 <= top < i < piece.size, i < top + piece[top].weight
+
+  spec parent = parent_index(tree, piece, i)
+  claim top <= parent and i < parent + piece[parent].weight
+
+  prove tree.is_above(piece[top].position, piece[i].position)
+  meets_at_parent(tree, max(piece[top].position, piece[parent].position), piece[i].position)
+}
+
+proof fn a_child_is_a_branch(tree: Outline, piece: [Member], center: u32, top: Int, end: Int) {
+  require is_piece(tree, piece), 0 < top < end <= piece.size, end == top + piece[top].weight
+  require tree.parent(piece[top].position) == center
+  claim is_branch(tree, center, piece[top..end])
+  claim are_parted(tree, center, piece[top..end], piece[end..])
+
+  (branch, child) = (piece[top..end], piece[top].position)
+  prove center < child
+  prove every i in 1..branch.size { holds(branch, tree.parent(branch[i].position)) } by {
+    parent_is_inside(tree, piece, top, top + i)
+    prove branch[parent_index(tree, piece, top + i) - top].position
+      == tree.parent(branch[i].position)
+  }
+
+  prove every i, member in branch { i + member.weight <= branch.size } by {
+    weights_nest(tree, piece, top, top + i)
+  }
+
+  prove is_piece(tree, branch)
+  prove every member in branch { tree.passes(member.position, child, center) } by {
+    leaves_by(tree, child, member.position, center)
+  }
+
+  prove every member in branch {
+    every other in piece[end..] { tree.passes(member.position, center, other.position) }
+  } by {
+    leaves_by(tree, child, member.position, other.position)
+  }
+}
+
+proof fn children_make_a_row(tree: Outline, piece: [Member], center: Int, start: Int, end: Int) {
+  require is_piece(tree, piece), is_center(piece, center), end == center + piece[center].weight
+  require center < start <= end <= piece.size,
+    every i in center + 1..start { i + piece[i].weight <= start }
+  decreases end - start
+  claim is_row(tree, piece[center].position, piece[start..end], piece.size / 2)
+
+  if start == end { return }
+  (row, next) = (piece[start..end], start + piece[start].weight)
+  weights_nest(tree, piece, center, start)
+  parent_is_inside(tree, piece, center, start)
+  a_child_is_a_branch(tree, piece, piece[center].position, start, next)
+  prove every i in start..next { i + piece[i].weight <= next } by {
+    weights_nest(tree, piece, start, i)
+  }
+
+  children_make_a_row(tree, piece, center, next, end)
+  prove identical(row[..row[0].weight], piece[start..next])
+    and identical(row[row[0].weight..], piece[next..end])
+  prove identical(piece[next..end], piece[next..][..end - next])
+  prove are_parted(tree, piece[center].position, piece[start..next], piece[next..end])
+}
+
+// Where a member was before the cut.
+spec fn source(size: Int, center: Int, below: Int, i: Int) -> Int {
+  if i < center { i } else if i < size - below { i + below } else { i - (size - below) + center }
+}
+
+spec fn is_cut(piece: [Member], center: Int, cut: [Member]) -> Bool {
+  is_center(piece, center)
+    and center + piece[center].weight <= piece.size
+    and cut.size <= piece.size
+    and every i, member in cut {
+      below = piece[center].weight
+      was = piece[source(piece.size, center, below, i)]
+      lost = if i < center and was.weight > piece.size / 2 { below } else { 0 }
+      member.at == was.at
+        and member.position == was.position
+        and member.weight == if i == piece.size - below { 1 } else { was.weight - lost }
+    }
+}
+
+proof fn only_ancestors_are_heavy(tree: Outline, piece: [Member], center: Int) {
+  require is_piece(tree, piece), is_center(piece, center)
+  claim every i in 0..center {
+    end = i + piece[i].weight
+    if piece[i].weight > piece.size / 2 {
+      center + piece[center].weight <= end
+    } else {
+      end <= center
+    }
+  } by {
+    if center < i + piece[i].weight { weights_nest(tree, piece, i, center) }
+  }
+}
+
+proof fn the_rest_is_a_piece(tree: Outline, piece: [Member], center: Int, rest: [Member]) {
+  require is_piece(tree, piece), is_cut(piece, center, rest), center > 0
+  require rest.size == piece.size - piece[center].weight
+  claim is_piece(tree, rest)
+
+  below = piece[center].weight
+  only_ancestors_are_heavy(tree, piece, center)
+  prove every i in 1..rest.size { holds(rest, tree.parent(rest[i].position)) } by {
+    was = source(piece.size, center, below, i)
+    parent = parent_index(tree, piece, was)
+    parent_is_inside(tree, piece, 0, was)
+    if center <= parent < center + below { weights_nest(tree, piece, center, parent) }
+    prove rest[if parent < center { parent } else { parent - below }].position
+      == piece[parent].position
+  }
+
+  prove every i, upper in rest {
+    every j, lower in rest {
+      tree.is_above(upper.position, lower.position) == (i <= j < i + upper.weight)
+    }
+  } by {
+    cases i < center, j < center
+  }
+}
+
+proof fn the_rest_is_a_branch(tree: Outline, piece: [Member], center: Int, rest: [Member]) {
+  require is_piece(tree, piece), is_cut(piece, center, rest), center > 0
+  require rest.size == piece.size - piece[center].weight
+  claim is_branch(tree, piece[center].position, rest)
+
+  at = piece[center].position
+  the_rest_is_a_piece(tree, piece, center, rest)
+  prove rest[parent_index(tree, piece, center)].position == tree.parent(at)
+  prove every member in rest { not tree.is_above(at, member.position) }
+  prove every member in rest { tree.passes(member.position, tree.parent(at), at) } by {
+    leaves_by(tree, at, at, member.position)
+    is_symmetric(tree, at, member.position)
+  }
+}
+
+proof fn a_cut_makes_a_row(tree: Outline, piece: [Member], center: Int, cut: [Member]) {
+  require is_piece(tree, piece), is_cut(piece, center, cut), cut.size == piece.size
+  claim is_row(tree, piece[center].position, cut, piece.size / 2)
+
+  (at, below, half) = (piece[center].position, piece[center].weight, piece.size / 2)
+  split = piece.size - below
+  (rest, alone, children) = (cut[..split], [cut[split]], cut[split + 1..])
+  prove identical(children, piece[center + 1..center + below])
+  children_make_a_row(tree, piece, center, center + 1, center + below)
+  a_branch_is_a_row(tree, at, alone, half)
+  parting_is_mutual(tree, at, children, alone)
+  rows_join(tree, at, alone, children, half)
+  prove identical(alone + children, cut[split..])
+  if center == 0 { return }
+
+  the_rest_is_a_branch(tree, piece, center, rest)
+  a_branch_is_a_row(tree, at, rest, half)
+  prove every member in rest { not tree.is_above(at, member.position) }
+  prove every member in cut[split..] { tree.is_above(at, member.position) }
+  prove every a in rest {
+    every b in cut[split..] { tree.passes(a.position, at, b.position) }
+  } by {
+    leaves_by(tree, at, b.position, a.position)
+  }
+
+  rows_join(tree, at, rest, cut[split..], half)
+}
+
+proof fn a_cut_loses_nothing(piece: [Member], center: Int, cut: [Member]) {
+  require is_cut(piece, center, cut), cut.size == piece.size
+  claim has_same_members(cut, piece)
+
+  below = piece[center].weight
+  prove every i, member in piece { holds(cut, member.position) } by {
+    moved = if i < center {
+      i
+    } else if i < center + below {
+      i - center + piece.size - below
+    } else {
+      i - below
+    }
+
+    prove cut[moved].position == member.position
+  }
+}
+
+proof fn members_are_near(tree: Outline, piece: [Member], longest: Int, i: Int, j: Int) {
+  require is_piece(tree, piece),
+    tree.has_edges_within(longest),
+    0 <= i < piece.size,
+    0 <= j < piece.size
+  decreases i + j
+  claim tree.distance(piece[i].position, piece[j].position) <= max(i, j) * longest
+
+  if i == j { return }
+  (earlier, later) = (piece[min(i, j)].position, piece[max(i, j)].position)
+  parent = parent_index(tree, piece, max(i, j))
+  members_are_near(tree, piece, longest, min(i, j), parent)
+  prove earlier < later < tree.size()
+  prove tree.distance(piece[i].position, piece[j].position)
+    <= longest + tree.distance(earlier, tree.parent(later))
+  prove (max(min(i, j), parent) + 1) * longest <= max(i, j) * longest
+}
+
+// No member of a small branch is more than 127 edges from its center.
+pub proof fn a_branch_is_near(tree: Outline, center: u32, branch: [Member], longest: Int) {
+  require is_branch(tree, center, branch),
+    tree.has_edges_within(longest),
+    tree.has(center),
+    branch.size <= 127
+  claim every member in branch { tree.distance(member.position, center) <= 127 * longest }
+
+  if holds(branch, center) { return }
+  next = neighbor(tree, center, branch[0].position)
+  j = branch.find_where(member => member.position == next) else 0
+  prove branch[j].position == next and tree.distance(center, next) <= longest
+  prove every i, member in branch { tree.distance(member.position, next) <= 126 * longest } by {
+    members_are_near(tree, branch, longest, i, j)
+    prove max(i, j) * longest <= 126 * longest
+  }
+}
