@@ -6,7 +6,7 @@
 import ./outlines { Outline }
 import ./pieces { Member }
 import ./rooted { Rooted }
-import ./splitting { CellPlan }
+import ./plans { CellPlan }
 
 // The cell's own center, and six more levels for a branch of up to 127 nodes.
 const depth = 7

@@ -7,7 +7,8 @@ import parallel
 import ./addresses { Address, Length, Point, Survey }
 import ./pieces { Member }
 import ./rooted { Rooted }
-import ./splitting { BranchLimit, CellPlan, Plan }
+import ./plans { CellPlan }
+import ./splitting { BranchLimit, Plan }
 import ./values { NoSuchNode }
 
 // Gate 0 is the cell's center. Each of the others is a point next to the center of an upper level.

@@ -52,6 +52,16 @@ pub proof fn rows_join(tree: Outline, center: u32, a: [Member], b: [Member], mos
   prove are_parted(tree, center, a[..size], a[size..] + b)
 }
 
+pub proof fn a_row_fits_more(tree: Outline, center: u32, row: [Member], most: Int, more: Int) {
+  require is_row(tree, center, row, most), most <= more
+  decreases row.size
+  claim is_row(tree, center, row, more)
+
+  if row.size > 0 {
+    a_row_fits_more(tree, center, row[row[0].weight..], most, more)
+  }
+}
+
 pub proof fn take_a_branch(tree: Outline, center: u32, row: [Member], most: Int) {
   require is_row(tree, center, row, most), row.size > 0
 
