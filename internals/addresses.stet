@@ -3,10 +3,13 @@
 // Each node of a cell has an *address*, and two addresses are enough to give the distance between
 // their nodes. So a query reads one small record for its node, and nothing else that's large.
 
-import ./outlines { Outline }
-import ./pieces { Member }
-import ./rooted { Rooted }
+part proofs/addresses
+
+import ./halving { halved, log2, logs_keep_order }
+import ./outlines { Outline, meetings_in_order, meets_at_parent, turns_at_meeting }
+import ./pieces { Member, are_parted, holds, is_boundary, is_branch, is_piece, is_row }
 import ./plans { CellPlan }
+import ./rooted { Rooted }
 
 // The cell's own center, and six more levels for a branch of up to 127 nodes.
 const depth = 7
@@ -29,21 +32,42 @@ fn find_path_levels() -> [Level; 33] {
 // A type that distances within a cell are stored as.
 pub trait Length: Plain {
   of_int(length: Int) -> Self
+    claim result.value() == length
+
   to_int(self) -> Int
+    claim result == @value()
+
+  spec value(self) -> Int
+
+  // The longest edge that a tree may have, if there's a limit.
+  spec longest_edge() -> Int?
 }
 
 pub u32 is Length {
   fn of_int(length: Int) -> u32 { u32(length) }
   fn to_int(self) -> Int { self }
+  spec fn value(self) -> Int { self }
+  spec fn longest_edge() -> Int? { u32.max_value() / 127 }
 }
 
 pub Int is Length {
   fn of_int(length: Int) -> Int { length }
   fn to_int(self) -> Int { self }
+  spec fn value(self) -> Int { self }
+  spec fn longest_edge() -> Int? { none }
+}
+
+pub spec fn fits<L: Length>(tree: Outline) -> Bool {
+  tree.is_within(Int.max_value())
+    and if L.longest_edge() is some(longest) { tree.has_edges_within(longest) }
 }
 
 // Whether u32 is wide enough. A node is at most 127 edges from each of its cell's centers.
-pub fn fit_u32(tree: Rooted) -> Bool { tree.longest_edge <= u32.max_value() / 127 }
+pub fn fit_u32(tree: Rooted) -> Bool {
+  claim fits<Int>(tree.outline) and if result { fits<u32>(tree.outline) }
+
+  tree.longest_edge <= u32.max_value() / 127
+}
 
 // The branch that a node is in at each level, and its distance to that level's center. Once a node
 // is alone, its distance to the center that left it so is repeated in the last place.
@@ -62,9 +86,44 @@ pub inline fn Address.is_alone(self) -> Bool { @path == 0 }
 
 // The distance to a node of the same cell, by way of the center that separates the two.
 pub inline fn Point.distance(self, node: u32, address: Address<L>) -> Int {
+  claim result == @gap(Point { node, address })
+
   if @node == node { return 0 }
   level = path_levels[(@address.path ^ address.path).trailing_zeros()]
   @address.distances[level].to_int() + address.distances[level].to_int()
+}
+
+pub spec fn Point.gap(self, other: Point<L>) -> Int {
+  if @node == other.node { 0 } else { @address.gap(other.address) }
+}
+
+spec fn Address.gap(self, other: Address<L>) -> Int {
+  level = parting_level(@path, other.path)
+  @at_level(level) + other.at_level(level)
+}
+
+pub spec fn Address.at_level(self, level: Int) -> Int {
+  if 0 <= level < depth { @distances[level].value() } else { 0 }
+}
+
+spec fn parting_level(a: u32, b: u32) -> Int {
+  opaque
+  path_levels[(a ^ b).trailing_zeros()]
+}
+
+// Whether the addresses of two nodes in a cell with this center tell the truth.
+pub spec fn agree<L: Length>(tree: Outline, center: Int, a: Point<L>, b: Point<L>) -> Bool {
+  (from, to) = (tree.position(a.node), tree.position(b.node))
+  a.gap(b) == tree.distance(from, to)
+    and a.address.at_level(0) == tree.distance(from, center)
+    and (a.address.path != 0 or a.node == b.node or tree.passes(from, center, to))
+}
+
+spec fn is_alone_in(tree: Outline, row: [Member], center: Int, at: Int) -> Bool {
+  opaque
+  every other in row {
+    other.position == at or tree.passes(at, center, other.position)
+  }
 }
 
 // A cell's nodes, and the number of levels that it took to separate them.
@@ -78,7 +137,28 @@ pub type Survey<L: Length> {
 }
 
 pub fn Survey.new(tree: Rooted, all_members: [Member], cell: CellPlan) -> Survey<L> {
-  var members = cell.runs.flat_map(run => copy all_members[run.start..run.end])
+  proved require cell.is_sound(tree.outline) and plans.stores(all_members, cell.runs, cell.members)
+  proved require fits<L>(tree.outline)
+  claim result.positions.size == result.points.size == cell.members.size
+    and every i, member in cell.members {
+      result.positions[i] == member.position
+        and result.points[i].node == tree.outline.node(member.position)
+    }
+
+  claim every a in result.points {
+    every b in result.points { agree(tree.outline, cell.center, a, b) }
+  }
+
+  claim Int(tree.nodes.size > 1) <= result.level_count <= log2(tree.nodes.size) - cell.level
+  claim never panics except ["deep recursion"]
+  claim terminates
+
+  spec room = halved(tree.nodes.size, cell.level + 1)
+  spec most = min(room, 127)
+  proof logs_keep_order(most, room)
+  prove log2(tree.nodes.size) >= Int(tree.nodes.size > 1)
+  proof pieces.a_row_has_no_repeats(tree.outline, cell.center, cell.members, most)
+  var members = cell.gather(all_members)
   positions = members.map(member => member.at)
   var survey = Survey {
     points: positions.map(at => Point { ..Point<L>.blank(), node: tree.nodes[at] }),
@@ -91,16 +171,18 @@ pub fn Survey.new(tree: Rooted, all_members: [Member], cell: CellPlan) -> Survey
 
   // From here on, a member's `at` is an index into those lists.
   for i in 0..members.size { members[i].at = u32(i) }
-  var start: Size = 0
-  while start < members.size {
-    branch = members[start..start + members[start].weight]
-    start += branch.size
-    if survey.positions[branch[0].at] == cell.center { continue }
-    split = branch.partition_point(member => survey.positions[member.at] < cell.center)
-    survey.measure(branch[..split], depths_of(tree, cell.center), branch[split..], 0)
+  proof pieces.numbers_do_not_matter(tree.outline, cell.center, cell.members, members, most)
+  prove every i, at in survey.positions { members[i].position == at and holds(members, at) }
+  survey.measure_row(tree, members, cell.center, proof_only(most))
+  spec row = members
+  survey.split_branches(edit members, proof_only(cell.center), proof_only(most), 0, 0)
+  prove every i, a in survey.points {
+    every j, b in survey.points { agree(tree.outline, cell.center, a, b) }
+  } by {
+    prove tree.outline.position(a.node) == survey.positions[i] == row[i].position
+    prove tree.outline.position(b.node) == survey.positions[j] == row[j].position
   }
 
-  survey.split_branches(edit members, 0, 0)
   survey
 }
 
@@ -108,25 +190,97 @@ fn depths_of(tree: Rooted, at: u32) -> (Int, Int) {
   (tree.depths[at], tree.depths[tree.parents.items[at]])
 }
 
+// Records how far each member is from the cell's center.
+inline fn Survey.measure_row(
+  edit self,
+  tree: Rooted,
+  row: [Member],
+  center: u32,
+  most: ProofOnly<Int>,
+) {
+  proved require @is_ready()
+    and @lists(row)
+    and identical(@tree, tree.outline)
+    and @tree.has(center)
+  proved require is_row(@tree, center, row, most) and most <= 127
+  proved require every point in @points { point.address.at_level(0) == 0 }
+  claim @is_ready() and are_measured(@tree, @positions, @points, row, center, 0)
+  claim never panics
+  claim terminates
+
+  var start: Size = 0
+  while start < row.size {
+    invariant @is_ready() and is_boundary(@tree, center, row, most, start)
+    invariant are_measured(@tree, @positions, @points, row[..start], center, 0)
+    invariant every i, at in @positions { at != center or @points[i].address.at_level(0) == 0 }
+    decreases row.size - start
+
+    proof pieces.next_branch(@tree, center, row, most, start)
+    branch = row[start..start + row[start].weight]
+    prove identical(row[..start + branch.size], row[..start] + branch)
+    start += branch.size
+    if @positions[branch[0].at] == center { continue }
+    split = branch.partition_point(member => @positions[member.at] < center)
+    proof a_piece_is_a_chain(@tree, branch)
+    proof if L.longest_edge() is some(longest) {
+      pieces.a_branch_is_near(@tree, center, branch, longest)
+    }
+
+    @measure(branch[..split], proof_only(center), depths_of(tree, center), branch[split..], 0)
+  }
+}
+
 // Records how far the members before and after a center are from it. Going out from the center,
 // the path to each turns at the highest parent so far.
 inline fn Survey.measure(
   edit self,
   before: [Member],
-  center: (Int, Int),
+  center: ProofOnly<u32>,
+  depths: (Int, Int),
   after: [Member],
   level: Size,
 ) {
-  (center_depth, above_center) = center
+  proved require @is_ready() and @lists(before) and @lists(after) and level < depth
+  proved require surrounds(@tree, before, center, after) and @tree.has(center)
+  proved require depths.0 == @tree.depth(center) and depths.1 == @tree.depth(@tree.parent(center))
+  proved require are_near<L>(@tree, before, center) and are_near<L>(@tree, after, center)
+  claim @has_recorded(old @points, before, after, center, level)
+  claim never panics
+
+  (center_depth, above_center) = depths
   var turn = above_center
-  for member in reverse before {
+  spec var nearest = center
+  proof turns_at_meeting(@tree, @tree.parent(center), center)
+  for i, member in reverse before {
+    invariant @has_recorded(old @points, before[i..], [], center, level)
+    invariant nearest == (if i < before.size { before[i].position } else { center })
+      and nearest <= center
+    invariant turn
+      == min(@tree.depth(@tree.meeting(nearest, center)), @tree.depth(@tree.parent(nearest)))
+
+    proof meets_at_parent(@tree, member.position, nearest)
+    proof meetings_in_order(@tree, member.position, nearest, center)
+    proof turns_at_meeting(@tree, member.position, center)
+    prove identical(before[i..], [member] + before[i + 1..])
+    spec nearest = member.position
     (own, above) = @depths[member.at]
     @points[member.at].address.distances[level] = L.of_int((own - turn) + (center_depth - turn))
     turn = min(turn, above)
   }
 
   turn = center_depth
-  for member in after {
+  spec nearest = center
+  for i, member in after {
+    invariant @has_recorded(old @points, before, after[..i], center, level)
+    invariant nearest == (if i > 0 { after[i - 1].position } else { center }) and nearest >= center
+    invariant turn == @tree.depth(@tree.meeting(center, nearest))
+
+    proof meets_at_parent(@tree, nearest, member.position)
+    proof meetings_in_order(@tree, center, nearest, member.position)
+    proof turns_at_meeting(@tree, center, member.position)
+    proof outlines.is_symmetric(@tree, center, member.position)
+    prove identical(after[..i + 1], after[..i] + [member])
+    spec nearest = member.position
     (own, above) = @depths[member.at]
     turn = min(turn, above)
     @points[member.at].address.distances[level] = L.of_int((own - turn) + (center_depth - turn))
@@ -134,32 +288,128 @@ inline fn Survey.measure(
 }
 
 // Finishes the addresses in the branches that one level's center has left.
-// allow(may-not-terminate): Each call is a level further down.
-fn Survey.split_branches(edit self, edit branches: [Member], level: Size, path: u32) {
+// allow(deep-input): Each call is a level further down, and there are only seven.
+fn Survey.split_branches(
+  edit self,
+  edit branches: [Member],
+  center: ProofOnly<u32>,
+  most: ProofOnly<Int>,
+  level: Size,
+  path: u32,
+) {
+  spec row = old branches
+  proved require @is_ready() and @lists(row) and is_row(@tree, center, row, most)
+  proved require level < depth and most <= most_at(level) and row.size <= 2 * most_at(level) + 1
+  proved require path_above(path, level) == path
+    and are_measured(@tree, @positions, @points, row, center, level)
+  decreases (depth - level, 1)
+  claim keeps(old @points, @points, @positions, row, level)
+  claim are_finished(@tree, @positions, @points, row, level, path)
+  claim are_numbered(@tree, @positions, @points, row, row, center, level, path, 127)
+  claim @level_count == old @level_count
+    or (most > 1 and old @level_count < @level_count <= level + 1 + log2(most))
+  claim never panics except ["deep recursion"]
+  claim terminates
+
   var start: Size = 0, number: u32 = 0
   while start < branches.size {
-    edit branch = branches[start..start + branches[start].weight]
-    start += branch.size
+    invariant is_boundary(@tree, center, row, most, start)
+      and identical(branches[start..], row[start..])
+    invariant 2 * number <= start and keeps(old @points, @points, @positions, row, level)
+    invariant are_finished(@tree, @positions, @points, row[..start], level, path)
+    invariant are_numbered(
+      @tree,
+      @positions,
+      @points,
+      row,
+      row[..start],
+      center,
+      level,
+      path,
+      number,
+    )
+    invariant @level_count == old @level_count
+      or (most > 1 and old @level_count < @level_count <= level + 1 + log2(most))
+    decreases branches.size - start
+
+    proof pieces.next_branch(@tree, center, row, most, start)
+    prove identical(branches[start], row[start..][0])
+    end = start + branches[start].weight
+    spec (done, piece, points, count) = (row[..start], row[start..end], @points, number)
+    prove identical(branches[start..end], piece) and identical(row[..end], done + piece)
+    prove every at in @positions {
+      if holds(piece, at) or holds(done + piece, at) { holds(row, at) }
+    }
+
+    edit branch = branches[start..end]
+    var inner_path = path
     if branch.size == 1 {
+      proof one_member_is_alone(@tree, center, row, most, start)
       @finish(branch[0], path, @points[branch[0].at].address.distances[level])
-      continue
+    } else {
+      number += 1
+      proof a_number_fits(path, level, number)
+      proof logs_keep_order(branch.size, most)
+      inner_path = path | number << path_shifts[level]
+      @split_branch(edit branch, level, inner_path)
     }
 
-    number += 1
-    inner_path = path | number << path_shifts[level]
-    @level_count = max(@level_count, level + 2)
-    if branch.size == 2 {
-      (own, above) = @depths[branch[1].at]
-      @finish(branch[0], inner_path, L.of_int(0))
-      @finish(branch[1], inner_path, L.of_int(own - above))
-      continue
-    }
-
-    center = pieces.find_center(branch)
-    @measure(branch[..center], @depths[branch[center].at], branch[center + 1..], level + 1)
-    pieces.cut_around(@tree, edit branch, center)
-    @split_branches(edit branch, level + 1, inner_path)
+    prove keeps(points, @points, @positions, piece, level)
+    proof a_branch_is_finished(
+      @tree, @positions, points, @points, row, done, piece, center, level, path, count, inner_path,
+    )
+    start = end
   }
+
+  prove identical(row[..start], row)
+}
+
+// Finishes the addresses in one of those branches, which has several members.
+inline fn Survey.split_branch(edit self, edit branch: [Member], level: Size, path: u32) {
+  spec piece = old branch
+  proved require @is_ready() and @lists(piece) and is_piece(@tree, piece)
+  proved require level < depth - 1
+    and 1 < piece.size <= most_at(level)
+    and path_above(path, level + 1) == path
+  decreases (depth - level, 0)
+  claim keeps(old @points, @points, @positions, piece, level)
+  claim are_finished(@tree, @positions, @points, piece, level + 1, path)
+  claim old @level_count <= @level_count <= max(old @level_count, level + 1 + log2(piece.size))
+  claim never panics except ["deep recursion"]
+
+  @level_count = max(@level_count, level + 2)
+  proof a_piece_is_a_chain(@tree, piece)
+  if branch.size == 2 {
+    prove @tree.parent(piece[1].position) == piece[0].position
+      and parting_level(path, path) == depth - 1
+    (own, above) = @depths[branch[1].at]
+    prove @tree.distance(piece[0].position, piece[1].position)
+      == own - above
+      == @tree.distance(piece[1].position, piece[0].position)
+    @finish(branch[0], path, L.of_int(0))
+    @finish(branch[1], path, L.of_int(own - above))
+    return
+  }
+
+  center = pieces.find_center(branch)
+  middle = branch[center]
+  proof if L.longest_edge() is some(longest) {
+    pieces.a_piece_is_near(@tree, piece, longest, center)
+  }
+
+  @points[middle.at].address.distances[level + 1] = L.of_int(0)
+  @measure(branch[..center], middle.position, @depths[middle.at], branch[center + 1..], level + 1)
+  prove identical(piece, piece[..center] + [middle] + piece[center + 1..])
+  prove every at in @positions {
+    (holds(piece[..center], at) or holds(piece[center + 1..], at))
+      == (holds(piece, at) and at != middle.position)
+  }
+
+  prove keeps(old @points, @points, @positions, piece, level)
+  prove are_measured(@tree, @positions, @points, piece, middle.position, level + 1)
+  pieces.cut_around(@tree, edit branch, center)
+  prove @lists(branch) and every at in @positions { holds(branch, at) == holds(piece, at) }
+  @split_branches(edit branch, middle.position, proof_only(piece.size / 2), level + 1, path)
 }
 
 inline fn Survey.finish(edit self, member: Member, path: u32, distance: L) {

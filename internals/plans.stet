@@ -27,6 +27,15 @@ pub data CellPlan {
   above: ProofOnly<List<Level>>,
 }
 
+// Copies a cell's members out of the plan's.
+pub inline fn CellPlan.gather(self, all: [Member]) -> List<Member> {
+  proved require stores(all, @runs, @members)
+  claim identical(result, @members)
+
+  proof runs_give_the_members(all, @runs, @members)
+  @runs.flat_map(run => copy all[run.start..run.end])
+}
+
 // Whether these cells share a tree out, and any two of them are on opposite sides just once.
 pub spec fn divides(tree: Outline, cells: [CellPlan], side_count: Int) -> Bool {
   member_count(cells) == tree.size()
@@ -161,4 +170,18 @@ pub proof fn a_run_grows(all: [Member], runs: [Run], members: [Member], end: u32
   prove identical(grown[..last], runs[..last]) and identical(more[..rest], members[..rest])
   prove identical(more[rest..], members[rest..] + all[runs[last].end..end])
   prove identical(more[rest..], all[runs[last].start..end])
+}
+
+proof fn runs_give_the_members(all: [Member], runs: [Run], members: [Member]) {
+  require stores(all, runs, members)
+  decreases runs.size
+  claim (every run in runs { run.start <= run.end <= all.size })
+    and identical(members, runs.flat_map(run => all[run.start..run.end]))
+
+  if runs.last() is some(run) {
+    rest = members.size - (run.end - run.start)
+    runs_give_the_members(all, runs[..runs.size - 1], members[..rest])
+    prove identical(runs, runs[..runs.size - 1] + [run])
+      and identical(members, members[..rest] + members[rest..])
+  }
 }

@@ -62,6 +62,34 @@ pub proof fn a_row_fits_more(tree: Outline, center: u32, row: [Member], most: In
   }
 }
 
+pub proof fn numbers_do_not_matter(
+  tree: Outline,
+  center: u32,
+  row: [Member],
+  renumbered: [Member],
+  most: Int,
+) {
+  require is_row(tree, center, row, most), are_alike(row, renumbered)
+  decreases row.size
+  claim is_row(tree, center, renumbered, most)
+
+  if row.is_empty() { return }
+  size = row[0].weight
+  take_a_branch(tree, center, row, most)
+  numbers_do_not_matter(tree, center, row[size..], renumbered[size..], most)
+  prove are_alike(row[..size], renumbered[..size])
+  prove every at: u32 { holds(row[..size], at) == holds(renumbered[..size], at) }
+  prove is_piece(tree, renumbered[..size])
+  prove is_branch(tree, center, renumbered[..size])
+  prove are_parted(tree, center, renumbered[..size], renumbered[size..])
+}
+
+spec fn are_alike(a: [Member], b: [Member]) -> Bool {
+  a.size == b.size and every i in 0..a.size {
+    a[i].position == b[i].position and a[i].weight == b[i].weight
+  }
+}
+
 pub proof fn take_a_branch(tree: Outline, center: u32, row: [Member], most: Int) {
   require is_row(tree, center, row, most), row.size > 0
 
@@ -337,6 +365,16 @@ proof fn members_are_near(tree: Outline, piece: [Member], longest: Int, i: Int, 
   prove (max(min(i, j), parent) + 1) * longest <= max(i, j) * longest
 }
 
+pub proof fn a_piece_is_near(tree: Outline, piece: [Member], longest: Int, j: Int) {
+  require is_piece(tree, piece), tree.has_edges_within(longest), 0 <= j < piece.size <= 127
+  claim every i, member in piece {
+    tree.distance(member.position, piece[j].position) <= 126 * longest
+  } by {
+    members_are_near(tree, piece, longest, i, j)
+    prove max(i, j) * longest <= 126 * longest
+  }
+}
+
 // No member of a small branch is more than 127 edges from its center.
 pub proof fn a_branch_is_near(tree: Outline, center: u32, branch: [Member], longest: Int) {
   require is_branch(tree, center, branch),
@@ -349,8 +387,5 @@ pub proof fn a_branch_is_near(tree: Outline, center: u32, branch: [Member], long
   next = neighbor(tree, center, branch[0].position)
   j = branch.find_where(member => member.position == next) else 0
   prove branch[j].position == next and tree.distance(center, next) <= longest
-  prove every i, member in branch { tree.distance(member.position, next) <= 126 * longest } by {
-    members_are_near(tree, branch, longest, i, j)
-    prove max(i, j) * longest <= 126 * longest
-  }
+  a_piece_is_near(tree, branch, longest, j)
 }
