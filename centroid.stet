@@ -4,6 +4,7 @@ pub module
 
 import ./internals/addresses
 import ./internals/graphs
+import ./internals/halving { log2 }
 import ./internals/index { Index }
 import ./internals/keys
 import ./internals/marking { Marking }
@@ -24,6 +25,9 @@ type AnyIndex = narrow(Frozen<Index<u32>>) | wide(Frozen<Index<Int>>)
 type AnyMarking = narrow(Marking<u32, Int>) | wide(Marking<Int, i128>)
 
 fn AnyIndex.new(tree: Rooted, take whole: List<Member>) -> AnyIndex {
+  proved require pieces.is_whole(tree.outline.parents, whole)
+  claim result.fits(tree)
+
   // Large cells keep a large tree's upper levels in the cache. Small ones have fewer marks to try.
   limit = (tree.nodes.size / 2048).clamp(7, 127)
   if addresses.fit_u32(tree) and keys.fit_int(tree.span(), tree.node_bits()) {
@@ -35,6 +39,7 @@ fn AnyIndex.new(tree: Rooted, take whole: List<Member>) -> AnyIndex {
 
 // A tree that never changes. Its copies share their memory, so they cost nothing.
 pub type Tree { rooted: Frozen<Rooted>, index: AnyIndex }
+  claim @index.fits(@rooted)
 
 // Indexes the tree that the edges make, whose nodes are numbered from 0 to node_count - 1.
 pub fn Tree.new(node_count: Int, edges: [Edge]) -> Tree fails TreeError {
@@ -53,7 +58,9 @@ pub fn Tree.node_count(self) -> Size { @rooted.positions.size }
 
 // The most split points that a query consults. It's at most log2 of the number of nodes.
 pub fn Tree.level_count(self) -> Size {
-  tested claim result == 0 or 1 << result <= @node_count()
+  claim result == 0 or 1 << result <= @node_count() by {
+    if result > 0 { halving.log2_is_a_logarithm(@node_count(), result) }
+  }
 
   match @index {
     :narrow(narrow) => narrow.level_count
@@ -63,8 +70,8 @@ pub fn Tree.level_count(self) -> Size {
 
 // The length of the path between two nodes.
 pub fn Tree.distance(self, from: Int, to: Int) -> Int fails NoSuchNode {
-  tested claim succeeds == (@has(from) and @has(to))
-  tested claim if succeeds { result == @walk(from, to) }
+  claim succeeds == (@has(from) and @has(to))
+  claim if succeeds { result == @walk(from, to) }
 
   match @index {
     :narrow(narrow) => narrow.distance(from, to)
@@ -188,6 +195,13 @@ pub fn Marks.count_within(self, from: Int, radius: Int) -> Int fails NoSuchNode 
 }
 
 // The claims above are written in these terms, which are never compiled.
+
+spec fn AnyIndex.fits(self, tree: Rooted) -> Bool {
+  match self {
+    :narrow(narrow) => narrow.is_of(tree.outline) and keys.fit_int(tree.span(), tree.node_bits())
+    :wide(wide) => wide.is_of(tree.outline)
+  }
+}
 
 pub spec fn Tree.has(self, node: Int) -> Bool { 0 <= node < @node_count() }
 

@@ -38,6 +38,7 @@ pub trait Length: Plain {
     claim result == @value()
 
   spec value(self) -> Int
+  spec zero() -> Self
 
   // The longest edge that a tree may have, if there's a limit.
   spec longest_edge() -> Int?
@@ -47,6 +48,7 @@ pub u32 is Length {
   fn of_int(length: Int) -> u32 { u32(length) }
   fn to_int(self) -> Int { self }
   spec fn value(self) -> Int { self }
+  spec fn zero() -> u32 { 0 }
   spec fn longest_edge() -> Int? { u32.max_value() / 127 }
 }
 
@@ -54,6 +56,7 @@ pub Int is Length {
   fn of_int(length: Int) -> Int { length }
   fn to_int(self) -> Int { self }
   spec fn value(self) -> Int { self }
+  spec fn zero() -> Int { 0 }
   spec fn longest_edge() -> Int? { none }
 }
 
@@ -102,6 +105,8 @@ spec fn Address.gap(self, other: Address<L>) -> Int {
   @at_level(level) + other.at_level(level)
 }
 
+pub spec fn Address.nowhere() -> Address<L> { Address { path: 0, distances: [L.zero(); depth] } }
+
 pub spec fn Address.at_level(self, level: Int) -> Int {
   if 0 <= level < depth { @distances[level].value() } else { 0 }
 }
@@ -136,19 +141,21 @@ pub type Survey<L: Length> {
   tree: ProofOnly<Outline>,
 }
 
+// Whether this has a true address for each of a cell's members.
+pub spec fn Survey.covers(self, tree: Outline, cell: CellPlan) -> Bool {
+  @positions.size == @points.size == cell.members.size
+    and (every i, member in cell.members {
+      @positions[i] == member.position and @points[i].node == tree.node(member.position)
+    })
+    and every a in @points {
+      every b in @points { agree(tree, cell.center, a, b) }
+    }
+}
+
 pub fn Survey.new(tree: Rooted, all_members: [Member], cell: CellPlan) -> Survey<L> {
   proved require cell.is_sound(tree.outline) and plans.stores(all_members, cell.runs, cell.members)
   proved require fits<L>(tree.outline)
-  claim result.positions.size == result.points.size == cell.members.size
-    and every i, member in cell.members {
-      result.positions[i] == member.position
-        and result.points[i].node == tree.outline.node(member.position)
-    }
-
-  claim every a in result.points {
-    every b in result.points { agree(tree.outline, cell.center, a, b) }
-  }
-
+  claim result.covers(tree.outline, cell)
   claim Int(tree.nodes.size > 1) <= result.level_count <= log2(tree.nodes.size) - cell.level
   claim never panics except ["deep recursion"]
   claim terminates

@@ -138,7 +138,11 @@ pub spec fn Marking.is_sound(self, tree: Rooted) -> Bool {
     and @groups.all(group => group.latest_cell < cells.size)
     and @by_cell.sum(marks => marks.points.size) == @groups.sum(group => group.marks.count_ones())
     and (every number, marks in @by_cell {
-      every mark in marks.points { @index.places(number, mark) and @has(mark.node) }
+      every mark in marks.points {
+        @index.cell_of(mark.node) == number
+          and identical(@index.point(mark.node), mark)
+          and @has(mark.node)
+      }
     })
     and every side, head in @by_side.heads {
       head.count == range_list(0, cells.size).sum(number => {

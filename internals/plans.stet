@@ -133,6 +133,53 @@ pub spec fn fork_at(a: CellPlan, b: CellPlan, i: Int, center: u32) -> Bool {
     }
 }
 
+pub spec fn opposite(side: Int) -> Int {
+  if side % 2 == 0 { side + 1 } else { side - 1 }
+}
+
+spec fn are_apart_at(tree: Outline, a: CellPlan, b: CellPlan, i: Int) -> Bool {
+  a.routes.get(i) is some(route)
+    and fork_at(a, b, i, route.center)
+    and are_parted(tree, route.center, a.members, b.members)
+}
+
+pub spec fn fork_of(tree: Outline, a: CellPlan, b: CellPlan) -> Int {
+  opaque
+  range_list(0, a.routes.size).find_where(i => are_apart_at(tree, a, b, i)) else 0
+}
+
+pub proof fn apart_cells_fork(tree: Outline, a: CellPlan, b: CellPlan) {
+  require are_apart(tree, a, b) or are_apart(tree, b, a)
+  claim are_apart_at(tree, a, b, fork_of(tree, a, b))
+
+  prove every i, route in b.routes {
+    if are_apart_at(tree, b, a, i) { are_apart_at(tree, a, b, i) }
+  } by {
+    pieces.parting_is_mutual(tree, route.center, b.members, a.members)
+  }
+
+  prove any i in 0..a.routes.size { are_apart_at(tree, a, b, i) }
+  prove any i in range_list(0, a.routes.size) { are_apart_at(tree, a, b, i) }
+}
+
+pub proof fn only_the_fork_is_opposite(a: CellPlan, b: CellPlan, i: Int, center: u32) {
+  require fork_at(a, b, i, center), a.has_sides_in_order(), b.has_sides_in_order()
+
+  spec own = i + Int(a.is_hub_at(i) and a.routes[i].side == b.routes[i].side)
+  claim own < a.routes.size and a.routes[own].center == center and any route in b.routes {
+    route.side == opposite(a.routes[own].side) and route.center == center
+  }
+
+  claim every x, near in a.routes {
+    every y, far in b.routes { x == own or far.side != opposite(near.side) }
+  } by {
+    cases x < i, y < i
+  }
+
+  prove not a.is_hub_at(i) or a.routes[i + 1].side == a.routes[i].side + 1
+  prove not b.is_hub_at(i) or b.routes[i + 1].side == b.routes[i].side + 1
+}
+
 // Whether these runs of `all` have just these members.
 pub spec fn stores(all: [Member], runs: [Run], members: [Member]) -> Bool {
   opaque
@@ -145,6 +192,18 @@ pub spec fn stores(all: [Member], runs: [Run], members: [Member]) -> Bool {
     and rest >= 0
     and identical(members[rest..], all[run.start..run.end])
     and stores(all, runs[..runs.size - 1], members[..rest])
+}
+
+pub proof fn members_are_in_the_tree(tree: Outline, cell: CellPlan) {
+  require cell.is_sound(tree)
+  claim every member in cell.members { tree.has(member.position) }
+
+  pieces.a_row_has_no_repeats(
+    tree,
+    cell.center,
+    cell.members,
+    min(halved(tree.size(), cell.level + 1), 127),
+  )
 }
 
 pub proof fn one_run(all: [Member], runs: [Run], members: [Member]) {
