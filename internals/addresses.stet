@@ -89,7 +89,9 @@ pub inline fn Address.is_alone(self) -> Bool { @path == 0 }
 
 // The distance to a node of the same cell, by way of the center that separates the two.
 pub inline fn Point.distance(self, node: u32, address: Address<L>) -> Int {
+  proved require 0 <= @gap(Point { node, address }) <= Int.max_value()
   claim result == @gap(Point { node, address })
+  claim never panics
 
   if @node == node { return 0 }
   level = path_levels[(@address.path ^ address.path).trailing_zeros()]

@@ -222,6 +222,8 @@ simd fn Row.new(tree: Rooted, members: [Member], plan: CellPlan) -> Row<L> {
   }
 
   proof gates_are_few(tree.outline, plan, survey.points, gates)
+  proof plans.members_are_in_the_tree(tree.outline, plan)
+  proof halving.log2_is_a_logarithm(tree.nodes.size, log2(tree.nodes.size))
   level_count = plan.level + survey.level_count
   Row { points: survey.points, stops, gates, is_on_both_sides: plan.is_on_both_sides, level_count }
 }
@@ -330,10 +332,10 @@ pub simd fn Index.distance(self, from: Int, to: Int) -> Int fails NoSuchNode {
 
   // The two rows agree until they reach opposite sides, or the center of a hub.
   (a, b) = (@cells[start.cell], @cells[end.cell])
+  proof stops_fork(self, u32(from), u32(to))
   last = min(a.stop_count - u8(a.is_on_both_sides), b.stop_count - u8(b.is_on_both_sides)) - 1
   (a_stops, b_stops) = (@stops_of(a), @stops_of(b))
   prove identical(a_stops, @stops_at(u32(from))) and identical(b_stops, @stops_at(u32(to)))
-  proof stops_fork(self, u32(from), u32(to))
   spec fork = @fork(u32(from), u32(to))
   var i = 0
   while i < last and a_stops[i].side == b_stops[i].side {
