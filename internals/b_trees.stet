@@ -18,10 +18,17 @@ pub data Id { number: u32, is_leaf: Bool }
 
 pub type Nodes = SpecMap<Id, Node>
 
+// A tree's keys, in any order. Those that aren't under its top don't count.
+pub spec data Slots { values: List<Int> }
+
 pub spec fn id_of(number: u32, height: Int) -> Id { Id { number, is_leaf: height == 0 } }
 
 pub spec fn node_at(nodes: Nodes, number: u32, height: Int) -> Node {
   nodes.get(id_of(number, height)) else Node { low: 0, high: 0, height: -1, items: [] }
+}
+
+pub spec fn empty(root: u32, top: Int) -> Nodes {
+  SpecMap<Id, Node>().with_entry(id_of(root, 0), Node { low: 0, high: top, height: 0, items: [] })
 }
 
 pub spec fn has_node(nodes: Nodes, number: u32, height: Int, low: Int, high: Int) -> Bool {
@@ -72,7 +79,9 @@ pub spec fn Node.is_in_order(self) -> Bool {
     and @height >= 0
     and (@height == 0 or @start(0) == @low)
     and every i, item in @items {
-      @covers(item.low) and every j in 0..i { @items[j].low < item.low }
+      @covers(item.low)
+        and (@height > 0 or (item.count == 1 and item.node == 0))
+        and every j in 0..i { @items[j].low < item.low }
     }
 }
 
@@ -145,6 +154,36 @@ pub proof fn below_keeps_order(keys: [Int], low: Int, high: Int) {
   claim (below(keys, low) == below(keys, high)) == every key in keys { not low <= key < high }
 
   if keys.size > 0 { below_keeps_order(keys[..keys.size - 1], low, high) }
+}
+
+pub proof fn none_is_negative(keys: [Int]) {
+  require every key in keys { key >= 0 }
+  claim below(keys, 0) == 0
+}
+
+// The way to a key goes on from a fork to one of its children.
+pub proof fn goes_down(
+  nodes: Nodes,
+  old_keys: [Int],
+  new_keys: [Int],
+  top: Int,
+  number: u32,
+  height: Int,
+  key: Int,
+) {
+  require is_linked(nodes, top),
+    counts(nodes, height, old_keys, new_keys),
+    height > 0,
+    leads_to(nodes, number, height, key)
+
+  spec fork = node_at(nodes, number, height)
+  claim fork.is_in_order() and fork.counts(old_keys)
+  claim fork.items.get(fork.rank(key) - 1) is some(item)
+    and leads_to(nodes, item.node, height - 1, key)
+    and node_at(nodes, item.node, height - 1).low == item.low
+    and -old_keys.size <= item.count <= old_keys.size
+
+  prove fork.is_linked(nodes) and fork.counts(old_keys)
 }
 
 pub proof fn counts_add_up(node: Node, keys: [Int], end: Int) {

@@ -1,13 +1,17 @@
 // Many sets of keys, each of which knows its first key and counts its keys up to a limit.
 //
-// Each set is a B-tree. Its nodes are sorted rows of a fixed size, padded with absent keys, so that
-// searching or changing one is a few vector instructions and no branches.
+// Each set is a B-tree. Several are changed together, in two stages, so that all of their leaves
+// start loading before any is needed.
 
-import masks
+part proofs/key_sets
+
+import ./b_trees {
+  Node, Nodes, Slots, below, counts, differ, has_node, has_root, id_of, is_balanced, is_linked,
+  is_nearly_balanced, leads_to, node_at, width,
+}
+import ./balancing
 import ./keys { Packed }
-
-// A node is split as soon as it's full, and joined to a neighbor when it's under a quarter full.
-const width = 16
+import ./pools { Entry, Pool }
 
 pub data Head<K: Packed> {
   first: K,
@@ -19,232 +23,311 @@ pub data Head<K: Packed> {
   height: u8,
 }
 
-data Fork<K: Packed> {
-  // The keys of child i + 1 start at bounds[i].
-  bounds: [K; width],
-  // How many keys each child has.
-  counts: [i32; width],
-  children: [u32; width],
-}
+// A key that's being added to a set or removed from it, and the leaf where that happens.
+data Change<K: Packed> { key: K, set: u32, leaf: u32 }
 
 pub type KeySets<K: Packed> {
   pub readonly heads: List<Head<K>>,
-  leaves: List<[K; width]>,
-  forks: List<Fork<K>>,
-  free_leaves: List<u32> = [],
-  free_forks: List<u32> = [],
-  // This is only kept to reuse its memory.
+  pool: Pool<K>,
   changes: List<Change<K>> = [],
+  // To the proofs, a set is a list of *slots*, each of which has one of its keys or the absent one.
+  pub readonly keys: ProofOnly<List<Slots>>,
+  // The same, without the changes that have yet to reach their leaves.
+  held: ProofOnly<List<Slots>>,
 }
 
-pub fn KeySets.new(count: Size) -> KeySets<K> {
-  (first, ceiling) = (K.absent(), K.pack(0, 0, 0))
-  KeySets {
-    heads: List.filled_by(count, i => Head { first, ceiling, count: 0, root: u32(i), height: 0 }),
-    leaves: List.filled(count, [K.absent(); width]),
-    forks: [],
+// Whether all is well, apart from some unfinished changes that each add this many keys.
+pub spec fn KeySets.is_changing(self, change: Int) -> Bool { @awaits(@changes, change) }
+
+pub spec fn KeySets.is_settled(self) -> Bool { @changes.is_empty() and @awaits([], 0) }
+
+pub spec fn KeySets.is_due(self, set: u32) -> Bool { has_change(@changes, set) }
+
+pub spec fn KeySets.slot(self, set: Int, slot: Int) -> Int? { @keys.get(set)?.values.get(slot) }
+
+// Whether `first` is the least key, or else absent, and no key is over the ceiling.
+pub spec fn Head.bounds(self, keys: [Int]) -> Bool {
+  (@first.value() == K.top() or keys.has(@first.value())) and every key in keys {
+    0 <= key <= K.top() and @first.value() <= key and (key == K.top() or key <= @ceiling.value())
   }
 }
 
-// How many of a row's keys are at most this one.
-inline fn rank<K: Packed>(row: [K; width], key: K) -> Size {
-  width - masks.bitmask_x16(k => row[k] > key).count_ones()
+pub fn KeySets.new(count: Size, slot_count: ProofOnly<Size>) -> KeySets<K> {
+  proved require count <= 1 << 31 and slot_count <= 1 << 30
+  claim result.is_settled() and result.keys.size == count
+  claim every keys in result.keys {
+    keys.values.size == slot_count and every key in keys.values { key == K.top() }
+  }
+
+  claim never panics
+
+  (first, ceiling) = (K.absent(), K.pack(0, 0, 0))
+  spec empty = Slots { values: range_list(0, slot_count).map(_ => K.top()) }
+  keys: ProofOnly<List<Slots>> = proof_only(range_list(0, count).map(_ => empty))
+  sets = KeySets {
+    heads: List.filled_by(count, i => Head { first, ceiling, count: 0, root: u32(i), height: 0 }),
+    pool: Pool<K>.new(count),
+    keys,
+    held: keys,
+  }
+
+  prove every set, head in sets.heads {
+    is_set(head, sets.pool.trees[set], empty.values, empty.values)
+  } by {
+    starts_empty(head, empty.values)
+  }
+
+  sets
 }
 
 // How many of a set's keys are at most `limit`, which has to come before the absent key.
 pub inline fn KeySets.count_through(self, set: u32, limit: K) -> Int {
+  proved require @is_settled() and set < @keys.size and 0 <= limit.value() < K.top()
+  claim result == below(@keys[set].values, limit.value() + 1)
+  claim never panics
+
+  proof has_set(self, [], 0, set)
+  spec (nodes, keys) = (@pool.trees[set], @keys[set].values)
   head = @heads[set]
   var node = head.root, count = 0
-  for _ in 0..head.height {
-    fork = @forks[node]
-    i = rank(fork.bounds, limit)
-    for k in 0..width {
-      count += if k < i { fork.counts[k] } else { 0 }
-    }
+  proof b_trees.none_is_negative(keys)
+  for done in 0..head.height {
+    invariant leads_to(nodes, node, head.height - done, limit.value())
+    invariant count == below(keys, node_at(nodes, node, head.height - done).low)
 
-    node = fork.children[i]
+    height: ProofOnly<Int> = proof_only(head.height - done)
+    proof b_trees.goes_down(nodes, keys, keys, K.top(), node, height, limit.value())
+    i = @pool.way_to(proof_only(set), node, height, limit)
+    proof b_trees.counts_add_up(node_at(nodes, node, height), keys, i)
+    count += @pool.count_before(proof_only(set), node, height, i)
+    node = @pool.child(proof_only(set), node, height, i)
   }
 
-  count + rank(@leaves[node], limit)
+  spec leaf = node_at(nodes, node, 0)
+  proof b_trees.a_leaf_has_its_keys(leaf, keys, limit.value())
+  proof b_trees.counts_add_up(leaf, keys, leaf.rank(limit.value()))
+  count + @pool.rank_in_leaf(proof_only(set), node, limit)
 }
 
-// A key that's being added to a set or removed from it, and the leaf where that happens.
-data Change<K: Packed> { key: K, set: u32, leaf: u32 }
-
-// Adds one key to each of some different sets, which don't have it yet.
-pub inline fn KeySets.insert_each<K, T>(edit self, items: [T], entry: fn(T) -> (u32, K)) {
-  @find_leaves(items, entry, 1)
-  for i in 0..items.size {
-    Change { key, set, leaf: node } = @changes[i]
-    edit head = @heads[set]
-    (head.first, head.ceiling) = (min(head.first, key), max(head.ceiling, key))
-    edit leaf = @leaves[node]
-    var shifted = [key; width]
-    for k in 0..width {
-      shifted[k] = if k == 0 { key } else { leaf[k - 1] }
-    }
-
-    for k in 0..width { leaf[k] = min(leaf[k], max(shifted[k], key)) }
-    if leaf[width - 1] != K.absent() { @rebalance(set, key) }
+// Starts to add a key to a set, for a change of 1, or to remove one, for -1. This changes the
+// counts on the way to its leaf, and has that start loading.
+pub inline fn KeySets.find_leaf(edit self, set: u32, slot: ProofOnly<u32>, key: K, change: i32) {
+  spec before = (old @keys)[set].values
+  spec after = before.with_item_at(slot, if change == 1 { key.value() } else { K.top() })
+  proved require @is_changing(change) and set < @keys.size and not @is_due(set)
+  proved require slot < before.size and 0 <= key.value() < K.top()
+  proved require if change == 1 {
+    before[slot] == K.top() and not before.has(key.value())
+  } else {
+    change == -1 and before[slot] == key.value()
   }
-}
 
-// Removes one key from each of some different sets, which have it.
-pub inline fn KeySets.remove_each<K, T>(edit self, items: [T], entry: fn(T) -> (u32, K)) {
-  @find_leaves(items, entry, -1)
-  for i in 0..items.size {
-    Change { key, set, leaf: node } = @changes[i]
-    edit head = @heads[set]
-    edit leaf = @leaves[node]
-    var shifted = [key; width]
-    for k in 0..width {
-      shifted[k] = if k == width - 1 { K.absent() } else { leaf[k + 1] }
-    }
+  claim @is_changing(change)
+    and identical(@keys, (old @keys).with_item_at(set, Slots { values: after }))
+  claim every other: u32 { other == set or @is_due(other) == (old self).is_due(other) }
+  claim never panics
 
-    for k in 0..width {
-      leaf[k] = if leaf[k] < key { leaf[k] } else { shifted[k] }
-    }
-
-    // Only a root is ever left empty, so the next key is in the same leaf.
-    head.first = if head.first == key { leaf[0] } else { head.first }
-    if (head.height > 0) & (leaf[width / 4 - 1] == K.absent()) { @rebalance(set, key) }
-  }
-}
-
-// Changes the counts, and has all of the leaves start loading before any is needed.
-inline fn KeySets.find_leaves<K, T>(edit self, items: [T], entry: fn(T) -> (u32, K), change: i32) {
-  @changes.clear()
-  for item in reverse items {
-    (set, key) = entry(item)
-    edit head = @heads[set]
-    head.count += change
-    leaf = descend(edit @forks, head, key, change)
-    @leaves.prefetch(leaf)
-    @changes.push(Change { key, set, leaf })
-  }
+  proof has_set(self, @changes, change, set)
+  proof a_slot_changes(before, slot, K.top(), key.value(), change)
+  edit head = @heads[set]
+  head.count += change
+  leaf = descend(
+    edit @pool,
+    proof_only(set),
+    head,
+    key,
+    change,
+    proof_only(Slots { values: before }),
+    proof_only(Slots { values: after }),
+  )
+  prove is_set(head, @pool.trees[set], before, after)
+  @pool.prefetch(leaf)
+  @changes.push(Change { key, set, leaf })
+  @keys = proof_only(@keys.with_item_at(set, Slots { values: after }))
+  proof a_change_begins(old self, self, Change { key, set, leaf }, change)
 }
 
 // Returns the leaf that a key belongs in, and changes the counts on the way there.
-inline fn descend<K: Packed>(edit forks: [Fork<K>], head: Head<K>, key: K, change: i32) -> u32 {
+inline fn descend<K: Packed>(
+  edit pool: Pool<K>,
+  set: ProofOnly<u32>,
+  head: Head<K>,
+  key: K,
+  change: i32,
+  before: ProofOnly<Slots>,
+  after: ProofOnly<Slots>,
+) -> u32 {
+  proved require pool.is_sound()
+    and set < pool.trees.size
+    and -1 <= change <= 1
+    and before.values.size <= 1 << 30
+  proved require is_tree(head, pool.trees[set], 0, before.values, before.values)
+  proved require differ(before.values, after.values, K.top(), key.value(), change)
+  claim pool.has_only_changed(set, old pool)
+    and is_tree(head, pool.trees[set], 0, before.values, after.values)
+  claim leads_to(pool.trees[set], result, 0, key.value())
+  claim never panics
+
   var node = head.root
-  for _ in 0..head.height {
-    edit fork = forks[node]
-    i = rank(fork.bounds, key)
-    fork.counts[i] += change
-    node = fork.children[i]
+  for done in 0..head.height {
+    invariant pool.has_only_changed(set, old pool)
+    invariant is_tree(head, pool.trees[set], head.height - done, before.values, after.values)
+    invariant leads_to(pool.trees[set], node, head.height - done, key.value())
+
+    height: ProofOnly<Int> = proof_only(head.height - done)
+    proof b_trees.goes_down(
+      pool.trees[set],
+      before.values,
+      after.values,
+      K.top(),
+      node,
+      height,
+      key.value(),
+    )
+    proof a_fork_is_bumped(
+      head,
+      pool.trees[set],
+      node,
+      height,
+      before.values,
+      after.values,
+      key.value(),
+      change,
+    )
+    i = pool.way_to(set, node, height, key)
+    child = pool.child(set, node, height, i)
+    pool.bump(set, node, height, i, change)
+    node = child
   }
 
   node
 }
 
-// One of a node's children, or one of a leaf's keys. No key of it is less than `low`.
-data Entry<K: Packed> { low: K, count: i32, node: u32 }
+pub inline fn KeySets.finish_inserting(edit self) {
+  proved require @is_changing(1)
+  claim @is_settled() and identical(@keys, old @keys)
+  claim never panics except ["deep recursion", pools.out_of_numbers]
 
-// Splits and joins the nodes on the way to a key, wherever they're too full or too empty.
-fn KeySets.rebalance(edit self, set: u32, key: K) {
-  head = @heads[set]
-  var height: Size = head.height
-  var top: List<Entry<K>> = [Entry { low: head.first, count: head.count, node: head.root }]
-  if height > 0 { @rebalance_below(top[0], height, key) }
+  for i in 0..@changes.size {
+    invariant @awaits(@changes[i..], 1)
 
-  size = @size_of(top[0].node, height)
-  if size == width {
-    @regroup(edit top, 0, 1, height)
-    height += 1
-    @heads[set].root = @store(top, height).node
-  } else if size == 1 and height > 0 {
-    @free_forks.push(head.root)
-    height -= 1
-    @heads[set].root = @forks[head.root].children[0]
-  }
-
-  @heads[set].height = u8(height)
-}
-
-// allow(may-not-terminate): Each call is a level further down.
-fn KeySets.rebalance_below(edit self, parent: Entry<K>, height: Size, key: K) {
-  i = rank(@forks[parent.node].bounds, key)
-  child = @child(parent, i)
-  if height > 1 { @rebalance_below(child, height - 1, key) }
-  size = @size_of(child.node, height - 1)
-  if width / 4 <= size < width { return }
-
-  var entries = List<Entry<K>>()
-  entries.reserve(width)
-  @unload(parent, height, edit entries)
-  start = if size == width { i } else { max(i - 1, 0) }
-  @regroup(edit entries, start, if size == width { start + 1 } else { start + 2 }, height - 1)
-  @forks[parent.node] = fork_of(entries)
-}
-
-// Replaces some neighboring nodes with one that has all of their entries, or else two.
-fn KeySets.regroup(edit self, edit nodes: List<Entry<K>>, start: Size, end: Size, height: Size) {
-  var entries = List<Entry<K>>()
-  entries.reserve(2 * width)
-  for each in nodes[start..end] {
-    @unload(each, height, edit entries)
-    if height == 0 { @free_leaves.push(each.node) } else { @free_forks.push(each.node) }
-  }
-
-  middle = if entries.size > width * 3 / 4 { entries.size / 2 } else { entries.size }
-  nodes[start] = Entry { ..@store(entries[..middle], height), low: nodes[start].low }
-  nodes.remove_range(start + 1, end)
-  if middle < entries.size { nodes.insert(start + 1, @store(entries[middle..], height)) }
-}
-
-fn KeySets.size_of(self, node: u32, height: Size) -> Size {
-  if height == 0 { return @leaves[node].count(key => key != K.absent()) }
-  1 + @forks[node].bounds.count(key => key != K.absent())
-}
-
-fn KeySets.child(self, parent: Entry<K>, i: Size) -> Entry<K> {
-  fork = @forks[parent.node]
-  low = if i == 0 { parent.low } else { fork.bounds[i - 1] }
-  Entry { low, count: fork.counts[i], node: fork.children[i] }
-}
-
-fn KeySets.unload(self, parent: Entry<K>, height: Size, edit entries: List<Entry<K>>) {
-  for i in 0..@size_of(parent.node, height) {
-    entries.push(
-      if height == 0 {
-        Entry { low: @leaves[parent.node][i], count: 1, node: 0 }
-      } else {
-        @child(parent, i)
-      }
+    spec before = self
+    Change { key, set, leaf } = @changes[i]
+    proof has_a_change(self, i, 1)
+    insert(
+      edit @pool,
+      proof_only(set),
+      edit @heads[set],
+      leaf,
+      key,
+      proof_only(@held[set]),
+      proof_only(@keys[set]),
     )
+    @held = proof_only(@held.with_item_at(set, @keys[set]))
+    proof a_change_ends(before, self, i, 1)
+  }
+
+  @changes.clear()
+}
+
+pub inline fn KeySets.finish_removing(edit self) {
+  proved require @is_changing(-1)
+  claim @is_settled() and identical(@keys, old @keys)
+  claim never panics except ["deep recursion", pools.out_of_numbers]
+
+  for i in 0..@changes.size {
+    invariant @awaits(@changes[i..], -1)
+
+    spec before = self
+    Change { key, set, leaf } = @changes[i]
+    proof has_a_change(self, i, -1)
+    remove(
+      edit @pool,
+      proof_only(set),
+      edit @heads[set],
+      leaf,
+      key,
+      proof_only(@held[set]),
+      proof_only(@keys[set]),
+    )
+    @held = proof_only(@held.with_item_at(set, @keys[set]))
+    proof a_change_ends(before, self, i, -1)
+  }
+
+  @changes.clear()
+}
+
+inline fn insert<K: Packed>(
+  edit pool: Pool<K>,
+  set: ProofOnly<u32>,
+  edit head: Head<K>,
+  leaf: u32,
+  key: K,
+  before: ProofOnly<Slots>,
+  after: ProofOnly<Slots>,
+) {
+  proved require pool.is_sound()
+    and set < pool.trees.size
+    and is_set(head, pool.trees[set], before.values, after.values)
+  proved require is_pending(
+    pool.trees[set],
+    leaf,
+    before.values,
+    after.values,
+    K.top(),
+    key.value(),
+    1,
+  )
+  claim pool.has_only_changed(set, old pool)
+    and is_set(head, pool.trees[set], after.values, after.values)
+  claim never panics except ["deep recursion", pools.out_of_numbers]
+
+  proof a_leaf_changes(head, pool.trees[set], leaf, before.values, after.values, key.value(), 1)
+  (head.first, head.ceiling) = (min(head.first, key), max(head.ceiling, key))
+  prove head.bounds(after.values)
+  if pool.insert(set, leaf, key) {
+    (head.root, head.height) =
+      balancing.rebalance(edit pool, set, after, head.root, head.height, head.count, key)
   }
 }
 
-// Makes a node of some entries.
-fn KeySets.store(edit self, entries: [Entry<K>], height: Size) -> Entry<K> {
-  node = if height == 0 {
-    var leaf = [K.absent(); width]
-    for i, entry in entries { leaf[i] = entry.low }
-    allocate(edit @leaves, edit @free_leaves, leaf)
-  } else {
-    allocate(edit @forks, edit @free_forks, fork_of(entries))
+inline fn remove<K: Packed>(
+  edit pool: Pool<K>,
+  set: ProofOnly<u32>,
+  edit head: Head<K>,
+  leaf: u32,
+  key: K,
+  before: ProofOnly<Slots>,
+  after: ProofOnly<Slots>,
+) {
+  proved require pool.is_sound()
+    and set < pool.trees.size
+    and is_set(head, pool.trees[set], before.values, after.values)
+  proved require is_pending(
+    pool.trees[set],
+    leaf,
+    before.values,
+    after.values,
+    K.top(),
+    key.value(),
+    -1,
+  )
+  claim pool.has_only_changed(set, old pool)
+    and is_set(head, pool.trees[set], after.values, after.values)
+  claim never panics except ["deep recursion", pools.out_of_numbers]
+
+  proof a_leaf_changes(head, pool.trees[set], leaf, before.values, after.values, key.value(), -1)
+  proof if head.first == key {
+    the_next_is_first(head, pool.trees[set], leaf, before.values, after.values)
   }
 
-  Entry { low: entries[0].low, count: i32(entries.sum(entry => entry.count)), node }
-}
+  (next, is_sparse) = pool.remove(set, leaf, key)
 
-fn fork_of<K: Packed>(entries: [Entry<K>]) -> Fork<K> {
-  var fork = Fork { bounds: [K.absent(); width], counts: [0; width], children: [0; width] }
-
-  for i, entry in entries {
-    (fork.children[i], fork.counts[i]) = (entry.node, entry.count)
-    if i > 0 { fork.bounds[i - 1] = entry.low }
+  // Only a root is ever left empty, so the next key is in the same leaf.
+  head.first = if head.first == key { next } else { head.first }
+  prove head.bounds(after.values)
+  if (head.height > 0) & is_sparse {
+    (head.root, head.height) =
+      balancing.rebalance(edit pool, set, after, head.root, head.height, head.count, key)
   }
-
-  fork
-}
-
-fn allocate<T: Plain>(edit pool: List<T>, edit free: List<u32>, node: T) -> u32 {
-  if free.pop() is some(index) {
-    pool[index] = node
-    return index
-  }
-
-  pool.push(node)
-  u32(pool.size - 1)
 }

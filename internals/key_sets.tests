@@ -11,7 +11,9 @@ fn arrange(size: Size, order: Order, edit rng: random.Rng) -> List<Int> {
 
 // Fills two sets that share their nodes, empties most of them, and does both again.
 fn check_sets<K: Packed>(size: Size, adding: Order, removing: Order, seed: Int) {
-  var sets = KeySets<K>.new(2), rng = random.new(seed), models = List.filled(2, List<Int>())
+  var sets = KeySets<K>.new(2, proof_only(size))
+  var rng = random.new(seed)
+  var models = List.filled(2, List<Int>())
   for round in 0..4 {
     is_adding = round % 2 == 0
     for number in arrange(size, if is_adding { adding } else { removing }, edit rng) {
@@ -19,10 +21,12 @@ fn check_sets<K: Packed>(size: Size, adding: Order, removing: Order, seed: Int) 
       edit model = models[set]
       at = model.partition_point(each => each < number)
       if is_adding and model.get(at) != number {
-        sets.insert_each([set], each => (each, K.pack(number, 1, 4)))
+        sets.find_leaf(set, proof_only(u32(number)), K.pack(number, 1, 4), 1)
+        sets.finish_inserting()
         model.insert(at, number)
       } else if not is_adding and (round == 3 or rng.chance(0.9)) {
-        sets.remove_each([set], each => (each, K.pack(number, 1, 4)))
+        sets.find_leaf(set, proof_only(u32(number)), K.pack(number, 1, 4), -1)
+        sets.finish_removing()
         model.remove(at)
       }
 
@@ -38,7 +42,7 @@ fn check_sets<K: Packed>(size: Size, adding: Order, removing: Order, seed: Int) 
   }
 
   // Nothing has leaked.
-  expect sets.leaves.size - sets.free_leaves.size == 2 and sets.forks.size == sets.free_forks.size
+  expect sets.pool.used_count() == 2
 }
 
 test "sets agree with sorted lists" (adding: Order, removing: Order, seed: Int) {

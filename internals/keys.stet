@@ -12,6 +12,11 @@ pub trait Packed: Plain + Ordered {
 
   // This comes after every real key, and can still be made farther.
   absent() -> Self
+
+  // For claims, a key as a number, what a distance of 1 adds to that, and the absent key's.
+  spec value(self) -> Int
+  spec unit(bits: NodeBits) -> Int
+  spec top() -> Int
 }
 
 // Whether an Int is wide enough for keys whose distances are at most twice `span`.
@@ -25,6 +30,10 @@ pub Int is Packed {
   fn farther(self, distance: Int, bits: NodeBits) -> Int { self + distance * (1 << bits) }
 
   fn absent() -> Int { 1 << 62 }
+
+  spec fn value(self) -> Int { self }
+  spec fn unit(bits: NodeBits) -> Int { 1 << bits }
+  spec fn top() -> Int { 1 << 62 }
 }
 
 // There's room for any node here, so it's given 32 bits.
@@ -36,4 +45,8 @@ pub i128 is Packed {
   fn farther(self, distance: Int, _bits: NodeBits) -> i128 { self + (i128(distance) << 32) }
 
   fn absent() -> i128 { i128(1) << 100 }
+
+  spec fn value(self) -> Int { self }
+  spec fn unit(_bits: NodeBits) -> Int { 1 << 32 }
+  spec fn top() -> Int { 1 << 100 }
 }

@@ -31,7 +31,7 @@ pub fn Marking.new(tree: Rooted, take index: Frozen<Index<L>>) -> Marking<L, K> 
   Marking {
     groups: List.filled(tree.nodes.size.ceil_div(group_size), Group { marks: 0, latest_cell: 0 }),
     by_cell: List.filled(index.cells.size, CellMarks<L>.new()),
-    by_side: KeySets.new(index.side_count),
+    by_side: KeySets.new(index.side_count, proof_only(tree.nodes.size)),
     bits: tree.node_bits(),
     span: tree.span(),
     index,
@@ -55,10 +55,16 @@ pub simd fn Marking.mark(edit self, node: Int) -> Bool fails NoSuchNode {
 
   (cell, bits) = (@index.cells[label.cell], @bits)
   reach = @index.reach(cell, point.node, point.address)
-  @by_side.insert_each(
-    @index.stops_of(cell),
-    stop => (stop.side, K.pack(reach.distance(stop), point.node, bits)),
-  )
+  for stop in reverse @index.stops_of(cell) {
+    @by_side.find_leaf(
+      stop.side,
+      proof_only(point.node),
+      K.pack(reach.distance(stop), point.node, bits),
+      1,
+    )
+  }
+
+  @by_side.finish_inserting()
   true
 }
 
@@ -76,10 +82,16 @@ pub simd fn Marking.unmark(edit self, node: Int) -> Bool fails NoSuchNode {
 
   (cell, bits) = (@index.cells[home], @bits)
   reach = @index.reach(cell, point.node, point.address)
-  @by_side.remove_each(
-    @index.stops_of(cell),
-    stop => (stop.side, K.pack(reach.distance(stop), point.node, bits)),
-  )
+  for stop in reverse @index.stops_of(cell) {
+    @by_side.find_leaf(
+      stop.side,
+      proof_only(point.node),
+      K.pack(reach.distance(stop), point.node, bits),
+      -1,
+    )
+  }
+
+  @by_side.finish_removing()
   true
 }
 
