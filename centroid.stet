@@ -96,15 +96,14 @@ pub fn Tree.skeleton(self, chosen: [Int]) -> Skeleton fails NoSuchNode {
 
 // A changing set of marked nodes. One tree can have any number of these.
 pub type Marks { pub readonly tree: Tree, marking: AnyMarking }
-  tested claim match @marking {
-    :narrow(narrow) =>
-      identical(@tree.index, :narrow(narrow.index)) and narrow.is_sound(@tree.rooted)
-    :wide(wide) => identical(@tree.index, :wide(wide.index)) and wide.is_sound(@tree.rooted)
+  claim match @marking {
+    :narrow(narrow) => identical(@tree.index, :narrow(narrow.index)) and narrow.is_sound()
+    :wide(wide) => identical(@tree.index, :wide(wide.index)) and wide.is_sound()
   }
 
 // Starts with no node marked.
 pub fn Marks.new(take tree: Tree) -> Marks {
-  tested claim result.tree == tree
+  claim identical(result.tree, tree)
     and every node in 0..tree.node_count() { not result.is_marked(node) }
 
   empty: AnyMarking = match tree.index {
@@ -128,12 +127,12 @@ pub fn Marks.has(self, node: Int) -> Bool fails NoSuchNode {
 
 // Returns false, and changes nothing, if the node was already marked.
 pub fn Marks.mark(edit self, node: Int) -> ignorable Bool fails NoSuchNode {
-  tested claim succeeds == @tree.has(node)
-  tested claim if succeeds {
+  claim succeeds == @tree.has(node)
+  claim if succeeds {
     @is_marked(node) and result == not (old self).is_marked(node)
   }
 
-  tested claim @differs_only_at(node, old self)
+  claim @differs_only_at(node, old self)
 
   match edit @marking {
     :narrow(narrow) => narrow.mark(node)
@@ -143,12 +142,12 @@ pub fn Marks.mark(edit self, node: Int) -> ignorable Bool fails NoSuchNode {
 
 // Returns false, and changes nothing, if the node wasn't marked.
 pub fn Marks.unmark(edit self, node: Int) -> ignorable Bool fails NoSuchNode {
-  tested claim succeeds == @tree.has(node)
-  tested claim if succeeds {
+  claim succeeds == @tree.has(node)
+  claim if succeeds {
     not @is_marked(node) and result == (old self).is_marked(node)
   }
 
-  tested claim @differs_only_at(node, old self)
+  claim @differs_only_at(node, old self)
 
   match edit @marking {
     :narrow(narrow) => narrow.unmark(node)
@@ -159,12 +158,12 @@ pub fn Marks.unmark(edit self, node: Int) -> ignorable Bool fails NoSuchNode {
 // The mark that's nearest to a node, which may be the node itself, or none if nothing is marked.
 // A tie goes to the node with the lowest number.
 pub fn Marks.nearest(self, from: Int) -> Nearest? fails NoSuchNode {
-  tested claim succeeds == @tree.has(from)
-  tested claim if succeeds and result is some(found) {
+  claim succeeds == @tree.has(from)
+  claim if succeeds and result is some(found) {
     @is_marked(found.node) and found.distance == @tree.walk(from, found.node)
   }
 
-  tested claim if succeeds {
+  claim if succeeds {
     every other in 0..@tree.node_count() {
       if @is_marked(other) {
         rival = @tree.walk(from, other)
@@ -183,8 +182,8 @@ pub fn Marks.nearest(self, from: Int) -> Nearest? fails NoSuchNode {
 // How many marks are no farther than radius from a node, including its own.
 pub fn Marks.count_within(self, from: Int, radius: Int) -> Int fails NoSuchNode {
   spec nodes = range_list(0, @tree.node_count())
-  tested claim succeeds == @tree.has(from)
-  tested claim if succeeds {
+  claim succeeds == @tree.has(from)
+  claim if succeeds {
     result == nodes.count(node => @is_marked(node) and @tree.walk(from, node) <= radius)
   }
 
@@ -198,7 +197,8 @@ pub fn Marks.count_within(self, from: Int, radius: Int) -> Int fails NoSuchNode 
 
 spec fn AnyIndex.fits(self, tree: Rooted) -> Bool {
   match self {
-    :narrow(narrow) => narrow.is_of(tree.outline) and keys.fit_int(tree.span(), tree.node_bits())
+    :narrow(narrow) =>
+      narrow.is_of(tree.outline) and keys.has_room<Int>(tree.span(), tree.node_bits())
     :wide(wide) => wide.is_of(tree.outline)
   }
 }
@@ -209,9 +209,9 @@ pub spec fn Tree.has(self, node: Int) -> Bool { 0 <= node < @node_count() }
 pub spec fn Tree.walk(self, from: Int, to: Int) -> Int { @rooted.outline.walk(from, to) }
 
 pub spec fn Marks.is_marked(self, node: Int) -> Bool {
-  @tree.has(node) and match @marking {
-    :narrow(narrow) => narrow.has(u32(node))
-    :wide(wide) => wide.has(u32(node))
+  match @marking {
+    :narrow(narrow) => narrow.is_marked(node)
+    :wide(wide) => wide.is_marked(node)
   }
 }
 

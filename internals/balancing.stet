@@ -5,7 +5,7 @@ import ./b_trees {
   is_linked, is_nearly_balanced, leads_to, node_at, width,
 }
 import ./halving
-import ./keys { Packed }
+import ./keys { Packed, lowest }
 import ./pools { Entry, Pool, are_items, out_of_numbers }
 
 // Whether a tree is right, apart from the size of the node of one height that covers a key.
@@ -38,7 +38,7 @@ pub fn rebalance<K: Packed>(
   claim never panics except ["deep recursion", out_of_numbers]
   claim terminates
 
-  whole = Entry { low: K.pack(0, 0, 0), count, node: root }
+  whole = Entry { low: lowest<K>(), count, node: root }
   if height > 0 { rebalance_below(edit pool, set, keys, whole, height, key) }
   spec nodes = pool.trees[set]
   prove has_root(nodes, root, height, K.top())

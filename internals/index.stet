@@ -278,6 +278,9 @@ pub inline fn Index.label(self, node: Int) -> read Label<L> fails NoSuchNode {
 
 // Starts loading a cell's gates and its lowest stops.
 pub inline fn Index.prefetch(self, number: u32) {
+  proved require number < @cells.size
+  claim never panics
+
   cell = @cells[number]
   @gates.prefetch(cell.first_gate)
   @stops.prefetch(cell.first_stop + cell.stop_count - 1)

@@ -10,7 +10,7 @@ import ./b_trees {
   is_nearly_balanced, leads_to, node_at, width,
 }
 import ./balancing
-import ./keys { Packed }
+import ./keys { Packed, lowest }
 import ./pools { Entry, Pool }
 
 pub data Head<K: Packed> {
@@ -27,7 +27,7 @@ pub data Head<K: Packed> {
 data Change<K: Packed> { key: K, set: u32, leaf: u32 }
 
 pub type KeySets<K: Packed> {
-  pub readonly heads: List<Head<K>>,
+  heads: List<Head<K>>,
   pool: Pool<K>,
   changes: List<Change<K>> = [],
   // To the proofs, a set is a list of *slots*, each of which has one of its keys or the absent one.
@@ -61,7 +61,7 @@ pub fn KeySets.new(count: Size, slot_count: ProofOnly<Size>) -> KeySets<K> {
 
   claim never panics
 
-  (first, ceiling) = (K.absent(), K.pack(0, 0, 0))
+  (first, ceiling) = (K.absent(), lowest<K>())
   spec empty = Slots { values: range_list(0, slot_count).map(_ => K.top()) }
   keys: ProofOnly<List<Slots>> = proof_only(range_list(0, count).map(_ => empty))
   sets = KeySets {
@@ -78,6 +78,15 @@ pub fn KeySets.new(count: Size, slot_count: ProofOnly<Size>) -> KeySets<K> {
   }
 
   sets
+}
+
+pub inline fn KeySets.head(self, set: u32) -> read Head<K> {
+  proved require @is_settled() and set < @keys.size
+  claim result.bounds(@keys[set].values) and result.count == below(@keys[set].values, K.top())
+  claim never panics
+
+  proof has_set(self, [], 0, set)
+  @heads[set]
 }
 
 // How many of a set's keys are at most `limit`, which has to come before the absent key.

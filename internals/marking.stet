@@ -3,11 +3,20 @@
 // Each side has a set of its marks' keys, by their distance from its center. A mark in another cell
 // is on just one of the sides opposite a node's own. Those in its cell are kept apart.
 
+part proofs/marking
+
 import ./addresses { Length, Point }
+import ./b_trees { Slots, below }
 import ./cell_marks { CellMarks }
-import ./index { Index }
-import ./key_sets { KeySets }
-import ./keys { NodeBits, Packed }
+import ./halving { log2 }
+import ./index {
+  Index, Stop, crosses_once, describes, faces_itself, has_few_stops, has_sizes, neighbors_agree,
+}
+import ./key_sets { Head, KeySets }
+import ./keys { NodeBits, Packed, key_of }
+import ./outlines
+import ./plans { opposite }
+import ./pools { out_of_numbers }
 import ./rooted { Rooted }
 import ./values { Nearest, NoSuchNode }
 
@@ -27,7 +36,36 @@ pub type Marking<L: Length, K: Packed> {
   span: Int,
 }
 
+// Whether each cell lists exactly its marked nodes, and each side has exactly their keys.
+pub spec fn Marking.is_sound(self) -> Bool {
+  @is_sized()
+    and (every group in @groups { group.latest_cell < max(@by_cell.size, 1) })
+    and lists_marks(@index, @groups, @by_cell)
+    and @by_side.is_settled()
+    and keys_marks(@index, @groups, @by_side.keys, K.unit(@bits), K.top())
+}
+
+pub spec fn Marking.is_marked(self, node: Int) -> Bool {
+  @index.tree.has(node) and is_set(@groups, node)
+}
+
+pub spec fn Marking.is_within(self, from: Int, radius: Int, node: Int) -> Bool {
+  @is_marked(node) and @index.tree.walk(from, node) <= radius
+}
+
+pub spec fn Marking.differs_only_at(self, node: Int, before: Marking<L, K>) -> Bool {
+  identical(@index, before.index) and every other in 0..@index.tree.size() {
+    other == node or @is_marked(other) == before.is_marked(other)
+  }
+}
+
 pub fn Marking.new(tree: Rooted, take index: Frozen<Index<L>>) -> Marking<L, K> {
+  proved require index.is_of(tree.outline) and keys.has_room<K>(tree.span(), tree.node_bits())
+  claim result.is_sound() and identical(result.index, index)
+  claim every node in 0..tree.nodes.size { not result.is_marked(node) }
+  claim never panics
+
+  proof has_sizes(index)
   Marking {
     groups: List.filled(tree.nodes.size.ceil_div(group_size), Group { marks: 0, latest_cell: 0 }),
     by_cell: List.filled(index.cells.size, CellMarks<L>.new()),
@@ -41,125 +79,312 @@ pub fn Marking.new(tree: Rooted, take index: Frozen<Index<L>>) -> Marking<L, K> 
 inline fn bit_of(node: u32) -> u16 { u16(1) << (node % group_size) }
 
 pub inline fn Marking.has(self, node: u32) -> Bool {
+  proved require @is_sound() and @index.tree.has(node)
+  claim result == @is_marked(node)
+  claim never panics
+
   @groups[node / group_size].marks & bit_of(node) != 0
 }
 
+// Marks a node that isn't marked, or unmarks one that is.
+inline fn flip(edit groups: [Group], node: u32, latest_cell: u32) {
+  proved require node / group_size < groups.size
+  claim every other: u32 {
+    is_set(groups, other) == (is_set(old groups, other) != (other == node))
+  }
+
+  claim every i, group in groups { group.latest_cell == latest_cell or group == (old groups)[i] }
+  claim never panics
+
+  edit group = groups[node / group_size]
+  prove every k in 0..group_size {
+    (((group.marks ^ bit_of(node)) >> k) & 1 == 1)
+      == (((group.marks >> k) & 1 == 1) != (k == node % group_size))
+  } by bits
+
+  group = Group { marks: group.marks ^ bit_of(node), latest_cell }
+}
+
 pub simd fn Marking.mark(edit self, node: Int) -> Bool fails NoSuchNode {
+  proved require @is_sound()
+  claim @is_sound() and @differs_only_at(node, old self) and succeeds == @index.tree.has(node)
+  claim if succeeds {
+    @is_marked(node) and result == not (old self).is_marked(node)
+  }
+
+  claim never panics except ["deep recursion", out_of_numbers]
+  claim terminates
+
+  proof has_sizes(@index)
   label = @index.label(node)
   point = Point { node: u32(node), address: label.address }
   if @has(point.node) { return false }
-  edit group = @groups[node / group_size]
-  group = Group { marks: group.marks | bit_of(point.node), latest_cell: label.cell }
+  proof describes(@index, point.node)
+  proof keys_are_their_nodes(self, point.node)
+  flip(edit @groups, point.node, label.cell)
   @index.prefetch(label.cell)
   @by_cell[label.cell].add(point)
+  prove lists_marks(@index, @groups, @by_cell)
 
-  (cell, bits) = (@index.cells[label.cell], @bits)
-  reach = @index.reach(cell, point.node, point.address)
-  for stop in reverse @index.stops_of(cell) {
-    @by_side.find_leaf(
-      stop.side,
-      proof_only(point.node),
-      K.pack(reach.distance(stop), point.node, bits),
-      1,
-    )
-  }
-
+  @find_leaves(label.cell, point, 1)
   @by_side.finish_inserting()
+  proof keys_follow_marks(
+    @index,
+    old @groups,
+    @groups,
+    old @by_side.keys,
+    @by_side.keys,
+    K.unit(@bits),
+    K.top(),
+    point.node,
+  )
   true
 }
 
 pub simd fn Marking.unmark(edit self, node: Int) -> Bool fails NoSuchNode {
+  proved require @is_sound()
+  claim @is_sound() and @differs_only_at(node, old self) and succeeds == @index.tree.has(node)
+  claim if succeeds {
+    not @is_marked(node) and result == (old self).is_marked(node)
+  }
+
+  claim never panics except ["deep recursion", out_of_numbers]
+  claim terminates
+
+  proof has_sizes(@index)
   label = @index.label(node)
   if not @has(u32(node)) { return false }
-  edit group = @groups[node / group_size]
-  group.marks ^= bit_of(u32(node))
-  var home = group.latest_cell
+  proof describes(@index, u32(node))
+  proof keys_are_their_nodes(self, u32(node))
+  var home = @groups[node / group_size].latest_cell
+  flip(edit @groups, u32(node), home)
   @index.prefetch(home)
   point = @by_cell[home].remove(u32(node)) else {
     home = label.cell
+    prove @by_cell[home].has(node)
     @by_cell[home].remove(u32(node)) else panic("it was marked")
   }
 
-  (cell, bits) = (@index.cells[home], @bits)
-  reach = @index.reach(cell, point.node, point.address)
-  for stop in reverse @index.stops_of(cell) {
-    @by_side.find_leaf(
-      stop.side,
-      proof_only(point.node),
-      K.pack(reach.distance(stop), point.node, bits),
-      -1,
-    )
+  prove home == label.cell and identical(point, @index.point(u32(node)))
+  prove every number, marks in @by_cell {
+    number == home or identical(marks, (old @by_cell)[number])
   }
 
+  prove lists_marks(@index, @groups, @by_cell)
+  @find_leaves(home, point, -1)
   @by_side.finish_removing()
+  proof keys_follow_marks(
+    @index,
+    old @groups,
+    @groups,
+    old @by_side.keys,
+    @by_side.keys,
+    K.unit(@bits),
+    K.top(),
+    point.node,
+  )
   true
 }
 
-// A hub's opposite sides also offer its own marks, by a detour, which is never shorter.
+// Starts to add a node's key to each of its cell's sides, for a change of 1, or else to remove it.
+inline fn Marking.find_leaves(edit self, home: u32, point: Point<L>, change: i32) {
+  spec node = point.node
+  spec unit = K.unit(old @bits)
+  spec stops = (old @index).stops_at(node)
+  proved require @is_sized() and @by_side.is_settled() and (change == 1 or change == -1)
+  proved require @index.tree.has(node)
+    and home == @index.cell_of(node)
+    and identical(point, @index.point(node))
+  proved require are_own_keys(@by_side.keys, unit, K.top())
+  proved require has_keys(
+    @index,
+    @by_side.keys,
+    unit,
+    K.top(),
+    node,
+    if change == 1 { [] } else { stops },
+  )
+  claim @by_side.is_changing(change) and differ_only_at(old @by_side.keys, @by_side.keys, node)
+  claim has_keys(@index, @by_side.keys, unit, K.top(), node, if change == 1 { stops } else { [] })
+  claim never panics
+
+  proof describes(@index, node)
+  proof key_sets.can_change(@by_side, change)
+  cell = @index.cells[home]
+  reach = @index.reach(cell, point.node, point.address)
+  prove identical(@index.stops_of(cell), stops)
+  for i, stop in reverse @index.stops_of(cell) {
+    invariant @by_side.is_changing(change)
+      and differ_only_at(old @by_side.keys, @by_side.keys, node)
+    invariant every later in stops[..i] { not @by_side.is_due(later.side) }
+    invariant has_keys(
+      @index,
+      @by_side.keys,
+      unit,
+      K.top(),
+      node,
+      if change == 1 { stops[i..] } else { stops[..i] },
+    )
+
+    prove identical(stop, stops[i])
+      and reach.to_gate(stop) + stop.beyond == @index.to_center(node, stop) <= @span
+    proof keys.is_in_range<K>(@span, @bits, @index.to_center(node, stop), node)
+    prove identical(stops[i..], [stop] + stops[i + 1..])
+      and identical(stops[..i + 1], stops[..i] + [stop])
+    @by_side.find_leaf(
+      stop.side,
+      proof_only(node),
+      K.pack(reach.distance(stop), point.node, @bits),
+      change,
+    )
+  }
+}
+
+// What's known of the marks beyond a stop's center. This is a query's only way to those.
+pub inline fn Marking.consult(self, stop: Stop) -> read Head<K> {
+  proved require @by_side.is_settled() and stop.side ^ 1 == opposite(stop.side) < @by_side.keys.size
+  claim result.bounds(@offers(stop)) and result.count == below(@offers(stop), K.top())
+  claim never panics
+
+  @by_side.head(stop.side ^ 1)
+}
+
 pub simd fn Marking.nearest(self, from: Int) -> Nearest? fails NoSuchNode {
-  label = @index.label(from)
-  @index.prefetch(label.cell)
-  var best = @by_cell[label.cell].nearest<K>(u32(from), label.address, () => @has(u32(from)), @bits)
-  cell = @index.cells[label.cell]
-  reach = @index.reach(cell, u32(from), label.address)
-  for stop in reverse @index.stops_of(cell) {
-    if K.pack(reach.least + stop.clearance, 0, @bits) > best { break }
-    best = min(best, @by_side.heads[stop.side ^ 1].first.farther(reach.distance(stop), @bits))
+  spec tree = @index.tree
+  proved require @is_sound()
+  claim succeeds == tree.has(from)
+  claim if succeeds and result is some(found) {
+    @is_marked(found.node) and found.distance == tree.walk(from, found.node)
   }
 
-  if best == K.absent() { return none }
-  (distance, node) = best.unpack(@bits)
-  Nearest { node, distance }
+  claim if succeeds {
+    every other in 0..tree.size() {
+      if @is_marked(other) {
+        result is some(found) and (found.distance, found.node) <= (tree.walk(from, other), other)
+      }
+    }
+  }
+
+  claim before Marking.consult(_, stop) { @index.split_points(u32.wrap(from)).has(stop.center) }
+  claim Marking.consult.calls.size <= 3 * log2(tree.size()) + 2
+  claim never panics
+
+  proof has_sizes(@index)
+  label = @index.label(from)
+  node = u32(from)
+  proof describes(@index, node)
+  proof has_few_stops(@index, node)
+  proof sees_its_cell(self, node)
+  @index.prefetch(label.cell)
+  marks = @by_cell[label.cell]
+  var best = marks.nearest<K>(
+    node,
+    label.address,
+    marks.is_crowded() and @has(node),
+    @bits,
+    proof_only(@span),
+  )
+  cell = @index.cells[label.cell]
+  reach = @index.reach(cell, node, label.address)
+  stops = @index.stops_of(cell)
+  prove identical(stops, @index.stops_at(node))
+
+  proof its_cell_comes_first(self, node, best.value())
+
+  // A hub's opposite sides also offer its own marks, by a detour, which is never shorter.
+  for i, stop in reverse stops {
+    invariant @is_candidate(node, best.value()) and @is_unbeaten(node, i, best.value())
+    invariant Marking.consult.calls.size == stops.size - i
+
+    proof has_offers(self, node, i)
+    prove reach.least + stop.clearance
+      <= reach.to_gate(stop) + stop.beyond
+      == @index.to_center(node, stop)
+    proof keys.is_in_range<K>(@span, @bits, reach.least + stop.clearance, 0)
+    if K.pack(reach.least + stop.clearance, 0, @bits) > best {
+      proof the_rest_are_farther(self, node, i, reach.least, best.value())
+      break
+    }
+
+    head = @consult(stop)
+    proof keys.is_in_range<K>(@span, @bits, @index.to_center(node, stop), 0)
+    proof the_first_offer_is_best(self, node, i, head, best.value())
+    best = min(best, head.first.farther(reach.distance(stop), @bits))
+  }
+
+  proof the_best_is_nearest(self, node, best.value())
+  if best == K.absent() { none } else { keys.as_nearest(best, @bits) }
 }
 
 pub simd fn Marking.count_within(self, from: Int, radius: Int) -> Int fails NoSuchNode {
+  spec node_count = @index.tree.size()
+  proved require @is_sound()
+  claim succeeds == @index.tree.has(from)
+  claim if succeeds {
+    result == range_list(0, node_count).count(node => @is_within(from, radius, node))
+  }
+
+  claim never panics
+
+  proof has_sizes(@index)
   label = @index.label(from)
+  node = u32(from)
+  proof describes(@index, node)
   @index.prefetch(label.cell)
   if radius < 0 { return 0 }
 
   // A larger radius has no more marks, and wouldn't fit in a key.
   limit = min(radius, @span)
   cell = @index.cells[label.cell]
-  reach = @index.reach(cell, u32(from), label.address)
-  last_node = u32((1 << @bits) - 1)
+  reach = @index.reach(cell, node, label.address)
+  stops = @index.stops_of(cell)
+  prove identical(stops, @index.stops_at(node))
+  proof nothing_is_counted_yet(self, node, limit, node_count)
   var count = 0
-  for stop in reverse @index.stops_of(cell) {
-    if stop.clearance > limit - reach.least { break }
-    head = @by_side.heads[stop.side ^ 1]
-    last = K.pack(limit - reach.distance(stop), last_node, @bits)
-    if last >= head.ceiling {
-      count += head.count
-    } else if last >= head.first {
-      count += @by_side.count_through(stop.side ^ 1, last)
+  for i, stop in reverse stops {
+    invariant count == @tally(node, limit, i, node_count)
+
+    proof has_offers(self, node, i)
+    prove 0 <= reach.least and reach.to_gate(stop) + stop.beyond == @index.to_center(node, stop)
+    if stop.clearance > limit - reach.least {
+      proof the_rest_count_nothing(self, node, limit, i, reach.least, node_count)
+      break
     }
+
+    proof a_stop_counts_its_offers(self, node, limit, i, node_count)
+    prove @offers(stop)[..node_count] == @offers(stop)
+    count += @count_beyond(stop, limit - reach.distance(stop))
   }
 
+  prove count == @tally(node, limit, 0, node_count)
+  proof sees_its_cell(self, node)
+  proof a_cell_counts_its_nodes(self, node, limit)
+  proof each_mark_counts_once(self, node, radius, node_count)
+
   // Each of a hub's last two sides has counted its own marks, by way of the center.
-  own = @by_cell[label.cell].count(u32(from), label.address, () => @has(u32(from)), limit)
+  marks = @by_cell[label.cell]
+  own = marks.count(
+    node,
+    label.address,
+    marks.is_crowded() and @has(node),
+    limit,
+    proof_only(@span),
+  )
   count + own.within - 2 * own.by_center * Int(cell.is_on_both_sides)
 }
 
-// Whether each cell lists exactly its marked nodes, and each side has as many keys as marks.
-pub spec fn Marking.is_sound(self, tree: Rooted) -> Bool {
-  cells = @index.cells
-  @bits == tree.node_bits()
-    and @span == tree.span()
-    and @by_cell.size == cells.size
-    and @by_side.heads.size == @index.side_count
-    and @groups.size == tree.nodes.size.ceil_div(group_size)
-    and @groups.all(group => group.latest_cell < cells.size)
-    and @by_cell.sum(marks => marks.points.size) == @groups.sum(group => group.marks.count_ones())
-    and (every number, marks in @by_cell {
-      every mark in marks.points {
-        @index.cell_of(mark.node) == number
-          and identical(@index.point(mark.node), mark)
-          and @has(mark.node)
-      }
-    })
-    and every side, head in @by_side.heads {
-      head.count == range_list(0, cells.size).sum(number => {
-        @by_cell[number].points.size
-          * @index.stops_of(cells[number]).count(stop => stop.side == side)
-      })
-    }
+// How many marks on the side opposite a stop are within a radius of its center.
+inline fn Marking.count_beyond(self, stop: Stop, radius: Int) -> Int {
+  spec offers = @offers(stop)
+  proved require @by_side.is_settled() and stop.side ^ 1 == opposite(stop.side) < @by_side.keys.size
+  proved require keys.has_room<K>(@span, @bits) and -@span <= radius <= @span
+  claim result == below(offers, @key(radius, (1 << @bits) - 1) + 1)
+  claim never panics
+
+  head = @consult(stop)
+  proof keys.is_in_range<K>(@span, @bits, radius, (1 << @bits) - 1)
+  last = K.pack(radius, u32((1 << @bits) - 1), @bits)
+  proof b_trees.below_keeps_order(offers, last.value() + 1, K.top())
+  if last >= head.ceiling { return head.count }
+  if last >= head.first { @by_side.count_through(stop.side ^ 1, last) } else { 0 }
 }

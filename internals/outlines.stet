@@ -251,6 +251,21 @@ pub proof fn triangle(tree: Outline, a: Int, via: Int, b: Int) {
   turns_at_meeting(tree, via, b)
 }
 
+// The same for each side of a triangle, whichever way it's measured.
+pub proof fn is_a_triangle(tree: Outline, a: Int, b: Int, c: Int) {
+  require 0 <= a, 0 <= b, 0 <= c
+
+  spec (ab, ac, bc) = (tree.distance(a, b), tree.distance(a, c), tree.distance(b, c))
+  claim ab == tree.distance(b, a) and max(ac - bc, bc - ac) <= ab <= ac + bc
+
+  is_symmetric(tree, a, b)
+  is_symmetric(tree, a, c)
+  is_symmetric(tree, b, c)
+  triangle(tree, a, c, b)
+  triangle(tree, a, b, c)
+  triangle(tree, b, a, c)
+}
+
 // The only way out from below a position is the edge to its parent.
 pub proof fn leaves_by(tree: Outline, top: Int, inside: Int, outside: Int) {
   require 0 <= top, 0 <= inside, 0 <= outside

@@ -97,6 +97,8 @@ pub fn Pool.new(count: Size) -> Pool<K> {
 
 // How many leaves and forks aren't free.
 pub fn Pool.used_count(self) -> Int {
+  claim never panics
+
   @leaves.size - @free_leaves.size + @forks.size - @free_forks.size
 }
 

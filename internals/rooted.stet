@@ -39,10 +39,19 @@ pub type Rooted {
   claim @height >= 0 and @outline.is_within(min(2 * @height, Int.max_value()))
   claim @outline.has_edges_within(@longest_edge)
 
-pub fn Rooted.node_bits(self) -> NodeBits { max(@nodes.size - 1, 0).bit_width() }
+pub fn Rooted.node_bits(self) -> NodeBits {
+  claim @nodes.size <= 1 << result
+  claim never panics
+
+  max(@nodes.size - 1, 0).bit_width()
+}
 
 // No path is longer than this.
-pub fn Rooted.span(self) -> Int { @height.checked_mul(2) else Int.max_value() }
+pub fn Rooted.span(self) -> Int {
+  claim result >= 0 and @outline.is_within(result)
+
+  @height.checked_mul(2) else Int.max_value()
+}
 
 pub fn Rooted.position(self, node: Int) -> Size fails NoSuchNode {
   @positions.get(node) else fail NoSuchNode { node }

@@ -81,18 +81,6 @@ pub proof fn can_change<K: Packed>(sets: KeySets<K>, change: Int) {
   claim sets.is_changing(change) and every set: u32 { not sets.is_due(set) }
 }
 
-// What a set's head says about its keys is true.
-pub proof fn has_a_true_head<K: Packed>(sets: KeySets<K>, set: u32) {
-  require sets.is_settled(), set < sets.keys.size
-
-  spec keys = sets.keys[set].values
-  claim set < sets.heads.size
-    and sets.heads[set].bounds(keys)
-    and sets.heads[set].count == below(keys, K.top())
-
-  has_set(sets, [], 0, set)
-}
-
 proof fn has_set<K: Packed>(sets: KeySets<K>, changes: [Change<K>], change: Int, set: u32) {
   require sets.awaits(changes, change), set < sets.keys.size, not has_change(changes, set)
 
