@@ -10,9 +10,9 @@ import ./internals/keys
 import ./internals/marking { Marking }
 import ./internals/pieces { Member }
 import ./internals/rooted { Rooted }
+import ./internals/routes
 import ./internals/skeletons
 import ./internals/values
-import ./internals/walking
 
 pub type Edge = values.Edge
 pub type Nearest = values.Nearest
@@ -83,13 +83,20 @@ pub fn Tree.distance(self, from: Int, to: Int) -> Int fails NoSuchNode {
 // and the ones where the paths between them fork. Their order and any repeats don't matter.
 pub fn Tree.skeleton(self, chosen: [Int]) -> Skeleton fails NoSuchNode {
   claim succeeds == every node in chosen { @has(node) }
-  tested claim if succeeds {
+  claim if succeeds {
     every node in chosen { result.nodes.has(node) }
   }
 
-  tested claim if succeeds {
-    walking.keeps_distances(result, @rooted.outline) and result.nodes.size <= 2 * chosen.size
+  claim if succeeds {
+    routes.keeps_distances(result, @rooted.outline) and result.nodes.size <= 2 * chosen.size
   }
+
+  // It has no node that it could do without.
+  claim if succeeds {
+    every node in result.nodes { routes.is_fork(@rooted.outline, chosen, node) }
+  }
+
+  claim if succeeds { routes.are_sorted(result.edges) }
 
   skeletons.extract(@rooted, chosen)
 }

@@ -239,6 +239,26 @@ pub proof fn meetings_of_three(tree: Outline, a: Int, b: Int, c: Int) {
   cases a <= b, b <= c, a <= c
 }
 
+pub proof fn meeting_is_above(tree: Outline, a: Int, b: Int) {
+  require 0 <= a, 0 <= b
+  decreases a + b
+  claim tree.is_above(tree.meeting(a, b), a) and tree.is_above(tree.meeting(a, b), b)
+
+  if a != b { meeting_is_above(tree, min(a, b), tree.parent(max(a, b))) }
+}
+
+pub proof fn passes_on_the_way_up(tree: Outline, from: Int, via: Int, to: Int) {
+  require 0 <= from, 0 <= via, 0 <= to, tree.is_above(via, from), tree.meeting(from, to) <= via
+  claim tree.passes(from, via, to)
+
+  meetings_of_three(tree, via, from, to)
+  is_symmetric(tree, via, from)
+  is_symmetric(tree, via, to)
+  turns_at_meeting(tree, from, to)
+  turns_at_meeting(tree, via, from)
+  turns_at_meeting(tree, via, to)
+}
+
 // No detour is shorter than the path.
 pub proof fn triangle(tree: Outline, a: Int, via: Int, b: Int) {
   require 0 <= a, 0 <= via, 0 <= b
