@@ -6,9 +6,11 @@ import ./internals/addresses
 import ./internals/graphs
 import ./internals/halving { log2 }
 import ./internals/index { Index }
+import ./internals/key_sets { KeySets }
 import ./internals/keys
 import ./internals/marking { Marking }
 import ./internals/pieces { Member }
+import ./internals/pools
 import ./internals/rooted { Rooted }
 import ./internals/routes
 import ./internals/skeletons
@@ -50,6 +52,9 @@ pub fn Tree.new(node_count: Int, edges: [Edge]) -> Tree fails TreeError {
     result.node_count() == node_count and result.rooted.outline.is_made_of(edges)
   }
 
+  claim never panics except ["deep recursion"]
+  claim terminates
+
   (tree, whole) = rooted.hang(node_count, edges)
   Tree { index: AnyIndex.new(tree, whole), rooted: Frozen.of(tree) }
 }
@@ -72,6 +77,8 @@ pub fn Tree.level_count(self) -> Size {
 pub fn Tree.distance(self, from: Int, to: Int) -> Int fails NoSuchNode {
   claim succeeds == (@has(from) and @has(to))
   claim if succeeds { result == @walk(from, to) }
+  claim never panics
+  claim terminates
 
   match @index {
     :narrow(narrow) => narrow.distance(from, to)
@@ -97,6 +104,8 @@ pub fn Tree.skeleton(self, chosen: [Int]) -> Skeleton fails NoSuchNode {
   }
 
   claim if succeeds { routes.are_sorted(result.edges) }
+  claim never panics
+  claim terminates
 
   skeletons.extract(@rooted, chosen)
 }
@@ -112,6 +121,8 @@ pub type Marks { pub readonly tree: Tree, marking: AnyMarking }
 pub fn Marks.new(take tree: Tree) -> Marks {
   claim identical(result.tree, tree)
     and every node in 0..tree.node_count() { not result.is_marked(node) }
+  claim never panics
+  claim terminates
 
   empty: AnyMarking = match tree.index {
     :narrow(narrow) => :narrow(Marking.new(tree.rooted, narrow))
@@ -124,6 +135,8 @@ pub fn Marks.new(take tree: Tree) -> Marks {
 pub fn Marks.has(self, node: Int) -> Bool fails NoSuchNode {
   claim succeeds == @tree.has(node)
   claim if succeeds { result == @is_marked(node) }
+  claim never panics
+  claim terminates
 
   if not 0 <= node < @tree.node_count() { fail NoSuchNode { node } }
   match @marking {
@@ -140,6 +153,8 @@ pub fn Marks.mark(edit self, node: Int) -> ignorable Bool fails NoSuchNode {
   }
 
   claim @differs_only_at(node, old self)
+  claim never panics except ["deep recursion", pools.out_of_numbers]
+  claim terminates
 
   match edit @marking {
     :narrow(narrow) => narrow.mark(node)
@@ -155,6 +170,8 @@ pub fn Marks.unmark(edit self, node: Int) -> ignorable Bool fails NoSuchNode {
   }
 
   claim @differs_only_at(node, old self)
+  claim never panics except ["deep recursion", pools.out_of_numbers]
+  claim terminates
 
   match edit @marking {
     :narrow(narrow) => narrow.unmark(node)
@@ -179,6 +196,16 @@ pub fn Marks.nearest(self, from: Int) -> Nearest? fails NoSuchNode {
       }
     }
   }
+
+  // It only consults the node's split points, of which there's at most one for each level. One that
+  // has many branches is consulted for several groups of them, so the total has a limit too.
+  claim before Marking.consult(_, stop) { @tree.split_points(from).has(stop.center) }
+  claim if succeeds { @tree.split_points(from).size <= max(@tree.level_count(), 1) }
+  claim Marking.consult.calls.size <= 3 * log2(@tree.node_count()) + 2
+  claim never uses KeySets.head except [Marking.consult]
+  claim never uses KeySets.count_through
+  claim never panics
+  claim terminates
 
   match @marking {
     :narrow(narrow) => narrow.nearest(from)
@@ -214,6 +241,14 @@ pub spec fn Tree.has(self, node: Int) -> Bool { 0 <= node < @node_count() }
 
 // The distance between two nodes, found by walking from one to the other an edge at a time.
 pub spec fn Tree.walk(self, from: Int, to: Int) -> Int { @rooted.outline.walk(from, to) }
+
+// The centers of the pieces that a node is in, down to its cell's.
+spec fn Tree.split_points(self, node: Int) -> [u32] {
+  match @index {
+    :narrow(narrow) => narrow.split_points(u32.wrap(node))
+    :wide(wide) => wide.split_points(u32.wrap(node))
+  }
+}
 
 pub spec fn Marks.is_marked(self, node: Int) -> Bool {
   match @marking {

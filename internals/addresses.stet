@@ -297,7 +297,6 @@ inline fn Survey.measure(
 }
 
 // Finishes the addresses in the branches that one level's center has left.
-// allow(deep-input): Each call is a level further down, and there are only seven.
 fn Survey.split_branches(
   edit self,
   edit branches: [Member],
@@ -374,6 +373,7 @@ fn Survey.split_branches(
 }
 
 // Finishes the addresses in one of those branches, which has several members.
+// allow(deep-input): Each call is a level further down, and there are only seven.
 inline fn Survey.split_branch(edit self, edit branch: [Member], level: Size, path: u32) {
   spec piece = old branch
   proved require @is_ready() and @lists(piece) and is_piece(@tree, piece)

@@ -63,6 +63,8 @@ fn Part.empty(weight: Size) -> Part {
 // A center whose parts are being placed, and how many centers are above it.
 data Cut { center: u32, level: Size, limit: BranchLimit, above: ProofOnly<List<Level>> }
 
+// Makes cells of a piece, which these routes lead out of.
+// allow(deep-input): A cell is on at most 92 sides, and each takes at most three calls.
 fn Plan.split(
   edit self,
   tree: Rooted,
