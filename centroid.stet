@@ -98,9 +98,11 @@ pub fn Tree.skeleton(self, chosen: [Int]) -> Skeleton fails NoSuchNode {
     routes.keeps_distances(result, @rooted.outline) and result.nodes.size <= 2 * chosen.size
   }
 
-  // It has no node that it could do without.
+  // It has every fork, and no node that it could do without.
   claim if succeeds {
-    every node in result.nodes { routes.is_fork(@rooted.outline, chosen, node) }
+    every node in 0..@node_count() {
+      result.nodes.has(node) == routes.is_fork(@rooted.outline, chosen, node)
+    }
   }
 
   claim if succeeds { routes.are_sorted(result.edges) }

@@ -67,6 +67,17 @@ spec fn is_on_path(tree: Outline, at: Int, a: Int, b: Int) -> Bool {
   (tree.is_above(at, a) or tree.is_above(at, b)) and tree.meeting(a, b) <= at
 }
 
+pub proof fn a_median_is_the_lowest_meeting(tree: Outline, at: Int, a: Int, b: Int, c: Int) {
+  about is_median(tree, at, a, b, c)
+  claim if is_median(tree, at, a, b, c) and min(min(at, a), min(b, c)) >= 0 {
+    at == max(tree.meeting(a, b), max(tree.meeting(a, c), tree.meeting(b, c)))
+  } by {
+    outlines.meetings_of_three(tree, at, a, b)
+    outlines.meetings_of_three(tree, at, a, c)
+    outlines.meetings_of_three(tree, at, b, c)
+  }
+}
+
 pub proof fn routes_join(
   edges: [Edge],
   from: Int,

@@ -23,7 +23,9 @@ pub fn extract(tree: Rooted, chosen: [Int]) -> Skeleton fails NoSuchNode {
   }
 
   claim if succeeds {
-    every node in result.nodes { routes.is_fork(tree.outline, chosen, node) }
+    every node in 0..tree.nodes.size {
+      result.nodes.has(node) == routes.is_fork(tree.outline, chosen, node)
+    }
   }
 
   claim if succeeds { routes.keeps_distances(result, tree.outline) }
@@ -45,13 +47,16 @@ pub fn extract(tree: Rooted, chosen: [Int]) -> Skeleton fails NoSuchNode {
   }
 
   prove every i, end in ends { kept[i].at == high_half(end) }
+  proof nothing_is_missing(tree.outline, ends, kept, top)
   if top >= ends.size {
     top = straighten(tree.outline, proof_only(ends), edit kept, top)
   }
 
   prove are_enough(tree.outline, ends, kept)
-  prove every each in kept { routes.is_fork(tree.outline, chosen, each.node) } by {
-    what_is_needed_is_a_fork(tree.outline, chosen, ends, each.at)
+  prove every node in 0..tree.nodes.size {
+    (any each in kept { each.node == node }) == routes.is_fork(tree.outline, chosen, node)
+  } by {
+    the_forks_are_needed(tree.outline, chosen, ends, node)
   }
 
   describe(tree.outline, kept, proof_only(top))
@@ -291,6 +296,8 @@ fn straighten(
   }
 
   (left, right) = if kept[a].at < kept[b].at { (u32(a), u32(b)) } else { (u32(b), u32(a)) }
+  proof nothing_is_missing(tree, ends, kept, top)
+  proof a_bend_is_not_needed(tree, ends, kept, top, left, right)
   proof a_bend_is_passed(tree, ends, kept, top, left, right)
   prove kept[right].length + kept[left].length
     == tree.distance(kept[right].at, kept[left].at)
@@ -300,6 +307,10 @@ fn straighten(
   kept[left].parent = left
   prove is_joined_without(tree, kept, left, top)
   new_top = leave_out(tree, edit kept, left, top)
+  prove every i, was in old kept {
+    i == top or kept[if i == kept.size { top } else { i }].at == was.at
+  }
+
   prove every i, end in ends { kept[i].at == high_half(end) }
   new_top
 }

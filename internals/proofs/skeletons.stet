@@ -414,10 +414,73 @@ spec fn has_position(kept: [Kept], at: Int) -> Bool {
   any each in kept { each.at == at }
 }
 
-// Whether these are the ends, and otherwise only positions that they need.
+// Whether these are the ends, and just the other positions that they need.
 spec fn are_enough(tree: Outline, ends: [u64], kept: [Kept]) -> Bool {
   (every end in ends { has_position(kept, high_half(end)) })
-    and every each in kept { is_needed(tree, ends, each.at) }
+    and (every each in kept { is_needed(tree, ends, each.at) })
+    and has_all_needed(tree, ends, kept)
+}
+
+spec fn has_all_needed(tree: Outline, ends: [u64], kept: [Kept]) -> Bool {
+  every at in 0..tree.size() { not is_needed(tree, ends, at) or has_position(kept, at) }
+}
+
+proof fn meetings_are_kept(tree: Outline, ends: [u64], kept: [Kept], top: Int, i: Int, j: Int) {
+  require is_whole(tree, ends, kept, top), 0 <= i < kept.size, 0 <= j < kept.size
+  decreases kept[i].at
+  claim has_position(kept, tree.meeting(kept[i].at, kept[j].at))
+
+  if tree.is_above(kept[i].at, kept[j].at) { return }
+  above = kept[kept[i].parent].at
+  meetings_of_three(tree, above, kept[i].at, kept[j].at)
+  meetings_are_kept(tree, ends, kept, top, kept[i].parent, j)
+}
+
+proof fn nothing_is_missing(tree: Outline, ends: [u64], kept: [Kept], top: Int) {
+  require is_whole(tree, ends, kept, top)
+  claim has_all_needed(tree, ends, kept)
+
+  prove every i, a in ends {
+    every j, b in ends { has_position(kept, tree.meeting(high_half(a), high_half(b))) }
+  } by {
+    meetings_are_kept(tree, ends, kept, top, i, j)
+  }
+}
+
+// Of any three ends, two are under the same child, and so meet below the top.
+proof fn a_bend_is_not_needed(
+  tree: Outline,
+  ends: [u64],
+  kept: [Kept],
+  top: Int,
+  left: Int,
+  right: Int,
+) {
+  require is_whole(tree, ends, kept, top),
+    top >= ends.size,
+    is_child(kept, top, left),
+    is_child(kept, top, right)
+  require every i in 0..kept.size { not is_child(kept, top, i) or i == left or i == right }
+  claim not is_needed(tree, ends, kept[top].at)
+
+  (first, second) = (kept[left].at, kept[right].at)
+  prove every i, end in ends {
+    tree.is_above(first, high_half(end)) or tree.is_above(second, high_half(end))
+  } by {
+    is_below_its_branch(tree, ends, kept, top, i)
+    prove is_child(kept, top, branch_of(tree, ends, kept, top, i))
+  }
+
+  prove every a in ends {
+    every b in ends {
+      if tree.is_above(first, high_half(a)) == tree.is_above(first, high_half(b)) {
+        tree.meeting(high_half(a), high_half(b)) > kept[top].at
+      }
+    }
+  } by {
+    meetings_of_three(tree, first, high_half(a), high_half(b))
+    meetings_of_three(tree, second, high_half(a), high_half(b))
+  }
 }
 
 // Whether `order` lists each node and its index, from the lowest node up, and `ranks` undoes that.
@@ -553,16 +616,18 @@ spec fn lists_nodes(kept: [Kept], nodes: [Int]) -> Bool {
     }
 }
 
-proof fn what_is_needed_is_a_fork(tree: Outline, chosen: [Int], ends: [u64], at: Int) {
-  require are_ends(tree, ends),
-    every end in ends { chosen.has(low_half(end)) },
-    is_needed(tree, ends, at),
-    tree.has(at)
-  claim routes.is_fork(tree, chosen, tree.node(at))
-
-  prove every end in ends {
-    any node in chosen { tree.position(node) == high_half(end) }
+proof fn the_forks_are_needed(tree: Outline, chosen: [Int], ends: [u64], node: Int) {
+  require are_ends(tree, ends), every end in ends { chosen.has(low_half(end)) }
+  require every each in chosen {
+    any end in ends { low_half(end) == each }
   }
 
-  prove tree.position(tree.node(at)) == at
+  claim routes.is_fork(tree, chosen, node) == is_needed(tree, ends, tree.position(node))
+
+  prove every end in ends { tree.position(low_half(end)) == high_half(end) }
+  prove every end in ends {
+    any each in chosen { tree.position(each) == high_half(end) }
+  }
+
+  prove every each in chosen { is_end(ends, tree.position(each)) }
 }
