@@ -142,14 +142,26 @@ simd fn find_meetings(tree: Rooted, ends: [u64]) -> List<u32> {
   claim are_meetings(tree.outline, ends, result)
   claim never panics
 
+  prove every i in 1..ends.size {
+    high_half(ends[i - 1]) < high_half(ends[i]) < tree.nodes.size
+  }
+
   lookahead = 24
   for end in ends.first_items(lookahead) { tree.parents.prefetch(first_of(end) + 1) }
   List.filled_by(ends.size - 1, i => {
     if ends.get(i + lookahead) is some(later) { tree.parents.prefetch(first_of(later) + 1) }
-    meeting = tree.meeting(first_of(ends[i]), first_of(ends[i + 1]))
-    tree.nodes.prefetch(meeting)
-    meeting
+    meeting_of(tree, ends[i], ends[i + 1])
   })
+}
+
+inline fn meeting_of(tree: Rooted, earlier: u64, later: u64) -> u32 {
+  proved require high_half(earlier) < high_half(later) < tree.nodes.size
+  claim result == tree.outline.meeting(high_half(earlier), high_half(later))
+  claim never panics
+
+  meeting = tree.meeting(first_of(earlier), first_of(later))
+  tree.nodes.prefetch(meeting)
+  meeting
 }
 
 // Returns the ends and then the forks, each with its parent, and the index of the top one.

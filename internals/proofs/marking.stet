@@ -604,6 +604,27 @@ proof fn points_count_as_nodes<L: Length>(
   is_counted: fn(Int) -> Bool,
 ) {
   require points.all_distinct(point => point.node), node_count >= 0
+  require every point in points {
+    point.node < node_count and passes(point) == is_counted(point.node)
+  }
+
+  require every node in 0..node_count {
+    not is_counted(node) or any point in points { point.node == node }
+  }
+
+  claim points.count(passes) == range_list(0, node_count).count(is_counted)
+
+  the_first_count_as_nodes(points, node_count, passes, is_counted)
+  count_same(points, passes, point => point.node < node_count and passes(point))
+}
+
+proof fn the_first_count_as_nodes<L: Length>(
+  points: [Point<L>],
+  node_count: Int,
+  passes: fn(Point<L>) -> Bool,
+  is_counted: fn(Int) -> Bool,
+) {
+  require points.all_distinct(point => point.node), node_count >= 0
   require every point in points { passes(point) == is_counted(point.node) }
   require every node in 0..node_count {
     not is_counted(node) or any point in points { point.node == node }
@@ -615,7 +636,7 @@ proof fn points_count_as_nodes<L: Length>(
 
   if node_count == 0 { return }
   last = node_count - 1
-  points_count_as_nodes(points, last, passes, is_counted)
+  the_first_count_as_nodes(points, last, passes, is_counted)
   if points.find_where(point => point.node == last) is some(i) {
     count_differs_at(
       points,
