@@ -1,0 +1,33 @@
+// Things that would hurt a user, ruled out as an importer would, from the public claims alone.
+
+import centroid { Marks, NoSuchNode }
+
+// A mark that has just been made is found from anywhere, unless another is at least as near.
+pub fn no_mark_is_overlooked(take marks: Marks, node: Int, from: Int) -> Bool fails NoSuchNode {
+  claim succeeds == (marks.tree.has(node) and marks.tree.has(from))
+  claim if succeeds { result }
+
+  var changed = marks
+  changed.mark(node)
+  changed.nearest(from) is some(found) and found.distance <= changed.tree.distance(from, node)
+}
+
+// Nobody is sent to a mark that has been taken away.
+pub fn no_mark_lingers(take marks: Marks, node: Int, from: Int) -> Bool fails NoSuchNode {
+  claim if succeeds { result }
+
+  var changed = marks
+  changed.unmark(node)
+  changed.nearest(from)?.node != node
+}
+
+// A count never says that a range is clear when the nearest mark is inside it, or the reverse.
+pub fn the_queries_agree(marks: Marks, from: Int, radius: Int) -> Bool fails NoSuchNode {
+  claim if succeeds { result }
+
+  nearest = marks.nearest(from)
+  spec nodes = range_list(0, marks.tree.node_count())
+  prove if nearest is some(found) { nodes.get(found.node) == found.node }
+  is_in_range = nearest is some(found) and found.distance <= radius
+  is_in_range == (marks.count_within(from, radius) > 0)
+}
