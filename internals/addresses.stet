@@ -336,8 +336,6 @@ fn Survey.split_branches(
       path,
       number,
     )
-    invariant @level_count == old @level_count
-      or (most > 1 and old @level_count < @level_count <= level + 1 + log2(most))
     decreases branches.size - start
 
     proof pieces.next_branch(@tree, center, row, most, start)
@@ -368,8 +366,6 @@ fn Survey.split_branches(
     )
     start = end
   }
-
-  prove identical(row[..start], row)
 }
 
 // Finishes the addresses in one of those branches, which has several members.

@@ -225,7 +225,6 @@ pub proof fn a_leaf_has_its_keys(leaf: Node, keys: [Int], key: Int) {
   gap = if rank == 0 { leaf.low } else { leaf.items[rank - 1].low + 1 }
   below_keeps_order(keys, gap, key + 1)
   below_keeps_order(keys, key + 1, leaf.start(rank))
-  below_keeps_order(keys, key, key + 1)
 }
 
 pub proof fn a_fork_follows(
@@ -255,11 +254,6 @@ pub proof fn a_leaf_gains(leaf: Node, old_keys: [Int], new_keys: [Int], top: Int
   claim leaf.with_key(key).is_in_order() and leaf.with_key(key).counts(new_keys)
 
   a_leaf_has_its_keys(leaf, old_keys, key)
-  (rank, next) = (leaf.rank(key), leaf.with_key(key))
-  prove every i in 0..next.items.size + 1 {
-    next.start(i)
-      == if i < rank { leaf.start(i) } else if i == rank { key } else { leaf.start(i - 1) }
-  }
 }
 
 pub proof fn a_leaf_loses(leaf: Node, old_keys: [Int], new_keys: [Int], top: Int, key: Int) {
@@ -272,10 +266,6 @@ pub proof fn a_leaf_loses(leaf: Node, old_keys: [Int], new_keys: [Int], top: Int
   claim leaf.without_key(key).is_in_order() and leaf.without_key(key).counts(new_keys)
 
   a_leaf_has_its_keys(leaf, old_keys, key)
-  (rank, next) = (leaf.rank(key), leaf.without_key(key))
-  prove every i in 0..next.items.size + 1 {
-    next.start(i) == leaf.start(if i < rank - 1 { i } else { i + 1 })
-  }
 }
 
 // Bringing the one node of a height that covers a key up to date does so for that whole height.
@@ -371,13 +361,6 @@ pub proof fn neighbors_join(nodes: Nodes, keys: [Int], a: Node, b: Node) {
   require a.is_linked(nodes), b.is_linked(nodes), a.counts(keys), b.counts(keys)
   require a.height == b.height, a.high == b.low
   claim a.joined(b).is_linked(nodes) and a.joined(b).counts(keys)
-
-  (size, both) = (a.items.size, a.joined(b))
-  prove every i in 0..both.items.size + 1 {
-    both.start(i) == if i < size { a.start(i) } else { b.start(i - size) }
-  }
-
-  prove both.is_in_order()
 }
 
 pub proof fn a_node_splits(nodes: Nodes, keys: [Int], node: Node, size: Int) {
@@ -386,9 +369,6 @@ pub proof fn a_node_splits(nodes: Nodes, keys: [Int], node: Node, size: Int) {
   spec (front, rear) = (node.front(size), node.rear(size))
   claim front.is_linked(nodes) and front.counts(keys)
   claim size == node.items.size or (rear.is_linked(nodes) and rear.counts(keys))
-
-  prove every i in 0..size + 1 { front.start(i) == node.start(i) }
-  prove every i in 0..rear.items.size + 1 { rear.start(i) == node.start(size + i) }
 }
 
 // Whether all would be well if the gap that `hole` covers were filled, and then `parent` arrived.
@@ -431,8 +411,6 @@ proof fn others_do_without(nodes: Nodes, number: u32, height: Int, node: Node) {
     not node.overlaps(Node { ..gone, height: height + 1 })
 
   claim node.is_linked(nodes.without(id_of(number, height)))
-
-  prove every i, item in node.items { node.low <= item.low < node.start(i + 1) <= node.high }
 }
 
 pub proof fn a_hole_opens(nodes: Nodes, keys: [Int], top: Int, parent: Node, i: Int) {
@@ -442,11 +420,7 @@ pub proof fn a_hole_opens(nodes: Nodes, keys: [Int], top: Int, parent: Node, i: 
   spec after = nodes.without(id_of(number, height))
   claim has_hole(after, keys, top, parent, i, i + 1, node_at(nodes, number, height))
 
-  prove every _, node in nodes { node.overlaps(parent) or node.is_linked(after) } by {
-    others_do_without(nodes, number, height, node)
-  }
-
-  prove are_disjoint(after)
+  prove every _, node in nodes { node.overlaps(parent) or node.is_linked(after) }
 }
 
 pub proof fn a_hole_widens(nodes: Nodes, keys: [Int], top: Int, parent: Node, i: Int, hole: Node) {
@@ -509,11 +483,7 @@ pub proof fn one_node_fills_it(
   claim awaits(after, keys, top, next)
 
   a_node_is_added(nodes, id, hole)
-  prove every i in 0..next.items.size + 1 {
-    next.start(i) == parent.start(if i <= start { i } else { i + end - start - 1 })
-  }
 
-  prove next.is_in_order()
   prove next.is_linked(after) and next.counts(keys)
 }
 

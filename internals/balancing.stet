@@ -85,7 +85,6 @@ fn split_root<K: Packed>(
     proof_only(Node { low: 0, high: K.top(), height: height + 1, items: [root.item()] })
   parent = regroup(edit pool, set, keys, above, edit entries, 0, 1, height)
   spec nodes = pool.trees[set]
-  prove is_balanced(nodes, K.top()) and every _, node in nodes { node.height <= height }
   number = pool.store(set, entries, Size(height) + 1, parent)
   proof b_trees.the_parent_arrives(nodes, keys.values, K.top(), number, parent)
   number
@@ -377,13 +376,8 @@ proof fn only_one_child_is_due(
     width / 4 - Int(i == way) <= size_at(nodes, fork, i) < width + Int(i == way)
   } by {
     child = node_at(nodes, item.node, height - 1)
-    prove fork.is_linked(nodes)
-      and fork.items.size >= 2
-      and fork.items[0].low < fork.items[1].low < top
     prove child.least(top) == width / 4 and child.covers(key) == (i == way)
   }
 
   claim if width / 4 <= size_at(nodes, fork, way) < width { is_balanced(nodes, top) }
-
-  b_trees.goes_down(nodes, keys, keys, top, number, height, key)
 }

@@ -41,11 +41,8 @@ pub inline fn CellMarks.add(edit self, point: Point<L>) {
 
   if @points.size < few { return @points.push(point) }
   if @points.size == few { put_in_order(edit @points) }
-  spec sorted = @points
   place = place_of(@points, point)
   @points.insert(place, point)
-  prove identical(@points[place], point)
-    and every i, mark in sorted { identical(@points[i + Int(i >= place)], mark) }
 }
 
 fn put_in_order<L: Length>(edit marks: [Point<L>]) {
@@ -88,16 +85,12 @@ pub inline fn CellMarks.nearest<L, K: Packed>(
     and is_least<L, K>(@points, from, bits, result.value())
   claim never panics
 
-  proof keys_are_in_range<L, K>(self, from, span, bits)
   if @is_crowded() {
     return @nearest_in_order<K>(Point { node, address }, is_marked, bits, span)
   }
 
   var best = K.absent()
-  for i, mark in @points {
-    invariant is_a_key<L, K>(@points, from, bits, best.value())
-      and is_least<L, K>(@points[..i], from, bits, best.value())
-
+  for mark in @points {
     best = min(best, K.pack(mark.distance(node, address), mark.node, bits))
   }
 
@@ -169,11 +162,7 @@ pub inline fn CellMarks.count(
 
   past_center = radius - address.distance_to_center()
   var within = 0, by_center = 0
-  for i, mark in @points {
-    invariant within == @points[..i].count(each => each.gap(from) <= radius)
-    invariant by_center
-      == @points[..i].count(each => each.address.at_level(0) + address.at_level(0) <= radius)
-
+  for mark in @points {
     within += Int(mark.distance(node, address) <= radius)
     by_center += Int(from_center(mark) <= past_center)
   }
@@ -324,8 +313,6 @@ proof fn keys_are_in_range<L: Length, K: Packed>(
   require marks.is_seen_from(from, span), marks.has_keys<K>(from, span, bits)
   claim every mark in marks.points {
     0 <= key_of(K.unit(bits), mark.gap(from), mark.node) < K.top()
-  } by {
-    keys.is_in_range<K>(span, bits, mark.gap(from), mark.node)
   }
 }
 

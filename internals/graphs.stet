@@ -75,14 +75,6 @@ spec fn enters(edges: [Edge], step: Int, node: Int) -> Bool {
 proof fn has_a_way_down(edges: [Edge], node: Int) {
   require node != 0, is_connected(edges, node)
   claim any step in 0..2 * edges.size { enters(edges, step, node) }
-
-  hops = rank(edges, node)
-  prove reaches(edges, node, hops)
-  prove every step in 0..2 * edges.size {
-    if target(edges, step) == node and reaches(edges, origin(edges, step), hops - 1) {
-      enters(edges, step, node)
-    }
-  }
 }
 
 // The last step of a shortest way to a node.
@@ -99,8 +91,6 @@ pub proof fn way_down_enters(edges: [Edge], node: Int) {
   claim rank(edges, origin(edges, step)) < rank(edges, node)
 
   has_a_way_down(edges, node)
-  prove every each in 0..2 * edges.size { range_list(0, 2 * edges.size)[each] == each }
-  prove enters(edges, step, node)
 }
 
 pub spec fn goes_down(edges: [Edge], step: Int) -> Bool {
@@ -119,16 +109,8 @@ pub proof fn goes_one_way(node_count: Int, edges: [Edge], step: Int) {
     way_down_enters(edges, node)
   }
 
-  prove every a in 1..node_count {
-    every b in 1..a { way_down(edges, a) / 2 != way_down(edges, b) / 2 }
-  }
-
   used = range_list(1, node_count).map(node => way_down(edges, node) / 2)
-  prove every i, edge in used { edge == way_down(edges, i + 1) / 2 }
   has_each_index(used, step / 2)
-  if used.find(step / 2) is some(i) {
-    prove way_down(edges, i + 1) == step or way_down(edges, i + 1) == back(step)
-  }
 }
 
 proof fn has_each_index(items: [Int], index: Int) {

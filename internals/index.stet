@@ -91,8 +91,6 @@ pub fn Index.new(tree: Rooted, take whole: List<Member>, limit: BranchLimit) -> 
   var rows = List<Row<L>>()
   for number in 0..plan.cells.size.ceil_div(batch_size) {
     invariant index.cells.size + rows.size == min(number * batch_size, plan.cells.size)
-    invariant index.has_rows(index.cells.size)
-      and are_next(index.tree, plan.cells, index.cells.size, rows)
 
     batch = plan.cells.chunk_up_to(number, batch_size)
     (_, next) = parallel.both_complete(
@@ -178,15 +176,6 @@ fn Index.add(edit self, row: Row<L>) {
   @stops.extend(row.stops)
   @gates.extend(row.gates)
   @level_count = max(@level_count, row.level_count)
-  prove every i, each in @rows { stores(@stops, @gates, @cells[i], each) } by {
-    cases i < old @cells.size
-  }
-
-  prove every i, each in @rows {
-    every point in each.points { @is_labeled(point.node) }
-  } by {
-    cases i < old @cells.size
-  }
 }
 
 simd fn Row.new(tree: Rooted, members: [Member], plan: CellPlan) -> Row<L> {
@@ -201,22 +190,13 @@ simd fn Row.new(tree: Rooted, members: [Member], plan: CellPlan) -> Row<L> {
   stops.reserve(plan.routes.size)
   for done, route in plan.routes {
     invariant stops.size == done and are_gates(tree.outline, plan, survey.points, gates)
-    invariant every i, stop in stops {
-      is_stop(tree.outline, survey.points, gates, plan.routes[i], stop)
-    }
 
     invariant every i, stop in stops { is_clear(stops, i) and clearance <= stop.beyond }
 
-    spec before = gates
     (gate, from) = find_gate(tree.outline, plan, survey, route, edit gates)
     beyond = tree.distance(from, route.center)
     proof outlines.is_symmetric(tree.outline, from, route.center)
     clearance = u32(min(Int(clearance), beyond))
-    prove every i, stop in stops {
-      is_stop(tree.outline, survey.points, gates, plan.routes[i], stop)
-    } by {
-      prove stop.gate == 0 or identical(gates[stop.gate - 1], before[stop.gate - 1])
-    }
 
     stops.push(Stop { beyond, side: route.side, clearance, gate, center: proof_only(route.center) })
   }
@@ -250,9 +230,6 @@ inline fn find_gate<L: Length>(
   claim never panics
 
   proof plans.members_are_in_the_tree(tree, plan)
-  prove every i, point in survey.points {
-    tree.position(point.node) == survey.positions[i] == plan.members[i].position
-  }
 
   prove plans.leads_out(tree, plan.center, plan.members, route)
     and plans.is_from(plan.above, plan.center, route)
@@ -266,7 +243,6 @@ inline fn find_gate<L: Length>(
     gates[number].gap(other) == tree.distance(tree.position(other.node), route.gate)
   } by {
     outlines.is_symmetric(tree, tree.position(other.node), route.gate)
-    prove agree(tree, plan.center, gates[number], other)
   }
 
   (u8(number + 1), route.gate)
@@ -309,7 +285,6 @@ pub inline fn Index.reach(self, cell: Cell, node: u32, address: Address<L>) -> R
       0 <= reach.least <= reach.to_gates[k] == to_gate(@gates_at(node), k, @point(node))
     }
 
-    prove gate.gap(Point { node, address }) == to_gate(@gates_at(node), i + 1, @point(node))
     reach.to_gates[i + 1] = gate.distance(node, address)
     reach.least = min(reach.least, reach.to_gates[i + 1])
   }
@@ -323,7 +298,6 @@ pub simd fn Index.distance(self, from: Int, to: Int) -> Int fails NoSuchNode {
   claim if succeeds { result == @tree.walk(from, to) }
   claim never panics
 
-  proof has_sizes(self)
   (start, end) = (@label(from), @label(to))
   proof describes(self, u32(from))
   proof describes(self, u32(to))

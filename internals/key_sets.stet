@@ -85,7 +85,6 @@ pub inline fn KeySets.head(self, set: u32) -> read Head<K> {
   claim result.bounds(@keys[set].values) and result.count == below(@keys[set].values, K.top())
   claim never panics
 
-  proof has_set(self, [], 0, set)
   @heads[set]
 }
 
@@ -114,7 +113,6 @@ pub inline fn KeySets.count_through(self, set: u32, limit: K) -> Int {
 
   spec leaf = node_at(nodes, node, 0)
   proof b_trees.a_leaf_has_its_keys(leaf, keys, limit.value())
-  proof b_trees.counts_add_up(leaf, keys, leaf.rank(limit.value()))
   count + @pool.rank_in_leaf(proof_only(set), node, limit)
 }
 
@@ -136,8 +134,6 @@ pub inline fn KeySets.find_leaf(edit self, set: u32, slot: ProofOnly<u32>, key: 
   claim every other: u32 { other == set or @is_due(other) == (old self).is_due(other) }
   claim never panics
 
-  proof has_set(self, @changes, change, set)
-  proof a_slot_changes(before, slot, K.top(), key.value(), change)
   edit head = @heads[set]
   head.count += change
   leaf = descend(
@@ -149,7 +145,6 @@ pub inline fn KeySets.find_leaf(edit self, set: u32, slot: ProofOnly<u32>, key: 
     proof_only(Slots { values: before }),
     proof_only(Slots { values: after }),
   )
-  prove is_set(head, @pool.trees[set], before, after)
   @pool.prefetch(leaf)
   @changes.push(Change { key, set, leaf })
   @keys = proof_only(@keys.with_item_at(set, Slots { values: after }))
@@ -220,9 +215,7 @@ pub inline fn KeySets.finish_inserting(edit self) {
   for i in 0..@changes.size {
     invariant @awaits(@changes[i..], 1)
 
-    spec before = self
     Change { key, set, leaf } = @changes[i]
-    proof has_a_change(self, i, 1)
     insert(
       edit @pool,
       proof_only(set),
@@ -233,7 +226,6 @@ pub inline fn KeySets.finish_inserting(edit self) {
       proof_only(@keys[set]),
     )
     @held = proof_only(@held.with_item_at(set, @keys[set]))
-    proof a_change_ends(before, self, i, 1)
   }
 
   @changes.clear()
@@ -247,9 +239,7 @@ pub inline fn KeySets.finish_removing(edit self) {
   for i in 0..@changes.size {
     invariant @awaits(@changes[i..], -1)
 
-    spec before = self
     Change { key, set, leaf } = @changes[i]
-    proof has_a_change(self, i, -1)
     remove(
       edit @pool,
       proof_only(set),
@@ -260,7 +250,6 @@ pub inline fn KeySets.finish_removing(edit self) {
       proof_only(@keys[set]),
     )
     @held = proof_only(@held.with_item_at(set, @keys[set]))
-    proof a_change_ends(before, self, i, -1)
   }
 
   @changes.clear()

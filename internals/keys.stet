@@ -30,8 +30,6 @@ pub trait Packed: Plain + Ordered {
 pub fn fit_int(span: Int, bits: NodeBits) -> Bool {
   claim if span >= 0 {
     has_room<i128>(span, bits) and (not result or has_room<Int>(span, bits))
-  } by {
-    cases bits
   }
 
   span < 1 << (61 - bits)
@@ -129,6 +127,4 @@ pub proof fn is_in_range<K: Packed>(span: Int, bits: NodeBits, distance: Int, no
 
   claim -K.top() <= distance * unit <= key_of(unit, distance, node) < K.top()
   claim distance < 0 or key_of(unit, distance, node) >= 0
-
-  prove -(2 * span + 1) * unit <= distance * unit and (distance + 1) * unit <= (2 * span + 1) * unit
 }

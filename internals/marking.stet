@@ -97,10 +97,6 @@ inline fn flip(edit groups: [Group], node: u32, latest_cell: u32) {
   claim never panics
 
   edit group = groups[node / group_size]
-  prove every k in 0..group_size {
-    (((group.marks ^ bit_of(node)) >> k) & 1 == 1)
-      == (((group.marks >> k) & 1 == 1) != (k == node % group_size))
-  } by bits
 
   group = Group { marks: group.marks ^ bit_of(node), latest_cell }
 }
@@ -115,11 +111,9 @@ pub simd fn Marking.mark(edit self, node: Int) -> Bool fails NoSuchNode {
   claim never panics except ["deep recursion", out_of_numbers]
   claim terminates
 
-  proof has_sizes(@index)
   label = @index.label(node)
   point = Point { node: u32(node), address: label.address }
   if @has(point.node) { return false }
-  proof describes(@index, point.node)
   proof keys_are_their_nodes(self, point.node)
   flip(edit @groups, point.node, label.cell)
   @index.prefetch(label.cell)
@@ -173,16 +167,6 @@ pub simd fn Marking.unmark(edit self, node: Int) -> Bool fails NoSuchNode {
   prove lists_marks(@index, @groups, @by_cell)
   @find_leaves(home, point, -1)
   @by_side.finish_removing()
-  proof keys_follow_marks(
-    @index,
-    old @groups,
-    @groups,
-    old @by_side.keys,
-    @by_side.keys,
-    K.unit(@bits),
-    K.top(),
-    point.node,
-  )
   true
 }
 
@@ -291,7 +275,6 @@ pub simd fn Marking.nearest(self, from: Int) -> Nearest? fails NoSuchNode {
   cell = @index.cells[label.cell]
   reach = @index.reach(cell, node, label.address)
   stops = @index.stops_of(cell)
-  prove identical(stops, @index.stops_at(node))
 
   proof its_cell_comes_first(self, node, best.value())
 
@@ -301,9 +284,6 @@ pub simd fn Marking.nearest(self, from: Int) -> Nearest? fails NoSuchNode {
     invariant Marking.consult.calls.size == stops.size - i
 
     proof has_offers(self, node, i)
-    prove reach.least + stop.clearance
-      <= reach.to_gate(stop) + stop.beyond
-      == @index.to_center(node, stop)
     proof keys.is_in_range<K>(@span, @bits, reach.least + stop.clearance, 0)
     if K.pack(reach.least + stop.clearance, 0, @bits) > best {
       proof the_rest_are_farther(self, node, i, reach.least, best.value())
@@ -388,7 +368,6 @@ inline fn Marking.count_beyond(self, stop: Stop, radius: Int) -> Int {
   head = @consult(stop)
   proof keys.is_in_range<K>(@span, @bits, radius, (1 << @bits) - 1)
   last = K.pack(radius, u32((1 << @bits) - 1), @bits)
-  proof b_trees.below_keeps_order(offers, last.value() + 1, K.top())
   if last >= head.ceiling { return head.count }
   if last >= head.first { @by_side.count_through(stop.side ^ 1, last) } else { 0 }
 }

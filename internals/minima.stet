@@ -79,11 +79,7 @@ inline fn least_of(part: [u32]) -> u32 {
   claim is_least(result, part, 0, block)
 
   var least = u32.max_value()
-  for k in 0..block {
-    invariant is_least(least, part, 0, k)
-
-    least = min(least, part[k])
-  }
+  for k in 0..block { least = min(least, part[k]) }
 
   least
 }
@@ -105,16 +101,10 @@ pub inline fn Minima.least(self, start: u32, end: u32) -> u32 {
   (low, high) = scan_ends(@blocks, inner_start, inner_end, edit lanes)
 
   least = least_of(lanes)
-  prove is_among(least, @items, start, end)
   if low >= high { return least }
   power = (high - low).bit_width() - 1
   row = @spans[power][..]
-  prove 1 << power <= high - low < 2 << power
   prove is_least(min(row[low], row[high - (1 << power)]), @spans[0], low, high)
-  prove is_least(min(row[low], row[high - (1 << power)]), @blocks, low * block, high * block)
-  prove every i in inner_start..inner_end {
-    min(least, min(row[low], row[high - (1 << power)])) <= @blocks[i]
-  }
 
   min(least, min(row[low], row[Int(high) - (1 << power)]))
 }

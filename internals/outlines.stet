@@ -190,11 +190,7 @@ pub proof fn meets_at_parent(tree: Outline, between: Int, child: Int) {
   claim tree.is_above(tree.parent(child), between)
   claim tree.meeting(between, child) == tree.parent(child)
 
-  is_symmetric(tree, between, tree.parent(child))
-  if between > tree.parent(child) {
-    prove tree.parent(between) >= tree.parent(child)
-    meets_at_parent(tree, tree.parent(between), child)
-  }
+  if between > tree.parent(child) { meets_at_parent(tree, tree.parent(between), child) }
 }
 
 // Of three positions in order, the outer two meet at the higher of the neighbors' meetings.
@@ -210,7 +206,6 @@ pub proof fn meetings_in_order(tree: Outline, a: Int, b: Int, c: Int) {
   parent = tree.parent(c)
   turns_at_meeting(tree, a, b)
   if b == c { return }
-  prove tree.meeting(a, c) == tree.meeting(a, parent) and right == tree.meeting(b, parent)
   if parent >= b {
     meetings_in_order(tree, a, b, parent)
   } else if parent >= a {
@@ -218,7 +213,6 @@ pub proof fn meetings_in_order(tree: Outline, a: Int, b: Int, c: Int) {
     meetings_in_order(tree, a, parent, b)
   } else {
     meets_at_parent(tree, b, c)
-    meets_at_parent(tree, a, c)
     meetings_in_order(tree, parent, a, b)
   }
 }
@@ -231,12 +225,12 @@ pub proof fn meetings_of_three(tree: Outline, a: Int, b: Int, c: Int) {
   claim (ab == bc and ab <= ac) or (ab == ac and ab <= bc) or (bc == ac and bc <= ab)
   claim tree.depth(ac) >= min(tree.depth(ab), tree.depth(bc))
 
+  // It's the lemma above, once the three are put in order.
+  (first, last) = (min(a, min(b, c)), max(a, max(b, c)))
+  meetings_in_order(tree, first, a + b + c - first - last, last)
   is_symmetric(tree, a, b)
   is_symmetric(tree, b, c)
   is_symmetric(tree, a, c)
-  (first, last) = (min(a, min(b, c)), max(a, max(b, c)))
-  meetings_in_order(tree, first, a + b + c - first - last, last)
-  cases a <= b, b <= c, a <= c
 }
 
 pub proof fn meeting_is_above(tree: Outline, a: Int, b: Int) {
@@ -252,8 +246,6 @@ pub proof fn passes_on_the_way_up(tree: Outline, from: Int, via: Int, to: Int) {
   claim tree.passes(from, via, to)
 
   meetings_of_three(tree, via, from, to)
-  is_symmetric(tree, via, from)
-  is_symmetric(tree, via, to)
   turns_at_meeting(tree, from, to)
   turns_at_meeting(tree, via, from)
   turns_at_meeting(tree, via, to)
@@ -264,6 +256,7 @@ pub proof fn triangle(tree: Outline, a: Int, via: Int, b: Int) {
   require 0 <= a, 0 <= via, 0 <= b
   claim tree.distance(a, b) <= tree.distance(a, via) + tree.distance(b, via)
 
+  // One leg of the detour turns at least as high as the path does.
   meetings_of_three(tree, a, via, b)
   is_symmetric(tree, via, b)
   turns_at_meeting(tree, a, b)
@@ -277,13 +270,6 @@ pub proof fn is_a_triangle(tree: Outline, a: Int, b: Int, c: Int) {
 
   spec (ab, ac, bc) = (tree.distance(a, b), tree.distance(a, c), tree.distance(b, c))
   claim ab == tree.distance(b, a) and max(ac - bc, bc - ac) <= ab <= ac + bc
-
-  is_symmetric(tree, a, b)
-  is_symmetric(tree, a, c)
-  is_symmetric(tree, b, c)
-  triangle(tree, a, c, b)
-  triangle(tree, a, b, c)
-  triangle(tree, b, a, c)
 }
 
 // The only way out from below a position is the edge to its parent.
@@ -304,11 +290,8 @@ pub proof fn leaves_by(tree: Outline, top: Int, inside: Int, outside: Int) {
       tree.distance(a, b) == tree.depth(a) + tree.depth(b) - 2 * tree.depth(tree.meeting(b, a))
     }
   } by {
-    is_symmetric(tree, a, b)
     turns_at_meeting(tree, b, a)
   }
-
-  is_symmetric(tree, inside, outside)
 }
 
 proof fn rises_past(tree: Outline, top: Int, outside: Int) {
@@ -316,7 +299,6 @@ proof fn rises_past(tree: Outline, top: Int, outside: Int) {
   decreases outside
   claim tree.meeting(top, outside) == tree.meeting(tree.parent(top), outside)
 
-  is_symmetric(tree, tree.parent(top), outside)
   if outside > top { rises_past(tree, top, tree.parent(outside)) }
 }
 

@@ -32,9 +32,6 @@ pub inline fn find_center(piece: [Member]) -> Size {
   half = u32(piece.size / 2)
   var center: u32 = 0
   for i, member in piece[..piece.size - half] {
-    invariant center <= i and center < piece.size and piece[center].weight > half
-    invariant every later in center + 1..i { piece[later].weight <= half }
-
     center = max(center, if member.weight > half { u32(i) } else { 0 })
   }
 
@@ -49,7 +46,6 @@ pub inline fn cut_around(tree: ProofOnly<Outline>, edit piece: [Member], center:
   claim never panics
 
   proof only_ancestors_are_heavy(tree, piece, center)
-  prove center + piece[center].weight <= piece.size
   rearrange(edit piece, center)
   proof a_cut_makes_a_row(tree, old piece, center, piece)
   proof a_cut_loses_nothing(old piece, center, piece)

@@ -151,15 +151,6 @@ pub spec fn fork_of(tree: Outline, a: CellPlan, b: CellPlan) -> Int {
 pub proof fn apart_cells_fork(tree: Outline, a: CellPlan, b: CellPlan) {
   require are_apart(tree, a, b) or are_apart(tree, b, a)
   claim are_apart_at(tree, a, b, fork_of(tree, a, b))
-
-  prove every i, route in b.routes {
-    if are_apart_at(tree, b, a, i) { are_apart_at(tree, a, b, i) }
-  } by {
-    pieces.parting_is_mutual(tree, route.center, b.members, a.members)
-  }
-
-  prove any i in 0..a.routes.size { are_apart_at(tree, a, b, i) }
-  prove any i in range_list(0, a.routes.size) { are_apart_at(tree, a, b, i) }
 }
 
 pub proof fn only_the_fork_is_opposite(a: CellPlan, b: CellPlan, i: Int, center: u32) {
@@ -175,9 +166,6 @@ pub proof fn only_the_fork_is_opposite(a: CellPlan, b: CellPlan, i: Int, center:
   } by {
     cases x < i, y < i
   }
-
-  prove not a.is_hub_at(i) or a.routes[i + 1].side == a.routes[i].side + 1
-  prove not b.is_hub_at(i) or b.routes[i + 1].side == b.routes[i].side + 1
 }
 
 // Whether these runs of `all` have just these members.
@@ -212,8 +200,6 @@ pub proof fn one_run(all: [Member], runs: [Run], members: [Member]) {
   spec run = runs[0]
   claim stores(all, runs, members)
     == (run.start <= run.end <= all.size and identical(members, all[run.start..run.end]))
-
-  unfold stores(all, runs, members) 2
 }
 
 pub proof fn a_run_grows(all: [Member], runs: [Run], members: [Member], end: u32) {
@@ -224,11 +210,6 @@ pub proof fn a_run_grows(all: [Member], runs: [Run], members: [Member], end: u32
   spec grown = runs.with_item_at(last, Run { ..runs[last], end })
   spec more = members + all[runs[last].end..end]
   claim stores(all, grown, more)
-
-  rest = members.size - (runs[last].end - runs[last].start)
-  prove identical(grown[..last], runs[..last]) and identical(more[..rest], members[..rest])
-  prove identical(more[rest..], members[rest..] + all[runs[last].end..end])
-  prove identical(more[rest..], all[runs[last].start..end])
 }
 
 proof fn runs_give_the_members(all: [Member], runs: [Run], members: [Member]) {
@@ -240,7 +221,5 @@ proof fn runs_give_the_members(all: [Member], runs: [Run], members: [Member]) {
   if runs.last() is some(run) {
     rest = members.size - (run.end - run.start)
     runs_give_the_members(all, runs[..runs.size - 1], members[..rest])
-    prove identical(runs, runs[..runs.size - 1] + [run])
-      and identical(members, members[..rest] + members[rest..])
   }
 }

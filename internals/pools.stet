@@ -112,7 +112,6 @@ inline fn rank<K: Packed>(row: [K; width], key: K, expected: ProofOnly<Int>) -> 
   claim never panics
 
   greater = masks.bitmask_x16(k => row[k] > key)
-  proof high_bits_are_counted(greater, expected)
   width - greater.count_ones()
 }
 
@@ -154,7 +153,6 @@ pub inline fn Pool.child(
   claim result == @node(set, fork, height).items[i].node
   claim never panics
 
-  proof is_shown(self, set, fork, height)
   @forks[fork].children[i]
 }
 
@@ -197,7 +195,6 @@ pub inline fn Pool.bump(
   claim @has_put(old self, set, fork, node.bumped(i, change))
   claim never panics
 
-  proof is_shown(self, set, fork, height)
   @forks[fork].counts[i] += change
   @note(proof_only(old self), set, fork, proof_only(node.bumped(i, change)))
 }
@@ -212,7 +209,6 @@ pub inline fn Pool.insert(edit self, set: ProofOnly<u32>, number: u32, key: K) -
   claim result == (node.items.size + 1 == width)
   claim never panics
 
-  proof is_shown(self, set, number, 0)
   edit leaf = @leaves[number]
   insert_in_row(edit leaf, key, proof_only(node))
   is_full = leaf[width - 1] != K.absent()
@@ -247,7 +243,6 @@ pub inline fn Pool.remove(edit self, set: ProofOnly<u32>, number: u32, key: K) -
     and result.1 == (rest.items.size < width / 4)
   claim never panics
 
-  proof is_shown(self, set, number, 0)
   edit leaf = @leaves[number]
   remove_from_row(edit leaf, key, proof_only(node))
   outcome = (leaf[0], leaf[width / 4 - 1] == K.absent())
@@ -266,11 +261,6 @@ inline fn remove_from_row<K: Packed>(edit row: [K; width], key: K, node: ProofOn
 
   for k in 0..width {
     row[k] = if row[k] < key { row[k] } else { shifted[k] }
-  }
-
-  spec place = node.rank(key.value()) - 1
-  prove every k in 0..width {
-    row[k] == if k < place { (old row)[k] } else { shifted[k] }
   }
 }
 
@@ -296,7 +286,6 @@ pub fn Pool.size_of(self, set: ProofOnly<u32>, number: u32, height: Size) -> Siz
   claim result == @node(set, number, height).items.size and result <= width
   claim never panics
 
-  proof is_shown(self, set, number, height)
   spec size = @node(set, number, height).items.size
   if height == 0 { return count_present(@leaves[number], proof_only(size)) }
   1 + count_present(@forks[number].bounds, proof_only(size - 1))
@@ -351,11 +340,7 @@ pub fn Pool.unload(
   claim are_items(entries, before + node.items) and node.items.size <= width
   claim never panics
 
-  for i in 0..@size_of(set, parent.node, height) {
-    invariant are_items(entries, before + node.items[..i])
-
-    entries.push(@entry(set, parent, height, i))
-  }
+  for i in 0..@size_of(set, parent.node, height) { entries.push(@entry(set, parent, height, i)) }
 }
 
 // Takes a node out of its tree.
@@ -409,7 +394,6 @@ pub fn Pool.refill(
   claim @has_put(old self, set, fork, node)
   claim never panics
 
-  proof is_shown(self, set, fork, node.height)
   @forks[fork] = fork_of(entries, node)
   @note(proof_only(old self), set, fork, node)
 }
@@ -438,8 +422,6 @@ fn fork_of<K: Packed>(entries: [Entry<K>], node: ProofOnly<Node>) -> Fork<K> {
 
   var fork = Fork { bounds: [K.absent(); width], counts: [0; width], children: [0; width] }
   for i, entry in entries {
-    invariant fork.shows(node.items[..i])
-
     (fork.children[i], fork.counts[i]) = (entry.node, entry.count)
     if i > 0 { fork.bounds[i - 1] = entry.low }
   }

@@ -75,7 +75,6 @@ pub inline fn Rooted.distance(self, a: u32, b: u32) -> Int {
   claim never panics
 
   proof turns_at_meeting(@outline, a, b)
-  proof is_symmetric(@outline, a, b)
   turn = @depths[@meeting(min(a, b), max(a, b))]
   (@depths[a] - turn) + (@depths[b] - turn)
 }
@@ -107,14 +106,8 @@ pub fn hang(node_count: Int, edges: [Edge]) -> (Rooted, List<Member>) fails Tree
   }
 
   Nesting { parents, whole, ways_in } = Nesting.new(node_count, proof_only(edges), steps)
-  spec ways = ways_in
   var nodes = ways_in, lengths = List.filled(node_count, 0)
   read_edges(edges, edit nodes, edit lengths)
-  prove every at in 1..node_count {
-    has_edge(edges, nodes[at], nodes[parents[at]], lengths[at])
-  } by {
-    prove nodes[parents[at]] == origin(edges, ways[at]) and nodes[at] == target(edges, ways[at])
-  }
 
   (Rooted.new(proof_only(edges), parents, nodes, lengths), whole)
 }
@@ -135,9 +128,6 @@ fn Rooted.new(
 
   proof has_an_outline(edges, parents, nodes, lengths)
   spec tree = Outline.new(parents, depths_from(parents, lengths), nodes, inverse_of(nodes))
-  prove every at in 1..nodes.size {
-    tree.distance(at, parents[at]) == lengths[at] == tree.depth(at) - tree.depth(parents[at])
-  }
 
   prove tree.is_made_of(edges)
 
@@ -166,7 +156,6 @@ fn Rooted.new(
     height = max(height, depths[at])
   }
 
-  prove depths == tree.depths and positions == tree.positions
   prove every a in 0..nodes.size {
     every b in 0..nodes.size { tree.distance(a, b) <= 2 * height }
   } by {
@@ -206,7 +195,6 @@ fn Nesting.new(node_count: Size, edges: ProofOnly<List<Edge>>, take steps: List<
     invariant at < count <= max(node_count, 1) and parent == parents[at] and way_in == ways_in[at]
     invariant node_at(edges, ways_in, at) == node_after(edges, steps, i)
     invariant are_placed(edges, parents, ways_in, count) and hangs_below(parents, at, count)
-    invariant every top, member in whole { member.at == member.position == top }
 
     // A weight is final once the tour has left that position for good.
     invariant every top in 0..min(Int(count), node_count) {
@@ -228,7 +216,6 @@ fn Nesting.new(node_count: Size, edges: ProofOnly<List<Edge>>, take steps: List<
       is_seen
     }
 
-    prove is_seen.count(seen => seen) < node_count
     is_down = step != way_in ^ 1
     (grandparent, parents_way_in) = (parents[parent], ways_in[parent])
     whole[at].weight = count - at
@@ -246,7 +233,6 @@ fn Nesting.new(node_count: Size, edges: ProofOnly<List<Edge>>, take steps: List<
   }
 
   prove node_count == 0 or is_seen[1..].count(seen => seen) == node_count - 1
-  prove count == max(node_count, 1) and at == 0
   if node_count > 0 { whole[0].weight = count }
   parents.truncate(node_count)
   ways_in.truncate(node_count)
@@ -308,10 +294,6 @@ inline fn read_part(edges: [Edge], has_root: Bool, edit steps: [u32], edit lengt
   claim never panics
 
   for i in 0..steps.size {
-    invariant every later in i..steps.size {
-      steps[later] == (old steps)[later] and lengths[later] == (old lengths)[later]
-    }
-
     if steps.get(i + 32) is some(later) { edges.prefetch(later / 2) }
     if has_root and i == 0 {
       steps[0] = 0
@@ -335,13 +317,12 @@ fn paths_fit(tree: ProofOnly<Outline>, parents: [u32], depths: [Int]) -> Bool {
   var deepest = copy depths
   spec var ends = range_list(0, depths.size)
   for at in reverse 1..parents.size {
+    // Each path is checked as the second of its two ends' branches joins the place where it turns.
     invariant are_deepest(tree, at - 1, ends, deepest) and fits_after(tree, at - 1)
 
     proof joins_its_parent(tree, at)
     parent = parents[at]
     top = depths[parent]
-    prove 0 <= top <= deepest[at] and top <= deepest[parent]
-    prove tree.distance(ends[at], ends[parent]) == (deepest[at] - top) + (deepest[parent] - top)
     if (deepest[at] - top).checked_add(deepest[parent] - top) is none { return false }
     proof still_fits(tree, at, ends, deepest)
     spec ends = if deepest[at] > deepest[parent] {
@@ -353,6 +334,5 @@ fn paths_fit(tree: ProofOnly<Outline>, parents: [u32], depths: [Int]) -> Bool {
     deepest[parent] = max(deepest[parent], deepest[at])
   }
 
-  prove every at in 0..depths.size { tree.is_above(0, at) }
   true
 }

@@ -46,7 +46,6 @@ pub fn extract(tree: Rooted, chosen: [Int]) -> Skeleton fails NoSuchNode {
     all_but_the_top_are_needed(tree.outline, ends, kept, top, i)
   }
 
-  prove every i, end in ends { kept[i].at == high_half(end) }
   proof nothing_is_missing(tree.outline, ends, kept, top)
   if top >= ends.size {
     top = straighten(tree.outline, proof_only(ends), edit kept, top)
@@ -103,16 +102,8 @@ inline fn find_ends(tree: Rooted, chosen: [Int]) -> List<u64> fails NoSuchNode {
 
   for node in chosen { tree.positions.prefetch(node) }
   var ends = chosen.map(node => pair(u32(tree.position(node)), u32(node)))
-  prove every i, node in chosen {
-    low_half(ends[i]) == node
-      and high_half(ends[i]) == tree.outline.position(node)
-      and tree.outline.has(node)
-  }
 
   sort_unique(edit ends)
-  prove every end in ends {
-    tree.outline.has(high_half(end)) and low_half(end) == tree.outline.node(high_half(end))
-  }
 
   proof pigeonhole_in_range(ends, end => high_half(end), 0, tree.nodes.size)
   ends
@@ -141,10 +132,6 @@ simd fn find_meetings(tree: Rooted, ends: [u64]) -> List<u32> {
   proved require are_ends(tree.outline, ends)
   claim are_meetings(tree.outline, ends, result)
   claim never panics
-
-  prove every i in 1..ends.size {
-    high_half(ends[i - 1]) < high_half(ends[i]) < tree.nodes.size
-  }
 
   lookahead = 24
   for end in ends.first_items(lookahead) { tree.parents.prefetch(first_of(end) + 1) }
@@ -185,6 +172,7 @@ fn join_up(tree: Rooted, ends: [u64], meetings: [u32]) -> (List<Kept>, u32) {
   // the one before it.
   var top: u32 = 0
   for i, meeting in meetings {
+    // Each end adds at most one fork.
     invariant is_joined_to(tree.outline, ends, kept, top, i)
 
     tree.depths.prefetch(meeting)
@@ -215,7 +203,6 @@ inline fn join_next(
 
   spec last = kept[i].at
   below = climb(tree.outline, kept, top, u32(i), meeting)
-  prove is_next(tree.outline, kept, top, last, kept[i + 1].at, below)
   if kept[below].at == meeting {
     proof hangs_from_a_node(tree.outline, kept, top, last, i + 1, below)
     kept[i + 1].parent = below
@@ -246,9 +233,6 @@ inline fn climb(tree: ProofOnly<Outline>, kept: [Kept], top: u32, start: u32, li
 
   var below = start
   while below != top and kept[kept[below].parent].at >= limit {
-    invariant below < kept.size
-      and limit <= kept[below].at
-      and tree.is_above(kept[below].at, kept[start].at)
     decreases kept[below].at
 
     proof meetings_in_order(tree, kept[kept[below].parent].at, kept[below].at, kept[start].at)
@@ -300,7 +284,6 @@ fn straighten(
     and kept.size <= old kept.size
   claim never panics
 
-  prove every i, end in ends { kept[i].at == high_half(end) }
   children = children_of(kept, top)
   [a, b] = children else {
     proof a_busy_top_is_needed(tree, ends, kept, top, children)
@@ -332,8 +315,6 @@ inline fn children_of(kept: [Kept], top: u32) -> List<Int> {
 
   var children = List<Int>()
   for i, each in kept {
-    invariant are_children(kept[..i], top, children)
-
     if each.parent == top and i != top { children.push(i) }
   }
 
@@ -373,7 +354,6 @@ fn describe(tree: ProofOnly<Outline>, kept: [Kept], top: ProofOnly<u32>) -> Skel
     and lists_nodes(kept, result.nodes)
   claim never panics
 
-  prove every each in kept { tree.position(each.node) == each.at }
   (order, ranks) = rank_nodes(kept)
   skeleton = Skeleton {
     nodes: order.map(entry => Int(first_of(entry))),
@@ -393,7 +373,6 @@ inline fn rank_nodes(kept: [Kept]) -> (List<u64>, List<u32>) {
 
   var order = List.filled_by(kept.size, i => pair(kept[i].node, u32(i)))
   spec unsorted = order
-  prove every i, entry in order { low_half(entry) == i and high_half(entry) == kept[i].node }
   sort_distinct(edit order)
   prove every entry in order {
     low_half(entry) < kept.size and entry == unsorted[low_half(entry)]
@@ -405,10 +384,6 @@ inline fn rank_nodes(kept: [Kept]) -> (List<u64>, List<u32>) {
       and every done in 0..rank { ranks[low_half(order[done])] == done }
 
     ranks[second_of(entry)] = u32(rank)
-  }
-
-  prove every i, rank in ranks {
-    order.has(unsorted[i]) and rank < order.size and low_half(order[rank]) == i
   }
 
   (order, ranks)
@@ -458,20 +433,10 @@ inline fn list_joins(
   })
 
   spec unsorted = joins
-  prove every i, join in joins {
-    if i == top {
-      join == u64.max_value()
-    } else {
-      is_join(kept, ranks, i, join) and join < u64.max_value()
-    }
-  }
 
   sort_distinct(edit joins)
   prove joins.has(unsorted[top]) and joins[kept.size - 1] == u64.max_value()
   joins.truncate(kept.size - 1)
-  prove every i in 0..kept.size {
-    i == top or (joins.has(unsorted[i]) and is_join(kept, ranks, i, unsorted[i]))
-  }
 
   joins
 }

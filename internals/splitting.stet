@@ -47,7 +47,6 @@ pub fn Plan.new(tree: Rooted, take members: List<Member>, limit: BranchLimit) ->
   var plan = Plan { members, cells: [], side_count: 0 }
   if whole.weight == 0 { return plan }
   proof pieces.the_whole_is_a_piece(tree.outline, whole.members)
-  proof plans.one_run(plan.members, whole.runs, whole.members)
   plan.split(tree, limit, whole, 0, proof_only([]), [])
   prove every at in 0..whole.weight { whole.members[at].position == at and parts_hold([whole], at) }
   plan
@@ -87,12 +86,9 @@ fn Plan.split(
   (center, parts) = @cut_up(tree, limit, piece, level, above, routes)
   cut = Cut { center, level, limit, above }
   spec start = self
-  proof weights_add_up(parts[1..])
   proof logs_keep_order(weight_of(parts[1..]), piece.weight)
-  prove weight_of(parts) == parts[0].weight + weight_of(parts[1..])
   @add_cell(tree.outline, cut, parts[0], routes, parts.size > 1)
   spec halfway = self
-  prove identical(parts[..1], [parts[0]])
   if parts.size > 1 {
     @take_sides(tree, cut, parts[1..], routes)
     prove every i in halfway.cells.size..@cells.size {
@@ -103,9 +99,7 @@ fn Plan.split(
 
     proof placings_join(tree.outline, center, start, halfway, self, parts, 1, routes)
     prove continues(halfway.cells[start.cells.size], routes, start.side_count, @side_count)
-  } else {
-    prove identical(parts, [parts[0]])
-  }
+  } else {}
 
   proof a_piece_is_placed(tree.outline, old self, start, self, piece, parts)
 }
@@ -133,11 +127,7 @@ fn Plan.cut_up(
   proof plans.one_run(@members, piece.runs, piece.members)
   proof logs_keep_order(piece.members.size, halved(tree.nodes.size, level))
   center = cut_at_center(tree.outline, edit @members[run.start..run.end])
-  prove every slot in run.start..run.end {
-    identical((old @members)[slot], piece.members[slot - run.start])
-  }
 
-  prove every member in piece.members { parts_hold([piece], member.position) }
   proof pieces.a_row_fits_more(
     tree.outline,
     center,
@@ -149,7 +139,6 @@ fn Plan.cut_up(
   spec unsorted = parts
   sort_by_weight(edit parts[1..])
   proof order_does_not_matter(tree.outline, center, unsorted, parts)
-  prove every at: u32 { parts_hold(parts, at) == holds(piece.members, at) }
   prove every i, part in parts {
     every route in routes { leads_out(tree.outline, center, part.members, route) }
   } by {
@@ -204,8 +193,7 @@ fn Plan.sort_out(
   while start < piece.end {
     spec done = row[..start - piece.start]
 
-    invariant piece.start <= start <= piece.end
-      and is_boundary(tree, center, row, most, start - piece.start)
+    // The parts have just the branches that come before `start`.
     invariant are_sorted_out(tree, center, level, @members, parts, done)
     invariant open < parts.size and not parts[open].is_large and not parts[0].is_large
     invariant every i, part in parts {
@@ -252,7 +240,6 @@ fn Plan.sort_out(
     proof a_branch_is_added(tree, center, level, @members, were, before, branch, chosen, part)
   }
 
-  prove identical(row[..start - piece.start], row)
   parts
 }
 
@@ -264,11 +251,8 @@ fn Part.add_run(edit self, all: ProofOnly<List<Member>>, run: Run) {
   @members = proof_only(@members + all[run.start..run.end])
   if edit @runs.last() is some(last) and last.end == run.start {
     last.end = run.end
-    proof plans.a_run_grows(all, old @runs, old @members, run.end)
   } else {
     @runs.push(run)
-    prove identical(@runs[..@runs.size - 1], old @runs)
-      and identical(@members[..(old @members).size], old @members)
   }
 }
 
@@ -308,8 +292,6 @@ fn Plan.add_cell(
     cell.routes.extend([cut.route(u32(@side_count)), cut.route(u32(@side_count + 1))])
   }
 
-  prove all_lead_out(tree, center, cell.members, cell.routes)
-  prove cell.is_sound(tree) and is_among(cell.members, [part])
   @cells.push(cell)
 }
 
@@ -364,9 +346,7 @@ fn Plan.fill_side(edit self, tree: Rooted, cut: Cut, parts: [Part], routes: [Rou
   var longer = copy routes
   longer.push(route)
   prove every part in parts { all_lead_out(tree.outline, cut.center, part.members, longer) }
-  prove @can_place(tree.outline, cut, parts, longer)
   [part] = parts else return @take_sides(tree, cut, parts, longer)
-  prove identical(parts, [part]) and weight_of(parts) == part.weight
   if not part.is_large { return @add_cell(tree.outline, cut, part, longer, false) }
 
   gate = @move_gates(tree, cut, part, edit longer)
@@ -379,11 +359,6 @@ fn Plan.fill_side(edit self, tree: Rooted, cut: Cut, parts: [Part], routes: [Rou
     proof_only(cut.above + [Level { center: cut.center, gate }]),
     longer,
   )
-  prove every i in old @cells.size..@cells.size {
-    continues(@cells[i], routes + [route], old @side_count, @side_count)
-  } by {
-    gates_do_not_matter(@cells[i], longer, routes + [route], old @side_count, @side_count)
-  }
 }
 
 // How many of the first parts come nearest to half of the weight. It's at least one.
@@ -396,7 +371,6 @@ fn find_middle(parts: [Part]) -> Size {
   var middle: Size = 1, before: Int = parts[0].weight
   while middle < parts.size and 2 * before + parts[middle].weight < total {
     invariant 1 <= middle <= parts.size and before == weight_of(parts[..middle]) >= parts[0].weight
-    invariant total == before + weight_of(parts[middle..])
     invariant middle == 1 or 3 * before <= 2 * total
 
     before += parts[middle].weight

@@ -56,13 +56,11 @@ pub fn find(node_count: Size, edges: [Edge]) -> List<u32>? {
 
   (rings, start) = try link_rings(node_count, edges)
   first_steps = list_first_steps(rings.size, start)
-  proof rings_never_merge(edges, rings)
   jobs = parallel.filled_by(first_steps.size.ceil_div(legs_per_job), number => {
     follow(rings, start, first_steps.chunk_up_to(number, legs_per_job))
   })
 
   spec linked = rings
-  prove jobs.size == first_steps.size.ceil_div(legs_per_job)
   prove every number, job in jobs {
     is_done(linked, start, first_steps.chunk_up_to(number, legs_per_job), job)
   }
@@ -71,16 +69,13 @@ pub fn find(node_count: Size, edges: [Edge]) -> List<u32>? {
   var steps = rings, first = start
   steps.clear()
   loop {
-    invariant first < linked.size and starts_a_leg(start, first)
+    // The steps so far follow the rings from the start, and so never repeat.
     invariant leads(linked, start, steps, start, first) and (steps.is_empty() or first != start)
-    invariant steps.size <= linked.size
     decreases linked.size - steps.size
 
     number = if first % leg_spacing < 2 { leg_number(first) } else { first_steps.size - 1 }
     prove 0 <= number < first_steps.size and first_steps[number] == first
     job = jobs[number / legs_per_job]
-    spec part = first_steps.chunk_up_to(number / legs_per_job, legs_per_job)
-    prove is_done(linked, start, part, job) and part.get(number % legs_per_job) == first
     leg = job.legs[number % legs_per_job]
     prove is_followed(linked, start, job.trails, first, leg)
     trail = job.trails[leg.lane][leg.start..leg.end]
@@ -222,14 +217,12 @@ fn follow(rings: [u32], start: u32, first_steps: [u32]) -> Job {
 
     spec (left, count) = (race.steps_left(), race.walkers.size)
     for turn in reverse 0..race.walkers.size {
-      invariant race.is_sound(rings, start, first_steps) and turn <= race.walkers.size
       invariant race.steps_left() == left - (count - turn)
 
       race.take_turn(turn, rings, start, first_steps)
     }
   }
 
-  prove race.started == first_steps.size
   Job { legs: race.legs, trails: race.trails }
 }
 

@@ -27,8 +27,6 @@ proof fn a_number_fits(path: u32, level: Int, number: u32) {
   claim path_above(inner, level + 1) == inner
     and path_above(inner, level) == path
     and branch_at(inner, level) == number
-
-  cases level
 }
 
 proof fn a_path_starts_alike(path: u32, level: Int) {
@@ -38,8 +36,6 @@ proof fn a_path_starts_alike(path: u32, level: Int) {
   claim path_above(path, level) == path_above(start, level)
     and branch_at(path, level) == branch_at(start, level)
   claim branch_at(path_above(path, level), level) == 0
-
-  cases level
 }
 
 proof fn paths_part(a: u32, b: u32, level: Int) {
@@ -47,8 +43,6 @@ proof fn paths_part(a: u32, b: u32, level: Int) {
     path_above(a, level) == path_above(b, level),
     branch_at(a, level) != branch_at(b, level)
   claim parting_level(a, b) == level
-
-  cases level
 }
 
 // Whether each member's `at` is its index in the survey.
@@ -202,18 +196,6 @@ proof fn one_member_is_alone(tree: Outline, center: u32, row: [Member], most: In
   require is_boundary(tree, center, row, most, start),
     is_boundary(tree, center, row, most, start + 1)
   claim is_alone_in(tree, row, center, row[start].position)
-
-  pieces.parting_is_mutual(tree, center, row[..start], row[start..])
-  prove identical(row[start..][0], row[start]) and identical(row[..start + 1][start], row[start])
-  prove every i, member in row {
-    i == start or tree.passes(row[start].position, center, member.position)
-  } by {
-    if i < start {
-      prove identical(row[..start][i], member)
-    } else {
-      prove identical(row[start + 1..][i - start - 1], member)
-    }
-  }
 }
 
 // A branch that's finished, under a number of its own, can be told from those before it.
@@ -287,25 +269,11 @@ proof fn a_branch_is_finished<L: Length>(
     }
   } by {
     (x, y) = (after[i].address.path, after[j].address.path)
-    outlines.is_symmetric(tree, a, b)
     prove tree.passes(a, center, b)
     if x == y {
       prove x == path and parting_level(x, y) == depth - 1
     } else {
       paths_part(x, y, level)
-      paths_part(y, x, level)
     }
-  }
-
-  prove every i, a in positions {
-    every j, b in positions {
-      if holds(done + branch, a) and holds(done + branch, b) and i != j {
-        after[i].address.gap(after[j].address) == tree.distance(a, b)
-      }
-    }
-  } by {
-    prove not holds(done, a) or identical(after[i], before[i])
-    prove not holds(done, b) or identical(after[j], before[j])
-    cases holds(done, a), holds(done, b), branch.size == 1
   }
 }

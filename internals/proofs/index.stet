@@ -124,8 +124,6 @@ proof fn a_cell_fits(tree: Outline, cells: [CellPlan], side_count: Int, i: Int) 
   claim i < plans.member_count(cells[..i + 1]) <= tree.size()
   claim cells[i].routes.size <= 2 * log2(tree.size()) + cells[i].level + 2 <= 255
 
-  prove every cell in cells { cell.members.size >= 1 }
-
   halving.log2_is_a_logarithm(tree.size(), log2(tree.size()))
   halving.thirds_take_twice_as_long(tree.size())
 }
@@ -136,11 +134,8 @@ proof fn all_are_labeled<L: Length>(index: Index<L>) {
 
   prove every node in 0..index.tree.size() { index.is_labeled(u32(node)) } by {
     at = index.tree.position(node)
-    prove plans.cells_hold(index.plans, at)
     i = index.plans.find_where(plan => holds(plan.members, at)) else 0
-    j = index.plans[i].members.find_where(member => member.position == at) else 0
     prove index.rows[i].follows(index.tree, index.plans[i])
-    prove index.rows[i].points[j].node == node
   }
 }
 
@@ -183,7 +178,6 @@ proof fn has_routes<L: Length>(index: Index<L>, node: u32) {
     }
 
   has_a_row(index, node)
-  prove identical(index.stops_at(node), index.rows[index.cell_of(node)].stops)
 }
 
 pub proof fn describes<L: Length>(index: Index<L>, node: u32) {
@@ -219,9 +213,6 @@ pub proof fn neighbors_agree<L: Length>(index: Index<L>, a: u32, b: u32) {
     index.cell_of(a) == index.cell_of(b)
   claim agree(index.tree, index.center_of(a), index.point(a), index.point(b))
     and index.tree.has(index.center_of(a))
-
-  has_a_row(index, a)
-  has_a_row(index, b)
 }
 
 // A cell is only opposite itself at the center of a hub.
@@ -237,9 +228,6 @@ pub proof fn faces_itself<L: Length>(index: Index<L>, node: u32, i: Int) {
   }
 
   has_routes(index, node)
-  if index.cell_at(node).is_on_both_sides and i >= stops.size - 2 {
-    prove stops[2 * stops.size - 3 - i].side == opposite(stops[i].side)
-  }
 }
 
 // Which of a node's stops faces a node in another cell.
@@ -273,7 +261,6 @@ proof fn rows_fork<L: Length>(index: Index<L>, a: u32, b: u32) {
   has_a_row(index, b)
   (near, far) = (index.plans[index.cell_of(a)], index.plans[index.cell_of(b)])
   plans.apart_cells_fork(index.tree, near, far)
-  prove index.fork(a, b) == plans.fork_of(index.tree, near, far)
 }
 
 proof fn stops_fork<L: Length>(index: Index<L>, a: u32, b: u32) {
@@ -316,8 +303,6 @@ pub proof fn crosses_once<L: Length>(index: Index<L>, a: u32, b: u32) {
   (near, far) = (index.plans[index.cell_of(a)], index.plans[index.cell_of(b)])
   fork = index.fork(a, b)
   plans.only_the_fork_is_opposite(near, far, fork, near.routes[fork].center)
-  prove crossing
-    == fork + Int(near.is_hub_at(fork) and near.routes[fork].side == far.routes[fork].side)
 }
 
 // A node has few stops, and their centers are among its split points.
@@ -328,7 +313,6 @@ pub proof fn has_few_stops<L: Length>(index: Index<L>, node: u32) {
   claim index.stops_at(node).size <= 3 * log2(index.tree.size()) + 2
 
   has_a_row(index, node)
-  has_routes(index, node)
   a_cell_fits(index.tree, index.plans, index.side_count, index.cell_of(node))
   plan = index.plans[index.cell_of(node)]
   prove every i, level in plan.above { index.split_points(node)[i] == level.center }

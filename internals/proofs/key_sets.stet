@@ -93,27 +93,6 @@ proof fn has_set<K: Packed>(sets: KeySets<K>, changes: [Change<K>], change: Int,
     and is_tree(sets.heads[set], sets.pool.trees[set], 0, keys, keys)
 }
 
-proof fn has_a_change<K: Packed>(sets: KeySets<K>, i: Int, change: Int) {
-  require 0 <= i < sets.changes.size, sets.awaits(sets.changes[i..], change)
-
-  spec (key, set, leaf) = (sets.changes[i].key, sets.changes[i].set, sets.changes[i].leaf)
-  claim sets.pool.is_sound()
-    and set < sets.heads.size
-    and sets.heads.size == sets.pool.trees.size == sets.keys.size == sets.held.size
-    and is_set(sets.heads[set], sets.pool.trees[set], sets.held[set].values, sets.keys[set].values)
-    and is_pending(
-      sets.pool.trees[set],
-      leaf,
-      sets.held[set].values,
-      sets.keys[set].values,
-      K.top(),
-      key.value(),
-      change,
-    )
-
-  prove identical(sets.changes[i..][0], sets.changes[i])
-}
-
 spec fn KeySets.has_only_changed(self, set: u32, before: KeySets<K>) -> Bool {
   @pool.has_only_changed(set, before.pool)
     and @heads.size == before.heads.size == @pool.trees.size
@@ -154,41 +133,10 @@ proof fn a_change_begins<K: Packed>(
   claim after.is_changing(change)
 }
 
-proof fn a_change_ends<K: Packed>(before: KeySets<K>, after: KeySets<K>, i: Int, change: Int) {
-  spec changes = before.changes
-
-  require 0 <= i < changes.size,
-    before.awaits(changes[i..], change),
-    after.has_only_changed(changes[i].set, before)
-  require after.held[changes[i].set] == after.keys[changes[i].set]
-
-  claim after.awaits(changes[i + 1..], change)
-
-  prove identical(changes[i..], [changes[i]] + changes[i + 1..])
-  prove every each in changes[i + 1..] { each.set != changes[i].set }
-}
-
 proof fn starts_empty<K: Packed>(head: Head<K>, keys: [Int]) {
   require head.first.value() == K.top(), head.count == 0, head.height == 0
   require keys.size <= 1 << 30, every key in keys { key == K.top() }
   claim is_set(head, b_trees.empty(head.root, K.top()), keys, keys)
-
-  prove below(keys, 0) == below(keys, K.top()) == 0
-}
-
-proof fn a_slot_changes(held: [Int], slot: Int, top: Int, key: Int, change: Int) {
-  require 0 <= slot < held.size, 0 <= key < top
-  require if change == 1 {
-    held[slot] == top and not held.has(key)
-  } else {
-    change == -1 and held[slot] == key
-  }
-
-  spec keys = held.with_item_at(slot, if change == 1 { key } else { top })
-  claim is_step(held, keys, top, key, change)
-
-  prove every i in 0..held.size { i == slot or keys[i] == held[i] }
-  prove differ(held, keys, top, key, change)
 }
 
 proof fn a_fork_is_bumped<K: Packed>(
@@ -269,8 +217,6 @@ proof fn the_next_is_first<K: Packed>(
   claim (next == K.top() or keys.has(next)) and every each in keys { next <= each }
 
   a_leaf_changes(head, nodes, number, held, keys, key, -1)
-  prove is_tree(head, nodes, 0, held, keys) and leads_to(nodes, number, 0, key)
-  prove next == leaf.start(0) and every each in keys { leaf.low <= each }
   b_trees.below_keeps_order(keys, leaf.low, next)
   b_trees.below_keeps_order(keys, next, next + 1)
 }

@@ -112,28 +112,6 @@ proof fn keys_follow_marks<L: Length>(
     if is_set(groups, node) { index.stops_at(node) } else { [] },
   )
   claim keys_marks(index, groups, sides, unit, top)
-
-  prove every other: u32 {
-    if index.tree.has(other) and other != node {
-      has_keys(
-        index,
-        sides,
-        unit,
-        top,
-        other,
-        if is_set(groups, other) { index.stops_at(other) } else { [] },
-      )
-    }
-  } by {
-    prove has_keys(
-      index,
-      old_sides,
-      unit,
-      top,
-      other,
-      if is_set(old_groups, other) { index.stops_at(other) } else { [] },
-    )
-  }
 }
 
 // Whether no other node's slot could hold one of this node's keys.
@@ -157,14 +135,6 @@ proof fn keys_are_their_nodes<L: Length, K: Packed>(marks: Marking<L, K>, node: 
   )
   claim are_own_keys(sides, unit, K.top())
 
-  prove has_keys(
-    index,
-    sides,
-    unit,
-    K.top(),
-    node,
-    if marks.is_marked(node) { index.stops_at(node) } else { [] },
-  )
   prove every slots in sides {
     every other, key in slots.values { key == K.top() or keys.node_of(unit, key) == other }
   } by {
@@ -258,7 +228,6 @@ proof fn sees_its_cell<L: Length, K: Packed>(marks: Marking<L, K>, from: u32) {
       if marks.is_marked(node) and index.cell_of(node) == index.cell_of(from) { cell.has(node) }
     }
 
-  describes(index, from)
   neighbors_agree(index, from, from)
   prove every mark in marks.by_cell[index.cell_of(from)].points {
     cell_marks.is_seen(mark, index.point(from), marks.span)
@@ -267,7 +236,6 @@ proof fn sees_its_cell<L: Length, K: Packed>(marks: Marking<L, K>, from: u32) {
     (here, there, center) = (tree.position(from), tree.position(mark.node), index.center_of(from))
     neighbors_agree(index, from, mark.node)
     neighbors_agree(index, mark.node, from)
-    prove identical(mark, index.point(mark.node))
     outlines.is_a_triangle(tree, here, there, center)
   }
 }
@@ -333,8 +301,6 @@ proof fn has_offers<L: Length, K: Packed>(marks: Marking<L, K>, from: u32, i: In
   claim 0 <= stop.clearance <= stop.beyond and index.to_center(from, stop) <= marks.span
 
   describes(index, from)
-  has_sizes(index)
-  keys_are_their_nodes(marks, from)
 }
 
 proof fn the_first_offer_is_best<L: Length, K: Packed>(
@@ -359,7 +325,6 @@ proof fn the_first_offer_is_best<L: Length, K: Packed>(
 
   (unit, near) = (K.unit(marks.bits), index.to_center(from, stop))
   has_offers(marks, from, i)
-  keys.is_in_range<K>(marks.span, marks.bits, near, 0)
   prove every node: u32 {
     if marks.is_marked(node)
         and index.cell_of(node) != index.cell_of(from)
@@ -368,8 +333,6 @@ proof fn the_first_offer_is_best<L: Length, K: Packed>(
     }
   } by {
     is_offered(marks, from, i, node)
-    prove head.first.value() <= marks.offers(stop)[node]
-    keys.distances_add(unit, index.to_center(node, stop), node, near)
   }
 
   if head.first.value() != K.top() and marks.offers(stop).find(head.first.value()) is some(node) {
@@ -431,13 +394,11 @@ proof fn the_best_is_nearest<L: Length, K: Packed>(marks: Marking<L, K>, from: u
     }
   }
 
-  has_sizes(index)
   prove every node in 0..index.tree.size() {
     if marks.is_marked(node) {
       best <= marks.key(index.tree.walk(from, node), node) < K.top()
     }
   } by {
-    keys.is_in_range<K>(marks.span, marks.bits, index.tree.walk(from, node), node)
     if index.cell_of(u32(node)) != index.cell_of(from) { crosses_once(index, from, u32(node)) }
   }
 }
@@ -507,19 +468,10 @@ proof fn a_stop_counts_its_offers<L: Length, K: Packed>(
 
   if count == 0 { return }
   (node, offers) = (count - 1, marks.offers(stop))
-  has_offers(marks, from, i)
   a_stop_counts_its_offers(marks, from, limit, i, node)
   prove below(offers[..count], last + 1)
     == below(offers[..node], last + 1) + Int(offers[node] <= last)
-  keys.is_in_range<K>(
-    marks.span,
-    marks.bits,
-    limit - index.to_center(from, stop),
-    (1 << marks.bits) - 1,
-  )
   is_offered(marks, from, i, u32(node))
-  prove marks.times_counted(from, limit, i, u32(node))
-    == marks.times_counted(from, limit, i + 1, u32(node)) + Int(offers[node] <= last)
 }
 
 proof fn the_rest_count_nothing<L: Length, K: Packed>(
@@ -551,8 +503,6 @@ proof fn the_rest_count_nothing<L: Length, K: Packed>(
   } else {
     is_offered(marks, from, i, node)
   }
-
-  prove marks.times_counted(from, limit, 0, node) == marks.times_counted(from, limit, i + 1, node)
 }
 
 spec fn Marking.is_neighbor(self, from: u32, node: Int) -> Bool {
@@ -615,7 +565,6 @@ proof fn points_count_as_nodes<L: Length>(
   claim points.count(passes) == range_list(0, node_count).count(is_counted)
 
   the_first_count_as_nodes(points, node_count, passes, is_counted)
-  count_same(points, passes, point => point.node < node_count and passes(point))
 }
 
 proof fn the_first_count_as_nodes<L: Length>(
@@ -637,20 +586,6 @@ proof fn the_first_count_as_nodes<L: Length>(
   if node_count == 0 { return }
   last = node_count - 1
   the_first_count_as_nodes(points, last, passes, is_counted)
-  if points.find_where(point => point.node == last) is some(i) {
-    count_differs_at(
-      points,
-      i,
-      point => point.node < node_count and passes(point),
-      point => point.node < last and passes(point),
-    )
-  } else {
-    count_same(
-      points,
-      point => point.node < node_count and passes(point),
-      point => point.node < last and passes(point),
-    )
-  }
 }
 
 proof fn a_cell_counts_its_nodes<L: Length, K: Packed>(

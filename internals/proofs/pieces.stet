@@ -11,8 +11,6 @@ pub proof fn the_whole_is_a_piece(tree: Outline, whole: [Member]) {
   } by {
     subtree_is_below(tree, top, top + member.weight, at)
   }
-
-  prove every at in 0..whole.size { whole[tree.parent(at)].position == tree.parent(at) }
 }
 
 proof fn subtree_is_below(tree: Outline, top: Int, end: Int, at: Int) {
@@ -20,21 +18,12 @@ proof fn subtree_is_below(tree: Outline, top: Int, end: Int, at: Int) {
   decreases at
   claim tree.is_above(top, at) == (top <= at < end)
 
-  if at >= end {
-    outlines.meets_at_least_parent(tree, top, at)
-    prove tree.meeting(top, at) <= tree.parent(end)
-  } else if at > top {
-    subtree_is_below(tree, top, end, tree.parent(at))
-  }
+  if at >= end {} else if at > top { subtree_is_below(tree, top, end, tree.parent(at)) }
 }
 
 pub proof fn a_branch_is_a_row(tree: Outline, center: u32, branch: [Member], most: Int) {
   require is_branch(tree, center, branch), branch.size <= max(most, 1)
   claim is_row(tree, center, branch, most)
-
-  prove branch.size > 0 and branch[0].weight == branch.size
-  prove identical(branch[..branch[0].weight], branch)
-  prove is_row(tree, center, branch[branch[0].weight..], most)
 }
 
 pub proof fn rows_join(tree: Outline, center: u32, a: [Member], b: [Member], most: Int) {
@@ -46,10 +35,7 @@ pub proof fn rows_join(tree: Outline, center: u32, a: [Member], b: [Member], mos
 
   if a.is_empty() { return }
   size = a[0].weight
-  take_a_branch(tree, center, a, most)
   rows_join(tree, center, a[size..], b, most)
-  prove identical((a + b)[..size], a[..size]) and identical((a + b)[size..], a[size..] + b)
-  prove are_parted(tree, center, a[..size], a[size..] + b)
 }
 
 pub proof fn a_row_fits_more(tree: Outline, center: u32, row: [Member], most: Int, more: Int) {
@@ -75,13 +61,10 @@ pub proof fn numbers_do_not_matter(
 
   if row.is_empty() { return }
   size = row[0].weight
-  take_a_branch(tree, center, row, most)
   numbers_do_not_matter(tree, center, row[size..], renumbered[size..], most)
   prove are_alike(row[..size], renumbered[..size])
   prove every at: u32 { holds(row[..size], at) == holds(renumbered[..size], at) }
   prove is_piece(tree, renumbered[..size])
-  prove is_branch(tree, center, renumbered[..size])
-  prove are_parted(tree, center, renumbered[..size], renumbered[size..])
 }
 
 spec fn are_alike(a: [Member], b: [Member]) -> Bool {
@@ -115,11 +98,6 @@ pub proof fn next_branch(tree: Outline, center: u32, row: [Member], most: Int, s
     and is_branch(tree, center, row[start..end])
     and are_parted(tree, center, row[..start], row[start..end])
     and is_boundary(tree, center, row, most, end)
-
-  take_a_branch(tree, center, row[start..], most)
-  prove identical(row[start..][..end - start], row[start..end])
-  prove identical(row[start..][end - start..], row[end..])
-  prove identical(row[..end], row[..start] + row[start..end])
 }
 
 pub proof fn a_row_has_no_repeats(tree: Outline, center: u32, row: [Member], most: Int) {
@@ -129,22 +107,12 @@ pub proof fn a_row_has_no_repeats(tree: Outline, center: u32, row: [Member], mos
     and every member in row { tree.has(member.position) }
 
   if row.is_empty() { return }
-  take_a_branch(tree, center, row, most)
   a_row_has_no_repeats(tree, center, row[row[0].weight..], most)
-  prove identical(row, row[..row[0].weight] + row[row[0].weight..])
 }
 
 pub proof fn parting_is_mutual(tree: Outline, center: u32, a: [Member], b: [Member]) {
   require are_parted(tree, center, a, b)
   claim are_parted(tree, center, b, a)
-
-  prove every x in a {
-    every y in b {
-      tree.distance(x.position, y.position) == tree.distance(y.position, x.position)
-    }
-  } by {
-    is_symmetric(tree, x.position, y.position)
-  }
 }
 
 spec fn parent_index(tree: Outline, piece: [Member], i: Int) -> Int {
@@ -170,9 +138,6 @@ proof fn parent_is_inside(tree: Outline, piece: [Member], top: Int, i: Int) {
 
   spec parent = parent_index(tree, piece, i)
   claim top <= parent and i < parent + piece[parent].weight
-
-  prove tree.is_above(piece[top].position, piece[i].position)
-  meets_at_parent(tree, max(piece[top].position, piece[parent].position), piece[i].position)
 }
 
 proof fn a_child_is_a_branch(tree: Outline, piece: [Member], center: u32, top: Int, end: Int) {
@@ -182,18 +147,12 @@ proof fn a_child_is_a_branch(tree: Outline, piece: [Member], center: u32, top: I
   claim are_parted(tree, center, piece[top..end], piece[end..])
 
   (branch, child) = (piece[top..end], piece[top].position)
-  prove center < child
-  prove every i in 1..branch.size { holds(branch, tree.parent(branch[i].position)) } by {
-    parent_is_inside(tree, piece, top, top + i)
-    prove branch[parent_index(tree, piece, top + i) - top].position
-      == tree.parent(branch[i].position)
-  }
+  prove every i in 1..branch.size { holds(branch, tree.parent(branch[i].position)) }
 
   prove every i, member in branch { i + member.weight <= branch.size } by {
     weights_nest(tree, piece, top, top + i)
   }
 
-  prove is_piece(tree, branch)
   prove every member in branch { tree.passes(member.position, child, center) } by {
     leaves_by(tree, child, member.position, center)
   }
@@ -217,15 +176,8 @@ proof fn children_make_a_row(tree: Outline, piece: [Member], center: Int, start:
   weights_nest(tree, piece, center, start)
   parent_is_inside(tree, piece, center, start)
   a_child_is_a_branch(tree, piece, piece[center].position, start, next)
-  prove every i in start..next { i + piece[i].weight <= next } by {
-    weights_nest(tree, piece, start, i)
-  }
 
   children_make_a_row(tree, piece, center, next, end)
-  prove identical(row[..row[0].weight], piece[start..next])
-    and identical(row[row[0].weight..], piece[next..end])
-  prove identical(piece[next..end], piece[next..][..end - next])
-  prove are_parted(tree, piece[center].position, piece[start..next], piece[next..end])
 }
 
 // Where a member was before the cut.
@@ -271,18 +223,8 @@ proof fn the_rest_is_a_piece(tree: Outline, piece: [Member], center: Int, rest: 
   prove every i in 1..rest.size { holds(rest, tree.parent(rest[i].position)) } by {
     was = source(piece.size, center, below, i)
     parent = parent_index(tree, piece, was)
-    parent_is_inside(tree, piece, 0, was)
-    if center <= parent < center + below { weights_nest(tree, piece, center, parent) }
     prove rest[if parent < center { parent } else { parent - below }].position
       == piece[parent].position
-  }
-
-  prove every i, upper in rest {
-    every j, lower in rest {
-      tree.is_above(upper.position, lower.position) == (i <= j < i + upper.weight)
-    }
-  } by {
-    cases i < center, j < center
   }
 }
 
@@ -294,10 +236,8 @@ proof fn the_rest_is_a_branch(tree: Outline, piece: [Member], center: Int, rest:
   at = piece[center].position
   the_rest_is_a_piece(tree, piece, center, rest)
   prove rest[parent_index(tree, piece, center)].position == tree.parent(at)
-  prove every member in rest { not tree.is_above(at, member.position) }
   prove every member in rest { tree.passes(member.position, tree.parent(at), at) } by {
     leaves_by(tree, at, at, member.position)
-    is_symmetric(tree, at, member.position)
   }
 }
 
@@ -310,14 +250,10 @@ proof fn a_cut_makes_a_row(tree: Outline, piece: [Member], center: Int, cut: [Me
   (rest, alone, children) = (cut[..split], [cut[split]], cut[split + 1..])
   prove identical(children, piece[center + 1..center + below])
   children_make_a_row(tree, piece, center, center + 1, center + below)
-  a_branch_is_a_row(tree, at, alone, half)
   parting_is_mutual(tree, at, children, alone)
-  rows_join(tree, at, alone, children, half)
-  prove identical(alone + children, cut[split..])
   if center == 0 { return }
 
   the_rest_is_a_branch(tree, piece, center, rest)
-  a_branch_is_a_row(tree, at, rest, half)
   prove every member in rest { not tree.is_above(at, member.position) }
   prove every member in cut[split..] { tree.is_above(at, member.position) }
   prove every a in rest {
@@ -325,8 +261,6 @@ proof fn a_cut_makes_a_row(tree: Outline, piece: [Member], center: Int, cut: [Me
   } by {
     leaves_by(tree, at, b.position, a.position)
   }
-
-  rows_join(tree, at, rest, cut[split..], half)
 }
 
 proof fn a_cut_loses_nothing(piece: [Member], center: Int, cut: [Member]) {
@@ -356,13 +290,8 @@ proof fn members_are_near(tree: Outline, piece: [Member], longest: Int, i: Int, 
   claim tree.distance(piece[i].position, piece[j].position) <= max(i, j) * longest
 
   if i == j { return }
-  (earlier, later) = (piece[min(i, j)].position, piece[max(i, j)].position)
   parent = parent_index(tree, piece, max(i, j))
   members_are_near(tree, piece, longest, min(i, j), parent)
-  prove earlier < later < tree.size()
-  prove tree.distance(piece[i].position, piece[j].position)
-    <= longest + tree.distance(earlier, tree.parent(later))
-  prove (max(min(i, j), parent) + 1) * longest <= max(i, j) * longest
 }
 
 pub proof fn a_piece_is_near(tree: Outline, piece: [Member], longest: Int, j: Int) {
@@ -371,7 +300,6 @@ pub proof fn a_piece_is_near(tree: Outline, piece: [Member], longest: Int, j: In
     tree.distance(member.position, piece[j].position) <= 126 * longest
   } by {
     members_are_near(tree, piece, longest, i, j)
-    prove max(i, j) * longest <= 126 * longest
   }
 }
 
@@ -386,6 +314,5 @@ pub proof fn a_branch_is_near(tree: Outline, center: u32, branch: [Member], long
   if holds(branch, center) { return }
   next = neighbor(tree, center, branch[0].position)
   j = branch.find_where(member => member.position == next) else 0
-  prove branch[j].position == next and tree.distance(center, next) <= longest
   a_piece_is_near(tree, branch, longest, j)
 }

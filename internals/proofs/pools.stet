@@ -66,8 +66,3 @@ proof fn is_shown<K: Packed>(pool: Pool<K>, set: u32, number: u32, height: Int) 
     and pool.shows(id, pool.node(set, number, height))
     and pool.is_taken(id)
 }
-
-proof fn high_bits_are_counted(mask: u16, first: Int) {
-  require 0 <= first <= 16, every k in 0..16 { ((u64(mask) >> k) & 1 == 1) == (k >= first) }
-  claim mask.count_ones() == 16 - first by bits
-}

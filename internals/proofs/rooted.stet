@@ -27,7 +27,6 @@ proof fn goes_down_or_back(node_count: Int, edges: [Edge], way_in: u32, step: u3
   claim goes_down(edges, step) or (origin(edges, step) != 0 and back(step) == way_in)
 
   goes_one_way(node_count, edges, step)
-  prove way_in ^ 1 == back(way_in)
 }
 
 // Whether the nodes are all different, and each is joined to its parent by an edge of its length.
@@ -77,7 +76,6 @@ proof fn has_an_outline(edges: [Edge], parents: [u32], nodes: [u32], lengths: [I
   claim descends(parents, depths_from(parents, lengths)) and are_inverses(nodes, inverse_of(nodes))
 
   pigeonhole_in_range(nodes, node => node, 0, nodes.size)
-  prove every node, at in inverse_of(nodes) { at < nodes.size and nodes[at] == node }
 }
 
 // For each position up to `last`, which is deepest of it and the later ones that branch off there.
@@ -112,7 +110,6 @@ proof fn joins_its_parent(tree: Outline, at: Int) {
   } by {
     meets_at_parent(tree, at - 1, at)
     meetings_in_order(tree, at - 1, at, later)
-    if not tree.is_above(at, later) { leaves_by(tree, at, at, later) }
   }
 
   claim every a in at..tree.size() {
@@ -126,7 +123,6 @@ proof fn joins_its_parent(tree: Outline, at: Int) {
   } by {
     leaves_by(tree, at, a, b)
     turns_at_meeting(tree, a, b)
-    is_symmetric(tree, a, b)
   }
 
   claim tree.meeting(at, parent) == parent
@@ -148,10 +144,6 @@ proof fn still_fits(tree: Outline, at: Int, ends: [Int], deepest: [Int]) {
       }
     }
   } by {
-    prove a < at or tree.depth(a) <= deepest[tree.meeting(at, a)]
-    prove b < at or tree.depth(b) <= deepest[tree.meeting(at, b)]
     turns_at_meeting(tree, a, b)
-    is_symmetric(tree, a, b)
-    cases a < at, b < at, tree.is_above(at, a), tree.is_above(at, b)
   }
 }

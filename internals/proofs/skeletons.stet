@@ -114,19 +114,13 @@ proof fn meets_the_next(tree: Outline, kept: [Kept], top: Int, last: u32, next: 
     }
   } by {
     meeting_is_above(tree, last, next)
-    meetings_in_order(tree, meeting, low, last)
     meetings_in_order(tree, low, last, next)
     meetings_in_order(tree, each.at, last, next)
     meetings_of_three(tree, each.at, low, next)
     meetings_of_three(tree, each.at, meeting, low)
-    is_symmetric(tree, each.at, next)
-    is_symmetric(tree, each.at, meeting)
-    is_symmetric(tree, each.at, low)
   }
 
-  meeting_is_above(tree, last, next)
   meetings_in_order(tree, meeting, low, last)
-  is_symmetric(tree, next, meeting)
 }
 
 proof fn hangs_from_a_node(tree: Outline, kept: [Kept], top: Int, last: u32, new: Int, below: u32) {
@@ -140,7 +134,6 @@ proof fn hangs_from_a_node(tree: Outline, kept: [Kept], top: Int, last: u32, new
   )
 
   meets_the_next(tree, kept, top, last, kept[new].at, below)
-  prove every i, each in kept { i == new or each.at <= last or each.at > kept[new].at }
 }
 
 proof fn hangs_from_a_fork(
@@ -228,7 +221,6 @@ proof fn paths_go_by_parents(tree: Outline, ends: [u64], kept: [Kept], top: Int)
     every each in kept { each.length == tree.distance(each.at, kept[each.parent].at) }
   claim is_joined_up(tree, kept, top)
 
-  prove every each in kept { tree.is_above(kept[top].at, each.at) }
   prove every each in kept {
     every other in kept {
       if other.at < each.at { tree.passes(each.at, kept[each.parent].at, other.at) }
@@ -272,7 +264,6 @@ proof fn siblings_meet_at_the_top(
   require is_whole(tree, ends, kept, top), is_child(kept, top, a), is_child(kept, top, b), a != b
   claim tree.meeting(kept[a].at, kept[b].at) == kept[top].at < min(kept[a].at, kept[b].at)
 
-  is_symmetric(tree, kept[a].at, kept[b].at)
   meetings_of_three(tree, kept[top].at, kept[a].at, kept[b].at)
 }
 
@@ -298,7 +289,6 @@ proof fn three_ends_need_it(tree: Outline, ends: [u64], at: u32, a: u32, b: u32,
   claim is_needed(tree, ends, at)
 
   meeting_is_above(tree, a, b)
-  prove is_median(tree, at, a, b, c)
 }
 
 // A fork under the top has two ends below it, and its parent has one that isn't.
@@ -307,10 +297,7 @@ proof fn all_but_the_top_are_needed(tree: Outline, ends: [u64], kept: [Kept], to
   claim is_needed(tree, ends, kept[i].at)
 
   at = kept[i].at
-  if i < ends.size {
-    three_ends_need_it(tree, ends, at, at, at, at)
-    return
-  }
+  if i < ends.size { return }
 
   (a, b) = ends_of(tree, ends, at)
   (c, d) = ends_of(tree, ends, kept[kept[i].parent].at)
@@ -362,7 +349,6 @@ proof fn a_busy_top_is_needed(tree: Outline, ends: [u64], kept: [Kept], top: Int
       children.size == 1 and tree.is_above(kept[children[0]].at, high_half(end))
     } by {
       is_below_its_branch(tree, ends, kept, top, i)
-      prove children.has(branch_of(tree, ends, kept, top, i))
     }
 
     meetings_of_three(tree, kept[children[0]].at, a, b)
@@ -401,9 +387,7 @@ proof fn a_bend_is_passed(
   claim every i, each in kept {
     if i != top and each.at < second { first <= each.at and tree.passes(second, first, each.at) }
   } by {
-    siblings_meet_at_the_top(tree, ends, kept, top, left, right)
     is_below_its_branch(tree, ends, kept, top, i)
-    prove is_child(kept, top, branch_of(tree, ends, kept, top, i))
     leaves_by(tree, first, each.at, second)
   }
 
@@ -468,7 +452,6 @@ proof fn a_bend_is_not_needed(
     tree.is_above(first, high_half(end)) or tree.is_above(second, high_half(end))
   } by {
     is_below_its_branch(tree, ends, kept, top, i)
-    prove is_child(kept, top, branch_of(tree, ends, kept, top, i))
   }
 
   prove every a in ends {
@@ -565,7 +548,6 @@ proof fn edges_make_a_route(tree: Outline, kept: [Kept], top: Int, edges: [Edge]
   } else if from.at < to.at {
     via = kept[to.parent]
     edges_make_a_route(tree, kept, top, edges, i, to.parent)
-    is_symmetric(tree, from.at, to.at)
     prove has_route(edges, via.node, to.node, to.length, to.at - via.at)
     routes.routes_join(
       edges,
@@ -595,16 +577,6 @@ proof fn edges_keep_distances(tree: Outline, kept: [Kept], top: Int, skeleton: S
   } by {
     edges_make_a_route(tree, kept, top, edges, i, j)
   }
-
-  prove every edge in edges {
-    every i in 0..kept.size {
-      if is_edge_of(kept, i, edge) {
-        nodes.has(edge.from) and nodes.has(edge.to) and edge.length == tree.walk(edge.from, edge.to)
-      }
-    }
-  } by {
-    is_symmetric(tree, kept[i].at, kept[kept[i].parent].at)
-  }
 }
 
 spec fn lists_nodes(kept: [Kept], nodes: [Int]) -> Bool {
@@ -623,11 +595,4 @@ proof fn the_forks_are_needed(tree: Outline, chosen: [Int], ends: [u64], node: I
   }
 
   claim routes.is_fork(tree, chosen, node) == is_needed(tree, ends, tree.position(node))
-
-  prove every end in ends { tree.position(low_half(end)) == high_half(end) }
-  prove every end in ends {
-    any each in chosen { tree.position(each) == high_half(end) }
-  }
-
-  prove every each in chosen { is_end(ends, tree.position(each)) }
 }

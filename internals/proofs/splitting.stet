@@ -136,11 +136,6 @@ proof fn stays_stored(
   if runs.last() is some(run) {
     rest = members.size - (run.end - run.start)
     stays_stored(before, after, parts, runs[..runs.size - 1], members[..rest])
-    prove every slot in run.start..run.end {
-      identical(before[slot], members[rest + slot - run.start])
-    }
-
-    prove identical(after[run.start..run.end], before[run.start..run.end])
   }
 }
 
@@ -159,11 +154,6 @@ proof fn parts_divide(tree: Outline, center: u32, parts: [Part], middle: Int) {
   claim every at: u32 {
     parts_hold(parts, at) == (parts_hold(parts[..middle], at) or parts_hold(parts[middle..], at))
   }
-
-  prove identical(parts, parts[..middle] + parts[middle..])
-  prove every a in parts[..middle] {
-    every b in parts[middle..] { are_parted(tree, center, a.members, b.members) }
-  }
 }
 
 // Placing the first parts leaves the others where they were.
@@ -180,8 +170,6 @@ proof fn the_rest_is_stored(
     only_moves(before, after, parts[..middle])
   require every part in parts { stores(before, part.runs, part.members) }
   claim every part in parts[middle..] { stores(after, part.runs, part.members) } by {
-    parts_divide(tree, center, parts, middle)
-    prove every member in part.members { parts_hold(parts[middle..], member.position) }
     stays_stored(before, after, parts[..middle], part.runs, part.members)
   }
 }
@@ -226,14 +214,6 @@ proof fn placings_join(
     every j in halfway.cells.size..end.cells.size {
       are_apart(tree, halfway.cells[i], end.cells[j])
     }
-  } by {
-    prove are_parted(tree, center, halfway.cells[i].members, end.cells[j].members)
-  }
-
-  prove only_moves(start.members, end.members, parts)
-  prove every i in start.cells.size..end.cells.size { is_among(end.cells[i].members, parts) }
-  prove every at in 0..tree.size() {
-    not cells_hold(halfway.cells, at) or cells_hold(end.cells, at)
   }
 }
 
@@ -243,28 +223,6 @@ spec fn Plan.has_routed(self, before: Plan, routes: [Route]) -> Bool {
     and every i in before.cells.size..@cells.size {
       continues(@cells[i], routes, before.side_count, @side_count)
     }
-}
-
-proof fn goes_on(cell: CellPlan, routes: [Route], route: Route, low: Int, high: Int, last: Int) {
-  require continues(cell, routes + [route], low, high), route.side < low <= high <= last
-  claim continues(cell, routes, route.side / 2 * 2, last)
-    and turns(cell, routes.size, route.center, route.side)
-}
-
-proof fn sides_fork(
-  a: CellPlan,
-  b: CellPlan,
-  routes: [Route],
-  left: Route,
-  right: Route,
-  middle: Int,
-  high: Int,
-) {
-  require left.side % 2 == 0, right.side == left.side + 1, left.center == right.center
-  require middle % 2 == 0, left.side + 2 <= middle
-  require continues(a, routes + [left], left.side + 2, middle),
-    continues(b, routes + [right], middle, high)
-  claim fork_at(a, b, routes.size, left.center)
 }
 
 proof fn a_hub_forks(hub: CellPlan, other: CellPlan, routes: [Route], side: Int, high: Int) {
@@ -290,10 +248,8 @@ proof fn still_leads_out(
   require every at: u32 { parts_hold(parts, at) == holds(piece, at) }
   claim leads_out(tree, center, parts[i].members, route)
 
-  outlines.is_symmetric(tree, center, route.gate)
   prove parts_hold(parts, route.gate)
     and every member in parts[i].members { parts_hold(parts, member.position) }
-  prove all_pass(tree, parts[i].members, route.gate, route.center)
   prove holds(parts[i].members, route.gate) or all_pass(tree, parts[i].members, center, route.gate)
 }
 
@@ -355,16 +311,6 @@ proof fn a_branch_is_added(
     prove are_parted(tree, center, other.members, parts[i].members)
     pieces.parting_is_mutual(tree, center, other.members, part.members)
   }
-
-  changed = parts.with_item_at(i, part)
-  prove every at: u32 {
-    parts_hold(changed, at) == (parts_hold(parts, at) or holds(branch, at))
-  } by {
-    prove holds(changed[i].members, at) == (holds(parts[i].members, at) or holds(branch, at))
-    prove every j, other in parts {
-      j == i or holds(changed[j].members, at) == holds(other.members, at)
-    }
-  }
 }
 
 proof fn a_part_is_parted(
@@ -382,11 +328,6 @@ proof fn a_part_is_parted(
   prove every member in parts[i].members {
     parts_hold(parts, member.position) and holds(done, member.position)
   }
-}
-
-proof fn weights_add_up(parts: [Part]) {
-  require every part in parts { part.weight > 0 }
-  claim weight_of(parts) >= parts.size
 }
 
 spec fn are_heaviest_first(parts: [Part]) -> Bool {
@@ -412,8 +353,6 @@ proof fn halves_are_lighter(parts: [Part], middle: Int) {
   claim log_thirds(first) + Int(middle > 1) <= log_thirds(all)
   claim log_thirds(second) + Int(parts.size > 1) <= log_thirds(all)
 
-  weights_add_up(parts[..middle])
-  weights_add_up(parts[middle..])
   logs_keep_order(first, if middle > 1 { 2 * all / 3 } else { all })
   logs_keep_order(second, 2 * all / 3)
 }
@@ -435,38 +374,17 @@ proof fn sides_join(
     every j in halfway.cells.size..end.cells.size {
       fork_at(halfway.cells[i], end.cells[j], routes.size, left.center)
     }
-  } by {
-    sides_fork(
-      halfway.cells[i],
-      end.cells[j],
-      routes,
-      left,
-      right,
-      halfway.side_count,
-      end.side_count,
-    )
   }
 
   claim every i in start.cells.size..end.cells.size {
     continues(end.cells[i], routes, left.side, end.side_count)
       and turns(end.cells[i], routes.size, left.center, left.side)
-  } by {
-    if i < halfway.cells.size {
-      goes_on(halfway.cells[i], routes, left, start.side_count, halfway.side_count, end.side_count)
-    } else {
-      goes_on(end.cells[i], routes, right, halfway.side_count, end.side_count, end.side_count)
-    }
   }
 }
 
 spec fn has_same_sides(a: [Route], b: [Route]) -> Bool {
   a.size == b.size
     and every i, route in a { route.side == b[i].side and route.center == b[i].center }
-}
-
-proof fn gates_do_not_matter(cell: CellPlan, a: [Route], b: [Route], low: Int, high: Int) {
-  require has_same_sides(a, b), continues(cell, a, low, high)
-  claim continues(cell, b, low, high)
 }
 
 proof fn a_gate_moves(tree: Outline, cut: Cut, branch: [Member], neighbor: u32, route: Route) {
@@ -478,8 +396,6 @@ proof fn a_gate_moves(tree: Outline, cut: Cut, branch: [Member], neighbor: u32, 
   spec gate = if holds(branch, route.gate) { route.gate } else { neighbor }
   spec above = cut.above + [Level { center: cut.center, gate: neighbor }]
   claim all_pass(tree, branch, gate, route.center) and is_from(above, none, Route { ..route, gate })
-
-  prove above[cut.above.size].gate == neighbor and every i, level in cut.above { above[i] == level }
 }
 
 proof fn order_does_not_matter(tree: Outline, center: u32, parts: [Part], sorted: [Part]) {
@@ -496,7 +412,6 @@ proof fn order_does_not_matter(tree: Outline, center: u32, parts: [Part], sorted
   claim every at: u32 { parts_hold(sorted, at) == parts_hold(parts, at) }
 
   prove identical(parts, [parts[0]] + parts[1..]) and identical(sorted, [parts[0]] + sorted[1..])
-  prove is_permutation(sorted, parts)
 }
 
 // Cutting a piece up, and placing its parts, places the piece.
@@ -512,8 +427,4 @@ proof fn a_piece_is_placed(
   require end.has_placed(tree, start, parts), weight_of(parts) == piece.weight
   require every at: u32 { parts_hold(parts, at) == holds(piece.members, at) }
   claim end.has_placed(tree, before, [piece])
-
-  prove every at: u32 { parts_hold(parts, at) == parts_hold([piece], at) }
-  prove only_moves(before.members, end.members, [piece])
-  prove every i in start.cells.size..end.cells.size { is_among(end.cells[i].members, [piece]) }
 }

@@ -41,12 +41,6 @@ spec fn never_merge(rings: [u32]) -> Bool {
 proof fn rings_never_merge(edges: [Edge], rings: [u32]) {
   require are_rings(edges, rings), edges.size <= 1 << 30
   claim never_merge(rings)
-
-  prove every a in 0..rings.size {
-    every b in 0..rings.size { a == b or rings[a] != rings[b] }
-  } by {
-    prove is_next(edges, a, rings[a]) and is_next(edges, b, rings[b])
-  }
 }
 
 spec fn starts_a_leg(start: Int, step: Int) -> Bool { step % leg_spacing < 2 or step == start }
@@ -78,25 +72,11 @@ proof fn leads_on(
   claim leads(rings, start, a + b, first, next)
 }
 
-proof fn steps_differ(rings: [u32], start: Int, steps: [u32], next: Int, i: Int, j: Int) {
-  require never_merge(rings), leads(rings, start, steps, start, next), 0 <= i < j < steps.size
-  decreases i
-  claim steps[i] != steps[j]
-
-  if i > 0 { steps_differ(rings, start, steps, next, i - 1, j - 1) }
-}
-
 proof fn never_repeats(rings: [u32], start: Int, steps: [u32], next: Int) {
   require never_merge(rings), leads(rings, start, steps, start, next)
   claim steps.all_distinct(step => step) and steps.size <= rings.size
   claim if steps.size == rings.size {
     every step in 0..rings.size { takes(steps, step) }
-  }
-
-  prove every j in 0..steps.size {
-    every i in 0..j { steps[i] != steps[j] }
-  } by {
-    steps_differ(rings, start, steps, next, i, j)
   }
 
   pigeonhole_in_range(steps, step => step, 0, rings.size)
@@ -210,8 +190,6 @@ proof fn goes_round(
   decreases if from >= to { from - to } else { from - to + rings.size }
   claim takes(steps, from) == takes(steps, to)
 
-  prove is_next(edges, from, rings[from])
-
   if from != to { goes_round(node_count, edges, rings, steps, rings[from], to) }
 }
 
@@ -231,7 +209,6 @@ proof fn comes_back(node_count: Int, edges: [Edge], rings: [u32], steps: [u32], 
     comes_back(node_count, edges, rings, steps, step)
   }
 
-  prove is_next(edges, up, rings[up])
   goes_round(node_count, edges, rings, steps, rings[up], up)
 }
 
@@ -278,12 +255,6 @@ proof fn is_closed(rings: [u32], start: Int, steps: [u32], step: Int) {
   require never_merge(rings), steps.size > 0, leads(rings, start, steps, start, start)
   require 0 <= step < rings.size
   claim takes(steps, step) == takes(steps, step_after(rings, step))
-
-  if steps.find_where(each => each == step) is some(i) {
-    prove steps[if i + 1 < steps.size { i + 1 } else { 0 }] == step_after(rings, step)
-  } else if steps.find_where(each => each == step_after(rings, step)) is some(i) {
-    prove step_after(rings, steps[if i > 0 { i - 1 } else { steps.size - 1 }]) == steps[i]
-  }
 }
 
 proof fn a_tour_connects(edges: [Edge], steps: [u32], i: Int) {
@@ -328,12 +299,9 @@ proof fn only_a_tree_is_toured(
     origin(edges, step_after(rings, step)) == target(edges, step)
   }
 
-  prove is_tour(edges, steps)
   prove every i, step in steps { is_connected(edges, origin(edges, step)) } by {
     a_tour_connects(edges, steps, i)
   }
 
-  prove every step in 0..rings.size { is_connected(edges, origin(edges, step)) } by {
-    prove takes(steps, step)
-  }
+  prove every step in 0..rings.size { is_connected(edges, origin(edges, step)) }
 }
