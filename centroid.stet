@@ -67,6 +67,12 @@ pub fn Tree.level_count(self) -> Size {
     if result > 0 { halving.log2_is_a_logarithm(@node_count(), result) }
   }
 
+  // A tree of one node has no levels, though that node is its center.
+  claim every node in 0..@node_count() { @split_points(node).size <= max(result, 1) } by {
+    if @index is :narrow(narrow) { index.has_few_stops(narrow, u32(node)) }
+    if @index is :wide(wide) { index.has_few_stops(wide, u32(node)) }
+  }
+
   match @index {
     :narrow(narrow) => narrow.level_count
     :wide(wide) => wide.level_count
@@ -199,10 +205,9 @@ pub fn Marks.nearest(self, from: Int) -> Nearest? fails NoSuchNode {
     }
   }
 
-  // It only consults the node's split points, of which there's at most one for each level. One that
-  // has many branches is consulted for several groups of them, so the total has a limit too.
+  // It only consults the node's split points, which level_count limits. One that has many branches
+  // is consulted for several groups of them, so the total has a limit too.
   claim before Marking.consult(_, stop) { @tree.split_points(from).has(stop.center) }
-  claim if succeeds { @tree.split_points(from).size <= max(@tree.level_count(), 1) }
   claim Marking.consult.calls.size <= 3 * log2(@tree.node_count()) + 2
   claim never uses KeySets.head except [Marking.consult]
   claim never uses KeySets.count_through

@@ -250,10 +250,6 @@ pub simd fn Marking.nearest(self, from: Int) -> Nearest? fails NoSuchNode {
   }
 
   claim before Marking.consult(_, stop) { @index.split_points(u32.wrap(from)).has(stop.center) }
-  claim if succeeds {
-    @index.split_points(u32.wrap(from)).size <= max(@index.level_count, 1)
-  }
-
   claim Marking.consult.calls.size <= 3 * log2(tree.size()) + 2
   claim never panics
 
