@@ -128,9 +128,7 @@ pub spec fn agree<L: Length>(tree: Outline, center: Int, a: Point<L>, b: Point<L
 
 spec fn is_alone_in(tree: Outline, row: [Member], center: Int, at: Int) -> Bool {
   opaque
-  every other in row {
-    other.position == at or tree.passes(at, center, other.position)
-  }
+  every other in row { other.at == at or tree.passes(at, center, other.at) }
 }
 
 // A cell's nodes, and the number of levels that it took to separate them.
@@ -147,14 +145,14 @@ pub type Survey<L: Length> {
 pub spec fn Survey.covers(self, tree: Outline, cell: CellPlan) -> Bool {
   @positions.size == @points.size == cell.members.size
     and (every i, member in cell.members {
-      @positions[i] == member.position and @points[i].node == tree.node(member.position)
+      @positions[i] == member.at and @points[i].node == tree.node(member.at)
     })
     and every a in @points {
       every b in @points { agree(tree, cell.center, a, b) }
     }
 }
 
-pub fn Survey.new(tree: Rooted, all_members: [Member], cell: CellPlan) -> Survey<L> {
+pub inline fn Survey.new(tree: Rooted, all_members: [Member], cell: CellPlan) -> Survey<L> {
   proved require cell.is_sound(tree.outline) and plans.stores(all_members, cell.runs, cell.members)
   proved require fits<L>(tree.outline)
   claim result.covers(tree.outline, cell)
@@ -180,16 +178,15 @@ pub fn Survey.new(tree: Rooted, all_members: [Member], cell: CellPlan) -> Survey
 
   // From here on, a member's `at` is an index into those lists.
   for i in 0..members.size { members[i].at = u32(i) }
-  proof pieces.numbers_do_not_matter(tree.outline, cell.center, cell.members, members, most)
-  prove every i, at in survey.positions { members[i].position == at and holds(members, at) }
-  survey.measure_row(tree, members, cell.center, proof_only(most))
-  spec row = members
-  survey.split_branches(edit members, proof_only(cell.center), proof_only(most), 0, 0)
+  spec row = cell.members
+  prove every i, at in survey.positions { row[i].at == at and holds(row, at) }
+  survey.measure_row(tree, members, cell.members, cell.center, proof_only(most))
+  survey.split_branches(edit members, cell.members, proof_only(cell.center), proof_only(most), 0, 0)
   prove every i, a in survey.points {
     every j, b in survey.points { agree(tree.outline, cell.center, a, b) }
   } by {
-    prove tree.outline.position(a.node) == survey.positions[i] == row[i].position
-    prove tree.outline.position(b.node) == survey.positions[j] == row[j].position
+    prove tree.outline.position(a.node) == survey.positions[i] == row[i].at
+    prove tree.outline.position(b.node) == survey.positions[j] == row[j].at
   }
 
   survey
@@ -203,12 +200,13 @@ fn depths_of(tree: Rooted, at: u32) -> (Int, Int) {
 inline fn Survey.measure_row(
   edit self,
   tree: Rooted,
-  row: [Member],
+  members: [Member],
+  row: ProofOnly<List<Member>>,
   center: u32,
   most: ProofOnly<Int>,
 ) {
   proved require @is_ready()
-    and @lists(row)
+    and @lists(members, row)
     and identical(@tree, tree.outline)
     and @tree.has(center)
   proved require is_row(@tree, center, row, most) and most <= 127
@@ -218,42 +216,56 @@ inline fn Survey.measure_row(
   claim terminates
 
   var start: Size = 0
-  while start < row.size {
+  while start < members.size {
     invariant @is_ready() and is_boundary(@tree, center, row, most, start)
     invariant are_measured(@tree, @positions, @points, row[..start], center, 0)
     invariant every i, at in @positions { at != center or @points[i].address.at_level(0) == 0 }
-    decreases row.size - start
+    decreases members.size - start
 
     proof pieces.next_branch(@tree, center, row, most, start)
-    branch = row[start..start + row[start].weight]
-    prove identical(row[..start + branch.size], row[..start] + branch)
+    branch = members[start..start + members[start].weight]
+    spec piece = row[start..start + branch.size]
+    prove identical(row[..start + branch.size], row[..start] + piece) and @lists(branch, piece)
     start += branch.size
     if @positions[branch[0].at] == center { continue }
     split = branch.partition_point(member => @positions[member.at] < center)
-    proof a_piece_is_a_chain(@tree, branch)
+    proof a_piece_is_a_chain(@tree, piece)
     proof if L.longest_edge() is some(longest) {
-      pieces.a_branch_is_near(@tree, center, branch, longest)
+      pieces.a_branch_is_near(@tree, center, piece, longest)
     }
 
-    @measure(branch[..split], proof_only(center), depths_of(tree, center), branch[split..], 0)
+    prove every i, member in piece { (member.at < center) == (i < split) }
+    @measure(
+      branch[..split],
+      depths_of(tree, center),
+      branch[split..],
+      0,
+      proof_only(Around { before: piece[..split], center, after: piece[split..] }),
+    )
   }
 }
+
+// For the proofs, a center and the members on each side of it, with their positions.
+spec data Around { before: List<Member>, center: u32, after: List<Member> }
 
 // Records how far the members before and after a center are from it. Going out from the center,
 // the path to each turns at the highest parent so far.
 inline fn Survey.measure(
   edit self,
   before: [Member],
-  center: ProofOnly<u32>,
   depths: (Int, Int),
   after: [Member],
   level: Size,
+  placed: ProofOnly<Around>,
 ) {
-  proved require @is_ready() and @lists(before) and @lists(after) and level < depth
-  proved require surrounds(@tree, before, center, after) and @tree.has(center)
+  spec earlier = placed.before
+  spec center = placed.center
+  spec later = placed.after
+  proved require @is_ready() and @lists(before, earlier) and @lists(after, later) and level < depth
+  proved require surrounds(@tree, earlier, center, later) and @tree.has(center)
   proved require depths.0 == @tree.depth(center) and depths.1 == @tree.depth(@tree.parent(center))
-  proved require are_near<L>(@tree, before, center) and are_near<L>(@tree, after, center)
-  claim @has_recorded(old @points, before, after, center, level)
+  proved require are_near<L>(@tree, earlier, center) and are_near<L>(@tree, later, center)
+  claim @has_recorded(old @points, earlier, later, center, level)
   claim never panics
 
   (center_depth, above_center) = depths
@@ -261,17 +273,18 @@ inline fn Survey.measure(
   spec var nearest = center
   proof turns_at_meeting(@tree, @tree.parent(center), center)
   for i, member in reverse before {
-    invariant @has_recorded(old @points, before[i..], [], center, level)
-    invariant nearest == (if i < before.size { before[i].position } else { center })
+    invariant @has_recorded(old @points, earlier[i..], [], center, level)
+    invariant nearest == (if i < before.size { earlier[i].at } else { center })
       and nearest <= center
     invariant turn
       == min(@tree.depth(@tree.meeting(nearest, center)), @tree.depth(@tree.parent(nearest)))
 
-    proof meets_at_parent(@tree, member.position, nearest)
-    proof meetings_in_order(@tree, member.position, nearest, center)
-    proof turns_at_meeting(@tree, member.position, center)
-    prove identical(before[i..], [member] + before[i + 1..])
-    spec nearest = member.position
+    spec at = earlier[i].at
+    proof meets_at_parent(@tree, at, nearest)
+    proof meetings_in_order(@tree, at, nearest, center)
+    proof turns_at_meeting(@tree, at, center)
+    prove identical(earlier[i..], [earlier[i]] + earlier[i + 1..])
+    spec nearest = at
     (own, above) = @depths[member.at]
     @points[member.at].address.distances[level] = L.of_int((own - turn) + (center_depth - turn))
     turn = min(turn, above)
@@ -280,16 +293,17 @@ inline fn Survey.measure(
   turn = center_depth
   spec nearest = center
   for i, member in after {
-    invariant @has_recorded(old @points, before, after[..i], center, level)
-    invariant nearest == (if i > 0 { after[i - 1].position } else { center }) and nearest >= center
+    invariant @has_recorded(old @points, earlier, later[..i], center, level)
+    invariant nearest == (if i > 0 { later[i - 1].at } else { center }) and nearest >= center
     invariant turn == @tree.depth(@tree.meeting(center, nearest))
 
-    proof meets_at_parent(@tree, nearest, member.position)
-    proof meetings_in_order(@tree, center, nearest, member.position)
-    proof turns_at_meeting(@tree, center, member.position)
-    proof outlines.is_symmetric(@tree, center, member.position)
-    prove identical(after[..i + 1], after[..i] + [member])
-    spec nearest = member.position
+    spec at = later[i].at
+    proof meets_at_parent(@tree, nearest, at)
+    proof meetings_in_order(@tree, center, nearest, at)
+    proof turns_at_meeting(@tree, center, at)
+    proof outlines.is_symmetric(@tree, center, at)
+    prove identical(later[..i + 1], later[..i] + [later[i]])
+    spec nearest = at
     (own, above) = @depths[member.at]
     turn = min(turn, above)
     @points[member.at].address.distances[level] = L.of_int((own - turn) + (center_depth - turn))
@@ -297,16 +311,16 @@ inline fn Survey.measure(
 }
 
 // Finishes the addresses in the branches that one level's center has left.
-fn Survey.split_branches(
+simd fn Survey.split_branches(
   edit self,
   edit branches: [Member],
+  row: ProofOnly<List<Member>>,
   center: ProofOnly<u32>,
   most: ProofOnly<Int>,
   level: Size,
   path: u32,
 ) {
-  spec row = old branches
-  proved require @is_ready() and @lists(row) and is_row(@tree, center, row, most)
+  proved require @is_ready() and @lists(branches, row) and is_row(@tree, center, row, most)
   proved require level < depth and most <= most_at(level) and row.size <= 2 * most_at(level) + 1
   proved require path_above(path, level) == path
     and are_measured(@tree, @positions, @points, row, center, level)
@@ -322,7 +336,7 @@ fn Survey.split_branches(
   var start: Size = 0, number: u32 = 0
   while start < branches.size {
     invariant is_boundary(@tree, center, row, most, start)
-      and identical(branches[start..], row[start..])
+      and every i in start..row.size { branches[i] == (old branches)[i] }
     invariant 2 * number <= start and keeps(old @points, @points, @positions, row, level)
     invariant are_finished(@tree, @positions, @points, row[..start], level, path)
     invariant are_numbered(
@@ -339,10 +353,9 @@ fn Survey.split_branches(
     decreases branches.size - start
 
     proof pieces.next_branch(@tree, center, row, most, start)
-    prove identical(branches[start], row[start..][0])
     end = start + branches[start].weight
     spec (done, piece, points, count) = (row[..start], row[start..end], @points, number)
-    prove identical(branches[start..end], piece) and identical(row[..end], done + piece)
+    prove @lists(branches[start..end], piece) and identical(row[..end], done + piece)
     prove every at in @positions {
       if holds(piece, at) or holds(done + piece, at) { holds(row, at) }
     }
@@ -357,7 +370,7 @@ fn Survey.split_branches(
       proof a_number_fits(path, level, number)
       proof logs_keep_order(branch.size, most)
       inner_path = path | number << path_shifts[level]
-      @split_branch(edit branch, level, inner_path)
+      @split_branch(edit branch, proof_only(piece), level, inner_path)
     }
 
     prove keeps(points, @points, @positions, piece, level)
@@ -370,9 +383,14 @@ fn Survey.split_branches(
 
 // Finishes the addresses in one of those branches, which has several members.
 // allow(deep-input): Each call is a level further down, and there are only seven.
-inline fn Survey.split_branch(edit self, edit branch: [Member], level: Size, path: u32) {
-  spec piece = old branch
-  proved require @is_ready() and @lists(piece) and is_piece(@tree, piece)
+inline fn Survey.split_branch(
+  edit self,
+  edit branch: [Member],
+  piece: ProofOnly<List<Member>>,
+  level: Size,
+  path: u32,
+) {
+  proved require @is_ready() and @lists(branch, piece) and is_piece(@tree, piece)
   proved require level < depth - 1
     and 1 < piece.size <= most_at(level)
     and path_above(path, level + 1) == path
@@ -385,36 +403,68 @@ inline fn Survey.split_branch(edit self, edit branch: [Member], level: Size, pat
   @level_count = max(@level_count, level + 2)
   proof a_piece_is_a_chain(@tree, piece)
   if branch.size == 2 {
-    prove @tree.parent(piece[1].position) == piece[0].position
-      and parting_level(path, path) == depth - 1
+    prove @tree.parent(piece[1].at) == piece[0].at and parting_level(path, path) == depth - 1
     (own, above) = @depths[branch[1].at]
-    prove @tree.distance(piece[0].position, piece[1].position)
+    prove @tree.distance(piece[0].at, piece[1].at)
       == own - above
-      == @tree.distance(piece[1].position, piece[0].position)
+      == @tree.distance(piece[1].at, piece[0].at)
     @finish(branch[0], path, L.of_int(0))
     @finish(branch[1], path, L.of_int(own - above))
     return
   }
 
   center = pieces.find_center(branch)
-  middle = branch[center]
+  middle = branch[center].at
+  spec around = Around {
+    before: piece[..center],
+    center: piece[center].at,
+    after: piece[center + 1..],
+  }
+
   proof if L.longest_edge() is some(longest) {
     pieces.a_piece_is_near(@tree, piece, longest, center)
   }
 
-  @points[middle.at].address.distances[level + 1] = L.of_int(0)
-  @measure(branch[..center], middle.position, @depths[middle.at], branch[center + 1..], level + 1)
-  prove identical(piece, piece[..center] + [middle] + piece[center + 1..])
+  @points[middle].address.distances[level + 1] = L.of_int(0)
+  @measure(branch[..center], @depths[middle], branch[center + 1..], level + 1, proof_only(around))
+  prove identical(piece, around.before + [piece[center]] + around.after)
   prove every at in @positions {
-    (holds(piece[..center], at) or holds(piece[center + 1..], at))
-      == (holds(piece, at) and at != middle.position)
+    (holds(around.before, at) or holds(around.after, at))
+      == (holds(piece, at) and at != around.center)
   }
 
   prove keeps(old @points, @points, @positions, piece, level)
-  prove are_measured(@tree, @positions, @points, piece, middle.position, level + 1)
-  pieces.cut_around(@tree, edit branch, center)
-  prove @lists(branch) and every at in @positions { holds(branch, at) == holds(piece, at) }
-  @split_branches(edit branch, middle.position, proof_only(piece.size / 2), level + 1, path)
+  prove are_measured(@tree, @positions, @points, piece, around.center, level + 1)
+  row = @cut(edit branch, piece, center)
+  @split_branches(
+    edit branch,
+    row,
+    proof_only(around.center),
+    proof_only(piece.size / 2),
+    level + 1,
+    path,
+  )
+}
+
+// Cuts a branch around its center. For the proofs, it returns the row that's left, with positions.
+inline fn Survey.cut(
+  self,
+  edit branch: [Member],
+  piece: ProofOnly<List<Member>>,
+  center: Size,
+) -> ProofOnly<List<Member>> {
+  proved require @lists(branch, piece) and is_piece(@tree, piece)
+  proved require pieces.is_center(branch, center) and piece.size <= 127
+  claim @lists(branch, result) and is_row(@tree, piece[center].at, result, piece.size / 2)
+  claim every at: u32 { holds(result, at) == holds(piece, at) }
+  claim never panics
+
+  proof pieces.only_ancestors_are_heavy(@tree, piece, center)
+  pieces.cut_around(edit branch, center)
+  spec row = with_positions(@positions, branch)
+  proof pieces.a_cut_makes_a_row(@tree, piece, center, row)
+  proof pieces.a_cut_loses_nothing(piece, center, row)
+  proof_only(row)
 }
 
 inline fn Survey.finish(edit self, member: Member, path: u32, distance: L) {

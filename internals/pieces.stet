@@ -9,16 +9,13 @@ import ./outlines {
   Outline, is_subtree, is_symmetric, leaves_by, meetings_in_order, meets_at_parent,
 }
 
-// `weight` is how many of the piece's members are at or below this one. `at` starts as its
-// position, but a caller may use it for something else.
-pub data Member { at: u32, weight: u32, position: ProofOnly<u32> }
-
-pub inline fn Member.new(at: u32) -> Member { Member { at, weight: 1, position: proof_only(at) } }
+// `weight` is how many of the piece's members are at or below this one.
+pub data Member { at: u32, weight: u32 }
 
 // Whether these are all of the positions, with their weights in the whole tree.
 pub spec fn is_whole(parents: [u32], whole: [Member]) -> Bool {
   whole.size == parents.size and every at, member in whole {
-    member.at == member.position == at and is_subtree(parents, parents.size, at, at + member.weight)
+    member.at == at and is_subtree(parents, parents.size, at, at + member.weight)
   }
 }
 
@@ -39,24 +36,8 @@ pub inline fn find_center(piece: [Member]) -> Size {
 }
 
 // Cuts the edges around the center, which is left as a branch by itself.
-pub inline fn cut_around(tree: ProofOnly<Outline>, edit piece: [Member], center: Size) {
-  proved require is_piece(tree, piece) and is_center(piece, center) and piece.size <= 1 << 30
-  claim is_row(tree, (old piece)[center].position, piece, piece.size / 2)
-  claim has_same_members(piece, old piece)
-  claim never panics
-
-  proof only_ancestors_are_heavy(tree, piece, center)
-  rearrange(edit piece, center)
-  proof a_cut_makes_a_row(tree, old piece, center, piece)
-  proof a_cut_loses_nothing(old piece, center, piece)
-}
-
-inline fn rearrange(edit piece: [Member], center: Size) {
-  proved require is_center(piece, center) and center + piece[center].weight <= piece.size <= 1 << 30
-  proved require every i in 0..center {
-    piece[i].weight <= piece.size / 2 or piece[i].weight >= piece[center].weight
-  }
-
+pub inline fn cut_around(edit piece: [Member], center: Size) {
+  proved require can_cut(piece, center)
   claim is_cut(old piece, center, piece)
   claim never panics
 
@@ -74,14 +55,15 @@ inline fn rearrange(edit piece: [Member], center: Size) {
 // The claims above are written in these terms.
 
 pub spec fn holds(members: [Member], position: Int) -> Bool {
-  any member in members { member.position == position }
+  any member in members { member.at == position }
 }
 
-pub spec fn has_same_members(a: [Member], b: [Member]) -> Bool {
-  opaque
-  (every member in b { holds(a, member.position) }) and every member in a {
-    any other in b { other.at == member.at and other.position == member.position }
-  }
+pub spec fn can_cut(piece: [Member], center: Int) -> Bool {
+  is_center(piece, center)
+    and center + piece[center].weight <= piece.size <= 1 << 30
+    and every i in 0..center {
+      piece[i].weight <= piece.size / 2 or piece[i].weight >= piece[center].weight
+    }
 }
 
 // The members are in order, all but the first hang from others, and the weights are right.
@@ -89,14 +71,12 @@ pub spec fn is_piece(tree: Outline, piece: [Member]) -> Bool {
   opaque
   piece.size > 0
     and piece[0].weight == piece.size
-    and (every i, member in piece {
-      tree.has(member.position) and i < i + member.weight <= piece.size
-    })
-    and (every i in 1..piece.size { holds(piece, tree.parent(piece[i].position)) })
+    and (every i, member in piece { tree.has(member.at) and i < i + member.weight <= piece.size })
+    and (every i in 1..piece.size { holds(piece, tree.parent(piece[i].at)) })
     and every i, upper in piece {
       every j, lower in piece {
-        (upper.position < lower.position) == (i < j)
-          and tree.is_above(upper.position, lower.position) == (i <= j < i + upper.weight)
+        (upper.at < lower.at) == (i < j)
+          and tree.is_above(upper.at, lower.at) == (i <= j < i + upper.weight)
       }
     }
 }
@@ -119,7 +99,7 @@ pub spec fn is_branch(tree: Outline, center: u32, branch: [Member]) -> Bool {
     and if holds(branch, center) {
       branch.size == 1
     } else {
-      top = branch[0].position
+      top = branch[0].at
       (top < center or tree.parent(top) == center)
         and holds(branch, neighbor(tree, center, top))
         and all_pass(tree, branch, neighbor(tree, center, top), center)
@@ -127,16 +107,14 @@ pub spec fn is_branch(tree: Outline, center: u32, branch: [Member]) -> Bool {
 }
 
 pub spec fn all_pass(tree: Outline, members: [Member], via: Int, to: Int) -> Bool {
-  every member in members { tree.passes(member.position, via, to) }
+  every member in members { tree.passes(member.at, via, to) }
 }
 
 // Whether no member is in both, and every path from one to the other passes the center.
 pub spec fn are_parted(tree: Outline, center: u32, a: [Member], b: [Member]) -> Bool {
   opaque
   every x in a {
-    every y in b {
-      x.position != y.position and tree.passes(x.position, center, y.position)
-    }
+    every y in b { x.at != y.at and tree.passes(x.at, center, y.at) }
   }
 }
 

@@ -60,7 +60,6 @@ pub spec fn CellPlan.is_sound(self, tree: Outline) -> Bool {
   tree.has(@center)
     and @above.size == @level < max(log2(tree.size()), 1)
     and 1 <= @members.size <= 255
-    and are_positions(@members)
     and is_row(tree, @center, @members, min(halved(tree.size(), @level + 1), 127))
     and @routes.size <= log_thirds(tree.size()) + @level + 2
     and @has_sides_in_order()
@@ -69,10 +68,6 @@ pub spec fn CellPlan.is_sound(self, tree: Outline) -> Bool {
         and is_from(@above, @center, route)
         and leads_out(tree, @center, @members, route)
     }
-}
-
-pub spec fn are_positions(members: [Member]) -> Bool {
-  every member in members { member.at == member.position }
 }
 
 // Whether a route's center and gate are those of levels above, or else are this center.
@@ -184,7 +179,7 @@ pub spec fn stores(all: [Member], runs: [Run], members: [Member]) -> Bool {
 
 pub proof fn members_are_in_the_tree(tree: Outline, cell: CellPlan) {
   require cell.is_sound(tree)
-  claim every member in cell.members { tree.has(member.position) }
+  claim every member in cell.members { tree.has(member.at) }
 
   pieces.a_row_has_no_repeats(
     tree,

@@ -184,7 +184,7 @@ fn Nesting.new(node_count: Size, edges: ProofOnly<List<Edge>>, take steps: List<
   // Whether a step goes down can't be predicted, so each is recorded as if it did, and one that
   // goes up is overwritten. That takes one spare item.
   var parents = List.filled(node_count + 1, u32(0))
-  var whole = List.filled_by(node_count, at => Member.new(u32(at)))
+  var whole = List.filled_by(node_count, at => Member { at: u32(at), weight: 1 })
   var ways_in = List.filled(node_count + 1, u32.max_value())
   var at: u32 = 0, parent: u32 = 0, way_in = u32.max_value(), count: u32 = 1
   spec var is_seen = range_list(0, node_count).map(_ => false)

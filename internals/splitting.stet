@@ -12,12 +12,10 @@ part proofs/splitting
 
 import ./halving { halved, log2, log_thirds, logs_keep_order }
 import ./outlines { Outline }
-import ./pieces {
-  Member, all_pass, are_parted, has_same_members, holds, is_boundary, is_branch, is_piece, is_row,
-}
+import ./pieces { Member, all_pass, are_parted, holds, is_boundary, is_branch, is_piece, is_row }
 import ./plans {
-  CellPlan, Level, Route, Run, are_apart, are_positions, cells_hold, fork_at, is_from, leads_out,
-  member_count, stores,
+  CellPlan, Level, Route, Run, are_apart, cells_hold, fork_at, is_from, leads_out, member_count,
+  stores,
 }
 import ./rooted { Rooted }
 
@@ -48,7 +46,7 @@ pub fn Plan.new(tree: Rooted, take members: List<Member>, limit: BranchLimit) ->
   if whole.weight == 0 { return plan }
   proof pieces.the_whole_is_a_piece(tree.outline, whole.members)
   plan.split(tree, limit, whole, 0, proof_only([]), [])
-  prove every at in 0..whole.weight { whole.members[at].position == at and parts_hold([whole], at) }
+  prove every at in 0..whole.weight { whole.members[at].at == at and parts_hold([whole], at) }
   plan
 }
 
@@ -156,15 +154,18 @@ fn sort_by_weight(edit parts: [Part]) {
 }
 
 simd fn cut_at_center(tree: ProofOnly<Outline>, edit piece: [Member]) -> u32 {
-  proved require is_piece(tree, piece) and are_positions(piece) and piece.size <= 1 << 30
-  claim is_row(tree, result, piece, piece.size / 2) and are_positions(piece)
+  proved require is_piece(tree, piece) and piece.size <= 1 << 30
+  claim is_row(tree, result, piece, piece.size / 2)
   claim tree.has(result) and holds(old piece, result)
   claim every at: u32 { holds(piece, at) == holds(old piece, at) }
   claim never panics
 
   index = pieces.find_center(piece)
   center = piece[index].at
-  pieces.cut_around(tree, edit piece, index)
+  proof pieces.only_ancestors_are_heavy(tree, piece, index)
+  pieces.cut_around(edit piece, index)
+  proof pieces.a_cut_makes_a_row(tree, old piece, index, piece)
+  proof pieces.a_cut_loses_nothing(old piece, index, piece)
   center
 }
 
@@ -180,7 +181,7 @@ fn Plan.sort_out(
   spec row = @members[piece.start..piece.end]
   spec most = halved(tree.size(), level + 1)
   proved require piece.start <= piece.end <= @members.size <= 1 << 30
-  proved require is_row(tree, center, row, most) and are_positions(row) and holds(row, center)
+  proved require is_row(tree, center, row, most) and holds(row, center)
   claim are_sorted_out(tree, center, level, @members, result, row)
   claim result.size > 0 and not result[0].is_large and weight_of(result) == row.size
   claim every part in result { part.weight == part.members.size > 0 }
@@ -192,6 +193,10 @@ fn Plan.sort_out(
   var start = piece.start
   while start < piece.end {
     spec done = row[..start - piece.start]
+
+    // Each pass starts at a branch, and so moves on by at least one member.
+    invariant piece.start <= start <= piece.end
+      and is_boundary(tree, center, row, most, start - piece.start)
 
     // The parts have just the branches that come before `start`.
     invariant are_sorted_out(tree, center, level, @members, parts, done)
@@ -205,7 +210,7 @@ fn Plan.sort_out(
     decreases piece.end - start
 
     proof pieces.next_branch(tree, center, row, most, start - piece.start)
-    Member { at, weight, .. } = @members[start]
+    Member { at, weight } = @members[start]
     run = Run { start, end: start + weight }
     spec before = row[..start - piece.start]
     spec branch = @members[run.start..run.end]
@@ -421,7 +426,7 @@ fn Plan.move_gates(self, tree: Rooted, cut: Cut, branch: Part, edit routes: [Rou
 }
 
 fn has_position(tree: ProofOnly<Outline>, piece: [Member], at: u32) -> Bool {
-  proved require is_piece(tree, piece) and are_positions(piece)
+  proved require is_piece(tree, piece)
   claim result == holds(piece, at)
 
   piece.get(piece.partition_point(member => member.at < at))?.at == at

@@ -45,11 +45,23 @@ proof fn paths_part(a: u32, b: u32, level: Int) {
   claim parting_level(a, b) == level
 }
 
-// Whether each member's `at` is its index in the survey.
-spec fn Survey.lists(self, members: [Member]) -> Bool {
-  every member in members {
-    member.at < @positions.size and @positions[member.at] == member.position
+// Whether `members` are the same as `placed`, but with indexes into the survey for their positions.
+spec fn Survey.lists(self, members: [Member], placed: [Member]) -> Bool {
+  members.size == placed.size and every i in 0..members.size {
+    members[i].at < @positions.size
+      and @positions[members[i].at] == placed[i].at
+      and members[i].weight == placed[i].weight
   }
+}
+
+spec fn with_positions(positions: [u32], members: [Member]) -> [Member] {
+  opaque
+
+  claim result.size == members.size and every i in 0..members.size {
+    result[i].at == (positions.get(members[i].at) else 0) and result[i].weight == members[i].weight
+  }
+
+  members.map(member => Member { ..member, at: positions.get(member.at) else 0 })
 }
 
 spec fn Survey.is_ready(self) -> Bool {
@@ -70,16 +82,14 @@ spec fn is_followed_by(tree: Outline, earlier: Int, later: Int) -> Bool {
 }
 
 spec fn is_chain(tree: Outline, members: [Member]) -> Bool {
-  every i in 1..members.size {
-    is_followed_by(tree, members[i - 1].position, members[i].position)
-  }
+  every i in 1..members.size { is_followed_by(tree, members[i - 1].at, members[i].at) }
 }
 
 spec fn surrounds(tree: Outline, before: [Member], center: Int, after: [Member]) -> Bool {
   is_chain(tree, before)
     and is_chain(tree, after)
-    and (before.is_empty() or is_followed_by(tree, before[before.size - 1].position, center))
-    and (after.is_empty() or is_followed_by(tree, center, after[0].position))
+    and (before.is_empty() or is_followed_by(tree, before[before.size - 1].at, center))
+    and (after.is_empty() or is_followed_by(tree, center, after[0].at))
 }
 
 proof fn a_piece_is_a_chain(tree: Outline, piece: [Member]) {
@@ -90,7 +100,7 @@ proof fn a_piece_is_a_chain(tree: Outline, piece: [Member]) {
 // Whether these members' distances from a center fit in an L.
 spec fn are_near<L: Length>(tree: Outline, members: [Member], center: Int) -> Bool {
   if L.longest_edge() is some(longest) {
-    every member in members { tree.distance(member.position, center) <= 127 * longest }
+    every member in members { tree.distance(member.at, center) <= 127 * longest }
   }
 }
 
@@ -195,7 +205,7 @@ spec fn are_numbered<L: Length>(
 proof fn one_member_is_alone(tree: Outline, center: u32, row: [Member], most: Int, start: Int) {
   require is_boundary(tree, center, row, most, start),
     is_boundary(tree, center, row, most, start + 1)
-  claim is_alone_in(tree, row, center, row[start].position)
+  claim is_alone_in(tree, row, center, row[start].at)
 }
 
 // A branch that's finished, under a number of its own, can be told from those before it.

@@ -12,7 +12,7 @@ spec fn Row.follows(self, tree: Outline, plan: CellPlan) -> Bool {
     and (every gate in @gates { is_among(@points, gate) })
     and plan.level + Int(tree.size() > 1) <= @level_count <= log2(tree.size())
     and (every i, member in plan.members {
-      tree.has(member.position) and @points[i].node == tree.node(member.position)
+      tree.has(member.at) and @points[i].node == tree.node(member.at)
     })
     and (every a in @points {
       every b in @points { agree(tree, plan.center, a, b) }

@@ -48,31 +48,6 @@ pub proof fn a_row_fits_more(tree: Outline, center: u32, row: [Member], most: In
   }
 }
 
-pub proof fn numbers_do_not_matter(
-  tree: Outline,
-  center: u32,
-  row: [Member],
-  renumbered: [Member],
-  most: Int,
-) {
-  require is_row(tree, center, row, most), are_alike(row, renumbered)
-  decreases row.size
-  claim is_row(tree, center, renumbered, most)
-
-  if row.is_empty() { return }
-  size = row[0].weight
-  numbers_do_not_matter(tree, center, row[size..], renumbered[size..], most)
-  prove are_alike(row[..size], renumbered[..size])
-  prove every at: u32 { holds(row[..size], at) == holds(renumbered[..size], at) }
-  prove is_piece(tree, renumbered[..size])
-}
-
-spec fn are_alike(a: [Member], b: [Member]) -> Bool {
-  a.size == b.size and every i in 0..a.size {
-    a[i].position == b[i].position and a[i].weight == b[i].weight
-  }
-}
-
 pub proof fn take_a_branch(tree: Outline, center: u32, row: [Member], most: Int) {
   require is_row(tree, center, row, most), row.size > 0
 
@@ -103,8 +78,7 @@ pub proof fn next_branch(tree: Outline, center: u32, row: [Member], most: Int, s
 pub proof fn a_row_has_no_repeats(tree: Outline, center: u32, row: [Member], most: Int) {
   require is_row(tree, center, row, most)
   decreases row.size
-  claim row.all_distinct(member => member.position)
-    and every member in row { tree.has(member.position) }
+  claim row.all_distinct(member => member.at) and every member in row { tree.has(member.at) }
 
   if row.is_empty() { return }
   a_row_has_no_repeats(tree, center, row[row[0].weight..], most)
@@ -119,9 +93,9 @@ spec fn parent_index(tree: Outline, piece: [Member], i: Int) -> Int {
   opaque
 
   require is_piece(tree, piece), 0 < i < piece.size
-  claim 0 <= result < i and piece[result].position == tree.parent(piece[i].position)
+  claim 0 <= result < i and piece[result].at == tree.parent(piece[i].at)
 
-  piece.find_where(member => member.position == tree.parent(piece[i].position)) else 0
+  piece.find_where(member => member.at == tree.parent(piece[i].at)) else 0
 }
 
 proof fn weights_nest(tree: Outline, piece: [Member], i: Int, j: Int) {
@@ -129,7 +103,7 @@ proof fn weights_nest(tree: Outline, piece: [Member], i: Int, j: Int) {
   claim j + piece[j].weight <= i + piece[i].weight
 
   last = j + piece[j].weight - 1
-  meetings_in_order(tree, piece[i].position, piece[j].position, piece[last].position)
+  meetings_in_order(tree, piece[i].at, piece[j].at, piece[last].at)
 }
 
 // Whatever is above a member is above its parent too.
@@ -142,25 +116,25 @@ proof fn parent_is_inside(tree: Outline, piece: [Member], top: Int, i: Int) {
 
 proof fn a_child_is_a_branch(tree: Outline, piece: [Member], center: u32, top: Int, end: Int) {
   require is_piece(tree, piece), 0 < top < end <= piece.size, end == top + piece[top].weight
-  require tree.parent(piece[top].position) == center
+  require tree.parent(piece[top].at) == center
   claim is_branch(tree, center, piece[top..end])
   claim are_parted(tree, center, piece[top..end], piece[end..])
 
-  (branch, child) = (piece[top..end], piece[top].position)
-  prove every i in 1..branch.size { holds(branch, tree.parent(branch[i].position)) }
+  (branch, child) = (piece[top..end], piece[top].at)
+  prove every i in 1..branch.size { holds(branch, tree.parent(branch[i].at)) }
 
   prove every i, member in branch { i + member.weight <= branch.size } by {
     weights_nest(tree, piece, top, top + i)
   }
 
-  prove every member in branch { tree.passes(member.position, child, center) } by {
-    leaves_by(tree, child, member.position, center)
+  prove every member in branch { tree.passes(member.at, child, center) } by {
+    leaves_by(tree, child, member.at, center)
   }
 
   prove every member in branch {
-    every other in piece[end..] { tree.passes(member.position, center, other.position) }
+    every other in piece[end..] { tree.passes(member.at, center, other.at) }
   } by {
-    leaves_by(tree, child, member.position, other.position)
+    leaves_by(tree, child, member.at, other.at)
   }
 }
 
@@ -169,13 +143,13 @@ proof fn children_make_a_row(tree: Outline, piece: [Member], center: Int, start:
   require center < start <= end <= piece.size,
     every i in center + 1..start { i + piece[i].weight <= start }
   decreases end - start
-  claim is_row(tree, piece[center].position, piece[start..end], piece.size / 2)
+  claim is_row(tree, piece[center].at, piece[start..end], piece.size / 2)
 
   if start == end { return }
   (row, next) = (piece[start..end], start + piece[start].weight)
   weights_nest(tree, piece, center, start)
   parent_is_inside(tree, piece, center, start)
-  a_child_is_a_branch(tree, piece, piece[center].position, start, next)
+  a_child_is_a_branch(tree, piece, piece[center].at, start, next)
 
   children_make_a_row(tree, piece, center, next, end)
 }
@@ -185,7 +159,7 @@ spec fn source(size: Int, center: Int, below: Int, i: Int) -> Int {
   if i < center { i } else if i < size - below { i + below } else { i - (size - below) + center }
 }
 
-spec fn is_cut(piece: [Member], center: Int, cut: [Member]) -> Bool {
+pub spec fn is_cut(piece: [Member], center: Int, cut: [Member]) -> Bool {
   is_center(piece, center)
     and center + piece[center].weight <= piece.size
     and cut.size <= piece.size
@@ -194,12 +168,12 @@ spec fn is_cut(piece: [Member], center: Int, cut: [Member]) -> Bool {
       was = piece[source(piece.size, center, below, i)]
       lost = if i < center and was.weight > piece.size / 2 { below } else { 0 }
       member.at == was.at
-        and member.position == was.position
+        and member.at == was.at
         and member.weight == if i == piece.size - below { 1 } else { was.weight - lost }
     }
 }
 
-proof fn only_ancestors_are_heavy(tree: Outline, piece: [Member], center: Int) {
+pub proof fn only_ancestors_are_heavy(tree: Outline, piece: [Member], center: Int) {
   require is_piece(tree, piece), is_center(piece, center)
   claim every i in 0..center {
     end = i + piece[i].weight
@@ -220,32 +194,31 @@ proof fn the_rest_is_a_piece(tree: Outline, piece: [Member], center: Int, rest: 
 
   below = piece[center].weight
   only_ancestors_are_heavy(tree, piece, center)
-  prove every i in 1..rest.size { holds(rest, tree.parent(rest[i].position)) } by {
+  prove every i in 1..rest.size { holds(rest, tree.parent(rest[i].at)) } by {
     was = source(piece.size, center, below, i)
     parent = parent_index(tree, piece, was)
-    prove rest[if parent < center { parent } else { parent - below }].position
-      == piece[parent].position
+    prove rest[if parent < center { parent } else { parent - below }].at == piece[parent].at
   }
 }
 
 proof fn the_rest_is_a_branch(tree: Outline, piece: [Member], center: Int, rest: [Member]) {
   require is_piece(tree, piece), is_cut(piece, center, rest), center > 0
   require rest.size == piece.size - piece[center].weight
-  claim is_branch(tree, piece[center].position, rest)
+  claim is_branch(tree, piece[center].at, rest)
 
-  at = piece[center].position
+  at = piece[center].at
   the_rest_is_a_piece(tree, piece, center, rest)
-  prove rest[parent_index(tree, piece, center)].position == tree.parent(at)
-  prove every member in rest { tree.passes(member.position, tree.parent(at), at) } by {
-    leaves_by(tree, at, at, member.position)
+  prove rest[parent_index(tree, piece, center)].at == tree.parent(at)
+  prove every member in rest { tree.passes(member.at, tree.parent(at), at) } by {
+    leaves_by(tree, at, at, member.at)
   }
 }
 
-proof fn a_cut_makes_a_row(tree: Outline, piece: [Member], center: Int, cut: [Member]) {
+pub proof fn a_cut_makes_a_row(tree: Outline, piece: [Member], center: Int, cut: [Member]) {
   require is_piece(tree, piece), is_cut(piece, center, cut), cut.size == piece.size
-  claim is_row(tree, piece[center].position, cut, piece.size / 2)
+  claim is_row(tree, piece[center].at, cut, piece.size / 2)
 
-  (at, below, half) = (piece[center].position, piece[center].weight, piece.size / 2)
+  (at, below, half) = (piece[center].at, piece[center].weight, piece.size / 2)
   split = piece.size - below
   (rest, alone, children) = (cut[..split], [cut[split]], cut[split + 1..])
   prove identical(children, piece[center + 1..center + below])
@@ -254,21 +227,21 @@ proof fn a_cut_makes_a_row(tree: Outline, piece: [Member], center: Int, cut: [Me
   if center == 0 { return }
 
   the_rest_is_a_branch(tree, piece, center, rest)
-  prove every member in rest { not tree.is_above(at, member.position) }
-  prove every member in cut[split..] { tree.is_above(at, member.position) }
+  prove every member in rest { not tree.is_above(at, member.at) }
+  prove every member in cut[split..] { tree.is_above(at, member.at) }
   prove every a in rest {
-    every b in cut[split..] { tree.passes(a.position, at, b.position) }
+    every b in cut[split..] { tree.passes(a.at, at, b.at) }
   } by {
-    leaves_by(tree, at, b.position, a.position)
+    leaves_by(tree, at, b.at, a.at)
   }
 }
 
-proof fn a_cut_loses_nothing(piece: [Member], center: Int, cut: [Member]) {
+pub proof fn a_cut_loses_nothing(piece: [Member], center: Int, cut: [Member]) {
   require is_cut(piece, center, cut), cut.size == piece.size
-  claim has_same_members(cut, piece)
+  claim every at: u32 { holds(cut, at) == holds(piece, at) }
 
   below = piece[center].weight
-  prove every i, member in piece { holds(cut, member.position) } by {
+  prove every i, member in piece { holds(cut, member.at) } by {
     moved = if i < center {
       i
     } else if i < center + below {
@@ -277,7 +250,7 @@ proof fn a_cut_loses_nothing(piece: [Member], center: Int, cut: [Member]) {
       i - below
     }
 
-    prove cut[moved].position == member.position
+    prove cut[moved].at == member.at
   }
 }
 
@@ -287,7 +260,7 @@ proof fn members_are_near(tree: Outline, piece: [Member], longest: Int, i: Int, 
     0 <= i < piece.size,
     0 <= j < piece.size
   decreases i + j
-  claim tree.distance(piece[i].position, piece[j].position) <= max(i, j) * longest
+  claim tree.distance(piece[i].at, piece[j].at) <= max(i, j) * longest
 
   if i == j { return }
   parent = parent_index(tree, piece, max(i, j))
@@ -296,9 +269,7 @@ proof fn members_are_near(tree: Outline, piece: [Member], longest: Int, i: Int, 
 
 pub proof fn a_piece_is_near(tree: Outline, piece: [Member], longest: Int, j: Int) {
   require is_piece(tree, piece), tree.has_edges_within(longest), 0 <= j < piece.size <= 127
-  claim every i, member in piece {
-    tree.distance(member.position, piece[j].position) <= 126 * longest
-  } by {
+  claim every i, member in piece { tree.distance(member.at, piece[j].at) <= 126 * longest } by {
     members_are_near(tree, piece, longest, i, j)
   }
 }
@@ -309,10 +280,10 @@ pub proof fn a_branch_is_near(tree: Outline, center: u32, branch: [Member], long
     tree.has_edges_within(longest),
     tree.has(center),
     branch.size <= 127
-  claim every member in branch { tree.distance(member.position, center) <= 127 * longest }
+  claim every member in branch { tree.distance(member.at, center) <= 127 * longest }
 
   if holds(branch, center) { return }
-  next = neighbor(tree, center, branch[0].position)
-  j = branch.find_where(member => member.position == next) else 0
+  next = neighbor(tree, center, branch[0].at)
+  j = branch.find_where(member => member.at == next) else 0
   a_piece_is_near(tree, branch, longest, j)
 }

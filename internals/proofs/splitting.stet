@@ -11,7 +11,6 @@ spec fn weight_of(parts: [Part]) -> Int { parts.sum(part => part.weight) }
 // Whether a piece is ready to be split, with these routes leading out of it.
 spec fn is_ready(tree: Outline, piece: [Member], above: [Level], routes: [Route]) -> Bool {
   is_piece(tree, piece)
-    and are_positions(piece)
     and 1 <= piece.size <= halved(tree.size(), above.size)
     and (above.is_empty() or piece.size > 1)
     and routes.size + log_thirds(piece.size) <= log_thirds(tree.size()) + above.size
@@ -26,14 +25,11 @@ spec fn is_ready(tree: Outline, piece: [Member], above: [Level], routes: [Route]
 // Whether some of a center's branches are ready to be a cell, or to be split if they're large.
 spec fn is_part(tree: Outline, center: u32, level: Int, part: Part) -> Bool {
   most = halved(tree.size(), level + 1)
-  are_positions(part.members)
-    and if part.is_large {
-      part.runs.size == 1
-        and 1 < part.members.size <= most
-        and is_branch(tree, center, part.members)
-    } else {
-      part.members.size <= 255 and is_row(tree, center, part.members, min(most, 127))
-    }
+  if part.is_large {
+    part.runs.size == 1 and 1 < part.members.size <= most and is_branch(tree, center, part.members)
+  } else {
+    part.members.size <= 255 and is_row(tree, center, part.members, min(most, 127))
+  }
 }
 
 spec fn are_all_parted(tree: Outline, center: u32, parts: [Part]) -> Bool {
@@ -95,13 +91,13 @@ spec fn turns(cell: CellPlan, index: Int, center: u32, side: Int) -> Bool {
 spec fn only_moves(before: [Member], after: [Member], parts: [Part]) -> Bool {
   opaque
   before.size == after.size and every slot, member in before {
-    identical(after[slot], member) or parts_hold(parts, member.position)
+    identical(after[slot], member) or parts_hold(parts, member.at)
   }
 }
 
 spec fn is_among(members: [Member], parts: [Part]) -> Bool {
   opaque
-  every member in members { parts_hold(parts, member.position) }
+  every member in members { parts_hold(parts, member.at) }
 }
 
 // Whether some parts have been made into cells since `before`, and nothing else has changed.
@@ -129,7 +125,7 @@ proof fn stays_stored(
   members: [Member],
 ) {
   require only_moves(before, after, parts), stores(before, runs, members)
-  require every member in members { not parts_hold(parts, member.position) }
+  require every member in members { not parts_hold(parts, member.at) }
   decreases runs.size
   claim stores(after, runs, members)
 
@@ -249,7 +245,7 @@ proof fn still_leads_out(
   claim leads_out(tree, center, parts[i].members, route)
 
   prove parts_hold(parts, route.gate)
-    and every member in parts[i].members { parts_hold(parts, member.position) }
+    and every member in parts[i].members { parts_hold(parts, member.at) }
   prove holds(parts[i].members, route.gate) or all_pass(tree, parts[i].members, center, route.gate)
 }
 
@@ -325,9 +321,7 @@ proof fn a_part_is_parted(
   require are_parted(tree, center, done, branch), 0 <= i < parts.size
   claim are_parted(tree, center, parts[i].members, branch)
 
-  prove every member in parts[i].members {
-    parts_hold(parts, member.position) and holds(done, member.position)
-  }
+  prove every member in parts[i].members { parts_hold(parts, member.at) and holds(done, member.at) }
 }
 
 spec fn are_heaviest_first(parts: [Part]) -> Bool {
