@@ -187,7 +187,7 @@ simd fn Row.new(tree: Rooted, members: [Member], plan: CellPlan) -> Row<L> {
 
   survey = Survey<L>.new(tree, members, plan)
   var gates = List<Point<L>>(), stops = List<Stop>(), clearance = u32.max_value()
-  stops.reserve(plan.routes.size)
+  stops.reserve_exact(plan.routes.size)
   for done, route in plan.routes {
     invariant stops.size == done and are_gates(tree.outline, plan, survey.points, gates)
 

@@ -248,7 +248,7 @@ fn Plan.sort_out(
   parts
 }
 
-fn Part.add_run(edit self, all: ProofOnly<List<Member>>, run: Run) {
+inline fn Part.add_run(edit self, all: ProofOnly<List<Member>>, run: Run) {
   proved require stores(all, @runs, @members) and run.start <= run.end <= all.size
   claim stores(all, @runs, @members) and identical(@members, old @members + all[run.start..run.end])
   claim (old @runs).size > 0 or @runs.size == 1
@@ -262,7 +262,7 @@ fn Part.add_run(edit self, all: ProofOnly<List<Member>>, run: Run) {
 }
 
 // Makes a cell of some small branches. It may also be put on both of the next two sides.
-fn Plan.add_cell(
+inline fn Plan.add_cell(
   edit self,
   tree: ProofOnly<Outline>,
   cut: Cut,
@@ -425,7 +425,7 @@ fn Plan.move_gates(self, tree: Rooted, cut: Cut, branch: Part, edit routes: [Rou
   neighbor
 }
 
-fn has_position(tree: ProofOnly<Outline>, piece: [Member], at: u32) -> Bool {
+inline fn has_position(tree: ProofOnly<Outline>, piece: [Member], at: u32) -> Bool {
   proved require is_piece(tree, piece)
   claim result == holds(piece, at)
 
