@@ -14,6 +14,7 @@ SPEC.md is silent on these, so they were decided here.
 4. A nearest-mark query consults only logarithmically many split points, whatever the tree's shape.
 5. A skeleton is a tree that has every chosen node, and the distance between any two of them is exactly what it is in the whole tree.
 6. Every tree is accepted, and whatever isn't a tree is refused with a reason, and never given answers.
+7. No valid tree or call panics or hangs.
 
 ## Other rules
 - A tree may have no nodes. It then has only the empty skeleton.

@@ -50,28 +50,29 @@ bench/unusual.stet times other inputs. With most of a million nodes marked, a qu
 Lengths are whole numbers, 0 or more. `Tree.new` fails with a `TreeError` if the edges don't make one tree, a length is negative, a path is too long for an Int, or there are more than 2^30 nodes. The other calls fail with `NoSuchNode` if they're given a number that isn't a node.
 
 ## What's proved
-The package was rewritten for speed, and little is proved of the new code yet. For calls that return:
-- `skeleton` and `has` fail exactly when they're given a number that isn't a node.
-- `has` reports the mark that's recorded for the node. That `mark` and `unmark` record the right one is only tested.
-
-The earlier, slower code is kept in tests/plain/ as the *plain version*. Programs that import the package don't run it. Everything in the first list below is still proved of that version, and the tests compare the two.
-
-## What's only tested
-A "walk" goes from one node to another an edge at a time, along edges that you gave. These are `tested` claims in centroid.stet, apart from the count of split points, which is a test in internals/splitting.tests. Your own proofs can't rely on them.
+These are claims on the public calls in centroid.stet, and are proved of the code that you run, with narrow numbers and wide. Your own proofs can rely on them, as those in tests/relying.stet do. A "walk" goes from one node to another an edge at a time, along edges that you gave.
+- `Tree.new` accepts exactly the trees: up to 2^30 nodes, connected by one fewer edges, none with a negative length. The only tree that it refuses is one with a path that's too long for an Int. What it returns is made of your edges.
 - `distance` is the length of the walk.
 - `nearest` returns a marked node and its distance by the walk. No mark is nearer, and none that's as near has a lower number. It returns none only if nothing is marked.
 - `count_within` is exactly the number of marked nodes that the walk puts within the radius.
-- New `Marks` are empty. `mark` and `unmark` change that one node's mark and no other, and say whether it changed.
-- A tree of n nodes has at most log2(n) levels, whatever its shape, and `nearest` consults at most one split point for each level.
-- A skeleton is a tree that has every chosen node, and at most twice as many nodes as were chosen. The distance between any two of its nodes is exactly what it is in the whole tree.
-- `distance`, `nearest`, `count_within`, `mark` and `unmark` fail exactly when they're given a number that isn't a node.
+- New `Marks` are empty. `mark` and `unmark` change that one node's mark and no other, and say whether it changed. `has` reports it.
+- A tree of n nodes has at most log2(n) levels, whatever its shape. Outside the node's own cell (see below), `nearest` consults at most one split point for each level. One with many branches may be consulted several times, but there are at most 3 log2(n) + 2 of those lookups in all.
+- A skeleton is a tree, and the distance between any two of its nodes is exactly what it is in the whole tree. Its nodes are just the chosen ones and those where the paths between them fork, and at most twice as many as were chosen. Its nodes and its edges are sorted.
+- The calls that take nodes fail exactly when they're given a number that isn't one.
+- All of those calls end, and none panics, with the exceptions below.
 
-These are only tested of both versions.
-- That `Tree.new` accepts every tree and refuses everything else, for the right reason. It's tried on every graph of up to four nodes and four edges.
-- That a skeleton has no node that it could do without, and that its edges are sorted.
-- That no call panics, and that all of them end. Indexes and sums that aren't proved safe are checked at run time, and the tests use paths as long as the largest Int.
+### Where the proofs stop
+- **The stack.** `Tree.new`, `mark` and `unmark` recurse, and the prover can't rule out running out of stack. By design, `Tree.new` goes under 300 calls deep, and the others about 30.
+- **Memory.** No proof covers running out of it. `mark` and `unmark` also panic if one set of marks needs more than 2^32 B-tree nodes, which would take at least 512 GiB.
+- **Run-time guards.** `stet add` still counts about 230 guards, 3 calls of `panic` and 5 loops that may not end, since it doesn't read the claims. The guards stay in the code, and are proved never to fail, apart from the cases above.
 
-The tests also compare every call with a separate full walk, on trees of seven shapes, and test/large.stet checks some answers on trees of a million nodes. The costs in the table are by design and by measurement.
+## What's only tested
+- Which reason `Tree.new` gives for what isn't a tree, and which edge it names. It's tried on every graph of up to four nodes and four edges. The number in a `NoSuchNode` is only tested too.
+- Which nodes a skeleton's edges join, where edges of length 0 would let another tree have the same distances.
+- That `level_count` is exactly the depth of the centroid decomposition. Only its limits are proved.
+- The costs in the table, which are by design and by measurement. Besides its lookups, `nearest` tries some of the marks in the node's own cell, which has up to 255 nodes, and no claim counts that work.
+
+The tests also compare every call with a separate full walk, on trees of seven shapes, and with the earlier, slower code, which is kept in tests/plain/ with its own proofs. centroid.tests tries whole trees on both sides of the switch to wide numbers, and test/large.stet checks some answers on trees of a million nodes.
 
 ## How it works
 The tree is split at its centroids all the way down. A query on a large tree mostly waits for memory, so the index is laid out for it to read one record of 36 bytes for its node, and otherwise only small tables.
@@ -80,7 +81,9 @@ The code is in internals/.
 - **Rooting.** rooted.stet hangs the tree from node 0, by a tour that tour.stet follows in many places at once. faults.stet says why edges were refused.
 - **The upper levels.** splitting.stet cuts the tree at its centroids, with pieces.stet, until it's in *cells* of up to 255 nodes. A center's branches are grouped into pairs of opposite *sides*. index.stet gives each cell one row of distances to the centers above it.
 - **The lower levels.** addresses.stet goes on splitting inside a cell, and gives each node its distances to those centers.
-- **Marks.** marking.stet keeps each side's marks sorted by distance, in the B-trees of key_sets.stet, and each cell's in cell_marks.stet. A query asks its own cell, and the side opposite each of its own. keys.stet packs a distance and a node into one number.
+- **Marks.** marking.stet keeps each side's marks sorted by distance, in the B-trees of key_sets.stet, pools.stet and balancing.stet, and each cell's in cell_marks.stet. A query asks its own cell, and the side opposite each of its own. keys.stet packs a distance and a node into one number.
 - **Skeletons.** skeletons.stet finds the forks with the range minima of minima.stet.
 
-values.stet has the types that callers see, and walking.stet is only for the claims.
+values.stet has the types that callers see, and plans.stet has what the splitting decides about a cell. To read a file without its proofs, run `stet doc FILE --code`.
+
+The rest is only for the claims. graphs.stet says what a tree is, outlines.stet what a walk is, and routes.stet what a skeleton is. b_trees.stet and halving.stet describe a B-tree and the logarithms, and proofs/ has each module's lemmas.
