@@ -163,7 +163,6 @@ pub inline fn Survey.new(tree: Rooted, all_members: [Member], cell: CellPlan) ->
   spec room = halved(tree.nodes.size, cell.level + 1)
   spec most = min(room, 127)
   proof logs_keep_order(most, room)
-  prove log2(tree.nodes.size) >= Int(tree.nodes.size > 1)
   proof pieces.a_row_has_no_repeats(tree.outline, cell.center, cell.members, most)
   var members = cell.gather(all_members)
   positions = members.map(member => member.at)
@@ -338,27 +337,16 @@ simd fn Survey.split_branches(
     invariant is_boundary(@tree, center, row, most, start)
       and every i in start..row.size { branches[i] == (old branches)[i] }
     invariant 2 * number <= start and keeps(old @points, @points, @positions, row, level)
+
+    // The branches so far are finished, and each has a number of its own unless it's one member.
     invariant are_finished(@tree, @positions, @points, row[..start], level, path)
-    invariant are_numbered(
-      @tree,
-      @positions,
-      @points,
-      row,
-      row[..start],
-      center,
-      level,
-      path,
-      number,
-    )
+      and are_numbered(@tree, @positions, @points, row, row[..start], center, level, path, number)
     decreases branches.size - start
 
     proof pieces.next_branch(@tree, center, row, most, start)
     end = start + branches[start].weight
     spec (done, piece, points, count) = (row[..start], row[start..end], @points, number)
     prove @lists(branches[start..end], piece) and identical(row[..end], done + piece)
-    prove every at in @positions {
-      if holds(piece, at) or holds(done + piece, at) { holds(row, at) }
-    }
 
     edit branch = branches[start..end]
     var inner_path = path
@@ -373,7 +361,6 @@ simd fn Survey.split_branches(
       @split_branch(edit branch, proof_only(piece), level, inner_path)
     }
 
-    prove keeps(points, @points, @positions, piece, level)
     proof a_branch_is_finished(
       @tree, @positions, points, @points, row, done, piece, center, level, path, count, inner_path,
     )
@@ -405,9 +392,6 @@ inline fn Survey.split_branch(
   if branch.size == 2 {
     prove @tree.parent(piece[1].at) == piece[0].at and parting_level(path, path) == depth - 1
     (own, above) = @depths[branch[1].at]
-    prove @tree.distance(piece[0].at, piece[1].at)
-      == own - above
-      == @tree.distance(piece[1].at, piece[0].at)
     @finish(branch[0], path, L.of_int(0))
     @finish(branch[1], path, L.of_int(own - above))
     return
@@ -427,14 +411,11 @@ inline fn Survey.split_branch(
 
   @points[middle].address.distances[level + 1] = L.of_int(0)
   @measure(branch[..center], @depths[middle], branch[center + 1..], level + 1, proof_only(around))
-  prove identical(piece, around.before + [piece[center]] + around.after)
   prove every at in @positions {
     (holds(around.before, at) or holds(around.after, at))
       == (holds(piece, at) and at != around.center)
   }
 
-  prove keeps(old @points, @points, @positions, piece, level)
-  prove are_measured(@tree, @positions, @points, piece, around.center, level + 1)
   row = @cut(edit branch, piece, center)
   @split_branches(
     edit branch,

@@ -264,8 +264,6 @@ pub proof fn a_leaf_loses(leaf: Node, old_keys: [Int], new_keys: [Int], top: Int
     leaf.covers(key)
   require differ(old_keys, new_keys, top, key, -1), old_keys.has(key)
   claim leaf.without_key(key).is_in_order() and leaf.without_key(key).counts(new_keys)
-
-  a_leaf_has_its_keys(leaf, old_keys, key)
 }
 
 // Bringing the one node of a height that covers a key up to date does so for that whole height.

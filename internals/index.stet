@@ -299,8 +299,6 @@ pub simd fn Index.distance(self, from: Int, to: Int) -> Int fails NoSuchNode {
   claim never panics
 
   (start, end) = (@label(from), @label(to))
-  proof describes(self, u32(from))
-  proof describes(self, u32(to))
   prove @tree.walk(from, to) <= Int.max_value()
   if start.cell == end.cell {
     proof neighbors_agree(self, u32(from), u32(to))
@@ -312,7 +310,6 @@ pub simd fn Index.distance(self, from: Int, to: Int) -> Int fails NoSuchNode {
   proof stops_fork(self, u32(from), u32(to))
   last = min(a.stop_count - u8(a.is_on_both_sides), b.stop_count - u8(b.is_on_both_sides)) - 1
   (a_stops, b_stops) = (@stops_of(a), @stops_of(b))
-  prove identical(a_stops, @stops_at(u32(from))) and identical(b_stops, @stops_at(u32(to)))
   spec fork = @fork(u32(from), u32(to))
   var i = 0
   while i < last and a_stops[i].side == b_stops[i].side {

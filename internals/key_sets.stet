@@ -98,7 +98,6 @@ pub inline fn KeySets.count_through(self, set: u32, limit: K) -> Int {
   spec (nodes, keys) = (@pool.trees[set], @keys[set].values)
   head = @heads[set]
   var node = head.root, count = 0
-  proof b_trees.none_is_negative(keys)
   for done in 0..head.height {
     invariant leads_to(nodes, node, head.height - done, limit.value())
     invariant count == below(keys, node_at(nodes, node, head.height - done).low)

@@ -189,8 +189,6 @@ fn Nesting.new(node_count: Size, edges: ProofOnly<List<Edge>>, take steps: List<
   var at: u32 = 0, parent: u32 = 0, way_in = u32.max_value(), count: u32 = 1
   spec var is_seen = range_list(0, node_count).map(_ => false)
   for i, step in steps {
-    invariant parents.size == ways_in.size == node_count + 1
-      and whole.size == is_seen.size == node_count
     invariant parents[0] == 0 and ways_in[0] == u32.max_value()
     invariant at < count <= max(node_count, 1) and parent == parents[at] and way_in == ways_in[at]
     invariant node_at(edges, ways_in, at) == node_after(edges, steps, i)

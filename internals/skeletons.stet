@@ -306,7 +306,6 @@ fn straighten(
     i == top or kept[if i == kept.size { top } else { i }].at == was.at
   }
 
-  prove every i, end in ends { kept[i].at == high_half(end) }
   new_top
 }
 

@@ -214,7 +214,6 @@ fn Plan.sort_out(
     run = Run { start, end: start + weight }
     spec before = row[..start - piece.start]
     spec branch = @members[run.start..run.end]
-    prove identical(branch, row[start - piece.start..run.end - piece.start])
     prove identical(row[..run.end - piece.start], before + branch)
     prove holds(branch, center) == (at == center) and not (at == center and holds(before, center))
     prove holds(before + branch, center) == (at == center or holds(before, center))

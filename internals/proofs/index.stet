@@ -200,7 +200,6 @@ pub proof fn describes<L: Length>(index: Index<L>, node: u32) {
   has_a_row(index, node)
   has_routes(index, node)
   row = index.rows[index.cell_of(node)]
-  prove identical(stops, row.stops) and identical(gates, row.gates)
   prove every other in row.points {
     agree(index.tree, index.center_of(node), other, point) and index.tree.has(other.node)
   }
@@ -315,6 +314,5 @@ pub proof fn has_few_stops<L: Length>(index: Index<L>, node: u32) {
   has_a_row(index, node)
   a_cell_fits(index.tree, index.plans, index.side_count, index.cell_of(node))
   plan = index.plans[index.cell_of(node)]
-  prove every i, level in plan.above { index.split_points(node)[i] == level.center }
   prove every route in plan.routes { plans.is_from(plan.above, plan.center, route) }
 }

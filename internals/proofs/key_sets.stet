@@ -218,5 +218,4 @@ proof fn the_next_is_first<K: Packed>(
 
   a_leaf_changes(head, nodes, number, held, keys, key, -1)
   b_trees.below_keeps_order(keys, leaf.low, next)
-  b_trees.below_keeps_order(keys, next, next + 1)
 }

@@ -121,7 +121,6 @@ proof fn a_child_is_a_branch(tree: Outline, piece: [Member], center: u32, top: I
   claim are_parted(tree, center, piece[top..end], piece[end..])
 
   (branch, child) = (piece[top..end], piece[top].at)
-  prove every i in 1..branch.size { holds(branch, tree.parent(branch[i].at)) }
 
   prove every i, member in branch { i + member.weight <= branch.size } by {
     weights_nest(tree, piece, top, top + i)
@@ -228,7 +227,6 @@ pub proof fn a_cut_makes_a_row(tree: Outline, piece: [Member], center: Int, cut:
 
   the_rest_is_a_branch(tree, piece, center, rest)
   prove every member in rest { not tree.is_above(at, member.at) }
-  prove every member in cut[split..] { tree.is_above(at, member.at) }
   prove every a in rest {
     every b in cut[split..] { tree.passes(a.at, at, b.at) }
   } by {

@@ -569,7 +569,6 @@ proof fn edges_keep_distances(tree: Outline, kept: [Kept], top: Int, skeleton: S
 
   claim routes.keeps_distances(skeleton, tree)
 
-  prove every each in kept { tree.has(each.node) and tree.position(each.node) == each.at }
   prove every i, from in kept {
     every j, to in kept {
       routes.are_linked(edges, from.node, to.node, tree.walk(from.node, to.node))

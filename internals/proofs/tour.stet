@@ -295,9 +295,6 @@ proof fn only_a_tree_is_toured(
 
   rings_never_merge(edges, rings)
   never_repeats(rings, start, steps, start)
-  prove every step in 0..rings.size {
-    origin(edges, step_after(rings, step)) == target(edges, step)
-  }
 
   prove every i, step in steps { is_connected(edges, origin(edges, step)) } by {
     a_tour_connects(edges, steps, i)
