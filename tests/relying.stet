@@ -1,6 +1,31 @@
 // Things that would hurt a user, ruled out as an importer would, from the public claims alone.
+// slow/importing.sh proves them again in a program that has added the package, so each public call
+// should be made here.
 
-import centroid { Marks, NoSuchNode }
+import centroid { Edge, Marks, NoSuchNode, Tree, TreeError }
+
+// A new tree has all of the nodes that were asked for, and none of them starts out marked.
+pub fn nothing_starts_marked(node_count: Int, edges: [Edge], node: Int) -> Bool
+    fails NoSuchNode | TreeError {
+  claim if succeeds { result and 0 <= node < node_count }
+
+  not Marks.new(Tree.new(node_count, edges)).has(node)
+}
+
+// No tree is so large or so lopsided that it has more than 30 levels.
+pub fn levels_are_few(tree: Tree) -> Bool {
+  claim result
+
+  tree.level_count() <= 30
+}
+
+// A skeleton never leaves out a node that was chosen.
+pub fn no_choice_is_dropped(tree: Tree, chosen: [Int]) -> Bool fails NoSuchNode {
+  claim if succeeds { result }
+
+  nodes = tree.skeleton(chosen).nodes
+  chosen.all(node => nodes.has(node))
+}
 
 // A mark that has just been made is found from anywhere, unless another is at least as near.
 pub fn no_mark_is_overlooked(take marks: Marks, node: Int, from: Int) -> Bool fails NoSuchNode {
