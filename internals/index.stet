@@ -124,7 +124,7 @@ fn survey_all<L: Length>(tree: Rooted, members: [Member], cells: [CellPlan]) -> 
   claim never panics except ["deep recursion"]
   claim terminates
 
-  parallel.map(cells, cell => Row<L>.new(tree, members, cell))
+  parallel.filled_by(cells.size, i => Row<L>.new(tree, members, cells[i]))
 }
 
 fn Index.add_all(edit self, rows: [Row<L>]) {

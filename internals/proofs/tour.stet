@@ -258,7 +258,7 @@ proof fn is_closed(rings: [u32], start: Int, steps: [u32], step: Int) {
 }
 
 proof fn a_tour_connects(edges: [Edge], steps: [u32], i: Int) {
-  require is_tour(edges, steps), 0 <= i < steps.size, edges.size <= 1 << 30
+  require is_tour(edges, steps), 0 <= i < steps.size <= 1 << 31
   decreases i
   claim reaches(edges, origin(edges, steps[i]), i) and is_connected(edges, origin(edges, steps[i]))
 
