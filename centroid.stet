@@ -59,7 +59,12 @@ pub fn Tree.new(node_count: Int, edges: [Edge]) -> Tree fails TreeError {
   Tree { index: AnyIndex.new(tree, whole), rooted: Frozen.of(tree) }
 }
 
-pub fn Tree.node_count(self) -> Size { @rooted.positions.size }
+pub fn Tree.node_count(self) -> Size {
+  claim never panics
+  claim terminates
+
+  @rooted.positions.size
+}
 
 // The most split points that a query consults. It's at most log2 of the number of nodes.
 pub fn Tree.level_count(self) -> Size {
@@ -72,6 +77,9 @@ pub fn Tree.level_count(self) -> Size {
     if @index is :narrow(narrow) { index.has_few_stops(narrow, u32(node)) }
     if @index is :wide(wide) { index.has_few_stops(wide, u32(node)) }
   }
+
+  claim never panics
+  claim terminates
 
   match @index {
     :narrow(narrow) => narrow.level_count
@@ -227,6 +235,9 @@ pub fn Marks.count_within(self, from: Int, radius: Int) -> Int fails NoSuchNode 
   claim if succeeds {
     result == nodes.count(node => @is_marked(node) and @tree.walk(from, node) <= radius)
   }
+
+  claim never panics
+  claim terminates
 
   match @marking {
     :narrow(narrow) => narrow.count_within(from, radius)
