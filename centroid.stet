@@ -90,6 +90,7 @@ pub fn Tree.level_count(self) -> Size {
 // The length of the path between two nodes.
 pub fn Tree.distance(self, from: Int, to: Int) -> Int fails NoSuchNode {
   claim succeeds == (@has(from) and @has(to))
+  claim succeeds or (fails NoSuchNode { node } and [from, to].has(node) and not @has(node))
   claim if succeeds { result == @walk(from, to) }
   claim never panics
   claim terminates
@@ -104,6 +105,7 @@ pub fn Tree.distance(self, from: Int, to: Int) -> Int fails NoSuchNode {
 // and the ones where the paths between them fork. Their order and any repeats don't matter.
 pub fn Tree.skeleton(self, chosen: [Int]) -> Skeleton fails NoSuchNode {
   claim succeeds == every node in chosen { @has(node) }
+  claim succeeds or (fails NoSuchNode { node } and chosen.has(node) and not @has(node))
   claim if succeeds {
     every node in chosen { result.nodes.has(node) }
   }
@@ -150,6 +152,7 @@ pub fn Marks.new(take tree: Tree) -> Marks {
 
 pub fn Marks.has(self, node: Int) -> Bool fails NoSuchNode {
   claim succeeds == @tree.has(node)
+  claim succeeds or fails NoSuchNode { node }
   claim if succeeds { result == @is_marked(node) }
   claim never panics
   claim terminates
@@ -164,6 +167,7 @@ pub fn Marks.has(self, node: Int) -> Bool fails NoSuchNode {
 // Returns false, and changes nothing, if the node was already marked.
 pub fn Marks.mark(edit self, node: Int) -> ignorable Bool fails NoSuchNode {
   claim succeeds == @tree.has(node)
+  claim succeeds or fails NoSuchNode { node }
   claim if succeeds {
     @is_marked(node) and result == not (old self).is_marked(node)
   }
@@ -181,6 +185,7 @@ pub fn Marks.mark(edit self, node: Int) -> ignorable Bool fails NoSuchNode {
 // Returns false, and changes nothing, if the node wasn't marked.
 pub fn Marks.unmark(edit self, node: Int) -> ignorable Bool fails NoSuchNode {
   claim succeeds == @tree.has(node)
+  claim succeeds or fails NoSuchNode { node }
   claim if succeeds {
     not @is_marked(node) and result == (old self).is_marked(node)
   }
@@ -199,6 +204,7 @@ pub fn Marks.unmark(edit self, node: Int) -> ignorable Bool fails NoSuchNode {
 // A tie goes to the node with the lowest number.
 pub fn Marks.nearest(self, from: Int) -> Nearest? fails NoSuchNode {
   claim succeeds == @tree.has(from)
+  claim succeeds or fails NoSuchNode { node: from }
   claim if succeeds and result is some(found) {
     @is_marked(found.node) and found.distance == @tree.walk(from, found.node)
   }
@@ -232,6 +238,7 @@ pub fn Marks.nearest(self, from: Int) -> Nearest? fails NoSuchNode {
 pub fn Marks.count_within(self, from: Int, radius: Int) -> Int fails NoSuchNode {
   spec nodes = range_list(0, @tree.node_count())
   claim succeeds == @tree.has(from)
+  claim succeeds or fails NoSuchNode { node: from }
   claim if succeeds {
     result == nodes.count(node => @is_marked(node) and @tree.walk(from, node) <= radius)
   }

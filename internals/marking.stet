@@ -237,6 +237,7 @@ pub simd fn Marking.nearest(self, from: Int) -> Nearest? fails NoSuchNode {
   spec tree = @index.tree
   proved require @is_sound()
   claim succeeds == tree.has(from)
+  claim succeeds or fails NoSuchNode { node: from }
   claim if succeeds and result is some(found) {
     @is_marked(found.node) and found.distance == tree.walk(from, found.node)
   }
@@ -300,6 +301,7 @@ pub simd fn Marking.count_within(self, from: Int, radius: Int) -> Int fails NoSu
   spec node_count = @index.tree.size()
   proved require @is_sound()
   claim succeeds == @index.tree.has(from)
+  claim succeeds or fails NoSuchNode { node: from }
   claim if succeeds {
     result == range_list(0, node_count).count(node => @is_within(from, radius, node))
   }

@@ -53,11 +53,11 @@ test "a number that isn't a node is refused, and changes nothing" {
   node = each(-1, 4, Int.min_value(), Int.max_value())
   var marks = Marks.new(fork())
   marks.mark(2)
-  expect marks.mark(node) fails NoSuchNode { .. }
-  expect marks.unmark(node) fails NoSuchNode { .. }
-  expect marks.has(node) fails NoSuchNode { .. }
-  expect marks.nearest(node) fails NoSuchNode { .. }
-  expect marks.count_within(node, each(-1, 5)) fails NoSuchNode { .. }
+  expect marks.mark(node) fails NoSuchNode { node }
+  expect marks.unmark(node) fails NoSuchNode { node }
+  expect marks.has(node) fails NoSuchNode { node }
+  expect marks.nearest(node) fails NoSuchNode { node }
+  expect marks.count_within(node, each(-1, 5)) fails NoSuchNode { node }
   expect marks.nearest(0) == Nearest { node: 2, distance: 12 }
 }
 
