@@ -48,6 +48,7 @@ pub fn Tree.new(node_count: Int, edges: [Edge]) -> Tree fails TreeError {
   // Exactly the trees are accepted, apart from those with a path that's too long.
   claim (succeeds or fails :path_too_long) == graphs.is_tree(node_count, edges)
   claim if fails :path_too_long { rooted.is_too_long(node_count, edges) }
+  claim if fails reason { graphs.is_fair(reason, node_count, edges) }
   claim if succeeds {
     result.node_count() == node_count and result.rooted.outline.is_made_of(edges)
   }

@@ -1,12 +1,13 @@
 // Says what's wrong with edges that don't make a tree.
 
 import graph { Network }
-import ./graphs { are_valid }
+import ./graphs { are_valid, is_fair }
 import ./values { Edge, TreeError, max_size }
 
 // Refuses whatever can be seen without following the edges.
 pub fn check_each(node_count: Int, edges: [Edge]) fails TreeError {
   claim succeeds == (are_valid(node_count, edges) and edges.size >= node_count - 1)
+  claim if fails reason { is_fair(reason, node_count, edges) }
   claim never fails :path_too_long
   claim never panics
 

@@ -3,7 +3,7 @@
 // A *step* is an edge in one direction. Step 2e crosses edge e from `from` to `to`, and step 2e + 1
 // comes back.
 
-import ./values { Edge, max_size }
+import ./values { Edge, TreeError, max_size }
 
 // The edges connect all of the nodes, and there's one fewer of them.
 pub spec fn is_tree(node_count: Int, edges: [Edge]) -> Bool {
@@ -15,6 +15,18 @@ pub spec fn is_tree(node_count: Int, edges: [Edge]) -> Bool {
 pub spec fn are_valid(node_count: Int, edges: [Edge]) -> Bool {
   0 <= node_count <= max_size and edges.size <= max_size and every edge in edges {
     0 <= edge.from < node_count and 0 <= edge.to < node_count and edge.length >= 0
+  }
+}
+
+// Whether a refusal that blames the sizes, or an edge's own ends or length, is right to. Any other
+// reason is only given if there's no such fault.
+pub spec fn is_fair(reason: TreeError, node_count: Int, edges: [Edge]) -> Bool {
+  match reason {
+    :bad_size => not 0 <= node_count <= max_size or edges.size > max_size
+    :unknown_node(index) => edges.get(index) is some(edge)
+      and not (0 <= edge.from < node_count and 0 <= edge.to < node_count)
+    :negative_length(index) => edges.get(index) is some(edge) and edge.length < 0
+    else => are_valid(node_count, edges)
   }
 }
 

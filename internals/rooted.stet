@@ -90,6 +90,7 @@ pub spec fn is_too_long(node_count: Int, edges: [Edge]) -> Bool {
 pub fn hang(node_count: Int, edges: [Edge]) -> (Rooted, List<Member>) fails TreeError {
   claim (succeeds or fails :path_too_long) == is_tree(node_count, edges)
   claim if fails :path_too_long { is_too_long(node_count, edges) }
+  claim if fails reason { graphs.is_fair(reason, node_count, edges) }
   claim if succeeds {
     tree = result.0.outline
     tree.size() == node_count and tree.is_made_of(edges) and is_whole(tree.parents, result.1)

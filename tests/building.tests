@@ -1,5 +1,6 @@
 import centroid { Edge, NoSuchNode, Tree, TreeError }
-import ./trees { edge }
+import random
+import ./trees { Sample, Shape, edge, walk }
 
 test "a tree may have one node, or none" {
   expect Tree.new(0, []).node_count() == 0
@@ -29,17 +30,6 @@ test "a path may be as long as the largest Int, and no longer" {
   expect Tree.new(4, [edge(0, 1, most / 2), edge(0, 2, most / 2), edge(0, 3, most / 2)]) succeeds
 }
 
-fn are_joined(edges: [Edge], from: Int, to: Int) -> Bool {
-  var reached = Set.of([from])
-  for _ in edges {
-    for each in edges {
-      if reached.has(each.from) or reached.has(each.to) { reached.extend([each.from, each.to]) }
-    }
-  }
-
-  reached.has(to)
-}
-
 test "all small graphs are accepted exactly if they're trees, and each reason is true" {
   for node_count in 1..=4 {
     pairs = node_count * node_count
@@ -56,13 +46,30 @@ test "all small graphs are accepted exactly if they're trees, and each reason is
   }
 }
 
+test "so are larger graphs that are a few edges away from a tree" (shape: Shape, seed: Int) {
+  var rng = random.new(seed)
+  node_count = rng.between(5, 600)
+  var edges = Sample.new(shape, :small, node_count, seed).edges
+  for _ in 0..rng.between(1, 3) {
+    (at, node) = (rng.below(edges.size), rng.below(node_count))
+    match rng.below(5) {
+      0 => edges.insert(at, edge(node, rng.below(node_count), 1))
+      1 => _ = edges.remove(at)
+      2 => edges[at] = edges[rng.below(edges.size)]
+      else => edges[at].to = node
+    }
+  }
+
+  check_verdict(node_count, edges)
+}
+
 fn check_verdict(node_count: Size, edges: [Edge]) {
-  is_connected = List.filled_by(node_count, node => node).all(node => are_joined(edges, 0, node))
+  is_connected = walk(edges, 0).size == node_count
   _ = Tree.new(node_count, edges) catch e {
     if e is :cycle(index) {
       var others = copy edges
       blamed = others.remove(index)
-      expect are_joined(others, blamed.from, blamed.to)
+      expect walk(others, blamed.from).has(blamed.to)
     } else {
       expect e == :disconnected and not is_connected
     }
