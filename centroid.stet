@@ -122,6 +122,7 @@ pub fn Tree.skeleton(self, chosen: [Int]) -> Skeleton fails NoSuchNode {
     }
   }
 
+  claim if succeeds { routes.joins_neighbors(result, @rooted.outline) }
   claim if succeeds { routes.are_sorted(result.edges) }
   claim never panics
   claim terminates

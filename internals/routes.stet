@@ -38,6 +38,21 @@ spec fn across(edge: Edge, node: Int) -> Int {
   if edge.from == node { edge.to } else { edge.from }
 }
 
+// Whether no edge stands for a path that has another of the skeleton's nodes on it. Where lengths
+// are 0, distances alone would allow that.
+pub spec fn joins_neighbors(skeleton: Skeleton, tree: Outline) -> Bool {
+  every edge in skeleton.edges {
+    every node in skeleton.nodes {
+      not is_between(tree, tree.position(node), tree.position(edge.from), tree.position(edge.to))
+    }
+  }
+}
+
+pub spec fn is_between(tree: Outline, at: Int, a: Int, b: Int) -> Bool {
+  opaque
+  at != a and at != b and is_on_path(tree, at, a, b)
+}
+
 // Each edge goes from its lower number to its higher, and they're in order of those.
 pub spec fn are_sorted(edges: [Edge]) -> Bool {
   every i, edge in edges {

@@ -9,7 +9,7 @@ import ./outlines {
   Outline, is_symmetric, leaves_by, meeting_is_above, meetings_in_order, meetings_of_three,
 }
 import ./rooted { Rooted }
-import ./routes { has_route, is_median }
+import ./routes { has_route, is_between, is_median }
 import ./values { Edge, NoSuchNode, Skeleton }
 
 // A node of the skeleton, with its edge toward the root. `parent` is an index among these, and the
@@ -29,6 +29,7 @@ pub fn extract(tree: Rooted, chosen: [Int]) -> Skeleton fails NoSuchNode {
   }
 
   claim if succeeds { routes.keeps_distances(result, tree.outline) }
+  claim if succeeds { routes.joins_neighbors(result, tree.outline) }
   claim if succeeds {
     routes.are_sorted(result.edges) and result.nodes.size <= 2 * chosen.size
   }
@@ -294,6 +295,7 @@ fn straighten(
   proof nothing_is_missing(tree, ends, kept, top)
   proof a_bend_is_not_needed(tree, ends, kept, top, left, right)
   proof a_bend_is_passed(tree, ends, kept, top, left, right)
+  proof only_the_bend_is_between(tree, ends, kept, top, left, right)
   prove kept[right].length + kept[left].length
     == tree.distance(kept[right].at, kept[left].at)
     <= Int.max_value()
@@ -349,6 +351,7 @@ inline fn leave_out(tree: ProofOnly<Outline>, edit kept: List<Kept>, top: u32, g
 fn describe(tree: ProofOnly<Outline>, kept: [Kept], top: ProofOnly<u32>) -> Skeleton {
   proved require is_joined_up(tree, kept, top) and kept.size <= 1 << 31
   claim routes.keeps_distances(result, tree)
+    and routes.joins_neighbors(result, tree)
     and routes.are_sorted(result.edges)
     and lists_nodes(kept, result.nodes)
   claim never panics
@@ -361,6 +364,7 @@ fn describe(tree: ProofOnly<Outline>, kept: [Kept], top: ProofOnly<u32>) -> Skel
 
   prove every i, each in kept { skeleton.nodes[ranks[i]] == each.node }
   proof edges_keep_distances(tree, kept, top, skeleton)
+  proof edges_join_neighbors(tree, kept, top, skeleton)
   skeleton
 }
 

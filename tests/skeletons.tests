@@ -38,6 +38,10 @@ fn needed_nodes(sample: Sample, chosen: [Int]) -> List<Int> {
   })
 }
 
+fn ends_of(skeleton: Skeleton) -> List<(Int, Int)> {
+  skeleton.edges.map(each => (each.from, each.to))
+}
+
 fn check_skeleton(sample: Sample, tree: Tree, chosen: [Int]) {
   skeleton = tree.skeleton(chosen)
   expect skeleton.nodes == needed_nodes(sample, chosen)
@@ -49,6 +53,10 @@ fn check_skeleton(sample: Sample, tree: Tree, chosen: [Int]) {
     in_skeleton = walk(skeleton.edges, from)
     for to in skeleton.nodes { expect in_skeleton.get(to) == in_tree[to] }
   }
+
+  // The lengths don't decide which nodes are joined, even where they're 0.
+  evened = Tree.new(sample.node_count, sample.edges.map(each => edge(each.from, each.to, 1)))
+  expect ends_of(skeleton) == ends_of(evened.skeleton(chosen))
 }
 
 test "a skeleton is the smallest tree that keeps the distances" (

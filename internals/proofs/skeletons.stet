@@ -173,7 +173,8 @@ proof fn hangs_from_a_fork(
   }
 }
 
-// Whether each hangs from an earlier one, by which all of its paths to earlier ones go.
+// Whether each hangs from an earlier one, by which all of its paths to earlier ones go, and no
+// other is between the two.
 spec fn is_joined_up(tree: Outline, kept: [Kept], top: Int) -> Bool {
   is_joined_without(tree, kept, top, -1)
 }
@@ -191,7 +192,9 @@ spec fn is_joined_without(tree: Outline, kept: [Kept], top: Int, gone: Int) -> B
           and max(above, kept[top].at) < each.at
           and each.length == tree.distance(each.at, above)
           and every j, other in kept {
-            j == gone or other.at >= each.at or tree.passes(each.at, above, other.at)
+            j == gone
+              or ((other.at >= each.at or tree.passes(each.at, above, other.at))
+                and not is_between(tree, other.at, each.at, above))
           }
       }
     }
@@ -227,6 +230,15 @@ proof fn paths_go_by_parents(tree: Outline, ends: [u64], kept: [Kept], top: Int)
     }
   } by {
     outlines.passes_on_the_way_up(tree, each.at, kept[each.parent].at, other.at)
+  }
+
+  prove every each in kept {
+    every other in kept {
+      not is_between(tree, other.at, each.at, kept[each.parent].at)
+    }
+  } by {
+    is_symmetric(tree, each.at, other.at)
+    is_symmetric(tree, each.at, kept[each.parent].at)
   }
 }
 
@@ -392,6 +404,23 @@ proof fn a_bend_is_passed(
   }
 
   outlines.passes_on_the_way_up(tree, second, kept[top].at, first)
+}
+
+proof fn only_the_bend_is_between(
+  tree: Outline,
+  ends: [u64],
+  kept: [Kept],
+  top: Int,
+  left: Int,
+  right: Int,
+) {
+  require is_whole(tree, ends, kept, top), is_child(kept, top, left), is_child(kept, top, right)
+  claim every i, each in kept {
+    i == top or not is_between(tree, each.at, kept[right].at, kept[left].at)
+  } by {
+    is_symmetric(tree, each.at, kept[left].at)
+    is_symmetric(tree, each.at, kept[right].at)
+  }
 }
 
 spec fn has_position(kept: [Kept], at: Int) -> Bool {
@@ -575,6 +604,21 @@ proof fn edges_keep_distances(tree: Outline, kept: [Kept], top: Int, skeleton: S
     }
   } by {
     edges_make_a_route(tree, kept, top, edges, i, j)
+  }
+}
+
+proof fn edges_join_neighbors(tree: Outline, kept: [Kept], top: Int, skeleton: Skeleton) {
+  require is_joined_up(tree, kept, top),
+    are_edges(kept, top, skeleton.edges),
+    lists_nodes(kept, skeleton.nodes)
+  claim routes.joins_neighbors(skeleton, tree)
+
+  prove every i, each in kept {
+    every other in kept {
+      i == top or not is_between(tree, other.at, kept[each.parent].at, each.at)
+    }
+  } by {
+    is_symmetric(tree, each.at, kept[each.parent].at)
   }
 }
 
