@@ -9,6 +9,7 @@ import ./internals/index { Index }
 import ./internals/key_sets { KeySets }
 import ./internals/keys
 import ./internals/marking { Marking }
+import ./internals/outlines
 import ./internals/pieces { Member }
 import ./internals/pools
 import ./internals/rooted { Rooted }
@@ -53,10 +54,18 @@ pub fn Tree.new(node_count: Int, edges: [Edge]) -> Tree fails TreeError {
     result.node_count() == node_count and result.rooted.outline.is_made_of(edges)
   }
 
+  claim if succeeds {
+    every edge in edges { result.walk(edge.from, edge.to) == edge.length }
+  }
+
   claim never panics except ["deep recursion"]
   claim terminates
 
   (tree, whole) = rooted.hang(node_count, edges)
+  prove every i, edge in edges { tree.outline.walk(edge.from, edge.to) == edge.length } by {
+    outlines.uses_every_edge(tree.outline, edges, i)
+  }
+
   Tree { index: AnyIndex.new(tree, whole), rooted: Frozen.of(tree) }
 }
 

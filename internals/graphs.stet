@@ -125,7 +125,7 @@ pub proof fn goes_one_way(node_count: Int, edges: [Edge], step: Int) {
   has_each_index(used, step / 2)
 }
 
-proof fn has_each_index(items: [Int], index: Int) {
+pub proof fn has_each_index(items: [Int], index: Int) {
   require items.all_distinct(item => item), every item in items { 0 <= item < items.size }
   require 0 <= index < items.size
   claim items.has(index)

@@ -1,5 +1,6 @@
 // A rooted tree as the proofs see it, and the facts about its paths that they use.
 
+import ./graphs
 import ./values { Edge }
 
 // Each parent comes before its child, and is above all that comes between them.
@@ -166,6 +167,28 @@ pub spec fn Outline.is_above(self, upper: Int, lower: Int) -> Bool {
 // Whether it's no detour to go from a to b by way of `via`.
 pub spec fn Outline.passes(self, a: Int, via: Int, b: Int) -> Bool {
   @distance(a, b) == @distance(a, via) + @distance(b, via)
+}
+
+// The first of the edges that joins a position to its parent.
+spec fn Outline.edge_above(self, edges: [Edge], at: Int) -> Int {
+  (node, above) = (@node(at), @node(@parent(at)))
+  edges.find_where(edge => has_edge([edge], node, above, @walk(node, above))) else 0
+}
+
+// No two positions hang by the same edge, so there's no edge left over.
+pub proof fn uses_every_edge(tree: Outline, edges: [Edge], index: Int) {
+  require tree.is_made_of(edges), edges.size == tree.size() - 1, 0 <= index < edges.size
+  claim tree.walk(edges[index].from, edges[index].to) == edges[index].length
+
+  prove every at in 1..tree.size() {
+    edges.get(tree.edge_above(edges, at)) is some(edge)
+      and max(tree.position(edge.from), tree.position(edge.to)) == at
+      and tree.walk(edge.from, edge.to) == edge.length
+  } by {
+    is_symmetric(tree, at, tree.parent(at))
+  }
+
+  graphs.has_each_index(range_list(1, tree.size()).map(at => tree.edge_above(edges, at)), index)
 }
 
 pub proof fn is_symmetric(tree: Outline, a: Int, b: Int) {

@@ -12,6 +12,15 @@ pub fn nothing_starts_marked(node_count: Int, edges: [Edge], node: Int) -> Bool
   not Marks.new(Tree.new(node_count, edges)).has(node)
 }
 
+// No edge is dropped, or given another length.
+pub fn no_edge_is_lost(node_count: Int, edges: [Edge], at: Size) -> Bool
+    fails NoSuchNode | TreeError {
+  require at < edges.size
+  claim if succeeds { result }
+
+  Tree.new(node_count, edges).distance(edges[at].from, edges[at].to) == edges[at].length
+}
+
 // No tree is so large or so lopsided that it has more than 30 levels.
 pub fn levels_are_few(tree: Tree) -> Bool {
   claim result
