@@ -2,6 +2,7 @@
 
 pub module
 
+import cost
 import ./internals/addresses
 import ./internals/graphs
 import ./internals/halving { log2 }
@@ -236,6 +237,9 @@ pub fn Marks.nearest(self, from: Int) -> Nearest? fails NoSuchNode {
   claim Marking.consult.calls.size <= 3 * log2(@tree.node_count()) + 2
   claim never uses KeySets.head except [Marking.consult]
   claim never uses KeySets.count_through
+
+  // This limits all of its work, however many marks there are. Most of the 400 is for its own cell.
+  claim cost.steps() <= 3 * log2(@tree.node_count()) + 400
   claim never panics
   claim terminates
 

@@ -5,6 +5,7 @@
 
 part proofs/marking
 
+import cost
 import ./addresses { Length, Point }
 import ./b_trees { Slots, below }
 import ./cell_marks { CellMarks }
@@ -252,6 +253,7 @@ pub simd fn Marking.nearest(self, from: Int) -> Nearest? fails NoSuchNode {
 
   claim before Marking.consult(_, stop) { @index.split_points(u32.wrap(from)).has(stop.center) }
   claim Marking.consult.calls.size <= 3 * log2(tree.size()) + 2
+  claim cost.steps() <= 3 * log2(tree.size()) + 400
   claim never panics
 
   proof has_sizes(@index)
@@ -260,6 +262,7 @@ pub simd fn Marking.nearest(self, from: Int) -> Nearest? fails NoSuchNode {
   proof describes(@index, node)
   proof has_few_stops(@index, node)
   proof sees_its_cell(self, node)
+  proof a_cell_has_few_marks(self, node)
   @index.prefetch(label.cell)
   marks = @by_cell[label.cell]
   var best = marks.nearest<K>(

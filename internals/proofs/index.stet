@@ -316,3 +316,19 @@ pub proof fn has_few_stops<L: Length>(index: Index<L>, node: u32) {
   plan = index.plans[index.cell_of(node)]
   prove every route in plan.routes { plans.is_from(plan.above, plan.center, route) }
 }
+
+// No more than this many different nodes are in the same cell as one.
+pub proof fn cells_are_small<L: Length>(index: Index<L>, node: u32, points: [Point<L>]) {
+  require index.is_sound(), index.tree.has(node), points.all_distinct(point => point.node)
+  require every point in points {
+    index.tree.has(point.node) and index.cell_of(point.node) == index.cell_of(node)
+  }
+
+  claim points.size <= 255
+
+  prove index.is_labeled(node) and every point in points { index.is_labeled(point.node) }
+
+  row = index.rows[index.cell_of(node)]
+  prove row.points.size <= 255
+  pigeonhole(points, point => point.node, row.points.map(point => point.node))
+}
