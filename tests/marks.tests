@@ -1,4 +1,5 @@
 import centroid { Marks, Nearest, NoSuchNode, Tree }
+import parallel
 import random
 import ./trees { Lengths, Sample, Shape, edge, walk }
 
@@ -139,4 +140,28 @@ test "answers match a full walk for every set of marks on small trees" {
       }
     }
   }
+}
+
+test "several cores can share a tree, each with its own copy of some marks" {
+  sample = Sample.new(:bushy, each(Lengths.small, :huge), 600, 1)
+  distances = walk(sample.edges, 0)
+  var original = Marks.new(sample.tree())
+  for node in 0..600 by 2 { original.mark(node) }
+
+  // Copy k swaps the marks of the nodes that are k more than a multiple of 8.
+  counts = parallel.filled_by(8, k => {
+    var own = copy original
+    for node in k..600 by 8 {
+      if not own.mark(node) { own.unmark(node) }
+    }
+
+    own.count_within(0, distances[1])
+  })
+
+  near = distances.keys().filter(node => distances[node] <= distances[1])
+  for k, count in counts {
+    expect count == near.count(node => (node % 2 == 0) != (node % 8 == k))
+  }
+
+  expect original.count_within(0, distances[1]) == near.count(node => node % 2 == 0)
 }
