@@ -180,6 +180,7 @@ pub proof fn uses_every_edge(tree: Outline, edges: [Edge], index: Int) {
   require tree.is_made_of(edges), edges.size == tree.size() - 1, 0 <= index < edges.size
   claim tree.walk(edges[index].from, edges[index].to) == edges[index].length
 
+  // An edge can only be above the later of its two ends.
   prove every at in 1..tree.size() {
     edges.get(tree.edge_above(edges, at)) is some(edge)
       and max(tree.position(edge.from), tree.position(edge.to)) == at

@@ -326,9 +326,6 @@ pub proof fn cells_are_small<L: Length>(index: Index<L>, node: u32, points: [Poi
 
   claim points.size <= 255
 
-  prove index.is_labeled(node) and every point in points { index.is_labeled(point.node) }
-
   row = index.rows[index.cell_of(node)]
-  prove row.points.size <= 255
   pigeonhole(points, point => point.node, row.points.map(point => point.node))
 }

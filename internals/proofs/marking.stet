@@ -623,6 +623,5 @@ proof fn a_cell_has_few_marks<L: Length, K: Packed>(marks: Marking<L, K>, from: 
   require marks.is_sound(), marks.index.tree.has(from)
   claim marks.by_cell.get(marks.index.cell_of(from)) is some(cell) and cell.points.size <= 255
 
-  sees_its_cell(marks, from)
   index.cells_are_small(marks.index, from, marks.by_cell[marks.index.cell_of(from)].points)
 }

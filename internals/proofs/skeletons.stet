@@ -238,7 +238,6 @@ proof fn paths_go_by_parents(tree: Outline, ends: [u64], kept: [Kept], top: Int)
     }
   } by {
     is_symmetric(tree, each.at, other.at)
-    is_symmetric(tree, each.at, kept[each.parent].at)
   }
 }
 
@@ -417,9 +416,6 @@ proof fn only_the_bend_is_between(
   require is_whole(tree, ends, kept, top), is_child(kept, top, left), is_child(kept, top, right)
   claim every i, each in kept {
     i == top or not is_between(tree, each.at, kept[right].at, kept[left].at)
-  } by {
-    is_symmetric(tree, each.at, kept[left].at)
-    is_symmetric(tree, each.at, kept[right].at)
   }
 }
 
