@@ -6,6 +6,7 @@ SPEC.md is silent on these, so they were decided here.
 - **Which node is "earliest"?** The one with the lowest number, and not the one that was marked first. That holds even against the node that's asked about, if an edge of length 0 ties them.
 - **Is a mark at exactly the radius "within" it?** Yes.
 - **Does a skeleton keep the nodes where paths merely pass through?** No. It has the chosen nodes, and the nodes where the paths between them fork.
+- **Is a fixed amount of other work allowed in a nearest-mark query?** Yes. Besides consulting its split points, it may try the marks in the node's own cell, of up to 255 nodes. Splitting those too would make every tree's index larger.
 
 ## Rules that must always hold
 1. The nearest mark is the one that a walk of the whole tree finds, at the distance that the walk measures, and a tie goes to the earliest node.

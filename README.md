@@ -45,34 +45,34 @@ demo/main.stet is a whole program. Build it with `stet build demo/main.stet -o t
 
 The times are for the slowest of the four shapes in bench/load.stet, with one node in a hundred marked. Much of a call's time is a wait for memory, so it can vary by half with what else the machine is doing. `Tree.new` had four cores, and takes about 65 ms on one. The other calls use one core. That program peaks at about 105 MB, of which 24 MB is its own list of edges. A tree keeps about 55 bytes for each node.
 
-bench/unusual.stet times other inputs. With most of a million nodes marked, a query or a change takes up to 2 µs. An edge that's longer than about 33 million, or a path that's longer than about 10^12 in a tree of that size, makes the index use wider numbers. It then takes about 32 more bytes for each node, and a change takes about twice as long. To run either benchmark, build it as you would the demo.
+bench/unusual.stet times other inputs. With most of a million nodes marked, a query or a change takes up to 2 µs there, or 5 µs on a slower machine, and up to about 20 µs on the slowest shapes that have been tried. Each mark takes about 250 bytes in a line of that size. An edge that's longer than about 33 million, or a path that's longer than about 10^12 in a tree of that size, makes the index use wider numbers. It then takes about 32 more bytes for each node, and a mark takes about twice the memory and twice as long to change. To run either benchmark, build it as you would the demo.
 
 Lengths are whole numbers, 0 or more. `Tree.new` fails with a `TreeError` if the edges don't make one tree, a length is negative, a path is too long for an Int, or there are more than 2^30 nodes. The other calls fail with `NoSuchNode` if they're given a number that isn't a node.
 
 ## What's proved
-These are claims on the public calls in centroid.stet, and are proved of the code that you run, with narrow numbers and wide. Your own proofs can rely on them, as those in tests/relying.stet do. A "walk" goes from one node to another an edge at a time, along edges that you gave.
-- `Tree.new` accepts exactly the trees: up to 2^30 nodes, connected by one fewer edges, none with a negative length. The only tree that it refuses is one with a path that's too long for an Int. What it returns is made of your edges.
+These are claims on the public calls in centroid.stet, and are proved of the code that you run, with narrow numbers and wide. Your own proofs can rely on what they say about the answers, as those in tests/relying.stet do. A "walk" goes from one node to another an edge at a time, along edges that you gave.
+- `Tree.new` accepts exactly the trees: up to 2^30 nodes, connected by one fewer edges, none with a negative length. The only tree that it refuses is one with a path that's too long for an Int. What it returns is made of your edges, and the distance between the ends of each is its length. If it blames a size, an edge's end or a negative length, that's really at fault.
 - `distance` is the length of the walk.
 - `nearest` returns a marked node and its distance by the walk. No mark is nearer, and none that's as near has a lower number. It returns none only if nothing is marked.
 - `count_within` is exactly the number of marked nodes that the walk puts within the radius.
 - New `Marks` are empty. `mark` and `unmark` change that one node's mark and no other, and say whether it changed. `has` reports it.
-- A tree of n nodes has at most log2(n) levels, whatever its shape. Outside the node's own cell (see below), `nearest` consults at most one split point for each level. One with many branches may be consulted several times, but there are at most 3 log2(n) + 2 of those lookups in all.
-- A skeleton is a tree, and the distance between any two of its nodes is exactly what it is in the whole tree. Its nodes are just the chosen ones and those where the paths between them fork, and at most twice as many as were chosen. Its nodes and its edges are sorted.
-- The calls that take nodes fail exactly when they're given a number that isn't one.
+- A tree of n nodes has at most log2(n) levels, whatever its shape. Outside the node's own cell (see below), `nearest` consults at most one split point for each level. One with many branches may be consulted several times, but there are at most 3 log2(n) + 2 of those lookups in all. All of its work, including that cell's, takes at most 3 log2(n) + 400 steps, however many marks there are. A step is about one pass of a loop.
+- A skeleton is a tree, and the distance between any two of its nodes is exactly what it is in the whole tree. Its nodes are just the chosen ones and those where the paths between them fork, and at most twice as many as were chosen. No edge passes over another of its nodes, even where lengths are 0. Its nodes and its edges are sorted.
+- The calls that take nodes fail exactly when they're given a number that isn't one, and the failure names such a number.
 - All of those calls end, and none panics, with the exceptions below.
 
 ### Where the proofs stop
 - **The stack.** `Tree.new`, `mark` and `unmark` recurse, and the prover can't rule out running out of stack. By design, `Tree.new` goes under 300 calls deep, and the others about 30.
 - **Memory.** No proof covers running out of it. `mark` and `unmark` also panic if one set of marks needs more than 2^32 B-tree nodes, which would take at least 512 GiB.
 - **Run-time guards.** `stet add` still counts about 230 guards, 3 calls of `panic` and 5 loops that may not end, since it doesn't read the claims. The guards stay in the code, and are proved never to fail, apart from the cases above.
+- **Your own `never panics`.** In a program that has added the package, Stet can't prove that of code which calls `Tree.new`, `nearest`, `mark` or `unmark`, though it's proved here. It can for `distance`, `skeleton`, `Marks.new`, `has` and `count_within`.
 
 ## What's only tested
-- Which reason `Tree.new` gives for what isn't a tree, and which edge it names. It's tried on every graph of up to four nodes and four edges. The number in a `NoSuchNode` is only tested too.
-- Which nodes a skeleton's edges join, where edges of length 0 would let another tree have the same distances.
+- That `:cycle` names an edge on a cycle, and that `:disconnected` is only said of nodes that aren't connected. That's tried on every graph of up to four nodes and four edges, and on larger damaged trees.
 - That `level_count` is exactly the depth of the centroid decomposition. Only its limits are proved.
-- The costs in the table, which are by design and by measurement. Besides its lookups, `nearest` tries some of the marks in the node's own cell, which has up to 255 nodes, and no claim counts that work.
+- The costs in the table other than `nearest`'s, which are by design and by measurement.
 
-The tests also compare every call with a separate full walk, on trees of seven shapes, and with the earlier, slower code, which is kept in tests/plain/ with its own proofs. centroid.tests tries whole trees on both sides of the switch to wide numbers, and test/large.stet checks some answers on trees of a million nodes.
+The tests also compare every call with a separate full walk, on trees of seven shapes, and with the earlier, slower code, which is kept in tests/plain/ with its own proofs. centroid.tests tries whole trees on both sides of the switch to wide numbers, and test/large.stet checks some answers on trees of a million nodes. slow/importing.sh proves tests/relying.stet in a new program that has added the package. It takes over a minute, so the gate leaves it out: run it after you change a claim or a proof.
 
 ## How it works
 The tree is split at its centroids all the way down. A query on a large tree mostly waits for memory, so the index is laid out for it to read one record of 36 bytes for its node, and otherwise only small tables.
