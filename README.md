@@ -56,7 +56,7 @@ These are claims on the public calls in centroid.stet, and are proved of the cod
 - `nearest` returns a marked node and its distance by the walk. No mark is nearer, and none that's as near has a lower number. It returns none only if nothing is marked.
 - `count_within` is exactly the number of marked nodes that the walk puts within the radius.
 - New `Marks` are empty. `mark` and `unmark` change that one node's mark and no other, and say whether it changed. `has` reports it.
-- A tree of n nodes has at most log2(n) levels, whatever its shape. Outside the node's own cell (see below), `nearest` consults at most one split point for each level. One with many branches may be consulted several times, but there are at most 3 log2(n) + 2 of those lookups in all. All of its work, including that cell's, takes at most 3 log2(n) + 400 steps, however many marks there are. A step is about one pass of a loop.
+- A tree of n nodes has at most log2(n) levels, whatever its shape. Outside the node's own cell (see below), `nearest` consults at most one split point for each level. One with many branches may be consulted several times, but there are at most 3 log2(n) + 2 of those lookups in all. It searches just one cell, which has at most 255 marks.
 - A skeleton is a tree, and the distance between any two of its nodes is exactly what it is in the whole tree. Its nodes are just the chosen ones and those where the paths between them fork, and at most twice as many as were chosen. No edge passes over another of its nodes, even where lengths are 0. Its nodes and its edges are sorted.
 - The calls that take nodes fail exactly when they're given a number that isn't one, and the failure names such a number.
 - All of those calls end, and none panics, with the exceptions below.
@@ -70,7 +70,7 @@ These are claims on the public calls in centroid.stet, and are proved of the cod
 ## What's only tested
 - That `:cycle` names an edge on a cycle, and that `:disconnected` is only said of nodes that aren't connected. That's tried on every graph of up to four nodes and four edges, and on larger damaged trees.
 - That `level_count` is exactly the depth of the centroid decomposition. Only its limits are proved.
-- The costs in the table other than `nearest`'s, which are by design and by measurement.
+- The costs in the table, which are by design and by measurement. The claims count `nearest`'s lookups and the marks in its cell, but no claim rules out other work.
 
 The tests also compare every call with a separate full walk, on trees of seven shapes, and with the earlier, slower code, which is kept in tests/plain/ with its own proofs. centroid.tests tries whole trees on both sides of the switch to wide numbers, and test/large.stet checks some answers on trees of a million nodes. slow/importing.sh proves tests/relying.stet in a new program that has added the package. It takes over a minute, so the gate leaves it out: run it after you change a claim or a proof.
 

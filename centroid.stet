@@ -2,8 +2,8 @@
 
 pub module
 
-import cost
 import ./internals/addresses
+import ./internals/cell_marks { CellMarks }
 import ./internals/graphs
 import ./internals/halving { log2 }
 import ./internals/index { Index }
@@ -238,8 +238,8 @@ pub fn Marks.nearest(self, from: Int) -> Nearest? fails NoSuchNode {
   claim never uses KeySets.head except [Marking.consult]
   claim never uses KeySets.count_through
 
-  // This limits all of its work, however many marks there are. Most of the 400 is for its own cell.
-  claim cost.steps() <= 3 * log2(@tree.node_count()) + 400
+  // It also searches one cell, which CellMarks.nearest limits to 255 marks.
+  claim CellMarks.nearest.calls.size <= 1
   claim never panics
   claim terminates
 

@@ -81,6 +81,9 @@ pub inline fn CellMarks.nearest<L, K: Packed>(
   spec from = Point { node, address }
   proved require @is_seen_from(from, span) and @has_keys<K>(from, span, bits)
   proved require not @is_crowded() or is_marked == @has(node)
+
+  // It may try every mark, so there have to be few of them, however large the tree is.
+  proved require @points.size <= 255
   claim is_a_key<L, K>(@points, from, bits, result.value())
     and is_least<L, K>(@points, from, bits, result.value())
   claim never panics

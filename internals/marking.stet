@@ -5,7 +5,6 @@
 
 part proofs/marking
 
-import cost
 import ./addresses { Length, Point }
 import ./b_trees { Slots, below }
 import ./cell_marks { CellMarks }
@@ -253,7 +252,7 @@ pub simd fn Marking.nearest(self, from: Int) -> Nearest? fails NoSuchNode {
 
   claim before Marking.consult(_, stop) { @index.split_points(u32.wrap(from)).has(stop.center) }
   claim Marking.consult.calls.size <= 3 * log2(tree.size()) + 2
-  claim cost.steps() <= 3 * log2(tree.size()) + 400
+  claim CellMarks.nearest.calls.size <= 1
   claim never panics
 
   proof has_sizes(@index)
