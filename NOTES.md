@@ -6,7 +6,6 @@ SPEC.md is silent on these, so they were decided here.
 - **Which node is "earliest"?** The one with the lowest number, and not the one that was marked first. That holds even against the node that's asked about, if an edge of length 0 ties them.
 - **Is a mark at exactly the radius "within" it?** Yes.
 - **Does a skeleton keep the nodes where paths merely pass through?** No. It has the chosen nodes, and the nodes where the paths between them fork.
-- **Is a fixed amount of other work allowed in a nearest-mark query?** Yes. Besides consulting its split points, it may try the marks in the node's own cell, of up to 255 nodes. Splitting those too would make every tree's index larger.
 
 ## Rules that must always hold
 1. The nearest mark is the one that a walk of the whole tree finds, at the distance that the walk measures, and a tie goes to the earliest node.
@@ -16,8 +15,16 @@ SPEC.md is silent on these, so they were decided here.
 5. A skeleton is a tree that has every chosen node, and the distance between any two of them is exactly what it is in the whole tree.
 6. Every tree is accepted, and whatever isn't a tree is refused with a reason, and never given answers.
 7. No valid tree or call panics or hangs.
+8. A list is exactly what a walk of the whole tree gives, nearest first and then by lowest number, with no mark missed or listed twice. So a whole list begins with the nearest mark if that's in range, and is as long as the count.
+9. While the marks don't change, pages of any sizes, each going on after the last entry of the one before, join up into exactly the whole list.
+10. Listing changes no mark, so several cores can list from one set of marks at once.
+11. A list's time may grow with the entries that it returns, and with logarithms of the tree's size. It doesn't grow with the most wanted, or with the marks that are in range, tied or before the place, whatever the tree's shape.
 
 ## Other rules
 - A tree may have no nodes. It then has only the empty skeleton.
 - If the edges have several faults, `Tree.new` reports one of them. For a cycle, it names some edge on that cycle, which needn't be the last one given.
 - A skeleton's edge goes from its lower number to its higher. A skeleton doesn't depend on the order of the chosen nodes, or on any repeats among them.
+- A nearest-mark query or a list may also try the marks in the node's own cell, of up to 255 nodes. The owner has accepted that, and the limit that README.md gives on what an importing program can prove about panics.
+- A list has the marks that a count with its node and radius counts, up to the most wanted, even if that cuts through a tie. Wanting 0 or fewer gives an empty list.
+- A place to go on after is only a position in the order, so any two whole numbers will do. A page has the marks that come strictly after it, as they are when that page is asked for.
+- A list fails only if its node isn't one, and does so even when the radius is negative or nothing is wanted.
