@@ -1,4 +1,4 @@
-// Many sets of keys, each of which knows its first key and counts its keys up to a limit.
+// Many sets of keys, each of which finds its first key from any point, and counts those up to one.
 //
 // Each set is a B-tree. Several are changed together, in two stages, so that all of their leaves
 // start loading before any is needed.
@@ -113,6 +113,37 @@ pub inline fn KeySets.count_through(self, set: u32, limit: K) -> Int {
   spec leaf = node_at(nodes, node, 0)
   proof b_trees.a_leaf_has_its_keys(leaf, keys, limit.value())
   count + @pool.rank_in_leaf(proof_only(set), node, limit)
+}
+
+// A set's first key that's at least `low`, or else the absent key.
+pub inline fn KeySets.first_from(self, set: u32, low: K) -> K {
+  head = @heads[set]
+  if low <= head.first { return head.first }
+
+  // Only a root is ever empty, so the key is in the leaf that covers `low`, or else in the next.
+  var start = low
+  while start <= head.ceiling and start != K.absent() {
+    (leaf, end) = @leaf_for(set, start)
+    first = @pool.first_in_leaf(leaf, start)
+    if first != K.absent() { return first }
+    start = end
+  }
+
+  K.absent()
+}
+
+// The leaf that covers a key, and where the next leaf's keys start.
+inline fn KeySets.leaf_for(self, set: u32, key: K) -> (u32, K) {
+  head = @heads[set]
+  var node = head.root, end = K.absent()
+  for done in 0..head.height {
+    height: ProofOnly<Int> = proof_only(head.height - done)
+    i = @pool.way_to(proof_only(set), node, height, key)
+    end = min(end, @pool.bound_after(node, i))
+    node = @pool.child(proof_only(set), node, height, i)
+  }
+
+  (node, end)
 }
 
 // Starts to add a key to a set, for a change of 1, or to remove one, for -1. This changes the

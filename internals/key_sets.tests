@@ -37,6 +37,9 @@ fn check_sets<K: Packed>(size: Size, adding: Order, removing: Order, seed: Int) 
       for limit in [number, rng.between(-1, size)] {
         count = sets.count_through(set, K.pack(limit, 1, 4))
         expect count == model.partition_point(each => each <= limit)
+        next = model.get(model.partition_point(each => each < limit))
+        expect sets.first_from(set, K.pack(limit, 1, 4))
+          == (next.map(found => K.pack(found, 1, 4)) else K.absent())
       }
     }
   }

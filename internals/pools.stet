@@ -124,6 +124,16 @@ pub inline fn Pool.rank_in_leaf(self, set: ProofOnly<u32>, leaf: u32, key: K) ->
   rank(@leaves[leaf], key, proof_only(@node(set, leaf, 0).rank(key.value())))
 }
 
+// A leaf's first key that's at least this one, or else the absent key.
+pub inline fn Pool.first_in_leaf(self, leaf: u32, key: K) -> K {
+  var first = K.absent()
+  for each in @leaves[leaf] {
+    first = min(first, if each >= key { each } else { K.absent() })
+  }
+
+  first
+}
+
 // Which of a fork's children covers a key.
 pub inline fn Pool.way_to(
   self,
@@ -155,6 +165,9 @@ pub inline fn Pool.child(
 
   @forks[fork].children[i]
 }
+
+// Where the keys of the child after this one start, or the absent key if this is the last.
+pub inline fn Pool.bound_after(self, fork: u32, i: Size) -> K { @forks[fork].bounds[i] }
 
 // How many keys the children before this one have.
 pub inline fn Pool.count_before(
