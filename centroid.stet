@@ -267,6 +267,22 @@ pub fn Marks.count_within(self, from: Int, radius: Int) -> Int fails NoSuchNode 
   }
 }
 
+// The marks that count_within counts, nearest first and then by lowest number, up to the most that
+// are wanted. To get the next page, pass this one's last entry as `after`. That's only a position
+// in the order, so it needn't be a mark, or even a node.
+pub fn Marks.list_within(
+  self,
+  from: Int,
+  radius: Int,
+  most: Int,
+  after: Nearest? = none,
+) -> List<Nearest> fails NoSuchNode {
+  match @marking {
+    :narrow(narrow) => narrow.list_within(from, radius, most, after)
+    :wide(wide) => wide.list_within(from, radius, most, after)
+  }
+}
+
 // The claims above are written in these terms, which are never compiled.
 
 spec fn AnyIndex.fits(self, tree: Rooted) -> Bool {

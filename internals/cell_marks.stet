@@ -141,6 +141,24 @@ fn CellMarks.nearest_in_order<L, K: Packed>(
   best
 }
 
+// The marks' keys as a node of this cell sees them, in order, from `low` through `high`.
+pub inline fn CellMarks.keys_between<L, K: Packed>(
+  self,
+  from: Point<L>,
+  low: K,
+  high: K,
+  bits: NodeBits,
+) -> List<K> {
+  var found = List<K>()
+  for mark in @points {
+    key = K.pack(mark.distance(from.node, from.address), mark.node, bits)
+    if low <= key <= high { found.push(key) }
+  }
+
+  found.sort()
+  found
+}
+
 // How many marks are within a radius, and how many of those still are by way of the center.
 pub data Counts { within: Int, by_center: Int }
 

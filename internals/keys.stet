@@ -17,6 +17,10 @@ pub trait Packed: Plain + Ordered {
   farther(self, distance: Int, bits: NodeBits) -> Self
     claim result.value() == @value() + key_of(Self.unit(bits), distance, 0)
 
+  // The least key that comes after this one.
+  next(self) -> Self
+    claim result.value() == @value() + 1
+
   // This comes after every real key, and can still be made farther.
   absent() -> Self
 
@@ -42,6 +46,8 @@ pub Int is Packed {
 
   fn farther(self, distance: Int, bits: NodeBits) -> Int { self + distance * (1 << bits) }
 
+  fn next(self) -> Int { self + 1 }
+
   fn absent() -> Int { 1 << 62 }
 
   spec fn value(self) -> Int { self }
@@ -57,6 +63,8 @@ pub i128 is Packed {
 
   fn farther(self, distance: Int, _bits: NodeBits) -> i128 { self + (i128(distance) << 32) }
 
+  fn next(self) -> i128 { self + 1 }
+
   fn absent() -> i128 { i128(1) << 100 }
 
   spec fn value(self) -> Int { self }
@@ -70,6 +78,22 @@ pub inline fn lowest<K: Packed>() -> K {
   claim never panics
 
   K.pack(0, 0, 0)
+}
+
+// No node's key at this distance comes after this one.
+pub inline fn last_at<K: Packed>(distance: Int, bits: NodeBits) -> K {
+  K.pack(distance, u32((1 << bits) - 1), bits)
+}
+
+// Where the keys that come after a place start, of those whose distances are at most `span`. The
+// place may be any two numbers, so it can't simply be packed.
+pub fn start_after<K: Packed>(place: Nearest?, span: Int, bits: NodeBits) -> K {
+  Nearest { node, distance } = place else return lowest<K>()
+  if distance < 0 { return lowest<K>() }
+  if distance > span { return last_at<K>(span, bits).next() }
+  if node < 0 { return K.pack(distance, 0, bits) }
+  if node >= 1 << bits { return last_at<K>(distance, bits).next() }
+  K.pack(distance, u32(node), bits).next()
 }
 
 // The mark that a key stands for.
