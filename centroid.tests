@@ -19,9 +19,16 @@ fn check_probes(edges: [Edge], probes: [Int], is_narrow: Bool) {
       expect marks.tree.distance(from, node) == distances[node]
       best = marked.map(mark => (distances[mark], mark)).min()
       expect marks.nearest(from) == best.map(pair => Nearest { node: pair.1, distance: pair.0 })
+      in_order = marked
+        .map(mark => Nearest { node: mark, distance: distances[mark] })
+        .sorted_by(entry => (entry.distance, entry.node))
       for limit in probes.map(probe => distances[probe]) + [Int.max_value()] {
         for radius in [limit - 1, limit] {
           expect marks.count_within(from, radius) == marked.count(mark => distances[mark] <= radius)
+          in_range = in_order.filter(entry => entry.distance <= radius)
+          expect marks.list_within(from, radius, 99) == in_range
+          place = Nearest { node: Int.max_value(), distance: radius }
+          expect marks.list_within(from, Int.max_value(), 99, place) == in_order[in_range.size..]
         }
       }
     }

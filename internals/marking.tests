@@ -23,6 +23,14 @@ fn compare<L: Length, K: Packed>(sample: Sample, limit: BranchLimit, seed: Int) 
     for radius in [span - 1, span, nearest?.distance else 0] {
       expect marks.count_within(from, radius) == model.count_within(from, radius)
     }
+
+    // The plain list tries every node, so it's asked less often.
+    if step % 10 == 0 {
+      for after in [none, Nearest { node, distance: span }] {
+        expect marks.list_within(from, Int.max_value(), step, after)
+          == model.list_within(from, Int.max_value(), step, after)
+      }
+    }
   }
 }
 

@@ -1,6 +1,6 @@
 // Compares every answer with the plain version's, on trees that are too large for a full walk.
 
-import centroid { Edge, Marks, Tree, TreeError }
+import centroid { Edge, Marks, Nearest, Tree, TreeError }
 import random
 import ./plain/plain
 import ./trees { Lengths, Sample, Shape, edge }
@@ -25,6 +25,16 @@ fn compare(sample: Sample, step_count: Size, seed: Int) {
     expect tree.distance(from, node) == span and marks.nearest(from) == nearest
     for radius in [span - 1, span, nearest?.distance else 0] {
       expect marks.count_within(from, radius) == model_marks.count_within(from, radius)
+    }
+
+    // The plain list tries every node, so it's asked less often.
+    if step % 20 == 0 {
+      (radius, most, place) =
+        (model.distance(from, 0), rng.below(40), Nearest { node, distance: span })
+      for after in [none, place] {
+        expect marks.list_within(from, radius, most, after)
+          == model_marks.list_within(from, radius, most, after)
+      }
     }
   }
 

@@ -1,5 +1,7 @@
 import centroid { Marks, Nearest, NoSuchNode, Tree }
-import ./trees { edge }
+import parallel
+import random
+import ./trees { Lengths, Sample, Shape, edge, walk }
 
 const largest = Int.max_value()
 
@@ -80,4 +82,71 @@ test "a list reaches along the longest path that's accepted" {
   expect marks.list_within(0, largest, 5) == [at(0, 0), at(1, largest - 1), at(2, largest)]
   expect marks.list_within(0, largest, 5, after: at(1, largest - 1)) == [at(2, largest)]
   expect marks.list_within(0, largest, 5, after: at(each(2, largest), largest)).is_empty()
+}
+
+// What a walk of the whole tree gives.
+fn walked(sample: Sample, marks: Marks, from: Int, radius: Int) -> List<Nearest> {
+  entries = walk(sample.edges, from).map((node, distance) => at(node, distance))
+  in_range = entries.filter(entry => marks.has(entry.node) and entry.distance <= radius)
+  in_range.sorted_by(entry => (entry.distance, entry.node))
+}
+
+fn mark_some(sample: Sample, share: F64, edit rng: random.Rng) -> Marks {
+  var marks = Marks.new(sample.tree())
+  for node in 0..sample.node_count {
+    if rng.chance(share) { marks.mark(node) }
+  }
+
+  marks
+}
+
+// Joins pages of random sizes, until one is empty.
+fn join_pages(marks: Marks, from: Int, radius: Int, edit rng: random.Rng) -> List<Nearest> {
+  var joined = List<Nearest>()
+  loop {
+    page = marks.list_within(from, radius, rng.between(1, 12), after: joined.last())
+    if page.is_empty() { return joined }
+    joined.extend(page)
+    expect joined.size <= marks.tree.node_count()
+  }
+}
+
+test "pages of any sizes join up into the whole list" (shape: Shape, lengths: Lengths, seed: Int) {
+  var rng = random.new(seed)
+  sample = Sample.new(shape, lengths, rng.between(1, 200), seed)
+  marks = mark_some(sample, rng.float(), edit rng)
+  from = rng.below(sample.node_count)
+  for radius in [marks.tree.distance(from, 0), largest] {
+    whole = marks.list_within(from, radius, largest)
+    expect whole == walked(sample, marks, from, radius)
+    expect join_pages(marks, from, radius, edit rng) == whole
+    expect whole.size == marks.count_within(from, radius)
+    expect whole.is_empty() or whole[0] == marks.nearest(from)
+  }
+}
+
+test "a page goes on from any place" (shape: Shape, lengths: Lengths, place: Nearest, most: Int) {
+  var rng = random.new(most)
+  sample = Sample.new(shape, lengths, rng.between(1, 60), most)
+  marks = mark_some(sample, 0.7, edit rng)
+  whole = walked(sample, marks, 0, largest)
+
+  // A generated distance is seldom a mark's, so each of those is tried too.
+  for distance in [place.distance] + whole.map(entry => entry.distance) {
+    rest = whole.filter(entry => (entry.distance, entry.node) > (distance, place.node))
+    page = marks.list_within(0, largest, most, after: at(place.node, distance))
+    expect page == rest.first_items(max(most, 0))
+  }
+}
+
+test "several cores can list from one set of marks at once" {
+  var rng = random.new(1)
+  sample = Sample.new(:bushy, each(Lengths.small, :huge), 600, 1)
+  marks = mark_some(sample, 0.8, edit rng)
+  lists = parallel.filled_by(8, from => {
+    var own = random.new(from)
+    join_pages(marks, from, largest, edit own)
+  })
+
+  for from, list in lists { expect list == walked(sample, marks, from, largest) }
 }

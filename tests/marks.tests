@@ -92,6 +92,10 @@ fn check_against_walk(sample: Sample, marks: Marks, marked: Set<Int>, from: Int)
       expect marks.count_within(from, radius) == marked.count(node => distances[node] <= radius)
     }
   }
+
+  in_order = marked.map(node => (distances[node], node)).sorted()
+  expect marks.list_within(from, Int.max_value(), Int.max_value())
+    == in_order.map(((distance, node)) => Nearest { node, distance })
 }
 
 // Marks and unmarks at random, mostly marking at first and mostly unmarking later.

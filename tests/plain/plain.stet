@@ -1,5 +1,5 @@
-// The plain version of the package. It has the same calls, and its answers are proved to match a
-// full walk, so the tests compare the real one with it.
+// The plain version of the package. It has the same calls, and its answers are a full walk's or
+// are proved to match one, so the tests compare the real one with it.
 
 import ./chains { Chains }
 import ./levels { Index }
@@ -144,6 +144,29 @@ pub fn Marks.count_within(self, from: Int, radius: Int) -> Int fails NoSuchNode 
     other => @marking.is_within(@tree.index, at, radius, other),
   )
   if radius < 0 { 0 } else { @marking.count_within(@tree.index, at, radius) }
+}
+
+// The marks within a radius that come after a place, by distance and then by number, up to the most
+// that are wanted. It simply tries every node.
+pub fn Marks.list_within(
+  self,
+  from: Int,
+  radius: Int,
+  most: Int,
+  after: Nearest? = none,
+) -> List<Nearest> fails NoSuchNode {
+  _ = @tree.position(from)
+  var entries = List<Nearest>()
+  for node in 0..@tree.node_count() {
+    if not @has(node) { continue }
+    distance = @tree.distance(from, node)
+    if after is some(place) and (distance, node) <= (place.distance, place.node) { continue }
+    if distance <= radius { entries.push(Nearest { node, distance }) }
+  }
+
+  entries.sort_by(entry => (entry.distance, entry.node))
+  entries.truncate(max(most, 0))
+  entries
 }
 
 // The claims above are written in these terms, which are never compiled.
