@@ -1,7 +1,7 @@
 // Times each call on inputs that are unlike load.stet's: tiny trees, dense marks, a star, lengths
 // that need wide numbers, and ties everywhere. The times are in nanoseconds for each call.
 
-import centroid { Edge, Marks, NoSuchNode, Tree, TreeError }
+import centroid { Edge, Marks, Nearest, NoSuchNode, Tree, TreeError }
 import random
 
 type Shape = line | star | bushy
@@ -34,6 +34,10 @@ fn time(
   line.add("  {name} {nanos.with_commas().pad_start(6)} ({sum.hex(16).last_bytes(2)})")
 }
 
+fn page_sum(marks: Marks, from: Int, after: Nearest?) -> Int fails NoSuchNode {
+  marks.list_within(from, Int.max_value(), 10, after).sum(entry => entry.node)
+}
+
 fn run(input: Input) {
   var rng = random.new(1), line = input.name.pad_end(11)
   node_count = input.node_count
@@ -57,6 +61,11 @@ fn run(input: Input) {
   radii = List.filled_by(call_count, i => tree.distance(nodes[i], nodes[i + 1]))
   time(edit line, "nearest", call_count, i => marks.nearest(nodes[i])?.node else 0)
   time(edit line, "count", call_count, i => marks.count_within(nodes[i], radii[i]))
+  time(edit line, "first page", call_count, i => page_sum(marks, nodes[i], none))
+  time(edit line, "later page", call_count, i => {
+    page_sum(marks, nodes[i], Nearest { node: nodes[i + 1], distance: radii[i] })
+  })
+
   time(edit line, "distance", call_count, i => tree.distance(nodes[i + 3], nodes[i]))
   time(edit line, "skeleton", call_count, i => tree.skeleton(nodes[i..i + 3]).nodes.size)
   time(edit line, "two changes", call_count, i => {

@@ -54,6 +54,12 @@ fn check_answers(edges: [Edge], marks: Marks, starts: [Int]) {
     radius = distances[0]
     count = marked.count(node => distances[node] <= radius)
     if marks.count_within(start, radius) != count { panic("a count is wrong") }
+    in_order = marked
+      .map(node => Nearest { node, distance: distances[node] })
+      .sorted_by(entry => (entry.distance, entry.node))
+    if marks.list_within(start, radius, Int.max_value()) != in_order[..count] {
+      panic("a list is wrong")
+    }
 
     // Each edge has to lead straight toward the start, or straight away from it.
     if skeleton.edges.any(
@@ -94,6 +100,7 @@ fn run(shape: Shape, node_count: Size, longest: Int) {
     List.filled_by(call_count, i => i),
     i => marks.count_within(asked[i], radii[i]),
   )
+  time("list(10)", asked, node => marks.list_within(node, Int.max_value(), 10).size)
   time("skeleton(100)", List.filled_by(call_count / 100, i => i), i => {
     tree.skeleton(asked.chunk(i, 100)).nodes.size
   })

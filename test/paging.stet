@@ -1,0 +1,71 @@
+// Goes through a million marks in pages of ten, on trees where nearly all of them are tied, in
+// range or before the place. A page whose time grew with any of those would make this take hours.
+
+import centroid { Edge, Marks, Nearest, Tree }
+
+const node_count = 1_000_000
+const largest = Int.max_value()
+
+fn at(node: Int, distance: Int) -> Nearest { Nearest { node, distance } }
+
+fn mark_all(length: Int, parent_of: fn(Int) -> Int) -> Marks {
+  edges = List.filled_by(node_count - 1, i => Edge { from: parent_of(i + 1), to: i + 1, length })
+  var marks = Marks.new(Tree.new(node_count, edges))
+  for node in 0..node_count { marks.mark(node) }
+  marks
+}
+
+fn check_page(page: [Nearest], expected: [Nearest]) {
+  if page != expected { panic("a page is {page}, and not {expected}") }
+}
+
+fn check_all_pages(name: Str, marks: Marks, from: Int, distance_to: fn(Int) -> Int) {
+  var expected = List.filled_by(node_count, node => at(node, distance_to(node)))
+  expected.sort_by(entry => (entry.distance, entry.node))
+  check_page(marks.list_within(from, largest, largest), expected)
+
+  start = Clock.monotonic()
+  var place: Nearest? = none
+  for wanted in expected.chunks(10) {
+    page = marks.list_within(from, largest, 10, after: place)
+    check_page(page, wanted)
+    place = page.last()
+
+    // The last page costs no more for wanting everything.
+    check_page(marks.list_within(from, largest, largest, expected[node_count - 2]), [
+      expected[node_count - 1],
+    ])
+    if Clock.monotonic() - start > 30s { panic("paging through {name} takes too long") }
+  }
+
+  check_page(marks.list_within(from, largest, 10, after: place), [])
+  Console.print("{name}: {(Clock.monotonic() - start).ms()} ms")
+}
+
+fn check_star() {
+  star = mark_all(1, _ => 0)
+  check_page(star.list_within(2, 2, 4), [at(2, 0), at(0, 1), at(1, 2), at(3, 2)])
+  check_page(star.list_within(2, 2, 4, after: at(999_997, 2)), [at(999_998, 2), at(999_999, 2)])
+  check_all_pages("a star", star, 2, node => if node == 2 { 0 } else if node == 0 { 1 } else { 2 })
+}
+
+fn check_line() {
+  line = mark_all(1, node => node - 1)
+  check_page(line.list_within(500_000, largest, 3, after: at(100_000, 400_000)), [
+    at(900_000, 400_000),
+    at(99_999, 400_001),
+    at(900_001, 400_001),
+  ])
+  check_all_pages("a line", line, 500_000, node => (node - 500_000).abs())
+}
+
+fn main() {
+  check_star()
+  check_line()
+  check_all_pages(
+    "a binary tree with no lengths",
+    mark_all(0, node => (node - 1) / 2),
+    777_777,
+    _ => 0,
+  )
+}
