@@ -1,4 +1,4 @@
-// Sends the nearest repair crew to a fault on a feeder line.
+// Sends the nearest repair crew to a fault on a feeder line, and lists those in range.
 //
 //   substation --400-- junction --250-- mill --300-- farm
 //                         |
@@ -29,6 +29,9 @@ fn report(crews: Marks, fault: Site) {
     "The nearest crew to {fault.title} is at {title(crew.node)}, {crew.distance} m away."
   )
   Console.print("Crews within 1000 m: {crews.count_within(Int(fault), 1000)}")
+  for near in crews.list_within(Int(fault), 1000, most: Site.all.size) {
+    Console.print("  {near.distance} m away, at {title(near.node)}")
+  }
 }
 
 fn main() {
@@ -42,11 +45,12 @@ fn main() {
 
   var crews = Marks.new(feeder)
   crews.mark(Int(Site.substation))
+  crews.mark(Int(Site.school))
   crews.mark(Int(Site.clinic))
   report(crews, :farm)
 
   // That crew is now busy.
-  crews.unmark(Int(Site.substation))
+  crews.unmark(Int(Site.school))
   report(crews, :farm)
 
   Console.print("To connect the substation, the farm and the clinic:")
