@@ -16,7 +16,7 @@ import ./internals/pools
 import ./internals/rooted { Rooted }
 import ./internals/routes
 import ./internals/skeletons
-import ./internals/values
+import ./internals/values { comes_after }
 
 pub type Edge = values.Edge
 pub type Nearest = values.Nearest
@@ -277,6 +277,20 @@ pub fn Marks.list_within(
   most: Int,
   after: Nearest? = none,
 ) -> List<Nearest> fails NoSuchNode {
+  claim succeeds == @tree.has(from)
+  claim succeeds or fails NoSuchNode { node: from }
+  claim if succeeds { @is_page(from, radius, most, after, result) }
+
+  // Each entry takes one search of a side. So does each stop, and each time that a hub's last two
+  // sides offer one of its own 255 marks.
+  claim if succeeds {
+    KeySets.first_from.calls.size <= result.size + 3 * log2(@tree.node_count()) + 2 + 2 * 255
+  }
+
+  claim CellMarks.keys_between.calls.size <= 1
+  claim never panics
+  claim terminates
+
   match @marking {
     :narrow(narrow) => narrow.list_within(from, radius, most, after)
     :wide(wide) => wide.list_within(from, radius, most, after)
@@ -311,6 +325,36 @@ pub spec fn Marks.is_marked(self, node: Int) -> Bool {
     :narrow(narrow) => narrow.is_marked(node)
     :wide(wide) => wide.is_marked(node)
   }
+}
+
+// Whether a node is a mark that's in range, and comes after the place.
+pub spec fn Marks.is_wanted(self, from: Int, radius: Int, after: Nearest?, node: Int) -> Bool {
+  distance = @tree.walk(from, node)
+  @is_marked(node) and distance <= radius and comes_after(after, node, distance)
+}
+
+// Whether these are the first of the wanted marks, in order. One is only left out if the page is
+// full without it.
+pub spec fn Marks.is_page(
+  self,
+  from: Int,
+  radius: Int,
+  most: Int,
+  after: Nearest?,
+  page: [Nearest],
+) -> Bool {
+  page.size <= max(most, 0)
+    and (every i, entry in page {
+      @is_wanted(from, radius, after, entry.node)
+        and entry.distance == @tree.walk(from, entry.node)
+        and every j in 0..i { comes_after(page[j], entry.node, entry.distance) }
+    })
+    and every node in 0..@tree.node_count() {
+      not @is_wanted(from, radius, after, node)
+        or (any entry in page { entry.node == node })
+        or (page.size >= most
+          and every entry in page { comes_after(entry, node, @tree.walk(from, node)) })
+    }
 }
 
 pub spec fn Marks.differs_only_at(self, node: Int, before: Marks) -> Bool {

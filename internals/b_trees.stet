@@ -227,6 +227,21 @@ pub proof fn a_leaf_has_its_keys(leaf: Node, keys: [Int], key: Int) {
   below_keeps_order(keys, key + 1, leaf.start(rank))
 }
 
+pub proof fn a_leaf_lists_its_keys(leaf: Node, keys: [Int]) {
+  require leaf.height == 0, leaf.is_in_order(), leaf.counts(keys)
+  claim every item in leaf.items { leaf.covers(item.low) and keys.has(item.low) } by {
+    a_leaf_has_its_keys(leaf, keys, item.low)
+  }
+
+  claim every key in keys {
+    if leaf.covers(key) {
+      any item in leaf.items { item.low == key }
+    }
+  } by {
+    a_leaf_has_its_keys(leaf, keys, key)
+  }
+}
+
 pub proof fn a_fork_follows(
   fork: Node,
   old_keys: [Int],

@@ -148,9 +148,21 @@ pub inline fn CellMarks.keys_between<L, K: Packed>(
   low: K,
   high: K,
   bits: NodeBits,
+  span: ProofOnly<Int>,
 ) -> List<K> {
+  proved require @is_seen_from(from, span) and @has_keys<K>(from, span, bits)
+
+  // It tries every mark, so there have to be few of them, however large the tree is.
+  proved require @points.size <= 255
+  claim result.is_sorted()
+    and are_keys_between<L, K>(@points, from, bits, low.value(), high.value(), result)
+  claim never panics
+
+  proof keys_are_in_range<L, K>(self, from, span, bits)
   var found = List<K>()
-  for mark in @points {
+  for i, mark in @points {
+    invariant are_keys_between<L, K>(@points[..i], from, bits, low.value(), high.value(), found)
+
     key = K.pack(mark.distance(from.node, from.address), mark.node, bits)
     if low <= key <= high { found.push(key) }
   }
@@ -315,6 +327,26 @@ pub spec fn is_least<L: Length, K: Packed>(
   key: Int,
 ) -> Bool {
   every mark in marks { key <= key_of(K.unit(bits), mark.gap(from), mark.node) }
+}
+
+// Whether these are just the marks' keys from `low` through `high`.
+pub spec fn are_keys_between<L: Length, K: Packed>(
+  marks: [Point<L>],
+  from: Point<L>,
+  bits: NodeBits,
+  low: Int,
+  high: Int,
+  found: [K],
+) -> Bool {
+  (every key in found {
+    low <= key.value() <= high and any mark in marks {
+      key.value() == key_of(K.unit(bits), mark.gap(from), mark.node)
+    }
+  })
+    and every mark in marks {
+      key = key_of(K.unit(bits), mark.gap(from), mark.node)
+      not low <= key <= high or any each in found { each.value() == key }
+    }
 }
 
 pub spec fn CellMarks.within(self, from: Point<L>, radius: Int) -> Int {

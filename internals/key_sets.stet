@@ -52,6 +52,12 @@ pub spec fn Head.bounds(self, keys: [Int]) -> Bool {
   }
 }
 
+// Whether `first` is the least key that's at least `low`, or else absent.
+pub spec fn is_first_from(keys: [Int], low: Int, top: Int, first: Int) -> Bool {
+  (first == top or (low <= first < top and keys.has(first)))
+    and every key in keys { key < low or first <= key }
+}
+
 pub fn KeySets.new(count: Size, slot_count: ProofOnly<Size>) -> KeySets<K> {
   proved require count <= 1 << 31 and slot_count <= 1 << 30
   claim result.is_settled() and result.keys.size == count
@@ -117,14 +123,26 @@ pub inline fn KeySets.count_through(self, set: u32, limit: K) -> Int {
 
 // A set's first key that's at least `low`, or else the absent key.
 pub inline fn KeySets.first_from(self, set: u32, low: K) -> K {
+  spec keys = @keys[set].values
+  proved require @is_settled() and set < @keys.size and low.value() <= K.top()
+  claim result.value() >= 0 and is_first_from(keys, low.value(), K.top(), result.value())
+  claim never panics
+  claim terminates
+
+  proof has_set(self, [], 0, set)
   head = @heads[set]
   if low <= head.first { return head.first }
 
   // Only a root is ever empty, so the key is in the leaf that covers `low`, or else in the next.
   var start = low
   while start <= head.ceiling and start != K.absent() {
+    invariant low <= start and start.value() <= K.top()
+    invariant every key in keys { not low.value() <= key < start.value() }
+    decreases K.top() - start.value()
+
     (leaf, end) = @leaf_for(set, start)
-    first = @pool.first_in_leaf(leaf, start)
+    proof b_trees.a_leaf_lists_its_keys(@pool.node(set, leaf, 0), keys)
+    first = @pool.first_in_leaf(proof_only(set), leaf, start)
     if first != K.absent() { return first }
     start = end
   }
@@ -134,12 +152,26 @@ pub inline fn KeySets.first_from(self, set: u32, low: K) -> K {
 
 // The leaf that covers a key, and where the next leaf's keys start.
 inline fn KeySets.leaf_for(self, set: u32, key: K) -> (u32, K) {
+  spec nodes = @pool.trees[set]
+  spec keys = @keys[set].values
+  proved require @is_settled() and set < @keys.size and 0 <= key.value() < K.top()
+  claim set < @pool.trees.size
+    and leads_to(nodes, result.0, 0, key.value())
+    and result.1.value() == node_at(nodes, result.0, 0).high
+  claim never panics
+
+  proof has_set(self, [], 0, set)
   head = @heads[set]
   var node = head.root, end = K.absent()
   for done in 0..head.height {
+    invariant leads_to(nodes, node, head.height - done, key.value())
+    invariant end.value() == node_at(nodes, node, head.height - done).high
+
     height: ProofOnly<Int> = proof_only(head.height - done)
+    proof b_trees.goes_down(nodes, keys, keys, K.top(), node, height, key.value())
+    prove node_at(nodes, node, height).is_linked(nodes) and end.value() <= K.top()
     i = @pool.way_to(proof_only(set), node, height, key)
-    end = min(end, @pool.bound_after(node, i))
+    end = min(end, @pool.bound_after(proof_only(set), node, height, i))
     node = @pool.child(proof_only(set), node, height, i)
   }
 

@@ -1,6 +1,6 @@
 // A *key* is a distance and a node in one number, which sorts by distance and then by node.
 
-import ./values { Nearest }
+import ./values { Nearest, comes_after }
 
 // How many of a key's low bits hold the node.
 pub type NodeBits = Int where 0 <= it <= 30
@@ -88,6 +88,18 @@ pub inline fn last_at<K: Packed>(distance: Int, bits: NodeBits) -> K {
 // Where the keys that come after a place start, of those whose distances are at most `span`. The
 // place may be any two numbers, so it can't simply be packed.
 pub fn start_after<K: Packed>(place: Nearest?, span: Int, bits: NodeBits) -> K {
+  proved require has_room<K>(span, bits)
+  claim 0 <= result.value() <= K.top()
+    and starts_after(place, K.unit(bits), span, 1 << bits, result.value())
+  claim never panics
+
+  proof is_in_range<K>(
+    span,
+    bits,
+    (place?.distance else 0).clamp(0, span),
+    (place?.node else 0).clamp(0, (1 << bits) - 1),
+  )
+  proof is_in_range<K>(span, bits, (place?.distance else 0).clamp(0, span), (1 << bits) - 1)
   Nearest { node, distance } = place else return lowest<K>()
   if distance < 0 { return lowest<K>() }
   if distance > span { return last_at<K>(span, bits).next() }
@@ -131,6 +143,15 @@ pub spec fn node_of(unit: Int, key: Int) -> Int {
 
 pub spec fn has_room<K: Packed>(span: Int, bits: NodeBits) -> Bool {
   0 <= span and 1 << bits <= K.unit(bits) and key_of(K.unit(bits), 2 * span + 1, 0) <= K.top()
+}
+
+// Whether the keys from `low` on are just those that come after a place.
+pub spec fn starts_after(place: Nearest?, unit: Int, span: Int, node_count: Int, low: Int) -> Bool {
+  every distance in 0..span + 1 {
+    every node in 0..node_count {
+      (low <= key_of(unit, distance, node)) == comes_after(place, node, distance)
+    }
+  }
 }
 
 pub proof fn keys_sort_by_distance(unit: Int, a: Int, a_node: Int, b: Int, b_node: Int) {

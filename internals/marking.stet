@@ -3,7 +3,7 @@
 // Each side has a set of its marks' keys, by their distance from its center. A mark in another cell
 // is on just one of the sides opposite a node's own. Those in its cell are kept apart.
 
-part listing, proofs/marking
+part listing, proofs/listing, proofs/marking
 
 import ./addresses { Length, Point }
 import ./b_trees { Slots, below }
@@ -18,7 +18,7 @@ import ./outlines
 import ./plans { opposite }
 import ./pools { out_of_numbers }
 import ./rooted { Rooted }
-import ./values { Nearest, NoSuchNode }
+import ./values { Nearest, NoSuchNode, comes_after }
 
 const group_size = 16
 

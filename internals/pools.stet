@@ -125,10 +125,26 @@ pub inline fn Pool.rank_in_leaf(self, set: ProofOnly<u32>, leaf: u32, key: K) ->
 }
 
 // A leaf's first key that's at least this one, or else the absent key.
-pub inline fn Pool.first_in_leaf(self, leaf: u32, key: K) -> K {
+pub inline fn Pool.first_in_leaf(self, set: ProofOnly<u32>, leaf: u32, key: K) -> K {
+  spec items = @node(set, leaf, 0).items
+  proved require @has(set, leaf, 0)
+  claim result.value() == K.top()
+    or (result >= key and any item in items { item.low == result.value() })
+  claim every item in items {
+    item.low < key.value() or result.value() <= item.low < K.top()
+  }
+
+  claim never panics
+
+  proof is_shown(self, set, leaf, 0)
+  row = @leaves[leaf]
   var first = K.absent()
-  for each in @leaves[leaf] {
-    first = min(first, if each >= key { each } else { K.absent() })
+  for k in 0..width {
+    invariant first.value() == K.top()
+      or (first >= key and any item in items { item.low == first.value() })
+    invariant every j in 0..k { row[j] < key or first <= row[j] }
+
+    first = min(first, if row[k] >= key { row[k] } else { K.absent() })
   }
 
   first
@@ -167,7 +183,21 @@ pub inline fn Pool.child(
 }
 
 // Where the keys of the child after this one start, or the absent key if this is the last.
-pub inline fn Pool.bound_after(self, fork: u32, i: Size) -> K { @forks[fork].bounds[i] }
+pub inline fn Pool.bound_after(
+  self,
+  set: ProofOnly<u32>,
+  fork: u32,
+  height: ProofOnly<Int>,
+  i: Size,
+) -> K {
+  spec items = @node(set, fork, height).items
+  proved require @has(set, fork, height) and height > 0 and i < items.size
+  claim result.value() == (items.get(i + 1)?.low else K.top())
+  claim never panics
+
+  proof is_shown(self, set, fork, height)
+  @forks[fork].bounds[i]
+}
 
 // How many keys the children before this one have.
 pub inline fn Pool.count_before(

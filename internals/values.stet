@@ -36,7 +36,14 @@ pub NoSuchNode is Shown {
   fn text(self) -> Text { "the tree has no node {@node}" }
 }
 
+// A mark and its distance from some node, or a place in the order of those.
 pub data Nearest { node: Int, distance: Int }
+
+// Whether a node at this distance is listed strictly after a place. With no place, every node is.
+pub spec fn comes_after(place: Nearest?, node: Int, distance: Int) -> Bool {
+  last = place else return true
+  last.distance < distance or (last.distance == distance and last.node < node)
+}
 
 // The nodes are in ascending order, and keep the numbers that they have in the whole tree. Each
 // edge stands for a path there. It goes from its lower number to its higher, and the edges are
