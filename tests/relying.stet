@@ -2,7 +2,7 @@
 // slow/importing.sh proves them again in a program that has added the package, so each public call
 // should be made here.
 
-import centroid { Edge, Marks, NoSuchNode, Tree, TreeError }
+import centroid { Edge, Marks, Nearest, NoSuchNode, Tree, TreeError }
 
 // A new tree has all of the nodes that were asked for, and none of them starts out marked.
 pub fn nothing_starts_marked(node_count: Int, edges: [Edge], node: Int) -> Bool
@@ -64,4 +64,122 @@ pub fn the_queries_agree(marks: Marks, from: Int, radius: Int) -> Bool fails NoS
   prove if nearest is some(found) { nodes.get(found.node) == found.node }
   is_in_range = nearest is some(found) and found.distance <= radius
   is_in_range == (marks.count_within(from, radius) > 0)
+}
+
+// A list never sends anybody to a node that isn't marked, or offers one mark twice.
+pub fn no_crew_is_offered_twice(
+  marks: Marks,
+  from: Int,
+  radius: Int,
+  most: Int,
+  after: Nearest?,
+) -> Bool fails NoSuchNode {
+  claim if succeeds { result }
+
+  page = marks.list_within(from, radius, most, after)
+  for i, entry in page {
+    if not marks.has(entry.node) or page[..i].any(other => other.node == entry.node) {
+      return false
+    }
+  }
+
+  true
+}
+
+// A whole list begins with the nearest mark if that's in range, and is otherwise empty.
+pub fn a_list_begins_with_the_nearest(marks: Marks, from: Int, radius: Int) -> Bool
+    fails NoSuchNode {
+  claim if succeeds { result }
+
+  whole = marks.list_within(from, radius, Int.max_value())
+  if marks.nearest(from) is some(found) and found.distance <= radius {
+    whole.first() == found
+  } else {
+    whole.is_empty()
+  }
+}
+
+pub fn a_list_is_as_long_as_the_count(marks: Marks, from: Int, radius: Int) -> Bool
+    fails NoSuchNode {
+  claim if succeeds { result }
+
+  whole = marks.list_within(from, radius, Int.max_value())
+  proof entries_count_as_nodes(
+    whole,
+    marks.tree.node_count(),
+    node => marks.is_marked(node) and marks.tree.walk(from, node) <= radius,
+  )
+  whole.size == marks.count_within(from, radius)
+}
+
+proof fn entries_count_as_nodes(entries: [Nearest], node_count: Int, is_counted: fn(Int) -> Bool) {
+  require entries.all_distinct(entry => entry.node), node_count >= 0
+  require every entry in entries { entry.node >= 0 and is_counted(entry.node) }
+  require every node in 0..node_count {
+    not is_counted(node) or any entry in entries { entry.node == node }
+  }
+
+  decreases node_count
+  claim entries.count(entry => entry.node < node_count)
+    == range_list(0, node_count).count(is_counted)
+
+  if node_count > 0 { entries_count_as_nodes(entries, node_count - 1, is_counted) }
+}
+
+// Pages of any sizes join up into the start of the whole list, and into all of it if there's room.
+pub fn pages_join_up(marks: Marks, from: Int, radius: Int, sizes: [Size]) -> Bool fails NoSuchNode {
+  claim if succeeds { result }
+
+  whole = marks.list_within(from, radius, Int.max_value())
+  var joined = List<Nearest>()
+  for i, size in sizes {
+    invariant joined.size == min(sizes[..i].sum(), whole.size) and joined == whole[..joined.size]
+
+    page = marks.list_within(from, radius, size, after: joined.last())
+    proof a_page_goes_on(
+      marks,
+      from,
+      radius,
+      whole,
+      joined.size,
+      size,
+      page,
+      min(size, whole.size - joined.size),
+    )
+    joined.extend(page)
+  }
+
+  joined == whole.first_items(sizes.sum())
+}
+
+// The page after the first `done` entries has the next `count` of them.
+proof fn a_page_goes_on(
+  marks: Marks,
+  from: Int,
+  radius: Int,
+  whole: [Nearest],
+  done: Int,
+  size: Int,
+  page: [Nearest],
+  count: Int,
+) {
+  require 0 <= done <= whole.size < Int.max_value(), 0 <= count <= min(size, whole.size - done)
+  require marks.is_page(from, radius, Int.max_value(), none, whole)
+  require marks.is_page(from, radius, size, whole[..done].last(), page)
+  decreases count
+  claim count <= page.size and page[..count] == whole[done..done + count]
+  claim if done + count == whole.size { page.size == count }
+
+  if count > 0 {
+    a_page_goes_on(marks, from, radius, whole, done, size, page, count - 1)
+    next = whole[done + count - 1]
+    prove marks.is_wanted(from, radius, whole[..done].last(), next.node)
+    prove count <= page.size
+    prove any entry in whole { entry.node == page[count - 1].node }
+    prove page[count - 1] == next
+  }
+
+  if count < page.size {
+    prove any entry in whole { entry.node == page[count].node }
+  }
 }
