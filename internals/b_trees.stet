@@ -242,6 +242,18 @@ pub proof fn a_leaf_lists_its_keys(leaf: Node, keys: [Int]) {
   }
 }
 
+pub spec fn ends_a_leaf(nodes: Nodes, key: Int) -> Bool {
+  any _, node in nodes { node.height == 0 and node.high == key }
+}
+
+pub proof fn the_next_leaf_has_a_key(nodes: Nodes, top: Int, number: u32, key: Int) {
+  require is_linked(nodes, top), is_balanced(nodes, top), leads_to(nodes, number, 0, key)
+
+  spec leaf = node_at(nodes, number, 0)
+  claim if ends_a_leaf(nodes, key) { leaf.items.size > 0 and key <= leaf.items[0].low }
+  claim ends_a_leaf(nodes, leaf.high)
+}
+
 pub proof fn a_fork_follows(
   fork: Node,
   old_keys: [Int],

@@ -126,6 +126,7 @@ pub inline fn KeySets.first_from(self, set: u32, low: K) -> K {
   spec keys = @keys[set].values
   proved require @is_settled() and set < @keys.size and low.value() <= K.top()
   claim result.value() >= 0 and is_first_from(keys, low.value(), K.top(), result.value())
+  claim KeySets.leaf_for.calls.size <= 2
   claim never panics
   claim terminates
 
@@ -138,10 +139,13 @@ pub inline fn KeySets.first_from(self, set: u32, low: K) -> K {
   while start <= head.ceiling and start != K.absent() {
     invariant low <= start and start.value() <= K.top()
     invariant every key in keys { not low.value() <= key < start.value() }
+    invariant KeySets.leaf_for.calls.size == 0
+      or (KeySets.leaf_for.calls.size == 1 and b_trees.ends_a_leaf(@pool.trees[set], start.value()))
     decreases K.top() - start.value()
 
     (leaf, end) = @leaf_for(set, start)
     proof b_trees.a_leaf_lists_its_keys(@pool.node(set, leaf, 0), keys)
+    proof b_trees.the_next_leaf_has_a_key(@pool.trees[set], K.top(), leaf, start.value())
     first = @pool.first_in_leaf(proof_only(set), leaf, start)
     if first != K.absent() { return first }
     start = end
