@@ -158,7 +158,6 @@ pub inline fn CellMarks.keys_between<L, K: Packed>(
     and are_keys_between<L, K>(@points, from, bits, low.value(), high.value(), result)
   claim never panics
 
-  proof keys_are_in_range<L, K>(self, from, span, bits)
   var found = List<K>()
   for i, mark in @points {
     invariant are_keys_between<L, K>(@points[..i], from, bits, low.value(), high.value(), found)

@@ -164,7 +164,6 @@ inline fn KeySets.leaf_for(self, set: u32, key: K) -> (u32, K) {
     and result.1.value() == node_at(nodes, result.0, 0).high
   claim never panics
 
-  proof has_set(self, [], 0, set)
   head = @heads[set]
   var node = head.root, end = K.absent()
   for done in 0..head.height {

@@ -99,7 +99,6 @@ pub fn start_after<K: Packed>(place: Nearest?, span: Int, bits: NodeBits) -> K {
     (place?.distance else 0).clamp(0, span),
     (place?.node else 0).clamp(0, (1 << bits) - 1),
   )
-  proof is_in_range<K>(span, bits, (place?.distance else 0).clamp(0, span), (1 << bits) - 1)
   Nearest { node, distance } = place else return lowest<K>()
   if distance < 0 { return lowest<K>() }
   if distance > span { return last_at<K>(span, bits).next() }

@@ -117,8 +117,6 @@ inline fn Marking.side_front(
 
   proof has_offers(self, window.from, i)
   proof keys.is_in_range<K>(@span, @bits, distance, 0)
-  proof keys.is_in_range<K>(@span, @bits, -distance, 0)
-  proof keys.distances_add(K.unit(@bits), distance, 0, -distance)
   first = @by_side.first_from(stop.side ^ 1, low.farther(-distance, @bits))
   proof a_side_has_a_front(self, window, i, low.value(), first.value())
   first.farther(distance, @bits)

@@ -140,10 +140,6 @@ pub inline fn Pool.first_in_leaf(self, set: ProofOnly<u32>, leaf: u32, key: K) -
   row = @leaves[leaf]
   var first = K.absent()
   for k in 0..width {
-    invariant first.value() == K.top()
-      or (first >= key and any item in items { item.low == first.value() })
-    invariant every j in 0..k { row[j] < key or first <= row[j] }
-
     first = min(first, if row[k] >= key { row[k] } else { K.absent() })
   }
 
@@ -195,7 +191,6 @@ pub inline fn Pool.bound_after(
   claim result.value() == (items.get(i + 1)?.low else K.top())
   claim never panics
 
-  proof is_shown(self, set, fork, height)
   @forks[fork].bounds[i]
 }
 

@@ -101,8 +101,6 @@ proof fn a_side_has_a_front<L: Length, K: Packed>(
     }
   } by {
     is_offered(marks, from, i, node)
-    keys.distances_add(K.unit(marks.bits), index.to_center(node, stop), node, near)
-    prove marks.offers(stop)[node] + shift == marks.true_key(from, node)
   }
 
   if first != K.top() and marks.offers(stop).find(first) is some(node) {
@@ -111,8 +109,6 @@ proof fn a_side_has_a_front<L: Length, K: Packed>(
     prove marks.node_in(first + shift) == node
     prove marks.is_offer(from, i, u32(node), first + shift)
   }
-
-  prove marks.is_from(from, i, first + shift)
 }
 
 proof fn a_cell_has_a_front<L: Length, K: Packed>(
@@ -134,10 +130,8 @@ proof fn a_cell_has_a_front<L: Length, K: Packed>(
   points = marks.by_cell[marks.index.cell_of(from)].points
   if points.first_where(mark => marks.true_key(from, mark.node) == first) is some(mark) {
     prove marks.node_in(first) == mark.node
-    prove marks.is_offer(from, source, mark.node, first)
   }
 
-  prove marks.is_from(from, source, first)
   prove every node: u32 {
     if marks.is_marked(node)
         and marks.source_of(from, node) == source
@@ -188,13 +182,6 @@ proof fn a_merge_begins<L: Length, K: Packed>(marks: Marking<L, K>, window: Wind
   require marks.can_list(window), fronts.size == marks.index.stops_at(window.from).size + 1
   require every i, front in fronts { marks.is_front(window, i, window.low, front.value()) }
   claim marks.is_merging(window, fronts, [])
-
-  prove every node: u32 { not marks.is_passed(window, fronts, node) } by {
-    source = marks.source_of(window.from, node)
-    if fronts.get(source) is some(front) {
-      prove marks.is_front(window, source, window.low, front.value())
-    }
-  }
 }
 
 proof fn a_front_is_a_mark<L: Length, K: Packed>(
@@ -212,8 +199,6 @@ proof fn a_front_is_a_mark<L: Length, K: Packed>(
 
   claim window.low <= key and marks.is_offer(window.from, i, marks.node_in(key), key)
   claim keys.node_of(unit, key) == marks.node_in(key) and keys.distance_of(unit, key) >= 0
-
-  prove marks.is_from(window.from, i, key)
 }
 
 // Taking the least front adds its mark to the entries, unless it's an echo.
@@ -240,25 +225,6 @@ proof fn a_front_is_taken<L: Length, K: Packed>(
   claim marks.is_merging(window, after, if is_echo { entries } else { entries + [entry] })
 
   a_front_is_a_mark(marks, window, fronts, entries, i)
-  prove key < next.value()
-  prove every other: u32 {
-    marks.is_passed(window, after, other)
-      == (marks.is_passed(window, fronts, other) or (other == node and not is_echo))
-  } by {
-    prove if marks.is_marked(other) { marks.node_in(marks.true_key(from, other)) == other }
-  }
-
-  if is_echo {
-    prove marks.is_merging(window, after, entries)
-  } else {
-    prove not marks.is_passed(window, fronts, node)
-    prove every earlier in entries { marks.true_key(from, earlier.node) < key } by {
-      prove marks.is_passed(window, fronts, u32(earlier.node))
-      prove marks.node_in(marks.true_key(from, earlier.node)) == earlier.node
-    }
-
-    prove marks.is_merging(window, after, entries + [entry])
-  }
 }
 
 // How many of the cell's marks one source could still echo.
@@ -301,29 +267,8 @@ proof fn echoes_run_out<L: Length, K: Packed>(
     <= marks.echoes_left(from, fronts)
 
   sees_its_cell(marks, from)
-  prove key < next.value()
-  fewer_are_left(
-    marks.by_cell[marks.index.cell_of(from)].points,
-    mark => marks.key(marks.by_center(from, mark.node), mark.node),
-    key,
-    next.value(),
-  )
   prove marks.echoes_at(from, after, i) + Int(marks.is_echo(from, i, node))
     <= marks.echoes_at(from, fronts, i)
-}
-
-proof fn fewer_are_left<L: Length>(
-  points: [Point<L>],
-  key: fn(Point<L>) -> Int,
-  front: Int,
-  next: Int,
-) {
-  require front < next
-  decreases points.size
-  claim points.count(point => next <= key(point)) + Int(any point in points { key(point) == front })
-    <= points.count(point => front <= key(point))
-
-  if points.size > 0 { fewer_are_left(points[..points.size - 1], key, front, next) }
 }
 
 proof fn an_empty_page<L: Length, K: Packed>(
