@@ -1,5 +1,5 @@
 # centroid
-Distance queries on a fixed tree whose edges have lengths, such as a feeder line or a family tree. You mark and unmark nodes, and ask for the nearest mark or the number of marks within a radius. The tree is indexed by centroid decomposition, so a long or lopsided one is as quick to ask as a balanced one. It can also extract the small skeleton tree that connects any chosen nodes.
+Distance queries on a fixed tree whose edges have lengths, such as a feeder line or a family tree. You mark and unmark nodes, and ask for the nearest mark, or for the number of marks within a radius or a list of them. The tree is indexed by centroid decomposition, so a long or lopsided one is as quick to ask as a balanced one. It can also extract the small skeleton tree that connects any chosen nodes.
 
 Add it to your program with `stet add DIR trees/centroid`, where DIR is this folder.
 
@@ -19,6 +19,12 @@ test "a fork" {
   marks.mark(3)
   expect marks.nearest(0) == Nearest { node: 3, distance: 7 }
   expect marks.count_within(0, 12) == 2
+
+  // A page of one, and then the page after it.
+  page = marks.list_within(0, 12, most: 1)
+  expect page == [Nearest { node: 3, distance: 7 }]
+  next = marks.list_within(0, 12, most: 1, after: page.last())
+  expect next == [Nearest { node: 2, distance: 12 }]
 
   marks.unmark(3)
   expect marks.nearest(0) == Nearest { node: 2, distance: 12 }
@@ -42,10 +48,13 @@ demo/main.stet is a whole program. Build it with `stet build demo/main.stet -o t
 | `marks.has(node)` | Whether a node is marked. | 1 | |
 | `marks.nearest(from)` | The nearest mark and its distance, or none if nothing is marked. A tie goes to the lowest number. | log n | 0.2 µs |
 | `marks.count_within(from, radius)` | How many marks are at most `radius` away, including the node's own. A negative radius has none. | log² n | 0.3 µs |
+| `marks.list_within(from, radius, most, after)` | Those marks and their distances, nearest first and then by lowest number, up to the `most` wanted. `after` is optional, and is a place to go on after. | log² n + k log n, for k returned | 1 µs for 10 |
+
+To page through a list, pass each page's last entry as `after`, until a page is empty. A place is only a position in the order, so any two whole numbers will do, and each page shows the marks as they are then. `Int.max_value()` takes in every mark as the radius, and gives all of them as `most`. Wanting 0 or fewer gives an empty list. A list's time doesn't grow with `most`, or with the marks that are in range, tied or before the place, except that it tries up to 255 marks near the node. It only reads, so several cores can list from one set of marks at once.
 
 The times are for the slowest of the four shapes in bench/load.stet, with one node in a hundred marked. Much of a call's time is a wait for memory, so it can vary by half with what else the machine is doing. `Tree.new` had four cores, and takes about 65 ms on one. The other calls use one core. That program peaks at about 105 MB, of which 24 MB is its own list of edges. A tree keeps about 55 bytes for each node.
 
-bench/unusual.stet times other inputs. With most of a million nodes marked, a query or a change takes up to 2 µs there, or 5 µs on a slower machine, and up to about 20 µs on the slowest shapes that have been tried. Each mark takes about 250 bytes in a line of that size. An edge that's longer than about 33 million, or a path that's longer than about 10^12 in a tree of that size, makes the index use wider numbers. It then takes about 32 more bytes for each node, and a mark takes about twice the memory and twice as long to change. To run either benchmark, build it as you would the demo.
+bench/unusual.stet times other inputs. With most of a million nodes marked, a query or a change takes up to 2 µs there, or 5 µs on a slower machine, and up to about 20 µs on the slowest shapes that have been tried. A page of ten then takes 3 to 8 µs on that slower machine, and up to about 30 µs on the slowest shapes. Each mark takes about 250 bytes in a line of that size. An edge that's longer than about 33 million, or a path that's longer than about 10^12 in a tree of that size, makes the index use wider numbers. It then takes about 32 more bytes for each node, and a mark takes about twice the memory and twice as long to change. To run either benchmark, build it as you would the demo.
 
 Lengths are whole numbers, 0 or more. `Tree.new` fails with a `TreeError` if the edges don't make one tree, a length is negative, a path is too long for an Int, or there are more than 2^30 nodes. The other calls fail with `NoSuchNode` if they're given a number that isn't a node.
 
@@ -55,6 +64,8 @@ These are claims on the public calls in centroid.stet, and are proved of the cod
 - `distance` is the length of the walk.
 - `nearest` returns a marked node and its distance by the walk. No mark is nearer, and none that's as near has a lower number. It returns none only if nothing is marked.
 - `count_within` is exactly the number of marked nodes that the walk puts within the radius.
+- `list_within` returns just the marked nodes that the walk puts within the radius and after the place, each once and at its distance by the walk, in order. It never returns more than are wanted, and only leaves a mark out if the list is full of earlier ones. From that, tests/relying.stet proves that a whole list begins with the nearest mark if that's in range, that it's as long as the count, and that pages of any sizes join up into it while the marks don't change. It can't change a mark, since it only has the marks to read.
+- A list of k entries takes at most k + 3 log2(n) + 512 searches of the sides' B-trees, each of which goes down to at most two leaves, and tries just one cell, of at most 255 marks. Of those searches, 510 allow for passing over that cell's own marks.
 - New `Marks` are empty. `mark` and `unmark` change that one node's mark and no other, and say whether it changed. `has` reports it.
 - A tree of n nodes has at most log2(n) levels, whatever its shape. Outside the node's own cell (see below), `nearest` consults at most one split point for each level. One with many branches may be consulted several times, but there are at most 3 log2(n) + 2 of those lookups in all. It searches just one cell, which has at most 255 marks.
 - A skeleton is a tree, and the distance between any two of its nodes is exactly what it is in the whole tree. Its nodes are just the chosen ones and those where the paths between them fork, and at most twice as many as were chosen. No edge passes over another of its nodes, even where lengths are 0. Its nodes and its edges are sorted.
@@ -64,15 +75,15 @@ These are claims on the public calls in centroid.stet, and are proved of the cod
 ### Where the proofs stop
 - **The stack.** `Tree.new`, `mark` and `unmark` recurse, and the prover can't rule out running out of stack. By design, `Tree.new` goes under 300 calls deep, and the others about 30.
 - **Memory.** No proof covers running out of it. `mark` and `unmark` also panic if one set of marks needs more than 2^32 B-tree nodes, which would take at least 512 GiB.
-- **Run-time guards.** `stet add` still counts about 230 guards, 3 calls of `panic` and 5 loops that may not end, since it doesn't read the claims. The guards stay in the code, and are proved never to fail, apart from the cases above.
-- **Your own `never panics`.** In a program that has added the package, Stet can't prove that of code which calls `Tree.new`, `nearest`, `mark` or `unmark`, though it's proved here. It can for `distance`, `skeleton`, `Marks.new`, `has` and `count_within`.
+- **Run-time guards.** `stet add` still counts about 240 guards, 3 calls of `panic` and 7 loops that may not end, since it doesn't read the claims. The guards stay in the code, and are proved never to fail, apart from the cases above.
+- **Your own `never panics`.** In a program that has added the package, Stet can't prove that of code which calls `Tree.new`, `nearest`, `mark` or `unmark`, though it's proved here. It can for `distance`, `skeleton`, `Marks.new`, `has`, `count_within` and `list_within`.
 
 ## What's only tested
 - That `:cycle` names an edge on a cycle, and that `:disconnected` is only said of nodes that aren't connected. That's tried on every graph of up to four nodes and four edges, and on larger damaged trees.
 - That `level_count` is exactly the depth of the centroid decomposition. Only its limits are proved.
-- The costs in the table, which are by design and by measurement. The claims count `nearest`'s lookups and the marks in its cell, but no claim rules out other work.
+- The costs in the table, which are by design and by measurement. The claims count `nearest`'s lookups, `list_within`'s searches and the marks in a cell, but no claim rules out other work.
 
-The tests also compare every call with a separate full walk, on trees of seven shapes, and with the earlier, slower code, which is kept in tests/plain/ with its own proofs. centroid.tests tries whole trees on both sides of the switch to wide numbers, and test/large.stet checks some answers on trees of a million nodes. slow/importing.sh proves tests/relying.stet in a new program that has added the package. It takes over a minute, so the gate leaves it out: run it after you change a claim or a proof.
+The tests also compare every call with a separate full walk, on trees of seven shapes, and with the earlier, slower code, which is kept in tests/plain/ with its own proofs, and lists by trying every node. centroid.tests tries whole trees on both sides of the switch to wide numbers, and test/large.stet checks some answers on trees of a million nodes. test/paging.stet goes through a million marks in pages of ten. slow/importing.sh proves tests/relying.stet in a new program that has added the package. It takes over a minute, so the gate leaves it out: run it after you change a claim or a proof.
 
 ## How it works
 The tree is split at its centroids all the way down. A query on a large tree mostly waits for memory, so the index is laid out for it to read one record of 36 bytes for its node, and otherwise only small tables.
@@ -82,6 +93,7 @@ The code is in internals/.
 - **The upper levels.** splitting.stet cuts the tree at its centroids, with pieces.stet, until it's in *cells* of up to 255 nodes. A center's branches are grouped into pairs of opposite *sides*. index.stet gives each cell one row of distances to the centers above it.
 - **The lower levels.** addresses.stet goes on splitting inside a cell, and gives each node its distances to those centers.
 - **Marks.** marking.stet keeps each side's marks sorted by distance, in the B-trees of key_sets.stet, pools.stet and balancing.stet, and each cell's in cell_marks.stet. A query asks its own cell, and the side opposite each of its own. keys.stet packs a distance and a node into one number.
+- **Lists.** listing.stet merges the marks of the node's cell with those of each opposite side. It starts each side by a search for the place.
 - **Skeletons.** skeletons.stet finds the forks with the range minima of minima.stet.
 
 values.stet has the types that callers see, and plans.stet has what the splitting decides about a cell. To read a file without its proofs, run `stet doc FILE --code`.
