@@ -270,12 +270,16 @@ pub fn Marks.count_within(self, from: Int, radius: Int) -> Int fails NoSuchNode 
 // The marks that count_within counts, nearest first and then by lowest number, up to the most that
 // are wanted. To get the next page, pass this one's last entry as `after`. That's only a position
 // in the order, so it needn't be a mark, or even a node.
+//
+// With `keep_ties`, a page ends early rather than part way through marks that are equally near,
+// and they begin the next one. Only a tie that's too large for a page of its own is split.
 pub fn Marks.list_within(
   self,
   from: Int,
   radius: Int,
   most: Int,
   after: Nearest? = none,
+  keep_ties: Bool = false,
 ) -> List<Nearest> fails NoSuchNode {
   claim succeeds == @tree.has(from)
   claim succeeds or fails NoSuchNode { node: from }
@@ -292,6 +296,8 @@ pub fn Marks.list_within(
   claim terminates
 
   match @marking {
+    :narrow(narrow) if keep_ties => narrow.list_keeping_ties(from, radius, most, after)
+    :wide(wide) if keep_ties => wide.list_keeping_ties(from, radius, most, after)
     :narrow(narrow) => narrow.list_within(from, radius, most, after)
     :wide(wide) => wide.list_within(from, radius, most, after)
   }

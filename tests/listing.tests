@@ -150,3 +150,63 @@ test "several cores can list from one set of marks at once" {
 
   for from, list in lists { expect list == walked(sample, marks, from, largest) }
 }
+
+test "a tie that doesn't fit is held over, if that's asked for" {
+  marks = crews()
+  expect marks.list_within(0, 12, each(4, 5), keep_ties: true) == all_from_0[..3]
+  expect marks.list_within(0, 12, 4, keep_ties: false) == all_from_0[..4]
+}
+
+test "a tie that fits stays on the page, even exactly" {
+  marks = crews()
+  expect marks.list_within(0, 12, 3, keep_ties: true) == all_from_0[..3]
+  expect marks.list_within(0, 12, 6, keep_ties: true) == all_from_0
+  expect marks.list_within(0, largest, largest, keep_ties: true) == all_from_0
+}
+
+test "only the marks after the place count toward a tie" {
+  marks = crews()
+  expect marks.list_within(0, 12, 4, at(6, 7), keep_ties: true) == all_from_0[3..]
+  expect marks.list_within(0, 12, 4, at(3, 7), keep_ties: true) == all_from_0[2..]
+  expect marks.list_within(0, 12, 3, at(3, 7), keep_ties: true) == [at(6, 7)]
+}
+
+test "a tie is of the marks as they are then" {
+  var marks = crews()
+  marks.unmark(5)
+  expect marks.list_within(0, 12, 5, keep_ties: true) == all_from_0[..5]
+  marks.mark(1)
+  expect marks.list_within(0, 12, 3, keep_ties: true) == [at(0, 0), at(1, 5)]
+}
+
+test "keeping ties together leaves empty lists and failures as they are" {
+  marks = crews()
+  expect marks.list_within(0, -1, 4, keep_ties: true).is_empty()
+  expect marks.list_within(0, 12, each(0, -1, -3, Int.min_value()), keep_ties: true).is_empty()
+  expect Marks.new(marks.tree).list_within(0, 12, 4, keep_ties: true).is_empty()
+  expect marks.list_within(7, -1, each(0, 4), keep_ties: true) fails NoSuchNode { node: 7 }
+}
+
+test "a tie that's too large for a page of its own is split, so that paging goes on" {
+  marks = crews()
+  expect marks.list_within(0, 12, 2, keep_ties: true) == [at(0, 0)]
+  expect marks.list_within(0, 12, 2, at(0, 0), keep_ties: true) == [at(3, 7), at(6, 7)]
+  expect marks.list_within(0, 12, 2, at(6, 7), keep_ties: true) == [at(2, 12), at(4, 12)]
+  expect marks.list_within(0, 12, 2, at(4, 12), keep_ties: true) == [at(5, 12)]
+  expect marks.list_within(6, 5, 1, keep_ties: true) == [at(3, 0)]
+}
+
+test "a large tie is held over, kept or split, by whether it fits" {
+  // The center is marked, and so are 150 leaves that tie, and one that's farther.
+  unit = each(1, largest / 4)
+  edges = List.filled_by(151, i => edge(0, i + 1, if i < 150 { unit } else { 2 * unit }))
+  var marks = Marks.new(Tree.new(152, edges))
+  for node in 0..152 { marks.mark(node) }
+  whole = [at(0, 0)] + edges.map(leaf => at(leaf.to, leaf.length))
+  for most in 1..160 {
+    first = marks.list_within(0, largest, most, keep_ties: true)
+    expect first == whole.first_items(if most <= 150 { 1 } else { most })
+    second = marks.list_within(0, largest, most, at(0, 0), keep_ties: true)
+    expect second == whole[1..].first_items(most)
+  }
+}
