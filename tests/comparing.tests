@@ -34,6 +34,10 @@ fn compare(sample: Sample, step_count: Size, seed: Int) {
       for after in [none, place] {
         expect marks.list_within(from, radius, most, after)
           == model_marks.list_within(from, radius, most, after)
+
+        // These are long enough to take several batches.
+        expect marks.list_within(from, radius, 7 * most, after, keep_ties: true)
+          == model_marks.list_within(from, radius, 7 * most, after, keep_ties: true)
       }
     }
   }

@@ -101,10 +101,16 @@ fn mark_some(sample: Sample, share: F64, edit rng: random.Rng) -> Marks {
 }
 
 // Joins pages of random sizes, until one is empty.
-fn join_pages(marks: Marks, from: Int, radius: Int, edit rng: random.Rng) -> List<Nearest> {
+fn join_pages(
+  marks: Marks,
+  from: Int,
+  radius: Int,
+  keep_ties: Bool,
+  edit rng: random.Rng,
+) -> List<Nearest> {
   var joined = List<Nearest>()
   loop {
-    page = marks.list_within(from, radius, rng.between(1, 12), after: joined.last())
+    page = marks.list_within(from, radius, rng.between(1, 12), joined.last(), keep_ties)
     if page.is_empty() { return joined }
     joined.extend(page)
     expect joined.size <= marks.tree.node_count()
@@ -119,7 +125,10 @@ test "pages of any sizes join up into the whole list" (shape: Shape, lengths: Le
   for radius in [marks.tree.distance(from, 0), largest] {
     whole = marks.list_within(from, radius, largest)
     expect whole == walked(sample, marks, from, radius)
-    expect join_pages(marks, from, radius, edit rng) == whole
+    for keep_ties in [false, true] {
+      expect join_pages(marks, from, radius, keep_ties, edit rng) == whole
+    }
+
     expect whole.size == marks.count_within(from, radius)
     expect whole.is_empty() or whole[0] == marks.nearest(from)
   }
@@ -145,10 +154,12 @@ test "several cores can list from one set of marks at once" {
   marks = mark_some(sample, 0.8, edit rng)
   lists = parallel.filled_by(8, from => {
     var own = random.new(from)
-    join_pages(marks, from, largest, edit own)
+    [false, true].map(keep_ties => join_pages(marks, from, largest, keep_ties, edit own))
   })
 
-  for from, list in lists { expect list == walked(sample, marks, from, largest) }
+  for from, both in lists {
+    for list in both { expect list == walked(sample, marks, from, largest) }
+  }
 }
 
 test "a tie that doesn't fit is held over, if that's asked for" {
@@ -208,5 +219,27 @@ test "a large tie is held over, kept or split, by whether it fits" {
     expect first == whole.first_items(if most <= 150 { 1 } else { most })
     second = marks.list_within(0, largest, most, at(0, 0), keep_ties: true)
     expect second == whole[1..].first_items(most)
+  }
+}
+
+test "a page of any size differs only by a tie that's held over" (
+  shape: Shape,
+  lengths: Lengths,
+  seed: Int,
+) {
+  var rng = random.new(seed)
+  sample = Sample.new(shape, lengths, rng.between(1, 200), seed)
+  marks = mark_some(sample, 0.9, edit rng)
+  from = rng.below(sample.node_count)
+  whole = walked(sample, marks, from, largest)
+  done = rng.below(whole.size / 4 + 1)
+  rest = whole[done..]
+  for most in 1..rest.size + 2 {
+    var expected = copy rest.first_items(most)
+    if rest.get(most) is some(next) and next.distance != rest[0].distance {
+      expected.retain(entry => entry.distance != next.distance)
+    }
+
+    expect marks.list_within(from, largest, most, whole[..done].last(), keep_ties: true) == expected
   }
 }

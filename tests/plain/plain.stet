@@ -147,13 +147,15 @@ pub fn Marks.count_within(self, from: Int, radius: Int) -> Int fails NoSuchNode 
 }
 
 // The marks within a radius that come after a place, by distance and then by number, up to the most
-// that are wanted. It simply tries every node.
+// that are wanted. It simply tries every node. With `keep_ties`, it stops before a tie that doesn't
+// fit, unless that's the first.
 pub fn Marks.list_within(
   self,
   from: Int,
   radius: Int,
   most: Int,
   after: Nearest? = none,
+  keep_ties: Bool = false,
 ) -> List<Nearest> fails NoSuchNode {
   _ = @tree.position(from)
   var entries = List<Nearest>()
@@ -165,8 +167,14 @@ pub fn Marks.list_within(
   }
 
   entries.sort_by(entry => (entry.distance, entry.node))
-  entries.truncate(max(most, 0))
-  entries
+  var page = List<Nearest>()
+  for tie in entries.chunks_by(entry => entry.distance) {
+    if keep_ties and not page.is_empty() and page.size + tie.size > most { break }
+    page.extend(tie)
+  }
+
+  page.truncate(max(most, 0))
+  page
 }
 
 // The claims above are written in these terms, which are never compiled.
