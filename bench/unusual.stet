@@ -66,6 +66,10 @@ fn run(input: Input) {
     page_sum(marks, nodes[i], Nearest { node: nodes[i + 1], distance: radii[i] })
   })
 
+  time(edit line, "keeping ties", call_count, i => {
+    marks.list_within(nodes[i], Int.max_value(), 10, keep_ties: true).sum(entry => entry.node)
+  })
+
   time(edit line, "distance", call_count, i => tree.distance(nodes[i + 3], nodes[i]))
   time(edit line, "skeleton", call_count, i => tree.skeleton(nodes[i..i + 3]).nodes.size)
   time(edit line, "two changes", call_count, i => {
