@@ -283,15 +283,27 @@ pub fn Marks.list_within(
 ) -> List<Nearest> fails NoSuchNode {
   claim succeeds == @tree.has(from)
   claim succeeds or fails NoSuchNode { node: from }
-  claim if succeeds { @is_page(from, radius, most, after, result) }
+  claim if succeeds and not keep_ties { @is_page(from, radius, most, after, result) }
+  claim if succeeds and keep_ties { @is_page_keeping_ties(from, radius, most, after, result) }
 
   // Each entry takes one search of a side. So does each stop, and each time that a hub's last two
   // sides offer one of its own 255 marks.
-  claim if succeeds {
+  claim if succeeds and not keep_ties {
     KeySets.first_from.calls.size <= result.size + 3 * log2(@tree.node_count()) + 2 + 2 * 255
   }
 
-  claim CellMarks.keys_between.calls.size <= 1
+  claim keep_ties or CellMarks.keys_between.calls.size <= 1
+
+  // Keeping ties takes a few such lists, and two counts for each. No limit depends on the most
+  // wanted, or on the size of a tie that's held over.
+  claim if succeeds and keep_ties {
+    lists = log2(result.size) + 1
+    KeySets.first_from.calls.size
+        <= 2 * result.size + 33 + lists * (3 * log2(@tree.node_count()) + 512)
+      and CellMarks.keys_between.calls.size <= lists
+      and Marking.count_within.calls.size <= 2 * lists
+  }
+
   claim never panics
   claim terminates
 
@@ -360,6 +372,41 @@ pub spec fn Marks.is_page(
         or (any entry in page { entry.node == node })
         or (page.size >= most
           and every entry in page { comes_after(entry, node, @tree.walk(from, node)) })
+    }
+}
+
+// How many of the wanted marks are no farther than a distance.
+pub spec fn Marks.wanted_through(
+  self,
+  from: Int,
+  radius: Int,
+  after: Nearest?,
+  distance: Int,
+) -> Int {
+  range_list(0, @tree.node_count())
+    .count(node => @is_wanted(from, radius, after, node) and @tree.walk(from, node) <= distance)
+}
+
+// Whether these are the first of the wanted marks, in order. One is only left out if the page is
+// full of its own tie, or if the page has only nearer marks, and no room for all that are as near.
+pub spec fn Marks.is_page_keeping_ties(
+  self,
+  from: Int,
+  radius: Int,
+  most: Int,
+  after: Nearest?,
+  page: [Nearest],
+) -> Bool {
+  page.size <= max(most, 0)
+    and @is_page(from, radius, page.size, after, page)
+    and every node in 0..@tree.node_count() {
+      distance = @tree.walk(from, node)
+      not @is_wanted(from, radius, after, node)
+        or (any entry in page { entry.node == node })
+        or (page.size >= most and every entry in page { entry.distance == distance })
+        or (page.size > 0
+          and (every entry in page { entry.distance < distance })
+          and @wanted_through(from, radius, after, distance) > most)
     }
 }
 

@@ -3,7 +3,7 @@
 // Each side has a set of its marks' keys, by their distance from its center. A mark in another cell
 // is on just one of the sides opposite a node's own. Those in its cell are kept apart.
 
-part listing, ties, proofs/listing, proofs/marking
+part listing, ties, proofs/listing, proofs/marking, proofs/ties
 
 import ./addresses { Length, Point }
 import ./b_trees { Slots, below }

@@ -16,37 +16,128 @@ pub fn Marking.list_keeping_ties(
   most: Int,
   after: Nearest?,
 ) -> List<Nearest> fails NoSuchNode {
+  spec overhead = 3 * log2(@index.tree.size()) + 2 + 2 * 255
   proved require @is_sound()
+  claim succeeds == @index.tree.has(from)
+  claim succeeds or fails NoSuchNode { node: from }
+  claim if succeeds { @is_page_keeping_ties(from, radius, most, after, result) }
+  claim if succeeds {
+    batches = log2(result.size) + 1
+    KeySets.first_from.calls.size <= 2 * result.size + first_batch + 1 + batches * overhead
+      and CellMarks.keys_between.calls.size <= batches
+      and Marking.count_within.calls.size <= 2 * batches
+  }
 
-  if most <= 0 { return @list_within(from, radius, most, after) }
+  claim never panics
+  claim terminates
+
+  if most <= 0 {
+    nothing = @list_within(from, radius, most, after)
+    proof a_page_ends(self, from, radius, most, after, nothing, most)
+    return nothing
+  }
+
   var asked = min(most, first_batch) + 1
   var entries = @list_within(from, radius, asked, after)
+
+  // The entries before the latest batch are sure to stay.
+  spec var kept = 0
+  spec var batches = 1
+  prove log2(2) == 1
+  proof halving.logs_keep_order(2, asked)
   while entries.size == asked {
+    invariant @is_page(from, radius, asked, after, entries)
+    invariant 0 <= kept <= entries.size <= asked <= most + 1 and kept < asked
+    invariant asked <= max(2 * kept, first_batch + 1)
+    invariant kept == 0
+      or @stays(from, radius, most, after, entries[0].distance, entries[kept - 1].distance)
+    invariant 1 <= batches <= log2(kept) + 1 and (asked > most or batches <= log2(asked))
+    invariant KeySets.first_from.calls.size <= entries.size + batches * overhead
+    invariant CellMarks.keys_between.calls.size <= batches
+    invariant Marking.count_within.calls.size <= 2 * batches - 2
+    decreases most + 1 - asked
+
     last = entries[asked - 1]
+    proof a_page_is_sorted(self, from, radius, after, entries)
     nearer = entries.partition_point(entry => entry.distance < last.distance)
+    proof the_last_tie_is_counted(self, from, radius, after, entries, nearer)
 
     // A tie that begins the page is never held over, since no later page would have more room.
     if nearer > 0 and (asked > most or nearer + @count_at(from, last.distance) > most) {
+      proof a_tie_is_held_over(self, from, radius, most, after, entries, nearer)
+      prove kept <= nearer
+      proof halving.logs_keep_order(kept, nearer)
+      prove batches * overhead <= (log2(nearer) + 1) * overhead
       entries.truncate(nearer)
-      break
+      return entries
     }
 
     if asked > most {
+      proof a_tie_is_split(self, from, radius, most, after, entries)
+      proof halving.logs_keep_order(kept, most)
+      prove batches * overhead <= (log2(most) + 1) * overhead
       entries.truncate(most)
-      break
+      return entries
     }
 
     batch = min(asked, most - asked + 1)
-    entries.append(@list_within(from, radius, batch, last))
+    more = @list_within(from, radius, batch, last)
+    proof pages_join(self, from, radius, after, entries, batch, more)
+    entries.append(more)
+    spec kept = asked
+    spec batches += 1
     asked += batch
   }
 
+  proof a_page_ends(self, from, radius, most, after, entries, asked)
+  proof halving.logs_keep_order(kept, entries.size)
+  prove batches * overhead <= (log2(entries.size) + 1) * overhead
   entries
 }
 
 // How many marks are at exactly this distance.
 fn Marking.count_at(self, from: Int, distance: Int) -> Int fails NoSuchNode {
-  proved require @is_sound() and distance >= 0
+  proved require @is_sound() and @index.tree.has(from) and distance >= 0
+  claim succeeds and result == @within(from, distance) - @within(from, distance - 1)
+  claim succeeds and result <= @index.tree.size()
+  claim Marking.count_within.calls.size == 2
+  claim never panics
 
   @count_within(from, distance) - @count_within(from, distance - 1)
+}
+
+// How many of the wanted marks are no farther than a distance.
+pub spec fn Marking.wanted_through(
+  self,
+  from: Int,
+  radius: Int,
+  after: Nearest?,
+  distance: Int,
+) -> Int {
+  range_list(0, @index.tree.size()).count(
+    node => @is_wanted(from, radius, after, node) and @index.tree.walk(from, node) <= distance
+  )
+}
+
+// Whether these are the first of the wanted marks, and end where a page that keeps ties should.
+pub spec fn Marking.is_page_keeping_ties(
+  self,
+  from: Int,
+  radius: Int,
+  most: Int,
+  after: Nearest?,
+  page: [Nearest],
+) -> Bool {
+  opaque
+  page.size <= max(most, 0)
+    and @is_page(from, radius, page.size, after, page)
+    and every node in 0..@index.tree.size() {
+      distance = @index.tree.walk(from, node)
+      not @is_wanted(from, radius, after, node)
+        or (any entry in page { entry.node == node })
+        or (page.size >= most and every entry in page { entry.distance == distance })
+        or (page.size > 0
+          and (every entry in page { entry.distance < distance })
+          and @wanted_through(from, radius, after, distance) > most)
+    }
 }

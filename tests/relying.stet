@@ -73,10 +73,11 @@ pub fn no_crew_is_offered_twice(
   radius: Int,
   most: Int,
   after: Nearest?,
+  keep_ties: Bool,
 ) -> Bool fails NoSuchNode {
   claim if succeeds { result }
 
-  page = marks.list_within(from, radius, most, after)
+  page = marks.list_within(from, radius, most, after, keep_ties)
   for i, entry in page {
     if not marks.has(entry.node) or page[..i].any(other => other.node == entry.node) {
       return false
@@ -181,5 +182,142 @@ proof fn a_page_goes_on(
 
   if count < page.size {
     prove any entry in whole { entry.node == page[count].node }
+  }
+}
+
+// Keeping ties together never stalls the paging, or skips a mark: each page goes on from the last,
+// and has at least one entry until there are none left.
+pub fn no_crew_waits_for_ever(marks: Marks, from: Int, radius: Int, sizes: [Size]) -> Bool
+    fails NoSuchNode {
+  require sizes.all(size => size > 0)
+  claim if succeeds { result }
+
+  whole = marks.list_within(from, radius, Int.max_value())
+  var joined = List<Nearest>()
+  for i, size in sizes {
+    invariant min(i, whole.size) <= joined.size <= whole.size and joined == whole[..joined.size]
+
+    page = marks.list_within(from, radius, size, joined.last(), keep_ties: true)
+    proof a_page_goes_on(
+      marks,
+      from,
+      radius,
+      whole,
+      joined.size,
+      page.size,
+      page,
+      min(page.size, whole.size - joined.size),
+    )
+    prove if joined.size < whole.size {
+      marks.is_wanted(from, radius, joined.last(), whole[joined.size].node) and page.size > 0
+    }
+
+    joined.extend(page)
+  }
+
+  joined == whole.first_items(joined.size) and joined.size >= min(sizes.size, whole.size)
+}
+
+// No crew waits while one that's just as near has the offer, unless the page is full of those.
+pub fn no_crew_is_passed_over(
+  marks: Marks,
+  from: Int,
+  radius: Int,
+  most: Int,
+  after: Nearest?,
+  crew: Int,
+) -> Bool fails NoSuchNode {
+  claim if succeeds { result }
+
+  page = marks.list_within(from, radius, most, after, keep_ties: true)
+  distance = marks.tree.distance(from, crew)
+  is_after = after is not some(place) or (distance, crew) > (place.distance, place.node)
+  is_waiting = marks.has(crew) and is_after and page.all(entry => entry.node != crew)
+  not is_waiting
+    or page.all(entry => entry.distance != distance)
+    or (page.size == most and page.all(entry => entry.distance == distance))
+}
+
+// Keeping ties together only takes entries off a page's end, and only those of a tie that goes on
+// past it.
+pub fn only_a_tie_is_held_over(
+  marks: Marks,
+  from: Int,
+  radius: Int,
+  most: Int,
+  after: Nearest?,
+) -> Bool fails NoSuchNode {
+  claim if succeeds { result }
+
+  full = marks.list_within(from, radius, most, after)
+  page = marks.list_within(from, radius, most, after, keep_ties: true)
+  proof pages_begin_alike(marks, from, radius, after, most, full, page, page.size)
+  if page.size == full.size { return page == full }
+
+  spec first_held = full[page.size]
+  prove page.all(entry => entry.node != first_held.node)
+  prove marks.wanted_through(from, radius, after, first_held.distance) > most
+  proof some_mark_is_left_out(
+    marks,
+    from,
+    radius,
+    after,
+    full,
+    first_held.distance,
+    marks.tree.node_count(),
+  )
+  next = marks.list_within(from, radius, 1, full.last()).first() else return false
+  page == full[..page.size] and full[page.size..].all(entry => entry.distance == next.distance)
+}
+
+// A page that's no longer than the most wanted has the first `count` entries of the full one.
+proof fn pages_begin_alike(
+  marks: Marks,
+  from: Int,
+  radius: Int,
+  after: Nearest?,
+  most: Int,
+  full: [Nearest],
+  page: [Nearest],
+  count: Int,
+) {
+  require 0 <= count <= page.size <= max(most, 0)
+  require marks.is_page(from, radius, most, after, full)
+  require marks.is_page(from, radius, page.size, after, page)
+  decreases count
+  claim count <= full.size and page[..count] == full[..count]
+
+  if count > 0 {
+    pages_begin_alike(marks, from, radius, after, most, full, page, count - 1)
+    prove marks.is_wanted(from, radius, after, page[count - 1].node)
+    prove count <= full.size
+    prove any entry in page { entry.node == full[count - 1].node }
+    prove page[count - 1] == full[count - 1]
+  }
+}
+
+// If more marks are wanted as far as a distance than there are entries, one of them has none.
+proof fn some_mark_is_left_out(
+  marks: Marks,
+  from: Int,
+  radius: Int,
+  after: Nearest?,
+  entries: [Nearest],
+  distance: Int,
+  node_count: Int,
+) {
+  require node_count >= 0
+  decreases node_count
+  claim range_list(0, node_count).count(
+    node => marks.is_wanted(from, radius, after, node) and marks.tree.walk(from, node) <= distance
+  ) <= entries.count(entry => entry.node < node_count)
+    or any node in 0..node_count {
+      marks.is_wanted(from, radius, after, node)
+        and marks.tree.walk(from, node) <= distance
+        and every entry in entries { entry.node != node }
+    }
+
+  if node_count > 0 {
+    some_mark_is_left_out(marks, from, radius, after, entries, distance, node_count - 1)
   }
 }
