@@ -31,20 +31,13 @@ pub fn Marking.list_keeping_ties(
   claim never panics
   claim terminates
 
-  if most <= 0 {
-    nothing = @list_within(from, radius, most, after)
-    proof a_page_ends(self, from, radius, most, after, nothing, most)
-    return nothing
-  }
-
+  if most <= 0 { return @list_within(from, radius, most, after) }
   var asked = min(most, first_batch) + 1
   var entries = @list_within(from, radius, asked, after)
 
   // The entries before the latest batch are sure to stay.
   spec var kept = 0
   spec var batches = 1
-  prove log2(2) == 1
-  proof halving.logs_keep_order(2, asked)
   while entries.size == asked {
     invariant @is_page(from, radius, asked, after, entries)
     invariant 0 <= kept <= entries.size <= asked <= most + 1 and kept < asked
@@ -65,7 +58,6 @@ pub fn Marking.list_keeping_ties(
     // A tie that begins the page is never held over, since no later page would have more room.
     if nearer > 0 and (asked > most or nearer + @count_at(from, last.distance) > most) {
       proof a_tie_is_held_over(self, from, radius, most, after, entries, nearer)
-      prove kept <= nearer
       proof halving.logs_keep_order(kept, nearer)
       prove batches * overhead <= (log2(nearer) + 1) * overhead
       entries.truncate(nearer)
@@ -75,7 +67,6 @@ pub fn Marking.list_keeping_ties(
     if asked > most {
       proof a_tie_is_split(self, from, radius, most, after, entries)
       proof halving.logs_keep_order(kept, most)
-      prove batches * overhead <= (log2(most) + 1) * overhead
       entries.truncate(most)
       return entries
     }
@@ -89,7 +80,6 @@ pub fn Marking.list_keeping_ties(
     asked += batch
   }
 
-  proof a_page_ends(self, from, radius, most, after, entries, asked)
   proof halving.logs_keep_order(kept, entries.size)
   prove batches * overhead <= (log2(entries.size) + 1) * overhead
   entries

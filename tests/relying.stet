@@ -291,8 +291,6 @@ proof fn pages_begin_alike(
     pages_begin_alike(marks, from, radius, after, most, full, page, count - 1)
     prove marks.is_wanted(from, radius, after, page[count - 1].node)
     prove count <= full.size
-    prove any entry in page { entry.node == full[count - 1].node }
-    prove page[count - 1] == full[count - 1]
   }
 }
 

@@ -60,6 +60,8 @@ proof fn a_page_is_cut<L: Length, K: Packed>(
   claim marks.is_page(from, radius, size, after, page[..size])
 }
 
+// The tie at a page's end begins at `nearer`. If there are entries before it, a count gives its
+// size.
 proof fn the_last_tie_is_counted<L: Length, K: Packed>(
   marks: Marking<L, K>,
   from: Int,
@@ -185,22 +187,6 @@ proof fn a_tie_is_held_over<L: Length, K: Packed>(
     if marks.index.tree.walk(from, node) >= distance {
       marks.wanted_through(from, radius, after, marks.index.tree.walk(from, node)) > most
     }
-  } by {
-    farther_has_more(marks, from, radius, after, distance, marks.index.tree.walk(from, node))
-  }
-}
-
-proof fn farther_has_more<L: Length, K: Packed>(
-  marks: Marking<L, K>,
-  from: Int,
-  radius: Int,
-  after: Nearest?,
-  near: Int,
-  far: Int,
-) {
-  claim if near <= far {
-    marks.wanted_through(from, radius, after, near)
-      <= marks.wanted_through(from, radius, after, far)
   }
 }
 
@@ -219,28 +205,4 @@ proof fn a_tie_is_split<L: Length, K: Packed>(
   require marks.wanted_through(from, radius, after, distance) > most
 
   claim marks.is_page_keeping_ties(from, radius, most, after, page[..most])
-
-  a_page_is_cut(marks, from, radius, after, page, most)
-  prove every node in 0..marks.index.tree.size() {
-    if marks.index.tree.walk(from, node) >= distance {
-      marks.wanted_through(from, radius, after, marks.index.tree.walk(from, node)) > most
-    }
-  } by {
-    farther_has_more(marks, from, radius, after, distance, marks.index.tree.walk(from, node))
-  }
-}
-
-// A list that has room to spare has every wanted mark.
-proof fn a_page_ends<L: Length, K: Packed>(
-  marks: Marking<L, K>,
-  from: Int,
-  radius: Int,
-  most: Int,
-  after: Nearest?,
-  page: [Nearest],
-  asked: Int,
-) {
-  require marks.is_page(from, radius, asked, after, page)
-  require page.size < asked <= most + 1 or asked == most <= 0
-  claim marks.is_page_keeping_ties(from, radius, most, after, page)
 }
