@@ -49,8 +49,14 @@ demo/main.stet is a whole program. Build it with `stet build demo/main.stet -o t
 | `marks.nearest(from)` | The nearest mark and its distance, or none if nothing is marked. A tie goes to the lowest number. | log n | 0.2 µs |
 | `marks.count_within(from, radius)` | How many marks are at most `radius` away, including the node's own. A negative radius has none. | log² n | 0.3 µs |
 | `marks.list_within(from, radius, most, after)` | Those marks and their distances, nearest first and then by lowest number, up to the `most` wanted. `after` is optional, and is a place to go on after. | log² n + k log n, for k returned | 1 µs for 10 |
+| `marks.list_within(…, keep_ties: true)` | The same, but ends early rather than part way through marks that are equally near. | log² n log k + k log n | 1 µs for 10 |
 
 To page through a list, pass each page's last entry as `after`, until a page is empty. A place is only a position in the order, so any two whole numbers will do, and each page shows the marks as they are then. `Int.max_value()` takes in every mark as the radius, and gives all of them as `most`. Wanting 0 or fewer gives an empty list. A list's time doesn't grow with `most`, or with the marks that are in range, tied or before the place, except that it tries up to 255 marks near the node. It only reads, so several cores can list from one set of marks at once.
+
+A *tie* is two or more marks at the same distance, of those that are in range and after the place. A page may end part way through one, unless you pass `keep_ties: true`. Then a tie that doesn't fit in the page's last places is held over to begin the next page, and one that fits, even exactly, stays. If the marks are at distances 0, 7, 7, 12, 12 and 12, a page of at most 4 or 5 has the first three.
+- **A short page needn't be the last.** Go on until one is empty.
+- **A tie that's too large for a page of its own is still split.** It fills the page that it begins, lowest numbers first, and the rest go on to the next. Otherwise paging could never get past it. To keep it whole, ask for more: `count_within` at its distance is always enough.
+- **A tie that's held over costs no more for being large,** since it's counted and not listed.
 
 The times are for the slowest of the four shapes in bench/load.stet, with one node in a hundred marked. Much of a call's time is a wait for memory, so it can vary by half with what else the machine is doing. `Tree.new` had four cores, and takes about 65 ms on one. The other calls use one core. That program peaks at about 105 MB, of which 24 MB is its own list of edges. A tree keeps about 55 bytes for each node.
 
@@ -64,8 +70,10 @@ These are claims on the public calls in centroid.stet, and are proved of the cod
 - `distance` is the length of the walk.
 - `nearest` returns a marked node and its distance by the walk. No mark is nearer, and none that's as near has a lower number. It returns none only if nothing is marked.
 - `count_within` is exactly the number of marked nodes that the walk puts within the radius.
-- `list_within` returns just the marked nodes that the walk puts within the radius and after the place, each once and at its distance by the walk, in order. It never returns more than are wanted, and only leaves a mark out if the list is full of earlier ones. From that, tests/relying.stet proves that a whole list begins with the nearest mark if that's in range, that it's as long as the count, and that pages of any sizes join up into it while the marks don't change. It can't change a mark, since it only has the marks to read.
-- A list of k entries takes at most k + 3 log2(n) + 512 searches of the sides' B-trees, each of which goes down to at most two leaves, and tries just one cell, of at most 255 marks. Of those searches, 510 allow for passing over that cell's own marks.
+- `list_within` returns just the marked nodes that the walk puts within the radius and after the place, each once and at its distance by the walk, in order. It never returns more than are wanted, and without `keep_ties` only leaves a mark out if the list is full of earlier ones. From that, tests/relying.stet proves that a whole list begins with the nearest mark if that's in range, that it's as long as the count, and that pages of any sizes join up into it while the marks don't change. It can't change a mark, since it only has the marks to read.
+- With `keep_ties`, a page is still the first of those marks, in order. It only leaves one out if it's full of that mark's own tie, or if it has some entries, all of them nearer, and the marks up to the end of that tie are more than are wanted. From that, tests/relying.stet proves that it differs from the page without `keep_ties` only by a tie that's held over from its end, and that no mark waits while an equally near one is on the page, unless the page is full of that tie. It also proves that pages of any sizes from 1 up join into the whole list, with none empty before its end, while the marks don't change.
+- Without `keep_ties`, a list of k entries takes at most k + 3 log2(n) + 512 searches of the sides' B-trees, each of which goes down to at most two leaves, and tries just one cell, of at most 255 marks. Of those searches, 510 allow for passing over that cell's own marks.
+- With it, a page of k entries takes at most 2k + 33 + b (3 log2(n) + 512) such searches, b tries of the cell and 2b counts, however many are wanted or held over. Here b is log2(k) + 1, or 1 for an empty page. What a count costs is only measured.
 - New `Marks` are empty. `mark` and `unmark` change that one node's mark and no other, and say whether it changed. `has` reports it.
 - A tree of n nodes has at most log2(n) levels, whatever its shape. Outside the node's own cell (see below), `nearest` consults at most one split point for each level. One with many branches may be consulted several times, but there are at most 3 log2(n) + 2 of those lookups in all. It searches just one cell, which has at most 255 marks.
 - A skeleton is a tree, and the distance between any two of its nodes is exactly what it is in the whole tree. Its nodes are just the chosen ones and those where the paths between them fork, and at most twice as many as were chosen. No edge passes over another of its nodes, even where lengths are 0. Its nodes and its edges are sorted.
@@ -81,9 +89,9 @@ These are claims on the public calls in centroid.stet, and are proved of the cod
 ## What's only tested
 - That `:cycle` names an edge on a cycle, and that `:disconnected` is only said of nodes that aren't connected. That's tried on every graph of up to four nodes and four edges, and on larger damaged trees.
 - That `level_count` is exactly the depth of the centroid decomposition. Only its limits are proved.
-- The costs in the table, which are by design and by measurement. The claims count `nearest`'s lookups, `list_within`'s searches and the marks in a cell, but no claim rules out other work.
+- The costs in the table, which are by design and by measurement. The claims count `nearest`'s lookups, `list_within`'s searches and counts, and the marks in a cell, but no claim rules out other work.
 
-The tests also compare every call with a separate full walk, on trees of seven shapes, and with the earlier, slower code, which is kept in tests/plain/ with its own proofs, and lists by trying every node. centroid.tests tries whole trees on both sides of the switch to wide numbers, and test/large.stet checks some answers on trees of a million nodes. test/paging.stet goes through a million marks in pages of ten. slow/importing.sh proves tests/relying.stet in a new program that has added the package. It takes over a minute, so the gate leaves it out: run it after you change a claim or a proof.
+The tests also compare every call with a separate full walk, on trees of seven shapes, and with the earlier, slower code, which is kept in tests/plain/ with its own proofs, and lists by trying every node. centroid.tests tries whole trees on both sides of the switch to wide numbers, and test/large.stet checks some answers on trees of a million nodes. test/paging.stet goes through a million marks in pages of ten, with `keep_ties` and without, and holds over a tie of nearly a million. slow/importing.sh proves tests/relying.stet in a new program that has added the package. It takes over a minute, so the gate leaves it out: run it after you change a claim or a proof.
 
 ## How it works
 The tree is split at its centroids all the way down. A query on a large tree mostly waits for memory, so the index is laid out for it to read one record of 36 bytes for its node, and otherwise only small tables.
@@ -93,7 +101,7 @@ The code is in internals/.
 - **The upper levels.** splitting.stet cuts the tree at its centroids, with pieces.stet, until it's in *cells* of up to 255 nodes. A center's branches are grouped into pairs of opposite *sides*. index.stet gives each cell one row of distances to the centers above it.
 - **The lower levels.** addresses.stet goes on splitting inside a cell, and gives each node its distances to those centers.
 - **Marks.** marking.stet keeps each side's marks sorted by distance, in the B-trees of key_sets.stet, pools.stet and balancing.stet, and each cell's in cell_marks.stet. A query asks its own cell, and the side opposite each of its own. keys.stet packs a distance and a node into one number.
-- **Lists.** listing.stet merges the marks of the node's cell with those of each opposite side. It starts each side by a search for the place.
+- **Lists.** listing.stet merges the marks of the node's cell with those of each opposite side. It starts each side by a search for the place. ties.stet keeps ties together, by listing in batches that double, and counting a tie before it lists more of it.
 - **Skeletons.** skeletons.stet finds the forks with the range minima of minima.stet.
 
 values.stet has the types that callers see, and plans.stet has what the splitting decides about a cell. To read a file without its proofs, run `stet doc FILE --code`.
