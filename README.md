@@ -65,20 +65,38 @@ bench/unusual.stet times other inputs. With most of a million nodes marked, a qu
 Lengths are whole numbers, 0 or more. `Tree.new` fails with a `TreeError` if the edges don't make one tree, a length is negative, a path is too long for an Int, or there are more than 2^30 nodes. The other calls fail with `NoSuchNode` if they're given a number that isn't a node.
 
 ## What's proved
-These are claims on the public calls in centroid.stet, and are proved of the code that you run, with narrow numbers and wide. Your own proofs can rely on what they say about the answers, as those in tests/relying.stet do. A "walk" goes from one node to another an edge at a time, along edges that you gave.
-- `Tree.new` accepts exactly the trees: up to 2^30 nodes, connected by one fewer edges, none with a negative length. The only tree that it refuses is one with a path that's too long for an Int. What it returns is made of your edges, and the distance between the ends of each is its length. If it blames a size, an edge's end or a negative length, that's really at fault.
+These rules are proved of the code that you run, for every tree that it accepts. The public claims are in centroid.stet. Your own proofs can rely on what they say about the answers, as tests/relying.stet does to prove the rules that compare several calls. A "walk" goes from one node to another an edge at a time, along edges that you gave.
+
+**Trees**
+- `Tree.new` accepts every tree of up to 2^30 nodes that has no negative length, and no path that's too long for an Int. It refuses everything else. If it blames a size, an edge's end, a negative length or a long path, that's really at fault.
+- The tree that it returns is made of your edges, and the distance between the ends of each is its length.
 - `distance` is the length of the walk.
+- A skeleton is a tree, and the distance between any two of its nodes is exactly what it is in the whole tree.
+- A skeleton's nodes are just the chosen ones and those where the paths between them fork, and at most twice as many as were chosen. No edge passes over another of its nodes, even where lengths are 0. Its nodes and its edges are sorted.
+
+**Marks**
+- New `Marks` are empty. `mark` and `unmark` change that one node's mark and no other, and say whether it changed. `has` reports it. No query changes a mark, since it can only read them.
 - `nearest` returns a marked node and its distance by the walk. No mark is nearer, and none that's as near has a lower number. It returns none only if nothing is marked.
 - `count_within` is exactly the number of marked nodes that the walk puts within the radius.
-- `list_within` returns just the marked nodes that the walk puts within the radius and after the place, each once and at its distance by the walk, in order. It never returns more than are wanted, and without `keep_ties` only leaves a mark out if the list is full of earlier ones. From that, tests/relying.stet proves that a whole list begins with the nearest mark if that's in range, that it's as long as the count, and that pages of any sizes join up into it while the marks don't change. It can't change a mark, since it only has the marks to read.
-- With `keep_ties`, a page is still the first of those marks, in order. It only leaves one out if it's full of that mark's own tie, or if it has some entries, all of them nearer, and the marks up to the end of that tie are more than are wanted. From that, tests/relying.stet proves that it differs from the page without `keep_ties` only by a tie that's held over from its end, and that no mark waits while an equally near one is on the page, unless the page is full of that tie. It also proves that pages of any sizes from 1 up join into the whole list, with none empty before its end, while the marks don't change.
-- Without `keep_ties`, a list of k entries takes at most k + 3 log2(n) + 512 searches of the sides' B-trees, each of which goes down to at most two leaves, and tries just one cell, of at most 255 marks. Of those searches, 510 allow for passing over that cell's own marks.
-- With it, a page of k entries takes at most 2k + 33 + b (3 log2(n) + 512) such searches, b tries of the cell and 2b counts, however many are wanted or held over. Here b is log2(k) + 1, or 1 for an empty page. What a count costs is only measured.
-- New `Marks` are empty. `mark` and `unmark` change that one node's mark and no other, and say whether it changed. `has` reports it.
-- A tree of n nodes has at most log2(n) levels, whatever its shape. Outside the node's own cell (see below), `nearest` consults at most one split point for each level. One with many branches may be consulted several times, but there are at most 3 log2(n) + 2 of those lookups in all. It searches just one cell, which has at most 255 marks.
-- A skeleton is a tree, and the distance between any two of its nodes is exactly what it is in the whole tree. Its nodes are just the chosen ones and those where the paths between them fork, and at most twice as many as were chosen. No edge passes over another of its nodes, even where lengths are 0. Its nodes and its edges are sorted.
+
+**Lists**
+- A page has the first of the marks that are within the radius and after the place, nearest first and then by lowest number. Each is there once, at its distance by the walk, and there are never more than are wanted.
+- Without `keep_ties`, a page has as many as are wanted, unless those marks run out.
+- With `keep_ties`, it's the same page, except that a tie which doesn't fit is held over from its end. A tie is only split if it's too large for a page of its own, and it then fills the page.
+- A whole list begins with the nearest mark if that's in range, and is as long as the count.
+- While the marks don't change, pages of any sizes from 1 up join into the whole list, and none is empty before its end. That holds with `keep_ties` and without.
+
+**Failures**
 - The calls that take nodes fail exactly when they're given a number that isn't one, and the failure names such a number.
-- All of those calls end, and none panics, with the exceptions below.
+- Every call ends, and none panics, except as "Where the proofs stop" says.
+
+**Work**
+
+These limits are for a tree of n nodes. A *cell* is a group of up to 255 nearby nodes, and a *search* finds the next mark in one of the index's B-trees, by going down to at most two leaves. Only the steps that are named here are counted, so how long a call takes is only measured.
+- A tree has at most log2(n) levels, whatever its shape.
+- `nearest` tries the marks of just one cell. Outside it, it consults at most one split point for each level. One with many branches may take several lookups, but there are at most 3 log2(n) + 2 in all.
+- Without `keep_ties`, a page of k entries tries the marks of one cell, and takes at most k + 3 log2(n) + 512 searches.
+- With `keep_ties`, it takes at most b tries of a cell, 2b counts like `count_within`'s, and 2k + 33 + b × (3 log2(n) + 512) searches, however many marks are wanted or held over. Here b is log2(k) + 1, or 1 for an empty page.
 
 ### Where the proofs stop
 - **The stack.** `Tree.new`, `mark` and `unmark` recurse, and the prover can't rule out running out of stack. By design, `Tree.new` goes under 300 calls deep, and the others about 30.
@@ -89,7 +107,7 @@ These are claims on the public calls in centroid.stet, and are proved of the cod
 ## What's only tested
 - That `:cycle` names an edge on a cycle, and that `:disconnected` is only said of nodes that aren't connected. That's tried on every graph of up to four nodes and four edges, and on larger damaged trees.
 - That `level_count` is exactly the depth of the centroid decomposition. Only its limits are proved.
-- The costs in the table, which are by design and by measurement. The claims count `nearest`'s lookups, `list_within`'s searches and counts, and the marks in a cell, but no claim rules out other work.
+- The costs in the table, which are by design and by measurement.
 
 The tests also compare every call with a separate full walk, on trees of seven shapes, and with the earlier, slower code, which is kept in tests/plain/ with its own proofs, and lists by trying every node. centroid.tests tries whole trees on both sides of the switch to wide numbers, and test/large.stet checks some answers on trees of a million nodes. test/paging.stet goes through a million marks in pages of ten, with `keep_ties` and without, and holds over a tie of nearly a million. slow/importing.sh proves tests/relying.stet in a new program that has added the package. It takes over a minute, so the gate leaves it out: run it after you change a claim or a proof.
 
