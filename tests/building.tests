@@ -1,10 +1,23 @@
-import centroid { Edge, NoSuchNode, Tree, TreeError }
+import centroid { Edge, Marks, NoSuchNode, Tree, TreeError }
 import random
 import ./trees { Sample, Shape, edge, walk }
 
 test "a tree may have one node, or none" {
   expect Tree.new(0, []).node_count() == 0
   expect Tree.new(1, []).node_count() == 1
+}
+
+test "a tree with no nodes has no levels, and no node 0" {
+  tree = Tree.new(0, [])
+  var marks = Marks.new(tree)
+  expect tree.level_count() == 0
+  expect marks.mark(0) fails NoSuchNode { node: 0 }
+  expect marks.unmark(0) fails NoSuchNode { node: 0 }
+  expect marks.has(0) fails NoSuchNode { node: 0 }
+  expect marks.nearest(0) fails NoSuchNode { node: 0 }
+  expect marks.count_within(0, 12) fails NoSuchNode { node: 0 }
+  expect tree.distance(0, 0) fails NoSuchNode { node: 0 }
+  expect tree.skeleton([0]) fails NoSuchNode { node: 0 }
 }
 
 test "what isn't a tree is refused, with the reason" {
@@ -84,4 +97,17 @@ test "a failure says what was wrong" {
   expect "{TreeError.cycle(3)}" == "edge 3 is part of a cycle"
   expect "{TreeError.unknown_node(0)}" == "edge 0 ends at a node that isn't in the tree"
   expect "{NoSuchNode { node: -1 }}" == "the tree has no node -1"
+}
+
+fn refusal_text(node_count: Int, edges: [Edge]) -> Text? {
+  _ = Tree.new(node_count, edges) catch e { return "{e}" }
+  none
+}
+
+test "a refusal reads as a sentence" {
+  expect refusal_text(-1, []) == "the numbers of nodes and edges have to be from 0 to 1073741824"
+  expect refusal_text(2, [edge(0, 1, -1)]) == "edge 0 has a negative length"
+  expect refusal_text(3, [edge(0, 1, 1)]) == "the edges don't connect all of the nodes"
+  expect refusal_text(3, [edge(0, 1, Int.max_value()), edge(1, 2, 1)])
+    == "a path is longer than 9223372036854775807"
 }

@@ -207,6 +207,39 @@ test "a tie that's too large for a page of its own is split, so that paging goes
   expect marks.list_within(6, 5, 1, keep_ties: true) == [at(3, 0)]
 }
 
+test "a page that keeps ties goes on from any place" {
+  marks = crews()
+  expect marks.list_within(0, 12, 4, at(-1, 7), keep_ties: true) == [at(3, 7), at(6, 7)]
+  expect marks.list_within(0, 12, 3, at(largest, 7), keep_ties: true) == all_from_0[3..]
+  expect marks.list_within(0, 12, 2, at(3, 12), keep_ties: true) == [at(4, 12), at(5, 12)]
+}
+
+test "a tie that was split comes whole if as many as the count are wanted" {
+  marks = crews()
+  expect marks.list_within(0, 12, 2, at(6, 7), keep_ties: true) == [at(2, 12), at(4, 12)]
+  count = marks.count_within(0, 12)
+  expect count == 6
+  expect marks.list_within(0, 12, count, at(6, 7), keep_ties: true) == all_from_0[3..]
+}
+
+test "a mark that moves to before the place is only found by starting again" {
+  var marks = crews()
+  expect marks.list_within(0, 12, 4, keep_ties: true) == [at(0, 0), at(3, 7), at(6, 7)]
+  marks.unmark(5)
+  marks.mark(1)
+  expect marks.list_within(0, 12, 4, at(6, 7), keep_ties: true) == [at(2, 12), at(4, 12)]
+  expect marks.list_within(0, 12, 4, keep_ties: true) == [at(0, 0), at(1, 5), at(3, 7), at(6, 7)]
+}
+
+test "a tie at the end of the longest path that's accepted is kept together" {
+  var marks = Marks.new(Tree.new(3, [edge(0, 1, largest), edge(1, 2, 0)]))
+  for node in 0..3 { marks.mark(node) }
+  expect marks.list_within(0, largest, 2, keep_ties: true) == [at(0, 0)]
+  expect marks.list_within(0, largest, 2, at(0, 0), keep_ties: true)
+    == [at(1, largest), at(2, largest)]
+  expect marks.list_within(0, largest, 2, at(2, largest), keep_ties: true).is_empty()
+}
+
 test "a large tie is held over, kept or split, by whether it fits" {
   // The center is marked, and so are 150 leaves that tie, and one that's farther.
   unit = each(1, largest / 4)

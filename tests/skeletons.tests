@@ -12,6 +12,19 @@ test "a skeleton has the forks, and passes over the other nodes" {
   expect branching().skeleton([5, 1, 4, 5]) == Skeleton { nodes: [1, 3, 4, 5], edges }
 }
 
+test "a fork is kept even if it's at no distance from a chosen node" {
+  tree = Tree.new(7, [
+    edge(0, 1, 5),
+    edge(1, 2, 7),
+    edge(1, 3, 2),
+    edge(3, 4, 5),
+    edge(0, 5, 12),
+    edge(3, 6, 0),
+  ])
+  edges = [edge(2, 3, 9), edge(3, 4, 5), edge(3, 6, 0)]
+  expect tree.skeleton([4, 6, 2]) == Skeleton { nodes: [2, 3, 4, 6], edges }
+}
+
 test "two nodes need one edge, and fewer need none" {
   tree = branching()
   expect tree.skeleton([5, 4]) == Skeleton { nodes: [4, 5], edges: [edge(4, 5, 24)] }
