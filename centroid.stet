@@ -286,8 +286,7 @@ pub fn Marks.list_within(
   claim if succeeds and not keep_ties { @is_page(from, radius, most, after, result) }
   claim if succeeds and keep_ties { @is_page_keeping_ties(from, radius, most, after, result) }
 
-  // Each entry takes one search of a side. So does each stop, and each time that a hub's last two
-  // sides offer one of its own 255 marks.
+  // Each entry takes one search of a side. So does each stop, and each echo (see hubs.stet).
   claim if succeeds and not keep_ties {
     KeySets.first_from.calls.size <= result.size + 3 * log2(@tree.node_count()) + 2 + 2 * 255
   }

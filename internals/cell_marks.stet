@@ -170,8 +170,8 @@ pub inline fn CellMarks.keys_between<L, K: Packed>(
   found
 }
 
-// How many marks are within a radius, and how many of those still are by way of the center.
-pub data Counts { within: Int, by_center: Int }
+// How many marks are within a radius, and how many of their echoes would be (see hubs.stet).
+pub data Counts { within: Int, echoes: Int }
 
 pub inline fn CellMarks.count(
   self,
@@ -185,7 +185,7 @@ pub inline fn CellMarks.count(
   proved require @is_seen_from(from, span)
     and radius >= 0
     and (not @is_crowded() or is_marked == @has(node))
-  claim result.within == @within(from, radius) and result.by_center == @by_center(from, radius)
+  claim result.within == @within(from, radius) and result.echoes == @echoes_within(from, radius)
   claim never panics
 
   if @is_crowded() {
@@ -193,13 +193,13 @@ pub inline fn CellMarks.count(
   }
 
   past_center = radius - address.distance_to_center()
-  var within = 0, by_center = 0
+  var within = 0, echoes = 0
   for mark in @points {
     within += Int(mark.distance(node, address) <= radius)
-    by_center += Int(from_center(mark) <= past_center)
+    echoes += Int(from_center(mark) <= past_center)
   }
 
-  Counts { within, by_center }
+  Counts { within, echoes }
 }
 
 fn CellMarks.count_in_order(
@@ -213,27 +213,28 @@ fn CellMarks.count_in_order(
     and radius >= 0
     and @is_crowded()
     and is_marked == @has(from.node)
-  claim result.within == @within(from, radius) and result.by_center == @by_center(from, radius)
+  claim result.within == @within(from, radius) and result.echoes == @echoes_within(from, radius)
   claim never panics
 
+  // Even if this isn't a hub, a mark needn't be tried if its echo would be in range.
   own = from_center(from)
-  by_center = @points.partition_point(mark => from_center(mark) <= radius - own)
-  rest = @points[by_center..]
-  prove @by_center(from, radius) == by_center by {
-    prove @points[..by_center].count(mark => mark.address.at_level(0) + own <= radius) == by_center
+  echoes = @points.partition_point(mark => from_center(mark) <= radius - own)
+  rest = @points[echoes..]
+  prove @echoes_within(from, radius) == echoes by {
+    prove @points[..echoes].count(mark => mark.address.at_level(0) + own <= radius) == echoes
     prove rest.count(mark => mark.address.at_level(0) + own <= radius) == 0
   }
 
-  prove @points[..by_center].count(mark => mark.gap(from) <= radius) == by_center
-  prove @within(from, radius) == by_center + rest.count(mark => mark.gap(from) <= radius)
+  prove @points[..echoes].count(mark => mark.gap(from) <= radius) == echoes
+  prove @within(from, radius) == echoes + rest.count(mark => mark.gap(from) <= radius)
   if from.address.is_alone() {
     prove every mark in rest { (mark.gap(from) <= radius) == (mark.node == from.node) }
     proof one_has_the_node(rest, from.node)
     prove (any mark in rest { mark.node == from.node }) == (is_marked and own > radius - own)
-    return Counts { within: by_center + Int(is_marked and own > radius - own), by_center }
+    return Counts { within: echoes + Int(is_marked and own > radius - own), echoes }
   }
 
-  Counts { within: by_center + count_nearby(rest, from, radius, span), by_center }
+  Counts { within: echoes + count_nearby(rest, from, radius, span), echoes }
 }
 
 // Tries just the marks whose distance from the center is within the radius of the node's own.
@@ -352,7 +353,7 @@ pub spec fn CellMarks.within(self, from: Point<L>, radius: Int) -> Int {
   @points.count(mark => mark.gap(from) <= radius)
 }
 
-pub spec fn CellMarks.by_center(self, from: Point<L>, radius: Int) -> Int {
+pub spec fn CellMarks.echoes_within(self, from: Point<L>, radius: Int) -> Int {
   @points.count(mark => mark.address.at_level(0) + from.address.at_level(0) <= radius)
 }
 

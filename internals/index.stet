@@ -3,7 +3,7 @@
 // Inside a cell, those are in the node's address. For the upper levels, the whole cell shares one
 // row of *stops*, since the way to any of those centers leaves the cell by one of a few *gates*.
 
-part proofs/index
+part hubs, proofs/index
 
 import parallel
 import ./addresses { Address, Length, Point, Survey, agree }
@@ -37,8 +37,8 @@ pub data Cell {
   first_gate: u32,
   stop_count: u8,
   gate_count: Gate,
-  // Whether the last two stops are opposite sides, as a hub's are.
-  is_on_both_sides: Bool,
+  // A hub's last two stops echo its own marks, as hubs.stet explains.
+  is_hub: Bool,
 }
 
 // A node's distance to each of its cell's gates, and the least of those.
@@ -110,7 +110,7 @@ data Row<L: Length> {
   points: List<Point<L>>,
   stops: List<Stop>,
   gates: List<Point<L>>,
-  is_on_both_sides: Bool,
+  is_hub: Bool,
   level_count: Size,
 }
 
@@ -170,7 +170,7 @@ fn Index.add(edit self, row: Row<L>) {
     first_gate: u32(@gates.size),
     stop_count: u8(row.stops.size),
     gate_count: u8(row.gates.size),
-    is_on_both_sides: row.is_on_both_sides,
+    is_hub: row.is_hub,
   })
 
   @stops.extend(row.stops)
@@ -205,7 +205,7 @@ simd fn Row.new(tree: Rooted, members: [Member], plan: CellPlan) -> Row<L> {
   proof plans.members_are_in_the_tree(tree.outline, plan)
   proof halving.log2_is_a_logarithm(tree.nodes.size, log2(tree.nodes.size))
   level_count = plan.level + survey.level_count
-  Row { points: survey.points, stops, gates, is_on_both_sides: plan.is_on_both_sides, level_count }
+  Row { points: survey.points, stops, gates, is_hub: plan.is_hub, level_count }
 }
 
 // The number and the position of the gate by which a route leaves a cell. A new one is added.
@@ -305,10 +305,11 @@ pub simd fn Index.distance(self, from: Int, to: Int) -> Int fails NoSuchNode {
     return Point { node: u32(from), address: start.address }.distance(u32(to), end.address)
   }
 
-  // The two rows agree until they reach opposite sides, or the center of a hub.
+  // The two rows agree until they fork. A hub is on both sides of its last pair, so if they get as
+  // far as that, they fork there.
   (a, b) = (@cells[start.cell], @cells[end.cell])
   proof stops_fork(self, u32(from), u32(to))
-  last = min(a.stop_count - u8(a.is_on_both_sides), b.stop_count - u8(b.is_on_both_sides)) - 1
+  last = min(a.pair_count(), b.pair_count()) - 1
   (a_stops, b_stops) = (@stops_of(a), @stops_of(b))
   spec fork = @fork(u32(from), u32(to))
   var i = 0
@@ -356,13 +357,8 @@ pub spec fn Index.point(self, node: u32) -> Point<L> {
 }
 
 pub spec fn Index.cell_at(self, node: u32) -> Cell {
-  @cells.get(@cell_of(node)) else Cell {
-    first_stop: 0,
-    first_gate: 0,
-    stop_count: 0,
-    gate_count: 0,
-    is_on_both_sides: false,
-  }
+  @cells.get(@cell_of(node))
+    else Cell { first_stop: 0, first_gate: 0, stop_count: 0, gate_count: 0, is_hub: false }
 }
 
 pub spec fn Index.has_cell(self, node: u32) -> Bool {
@@ -371,7 +367,7 @@ pub spec fn Index.has_cell(self, node: u32) -> Bool {
     and @cell_of(node) < @cells.size
     and cell.first_stop + cell.stop_count <= @stops.size
     and cell.first_gate + cell.gate_count <= @gates.size <= 1 << 30
-    and cell.stop_count >= 2 * Int(cell.is_on_both_sides)
+    and cell.stop_count >= 2 * Int(cell.is_hub)
 }
 
 pub spec fn Index.stops_at(self, node: u32) -> [Stop] {

@@ -2,6 +2,9 @@
 //
 // Each of those *sources* has its keys in order, and its *front* is the first that hasn't been
 // taken. A front is found by a search, so the marks before the place are never visited.
+//
+// If the node's cell is a hub, two of the sides also offer that cell's own marks, by way of its
+// center. Those are echoes (see hubs.stet), and the merge drops them.
 
 part of marking
 
@@ -86,12 +89,9 @@ pub simd fn Marking.list_within(
       )
     }
 
-    // Each of a hub's last two sides also has the hub's own marks, by way of the center.
-    is_hub_stop = cell.is_on_both_sides and stops.size - 2 <= i < stops.size
-    is_echo = is_hub_stop and @index.label(entry.node).cell == label.cell
     proof a_front_is_taken(self, window, before, entries, i, fronts[i], entry)
     proof echoes_run_out(self, window, before, i, fronts[i], u32(entry.node))
-    if not is_echo { entries.push(entry) }
+    if not @index.is_echo(label.cell, cell, i, u32(entry.node)) { entries.push(entry) }
   }
 
   proof a_merge_ends(self, window, fronts, entries, radius, most, after)

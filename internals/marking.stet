@@ -1,7 +1,8 @@
 // Keeps the marks, and answers queries from them.
 //
 // Each side has a set of its marks' keys, by their distance from its center. A mark in another cell
-// is on just one of the sides opposite a node's own. Those in its cell are kept apart.
+// is on just one of the sides opposite a node's own. Those in its cell are kept apart, though a
+// hub's stops also offer echoes of them (see hubs.stet).
 
 part listing, ties, proofs/listing, proofs/marking, proofs/ties
 
@@ -277,7 +278,7 @@ pub simd fn Marking.nearest(self, from: Int) -> Nearest? fails NoSuchNode {
 
   proof its_cell_comes_first(self, node, best.value())
 
-  // A hub's opposite sides also offer its own marks, by a detour, which is never shorter.
+  // An echo can't beat its own mark, so it needn't be told apart.
   for i, stop in reverse stops {
     invariant @is_candidate(node, best.value()) and @is_unbeaten(node, i, best.value())
     invariant Marking.consult.calls.size == stops.size - i
@@ -345,7 +346,6 @@ pub simd fn Marking.count_within(self, from: Int, radius: Int) -> Int fails NoSu
   proof a_cell_counts_its_nodes(self, node, limit)
   proof each_mark_counts_once(self, node, radius, node_count)
 
-  // Each of a hub's last two sides has counted its own marks, by way of the center.
   marks = @by_cell[label.cell]
   own = marks.count(
     node,
@@ -354,7 +354,9 @@ pub simd fn Marking.count_within(self, from: Int, radius: Int) -> Int fails NoSu
     limit,
     proof_only(@span),
   )
-  count + own.within - 2 * own.by_center * Int(cell.is_on_both_sides)
+
+  // Each echoing stop has counted the echoes that are in range.
+  count + own.within - own.echoes * cell.echo_stop_count()
 }
 
 // How many marks on the side opposite a stop are within a radius of its center.

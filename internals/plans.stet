@@ -21,8 +21,8 @@ pub data CellPlan {
   runs: List<Run>,
   // These go from the first center down. A gate that isn't in the cell is beyond its center.
   routes: List<Route>,
-  // Whether the last two routes are opposite sides.
-  is_on_both_sides: Bool,
+  // A hub's last two routes are opposite sides, as hubs.stet explains.
+  is_hub: Bool,
   members: ProofOnly<List<Member>>,
   above: ProofOnly<List<Level>>,
 }
@@ -86,12 +86,10 @@ pub spec fn leads_out(tree: Outline, center: u32, members: [Member], route: Rout
 }
 
 // Whether the routes at i and i + 1 are a hub's opposite sides.
-pub spec fn CellPlan.is_hub_at(self, i: Int) -> Bool {
-  @is_on_both_sides and 0 <= i == @routes.size - 2
-}
+pub spec fn CellPlan.is_hub_at(self, i: Int) -> Bool { @is_hub and 0 <= i == @routes.size - 2 }
 
 pub spec fn CellPlan.has_sides_in_order(self) -> Bool {
-  @routes.size >= 2 * Int(@is_on_both_sides) and every j, later in @routes {
+  @routes.size >= 2 * Int(@is_hub) and every j, later in @routes {
     every i in 0..j {
       route = @routes[i]
       if @is_hub_at(i) {
@@ -115,7 +113,7 @@ pub spec fn are_apart(tree: Outline, a: CellPlan, b: CellPlan) -> Bool {
 
 // Whether two cells share their first i sides, are then on opposite ones, and share no later pair.
 pub spec fn fork_at(a: CellPlan, b: CellPlan, i: Int, center: u32) -> Bool {
-  0 <= i < min(a.routes.size - Int(a.is_on_both_sides), b.routes.size - Int(b.is_on_both_sides))
+  0 <= i < min(a.routes.size - Int(a.is_hub), b.routes.size - Int(b.is_hub))
     and (every k in 0..i { a.routes[k].side == b.routes[k].side })
     and a.routes[i].side / 2 == b.routes[i].side / 2
     and a.routes[i].center == b.routes[i].center == center

@@ -1,12 +1,12 @@
 // The upper levels of the centroid decomposition, which end in *cells* of up to 255 nodes.
 //
 // A center's large branches are split again, and its small ones are packed into cells. The first of
-// those also holds the center, and is called its *hub*. The other cells and the large branches are
-// divided into two *sides* of about equal weight, and each side again, until each is alone. So two
-// nodes in different cells are on opposite sides just once, at a center on the path between them,
-// and a node is on logarithmically many sides, however many branches a center has.
+// those also holds the center. The other cells and the large branches are divided into two *sides*
+// of about equal weight, and each side again, until each is alone. The center's cell then goes on
+// both of the first two sides, which makes it a hub (see hubs.stet).
 //
-// A hub is on both of its center's first two sides. That keeps it from needing a third.
+// So two nodes in different cells are on opposite sides just once, at a center on the path between
+// them, and a node is on logarithmically many sides, however many branches a center has.
 
 part proofs/splitting
 
@@ -102,7 +102,8 @@ fn Plan.split(
   proof a_piece_is_placed(tree.outline, old self, start, self, piece, parts)
 }
 
-// Returns a piece's center and its parts. The hub comes first, and the rest from the heaviest down.
+// Returns a piece's center and its parts. The center's cell comes first, and the rest from the
+// heaviest down.
 fn Plan.cut_up(
   edit self,
   tree: Rooted,
@@ -169,7 +170,7 @@ simd fn cut_at_center(tree: ProofOnly<Outline>, edit piece: [Member]) -> u32 {
   center
 }
 
-// Groups the branches of a piece that has been cut. The hub comes first.
+// Groups the branches of a piece that has been cut. The center's cell comes first.
 fn Plan.sort_out(
   self,
   tree: ProofOnly<Outline>,
@@ -188,7 +189,7 @@ fn Plan.sort_out(
   claim never panics
   claim terminates
 
-  // The hub's weight counts the center from the start.
+  // The first part's weight counts the center from the start.
   var parts: List<Part> = [Part.empty(1)], open: Size = 0
   var start = piece.start
   while start < piece.end {
@@ -260,24 +261,24 @@ inline fn Part.add_run(edit self, all: ProofOnly<List<Member>>, run: Run) {
   }
 }
 
-// Makes a cell of some small branches. It may also be put on both of the next two sides.
+// Makes a cell of some small branches. A hub is also put on both of the next two sides.
 inline fn Plan.add_cell(
   edit self,
   tree: ProofOnly<Outline>,
   cut: Cut,
   part: Part,
   take routes: List<Route>,
-  is_on_both_sides: Bool,
+  is_hub: Bool,
 ) {
   proved require @can_place(tree, cut, [part], routes)
     and not part.is_large
     and @side_count <= 1 << 31
-  proved require routes.size + Int(is_on_both_sides) <= log_thirds(tree.size()) + cut.level + 1
+  proved require routes.size + Int(is_hub) <= log_thirds(tree.size()) + cut.level + 1
   claim @has_placed(tree, old self, [part]) and @cells.size == old @cells.size + 1
   claim @cells.last() is some(cell)
-    and continues(cell, routes, @side_count, @side_count + 2 * Int(is_on_both_sides))
+    and continues(cell, routes, @side_count, @side_count + 2 * Int(is_hub))
     and cell.center == cut.center
-    and (not is_on_both_sides
+    and (not is_hub
       or (cell.is_hub_at(routes.size) and cell.routes[routes.size].center == cut.center))
   claim never panics
 
@@ -287,12 +288,12 @@ inline fn Plan.add_cell(
     level,
     runs: part.runs,
     routes,
-    is_on_both_sides,
+    is_hub,
     members: part.members,
     above,
   }
 
-  if is_on_both_sides {
+  if is_hub {
     cell.routes.extend([cut.route(u32(@side_count)), cut.route(u32(@side_count + 1))])
   }
 

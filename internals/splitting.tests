@@ -23,7 +23,7 @@ test "two cells are on opposite sides just once" (shape: Shape, seed: Int) {
   for i, cell in plan.cells {
     for j, other in plan.cells {
       crossings = cell.routes.count(a => other.routes.any(b => a.side == b.side ^ 1))
-      expect crossings == if i != j { 1 } else if cell.is_on_both_sides { 2 } else { 0 }
+      expect crossings == if i != j { 1 } else if cell.is_hub { 2 } else { 0 }
     }
   }
 }

@@ -5,7 +5,7 @@ part of index
 // Whether a row has these points, and these stops for its plan's routes.
 spec fn Row.follows(self, tree: Outline, plan: CellPlan) -> Bool {
   opaque
-  @is_on_both_sides == plan.is_on_both_sides
+  @is_hub == plan.is_hub
     and @points.size == plan.members.size
     and @stops.size == plan.routes.size
     and @gates.size <= min(@points.size, max_gates - 1)
@@ -80,7 +80,7 @@ spec fn stores<L: Length>(stops: [Stop], gates: [Point<L>], cell: Cell, row: Row
     and cell.first_gate + cell.gate_count <= gates.size
     and identical(stops[cell.first_stop..cell.first_stop + cell.stop_count], row.stops)
     and identical(gates[cell.first_gate..cell.first_gate + cell.gate_count], row.gates)
-    and cell.is_on_both_sides == row.is_on_both_sides
+    and cell.is_hub == row.is_hub
 }
 
 spec fn Index.is_labeled_from(self, cell: u32, points: [Point<L>], node: Int) -> Bool {
@@ -170,7 +170,7 @@ proof fn has_routes<L: Length>(index: Index<L>, node: u32) {
   claim index.plans.get(index.cell_of(node)) is some(plan)
     and plan.has_sides_in_order()
     and holds(plan.members, index.tree.position(node))
-    and plan.is_on_both_sides == index.cell_at(node).is_on_both_sides
+    and plan.is_hub == index.cell_at(node).is_hub
     and plan.routes.size == index.stops_at(node).size
     and every i in 0..plan.routes.size {
       index.stops_at(node)[i].side == plan.routes[i].side
@@ -214,13 +214,13 @@ pub proof fn neighbors_agree<L: Length>(index: Index<L>, a: u32, b: u32) {
     and index.tree.has(index.center_of(a))
 }
 
-// A cell is only opposite itself at the center of a hub.
+// A cell is only opposite itself at a hub's echoing stops.
 pub proof fn faces_itself<L: Length>(index: Index<L>, node: u32, i: Int) {
   spec stops = index.stops_at(node)
 
   require index.is_sound(), index.tree.has(node), 0 <= i < stops.size
 
-  claim if index.cell_at(node).is_on_both_sides and i >= stops.size - 2 {
+  claim if index.is_echo_stop(node, i) {
     stops[i].center == index.center_of(node) and index.faces(stops[i], node)
   } else {
     not index.is_on(node, opposite(stops[i].side))
@@ -269,10 +269,8 @@ proof fn stops_fork<L: Length>(index: Index<L>, a: u32, b: u32) {
     index.cell_of(a) != index.cell_of(b)
 
   spec (near, far, fork) = (index.stops_at(a), index.stops_at(b), index.fork(a, b))
-  spec last = min(
-    near.size - Int(index.cell_at(a).is_on_both_sides),
-    far.size - Int(index.cell_at(b).is_on_both_sides),
-  ) - 1
+  spec last =
+    min(near.size - Int(index.cell_at(a).is_hub), far.size - Int(index.cell_at(b).is_hub)) - 1
   claim 0 <= fork <= last
     and (every i in 0..fork { near[i].side == far[i].side })
     and (fork == last or near[fork].side != far[fork].side)

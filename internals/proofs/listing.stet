@@ -1,7 +1,7 @@
 // Why merging the sources lists each mark once, in order.
 //
 // Every mark has one source that offers it at its true distance. The only other offers are a hub's
-// *echoes* of its own marks, and there are few of those.
+// echoes of its own marks, and there are few of those.
 
 part of marking
 
@@ -24,17 +24,11 @@ spec fn Marking.source_of(self, from: u32, node: u32) -> Int {
   }
 }
 
-spec fn Marking.is_echo(self, from: u32, source: Int, node: u32) -> Bool {
-  @index.cell_of(node) == @index.cell_of(from)
-    and @is_hub_stop(from, source)
-    and source < @index.stops_at(from).size
-}
-
 // Whether a source offers a node with this key.
 spec fn Marking.is_offer(self, from: u32, source: Int, node: u32, key: Int) -> Bool {
   @is_marked(node)
-    and if @is_echo(from, source, node) {
-      key == @key(@by_center(from, node), node) and 0 <= @by_center(from, node)
+    and if @index.echoes(from, source, node) {
+      key == @key(@index.echo_distance(from, node), node) and 0 <= @index.echo_distance(from, node)
     } else {
       key == @true_key(from, node) and source == @source_of(from, node)
     }
@@ -221,7 +215,7 @@ proof fn a_front_is_taken<L: Length, K: Packed>(
   require entry.node == node, entry.distance == keys.distance_of(K.unit(marks.bits), key)
 
   spec after = fronts.with_item_at(i, next)
-  spec is_echo = marks.is_echo(from, i, node)
+  spec is_echo = marks.index.echoes(from, i, node)
   claim marks.is_merging(window, after, if is_echo { entries } else { entries + [entry] })
 
   a_front_is_a_mark(marks, window, fronts, entries, i)
@@ -231,7 +225,7 @@ proof fn a_front_is_taken<L: Length, K: Packed>(
 spec fn Marking.echoes_at(self, from: u32, fronts: [K], source: Int) -> Int {
   front = fronts.get(source) else return 0
   cell = @by_cell.get(@index.cell_of(from)) else return 0
-  cell.points.count(mark => front.value() <= @key(@by_center(from, mark.node), mark.node))
+  cell.points.count(mark => front.value() <= @key(@index.echo_distance(from, mark.node), mark.node))
 }
 
 spec fn Marking.echoes_left(self, from: u32, fronts: [K]) -> Int {
@@ -263,11 +257,11 @@ proof fn echoes_run_out<L: Length, K: Packed>(
     marks.is_front(window, i, key + 1, next.value())
 
   spec after = fronts.with_item_at(i, next)
-  claim marks.echoes_left(from, after) + Int(marks.is_echo(from, i, node))
+  claim marks.echoes_left(from, after) + Int(marks.index.echoes(from, i, node))
     <= marks.echoes_left(from, fronts)
 
   sees_its_cell(marks, from)
-  prove marks.echoes_at(from, after, i) + Int(marks.is_echo(from, i, node))
+  prove marks.echoes_at(from, after, i) + Int(marks.index.echoes(from, i, node))
     <= marks.echoes_at(from, fronts, i)
 }
 

@@ -154,15 +154,6 @@ spec fn Marking.offer(self, stop: Stop, node: Int) -> Int {
   @by_side.slot(opposite(stop.side), node) else K.top()
 }
 
-spec fn Marking.is_hub_stop(self, from: u32, i: Int) -> Bool {
-  @index.cell_at(from).is_on_both_sides and i >= @index.stops_at(from).size - 2
-}
-
-// The length of the way between two nodes of a cell that goes by its center.
-spec fn Marking.by_center(self, from: u32, node: u32) -> Int {
-  @index.point(from).address.at_level(0) + @index.point(node).address.at_level(0)
-}
-
 // A stop offers each mark that it faces, at what's left of its distance.
 proof fn is_offered<L: Length, K: Packed>(marks: Marking<L, K>, from: u32, i: Int, node: u32) {
   spec index = marks.index
@@ -175,7 +166,7 @@ proof fn is_offered<L: Length, K: Packed>(marks: Marking<L, K>, from: u32, i: In
   spec stop = index.stops_at(from)[i]
   spec is_neighbor = index.cell_of(node) == index.cell_of(from)
   spec is_faced = if is_neighbor {
-    marks.is_hub_stop(from, i)
+    index.is_echo_stop(from, i)
   } else {
     index.crossing(from, node) == i
   }
@@ -189,7 +180,7 @@ proof fn is_offered<L: Length, K: Packed>(marks: Marking<L, K>, from: u32, i: In
     }
 
   claim if is_faced {
-    whole == if is_neighbor { marks.by_center(from, node) } else { index.tree.walk(from, node) }
+    whole == if is_neighbor { index.echo_distance(from, node) } else { index.tree.walk(from, node) }
   }
 
   claim index.tree.walk(from, node) <= whole and index.to_center(node, stop) <= marks.span
@@ -410,7 +401,7 @@ spec fn Marking.times_counted(self, from: u32, limit: Int, first_stop: Int, node
     return Int(@index.crossing(from, node) >= first_stop and @index.tree.walk(from, node) <= limit)
   }
 
-  is_counted = @index.cell_at(from).is_on_both_sides and @by_center(from, node) <= limit
+  is_counted = @index.cell_at(from).is_hub and @index.echo_distance(from, node) <= limit
   if is_counted { min(@index.stops_at(from).size - first_stop, 2) } else { 0 }
 }
 
@@ -513,8 +504,8 @@ spec fn Marking.is_near_neighbor(self, from: u32, limit: Int, node: Int) -> Bool
   @is_neighbor(from, node) and @index.tree.walk(from, node) <= limit
 }
 
-spec fn Marking.is_near_by_center(self, from: u32, limit: Int, node: Int) -> Bool {
-  @is_neighbor(from, node) and @by_center(from, u32(node)) <= limit
+spec fn Marking.has_near_echo(self, from: u32, limit: Int, node: Int) -> Bool {
+  @is_neighbor(from, node) and @index.echo_distance(from, u32(node)) <= limit
 }
 
 proof fn each_mark_counts_once<L: Length, K: Packed>(
@@ -531,8 +522,8 @@ proof fn each_mark_counts_once<L: Length, K: Packed>(
   claim nodes.count(node => marks.is_within(from, radius, node))
     == marks.tally(from, limit, 0, count)
       + nodes.count(node => marks.is_near_neighbor(from, limit, node))
-      - if index.cell_at(from).is_on_both_sides {
-        2 * nodes.count(node => marks.is_near_by_center(from, limit, node))
+      - if index.cell_at(from).is_hub {
+        2 * nodes.count(node => marks.has_near_echo(from, limit, node))
       } else {
         0
       }
@@ -600,8 +591,8 @@ proof fn a_cell_counts_its_nodes<L: Length, K: Packed>(
   claim marks.by_cell.get(index.cell_of(from)) is some(cell)
     and cell.within(index.point(from), limit)
       == nodes.count(node => marks.is_near_neighbor(from, limit, node))
-    and cell.by_center(index.point(from), limit)
-      == nodes.count(node => marks.is_near_by_center(from, limit, node))
+    and cell.echoes_within(index.point(from), limit)
+      == nodes.count(node => marks.has_near_echo(from, limit, node))
 
   sees_its_cell(marks, from)
   (points, here) = (marks.by_cell[index.cell_of(from)].points, index.point(from))
@@ -615,7 +606,7 @@ proof fn a_cell_counts_its_nodes<L: Length, K: Packed>(
     points,
     nodes.size,
     mark => mark.address.at_level(0) + here.address.at_level(0) <= limit,
-    node => marks.is_near_by_center(from, limit, node),
+    node => marks.has_near_echo(from, limit, node),
   )
 }
 

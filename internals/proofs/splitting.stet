@@ -71,19 +71,18 @@ spec fn are_ascending(routes: [Route], side_count: Int) -> Bool {
 // Whether a cell's routes start with these, and go on with sides from low..high.
 spec fn continues(cell: CellPlan, routes: [Route], low: Int, high: Int) -> Bool {
   opaque
-  routes.size + 2 * Int(cell.is_on_both_sides) <= cell.routes.size
-    and every i, route in cell.routes {
-      if i < routes.size {
-        route.side == routes[i].side and route.center == routes[i].center
-      } else {
-        low <= route.side < high
-      }
+  routes.size + 2 * Int(cell.is_hub) <= cell.routes.size and every i, route in cell.routes {
+    if i < routes.size {
+      route.side == routes[i].side and route.center == routes[i].center
+    } else {
+      low <= route.side < high
     }
+  }
 }
 
 // Whether a cell's route at this index is one of a center's pair of sides, and it isn't on both.
 spec fn turns(cell: CellPlan, index: Int, center: u32, side: Int) -> Bool {
-  0 <= index < cell.routes.size - 2 * Int(cell.is_on_both_sides)
+  0 <= index < cell.routes.size - 2 * Int(cell.is_hub)
     and cell.routes[index].side / 2 == side / 2
     and cell.routes[index].center == center
 }
