@@ -4,12 +4,13 @@ pub module
 
 import ./internals/addresses
 import ./internals/cell_marks { CellMarks }
+import ./internals/cell_sizes
 import ./internals/graphs
 import ./internals/halving { log2 }
 import ./internals/index { Index }
 import ./internals/key_sets { KeySets }
 import ./internals/keys
-import ./internals/marking { Marking }
+import ./internals/marking { Marking, first_batch, search_overhead }
 import ./internals/outlines
 import ./internals/pieces { Member }
 import ./internals/pools
@@ -32,8 +33,7 @@ fn AnyIndex.new(tree: Rooted, take whole: List<Member>) -> AnyIndex {
   proved require pieces.is_whole(tree.outline.parents, whole)
   claim result.fits(tree)
 
-  // Large cells keep a large tree's upper levels in the cache. Small ones have fewer marks to try.
-  limit = (tree.nodes.size / 2048).clamp(7, 127)
+  limit = cell_sizes.branch_limit(tree.nodes.size)
   if addresses.fit_u32(tree) and keys.fit_int(tree.span(), tree.node_bits()) {
     :narrow(Frozen.of(Index.new(tree, whole, limit)))
   } else {
@@ -238,7 +238,7 @@ pub fn Marks.nearest(self, from: Int) -> Nearest? fails NoSuchNode {
   claim never uses KeySets.head except [Marking.consult]
   claim never uses KeySets.count_through
 
-  // It also searches one cell, which CellMarks.nearest limits to 255 marks.
+  // It also searches one cell, which CellMarks.nearest limits to max_cell_size marks.
   claim CellMarks.nearest.calls.size <= 1
   claim never panics
   claim terminates
@@ -286,9 +286,9 @@ pub fn Marks.list_within(
   claim if succeeds and not keep_ties { @is_page(from, radius, most, after, result) }
   claim if succeeds and keep_ties { @is_page_keeping_ties(from, radius, most, after, result) }
 
-  // Each entry takes one search of a side. So does each stop, and each echo (see hubs.stet).
+  // Each entry takes at most one search of a side, and there are few others.
   claim if succeeds and not keep_ties {
-    KeySets.first_from.calls.size <= result.size + 3 * log2(@tree.node_count()) + 2 + 2 * 255
+    KeySets.first_from.calls.size <= result.size + search_overhead(@tree.node_count())
   }
 
   claim keep_ties or CellMarks.keys_between.calls.size <= 1
@@ -298,7 +298,7 @@ pub fn Marks.list_within(
   claim if succeeds and keep_ties {
     lists = log2(result.size) + 1
     KeySets.first_from.calls.size
-        <= 2 * result.size + 33 + lists * (3 * log2(@tree.node_count()) + 512)
+        <= 2 * result.size + first_batch + 1 + lists * search_overhead(@tree.node_count())
       and CellMarks.keys_between.calls.size <= lists
       and Marking.count_within.calls.size <= 2 * lists
   }

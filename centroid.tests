@@ -1,5 +1,6 @@
 // Whole trees on either side of the two places where the index switches to wider numbers.
 
+import ./internals/cell_sizes { max_branch_size }
 import ./tests/trees { edge, walk }
 
 // Marks the probes one at a time and then unmarks them, and asks from each after every change.
@@ -41,13 +42,13 @@ const large = 1 << 18
 test "answers match a walk at the longest edge that's narrow, and one past it" {
   set_time_limit(120s)
   excess = each(0, 1)
-  length = Int(u32.max_value() / 127) + excess
+  length = Int(u32.max_value() / max_branch_size) + excess
 
-  // These four arms split evenly into cells of 255, whose ends are 127 edges from their centers.
-  // Longer ones would be too high for narrow keys.
+  // These four arms split evenly into full cells, whose ends are max_branch_size edges from their
+  // centers. Longer ones would be too high for narrow keys.
   arm = large / 4 - 1
   edges = List.filled_by(4 * arm, i => edge(if i % arm == 0 { 0 } else { i }, i + 1, length))
-  check_probes(edges, [4 * arm, arm, arm - 254, arm - 127], excess == 0)
+  check_probes(edges, [4 * arm, arm, arm - 2 * max_branch_size, arm - max_branch_size], excess == 0)
 }
 
 test "answers match a walk at the greatest height that's narrow, and one past it" {

@@ -5,20 +5,19 @@
 
 part proofs/addresses
 
+import ./cell_sizes { cell_depth, max_branch_size }
 import ./halving { halved, log2, logs_keep_order }
 import ./outlines { Outline, meetings_in_order, meets_at_parent, turns_at_meeting }
 import ./pieces { Member, are_parted, holds, is_boundary, is_branch, is_piece, is_row }
 import ./plans { CellPlan }
 import ./rooted { Rooted }
 
-// The cell's own center, and six more levels for a branch of up to 127 nodes.
-const depth = 7
-
 // Where each level's branch number starts in a path. Only branches of two or more nodes are
-// numbered, from 1, so the first level has at most 127 of them, the next 63, and so on.
-const path_shifts: [u8; depth] = [0, 7, 13, 18, 22, 25, 27]
+// numbered, from 1, so the first level has at most max_branch_size of them, and takes cell_depth
+// bits. Each level after it takes one bit fewer, and they all have to fit in a u32.
+const path_shifts: [u8; cell_depth] = [0, 7, 13, 18, 22, 25, 27]
 
-type Level = u8 where it < depth
+type Level = u8 where it < cell_depth
 
 // The level that each bit of a path belongs to. Equal paths have no bit to differ at, and get 32.
 const path_levels: [Level; 33] = find_path_levels()
@@ -49,7 +48,7 @@ pub u32 is Length {
   fn to_int(self) -> Int { self }
   spec fn value(self) -> Int { self }
   spec fn zero() -> u32 { 0 }
-  spec fn longest_edge() -> Int? { u32.max_value() / 127 }
+  spec fn longest_edge() -> Int? { u32.max_value() / max_branch_size }
 }
 
 pub Int is Length {
@@ -65,21 +64,22 @@ pub spec fn fits<L: Length>(tree: Outline) -> Bool {
     and if L.longest_edge() is some(longest) { tree.has_edges_within(longest) }
 }
 
-// Whether u32 is wide enough. A node is at most 127 edges from each of its cell's centers.
+// Whether u32 is wide enough. A node is at most max_branch_size edges from each of its cell's
+// centers.
 pub fn fit_u32(tree: Rooted) -> Bool {
   claim fits<Int>(tree.outline) and if result { fits<u32>(tree.outline) }
 
-  tree.longest_edge <= u32.max_value() / 127
+  tree.longest_edge <= u32.max_value() / max_branch_size
 }
 
 // The branch that a node is in at each level, and its distance to that level's center. Once a node
 // is alone, its distance to the center that left it so is repeated in the last place.
-pub data Address<L: Length> { path: u32, distances: [L; depth] }
+pub data Address<L: Length> { path: u32, distances: [L; cell_depth] }
 
 pub data Point<L: Length> { node: u32, address: Address<L> }
 
 pub fn Point.blank() -> Point<L> {
-  Point { node: 0, address: Address { path: 0, distances: [L.of_int(0); depth] } }
+  Point { node: 0, address: Address { path: 0, distances: [L.of_int(0); cell_depth] } }
 }
 
 pub inline fn Address.distance_to_center(self) -> Int { @distances[0].to_int() }
@@ -107,10 +107,12 @@ spec fn Address.gap(self, other: Address<L>) -> Int {
   @at_level(level) + other.at_level(level)
 }
 
-pub spec fn Address.nowhere() -> Address<L> { Address { path: 0, distances: [L.zero(); depth] } }
+pub spec fn Address.nowhere() -> Address<L> {
+  Address { path: 0, distances: [L.zero(); cell_depth] }
+}
 
 pub spec fn Address.at_level(self, level: Int) -> Int {
-  if 0 <= level < depth { @distances[level].value() } else { 0 }
+  if 0 <= level < cell_depth { @distances[level].value() } else { 0 }
 }
 
 spec fn parting_level(a: u32, b: u32) -> Int {
@@ -161,7 +163,7 @@ pub inline fn Survey.new(tree: Rooted, all_members: [Member], cell: CellPlan) ->
   claim terminates
 
   spec room = halved(tree.nodes.size, cell.level + 1)
-  spec most = min(room, 127)
+  spec most = min(room, max_branch_size)
   proof logs_keep_order(most, room)
   proof pieces.a_row_has_no_repeats(tree.outline, cell.center, cell.members, most)
   var members = cell.gather(all_members)
@@ -208,7 +210,7 @@ inline fn Survey.measure_row(
     and @lists(members, row)
     and identical(@tree, tree.outline)
     and @tree.has(center)
-  proved require is_row(@tree, center, row, most) and most <= 127
+  proved require is_row(@tree, center, row, most) and most <= max_branch_size
   proved require every point in @points { point.address.at_level(0) == 0 }
   claim @is_ready() and are_measured(@tree, @positions, @points, row, center, 0)
   claim never panics
@@ -260,7 +262,10 @@ inline fn Survey.measure(
   spec earlier = placed.before
   spec center = placed.center
   spec later = placed.after
-  proved require @is_ready() and @lists(before, earlier) and @lists(after, later) and level < depth
+  proved require @is_ready()
+    and @lists(before, earlier)
+    and @lists(after, later)
+    and level < cell_depth
   proved require surrounds(@tree, earlier, center, later) and @tree.has(center)
   proved require depths.0 == @tree.depth(center) and depths.1 == @tree.depth(@tree.parent(center))
   proved require are_near<L>(@tree, earlier, center) and are_near<L>(@tree, later, center)
@@ -320,13 +325,15 @@ simd fn Survey.split_branches(
   path: u32,
 ) {
   proved require @is_ready() and @lists(branches, row) and is_row(@tree, center, row, most)
-  proved require level < depth and most <= most_at(level) and row.size <= 2 * most_at(level) + 1
+  proved require level < cell_depth
+    and most <= most_at(level)
+    and row.size <= 2 * most_at(level) + 1
   proved require path_above(path, level) == path
     and are_measured(@tree, @positions, @points, row, center, level)
-  decreases (depth - level, 1)
+  decreases (cell_depth - level, 1)
   claim keeps(old @points, @points, @positions, row, level)
   claim are_finished(@tree, @positions, @points, row, level, path)
-  claim are_numbered(@tree, @positions, @points, row, row, center, level, path, 127)
+  claim are_numbered(@tree, @positions, @points, row, row, center, level, path, max_branch_size)
   claim @level_count == old @level_count
     or (most > 1 and old @level_count < @level_count <= level + 1 + log2(most))
   claim never panics except ["deep recursion"]
@@ -378,10 +385,10 @@ inline fn Survey.split_branch(
   path: u32,
 ) {
   proved require @is_ready() and @lists(branch, piece) and is_piece(@tree, piece)
-  proved require level < depth - 1
+  proved require level < cell_depth - 1
     and 1 < piece.size <= most_at(level)
     and path_above(path, level + 1) == path
-  decreases (depth - level, 0)
+  decreases (cell_depth - level, 0)
   claim keeps(old @points, @points, @positions, piece, level)
   claim are_finished(@tree, @positions, @points, piece, level + 1, path)
   claim old @level_count <= @level_count <= max(old @level_count, level + 1 + log2(piece.size))
@@ -390,7 +397,7 @@ inline fn Survey.split_branch(
   @level_count = max(@level_count, level + 2)
   proof a_piece_is_a_chain(@tree, piece)
   if branch.size == 2 {
-    prove @tree.parent(piece[1].at) == piece[0].at and parting_level(path, path) == depth - 1
+    prove @tree.parent(piece[1].at) == piece[0].at and parting_level(path, path) == cell_depth - 1
     (own, above) = @depths[branch[1].at]
     @finish(branch[0], path, L.of_int(0))
     @finish(branch[1], path, L.of_int(own - above))
@@ -435,7 +442,7 @@ inline fn Survey.cut(
   center: Size,
 ) -> ProofOnly<List<Member>> {
   proved require @lists(branch, piece) and is_piece(@tree, piece)
-  proved require pieces.is_center(branch, center) and piece.size <= 127
+  proved require pieces.is_center(branch, center) and piece.size <= max_branch_size
   claim @lists(branch, result) and is_row(@tree, piece[center].at, result, piece.size / 2)
   claim every at: u32 { holds(result, at) == holds(piece, at) }
   claim never panics
@@ -451,5 +458,5 @@ inline fn Survey.cut(
 inline fn Survey.finish(edit self, member: Member, path: u32, distance: L) {
   edit address = @points[member.at].address
   address.path = path
-  address.distances[depth - 1] = distance
+  address.distances[cell_depth - 1] = distance
 }

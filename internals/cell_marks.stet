@@ -5,6 +5,7 @@
 // is at least as far from it as their distances from the center differ.
 
 import ./addresses { Address, Length, Point }
+import ./cell_sizes { max_cell_size }
 import ./keys { NodeBits, Packed, key_of }
 
 const few = 16
@@ -83,7 +84,7 @@ pub inline fn CellMarks.nearest<L, K: Packed>(
   proved require not @is_crowded() or is_marked == @has(node)
 
   // It may try every mark, so there have to be few of them, however large the tree is.
-  proved require @points.size <= 255
+  proved require @points.size <= max_cell_size
   claim is_a_key<L, K>(@points, from, bits, result.value())
     and is_least<L, K>(@points, from, bits, result.value())
   claim never panics
@@ -153,7 +154,7 @@ pub inline fn CellMarks.keys_between<L, K: Packed>(
   proved require @is_seen_from(from, span) and @has_keys<K>(from, span, bits)
 
   // It tries every mark, so there have to be few of them, however large the tree is.
-  proved require @points.size <= 255
+  proved require @points.size <= max_cell_size
   claim result.is_sorted()
     and are_keys_between<L, K>(@points, from, bits, low.value(), high.value(), result)
   claim never panics

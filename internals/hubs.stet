@@ -14,6 +14,9 @@
 
 part of index
 
+// Each of a hub's marks is echoed by two stops.
+pub const max_echoes = 2 * max_cell_size
+
 // How many of a cell's stops echo. They're its last ones.
 pub inline fn Cell.echo_stop_count(self) -> Int { 2 * Int(@is_hub) }
 

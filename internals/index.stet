@@ -7,12 +7,13 @@ part hubs, proofs/index
 
 import parallel
 import ./addresses { Address, Length, Point, Survey, agree }
+import ./cell_sizes { BranchLimit, max_cell_size }
 import ./halving { log2 }
 import ./outlines { Outline }
 import ./pieces { Member, holds }
 import ./rooted { Rooted }
 import ./plans { CellPlan, Route, opposite }
-import ./splitting { BranchLimit, Plan }
+import ./splitting { Plan }
 import ./values { NoSuchNode }
 
 // Gate 0 is the cell's center. Each of the others is a point next to the center of an upper level.

@@ -1,6 +1,7 @@
 import random
 import /tests/plain/plain
 import /tests/trees { Lengths, Sample, Shape, edge }
+import ./cell_sizes { max_branch_size }
 
 fn check_index<L: Length>(sample: Sample, limit: BranchLimit, seed: Int) {
   (tree, whole) = rooted.hang(sample.node_count, sample.edges)
@@ -22,7 +23,7 @@ test "levels and distances don't depend on the size of a cell" (
   seed: Int,
 ) {
   sample = Sample.new(shape, lengths, 1 + seed.floor_mod(600), seed)
-  limit = each(1, 6, 127)
+  limit = each(1, 6, max_branch_size)
   if lengths is :huge {
     check_index<Int>(sample, limit, seed)
   } else {
@@ -31,17 +32,30 @@ test "levels and distances don't depend on the size of a cell" (
 }
 
 test "a full cell has room for each of its levels and branches" {
-  check_index<u32>(Sample.new(each(Shape.all), :varied, each(254, 255, 256), 1), 127, 1)
+  check_index<u32>(
+    Sample.new(
+      each(Shape.all),
+      :varied,
+      each(max_cell_size - 1, max_cell_size, max_cell_size + 1),
+      1,
+    ),
+    max_branch_size,
+    1,
+  )
 
   // Legs of two nodes make as many numbered branches as there can be.
-  legs = List.filled_by(254, i => edge(if i % 2 == 0 { 0 } else { i }, i + 1, i))
-  check_index<u32>(Sample { node_count: 255, edges: legs }, 127, 1)
+  legs = List.filled_by(max_cell_size - 1, i => edge(if i % 2 == 0 { 0 } else { i }, i + 1, i))
+  check_index<u32>(Sample { node_count: max_cell_size, edges: legs }, max_branch_size, 1)
 }
 
 test "the longest edges that a u32 is trusted with fit in one" {
-  longest = Int(u32.max_value() / 127)
-  sample = Sample { node_count: 255, edges: List.filled_by(254, i => edge(i, i + 1, longest)) }
-  expect addresses.fit_u32(rooted.hang(255, sample.edges).0)
+  longest = Int(u32.max_value() / max_branch_size)
+  sample = Sample {
+    node_count: max_cell_size,
+    edges: List.filled_by(max_cell_size - 1, i => edge(i, i + 1, longest)),
+  }
+
+  expect addresses.fit_u32(rooted.hang(max_cell_size, sample.edges).0)
   expect not addresses.fit_u32(rooted.hang(2, [edge(0, 1, longest + 1)]).0)
-  check_index<u32>(sample, 127, 1)
+  check_index<u32>(sample, max_branch_size, 1)
 }

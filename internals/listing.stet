@@ -20,7 +20,7 @@ pub simd fn Marking.list_within(
   claim succeeds or fails NoSuchNode { node: from }
   claim if succeeds { @is_page(from, radius, most, after, result) }
   claim if succeeds {
-    KeySets.first_from.calls.size <= result.size + 3 * log2(@index.tree.size()) + 2 + 2 * 255
+    KeySets.first_from.calls.size <= result.size + search_overhead(@index.tree.size())
   }
 
   claim CellMarks.keys_between.calls.size <= 1
@@ -68,7 +68,7 @@ pub simd fn Marking.list_within(
       and fronts.size == stops.size + 1
       and entries.size <= most
     invariant KeySets.first_from.calls.size + @echoes_left(window.from, fronts)
-      <= stops.size + entries.size + 2 * 255
+      <= stops.size + entries.size + max_echoes
     decreases most - entries.size + @echoes_left(window.from, fronts)
 
     i = find_least(fronts)
@@ -143,6 +143,10 @@ inline fn find_least<K: Packed>(fronts: [K]) -> Size {
 
   fronts.find_min_by(key => key) else panic("the cell has a front")
 }
+
+// The most searches that a list takes besides those for its entries. There's one to start each of
+// the node's stops, and one for each echo.
+pub spec fn search_overhead(node_count: Int) -> Int { 3 * log2(node_count) + 2 + max_echoes }
 
 // Whether a node is a mark that's in range, and comes after the place.
 pub spec fn Marking.is_wanted(self, from: Int, radius: Int, after: Nearest?, node: Int) -> Bool {

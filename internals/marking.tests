@@ -1,7 +1,7 @@
 import random
 import /tests/plain/plain
 import /tests/trees { Lengths, Sample, Shape }
-import ./splitting { BranchLimit }
+import ./cell_sizes { BranchLimit, max_branch_size }
 
 // Marks most of the nodes, and then unmarks most of them.
 fn compare<L: Length, K: Packed>(sample: Sample, limit: BranchLimit, seed: Int) {
@@ -50,9 +50,9 @@ fn compare_at_its_width(
 }
 
 test "answers don't depend on the size of a cell" (shape: Shape, lengths: Lengths, seed: Int) {
-  compare_at_its_width(shape, lengths, 1 + seed.floor_mod(150), each(1, 20, 127), seed)
+  compare_at_its_width(shape, lengths, 1 + seed.floor_mod(150), each(1, 20, max_branch_size), seed)
 }
 
 test "answers are right in full cells that are crowded with marks" {
-  compare_at_its_width(each(Shape.all), each(Lengths.all), 600, 127, 1)
+  compare_at_its_width(each(Shape.all), each(Lengths.all), 600, max_branch_size, 1)
 }

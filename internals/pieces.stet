@@ -5,6 +5,7 @@
 
 part proofs/pieces
 
+import ./cell_sizes { max_branch_size }
 import ./outlines {
   Outline, is_subtree, is_symmetric, leaves_by, meetings_in_order, meets_at_parent,
 }

@@ -1,5 +1,6 @@
 // What the splitting decides about each cell, and what's true of those plans.
 
+import ./cell_sizes { max_branch_size, max_cell_size }
 import ./halving { halved, log2, log_thirds }
 import ./outlines { Outline }
 import ./pieces { Member, all_pass, are_parted, holds, is_row }
@@ -59,8 +60,8 @@ pub spec fn CellPlan.is_sound(self, tree: Outline) -> Bool {
   opaque
   tree.has(@center)
     and @above.size == @level < max(log2(tree.size()), 1)
-    and 1 <= @members.size <= 255
-    and is_row(tree, @center, @members, min(halved(tree.size(), @level + 1), 127))
+    and 1 <= @members.size <= max_cell_size
+    and is_row(tree, @center, @members, min(halved(tree.size(), @level + 1), max_branch_size))
     and @routes.size <= log_thirds(tree.size()) + @level + 2
     and @has_sides_in_order()
     and every route in @routes {
@@ -183,7 +184,7 @@ pub proof fn members_are_in_the_tree(tree: Outline, cell: CellPlan) {
     tree,
     cell.center,
     cell.members,
-    min(halved(tree.size(), cell.level + 1), 127),
+    min(halved(tree.size(), cell.level + 1), max_branch_size),
   )
 }
 

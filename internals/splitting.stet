@@ -1,4 +1,5 @@
-// The upper levels of the centroid decomposition, which end in *cells* of up to 255 nodes.
+// The upper levels of the centroid decomposition, which end in *cells* of up to max_cell_size
+// nodes.
 //
 // A center's large branches are split again, and its small ones are packed into cells. The first of
 // those also holds the center. The other cells and the large branches are divided into two *sides*
@@ -10,6 +11,7 @@
 
 part proofs/splitting
 
+import ./cell_sizes { BranchLimit, max_branch_size, max_cell_size }
 import ./halving { halved, log2, log_thirds, logs_keep_order }
 import ./outlines { Outline }
 import ./pieces { Member, all_pass, are_parted, holds, is_boundary, is_branch, is_piece, is_row }
@@ -18,9 +20,6 @@ import ./plans {
   stores,
 }
 import ./rooted { Rooted }
-
-// The most nodes that a small branch may have. A cell has room for two of those and a center.
-pub type BranchLimit = Int where 1 <= it <= 127
 
 pub type Plan {
   pub readonly members: List<Member>,
@@ -205,7 +204,7 @@ fn Plan.sort_out(
     invariant every i, part in parts {
       part.weight == part.members.size + Int(i == 0 and not holds(done, center))
         and part.weight > 0
-        and (part.is_large or part.weight <= 255)
+        and (part.is_large or part.weight <= max_cell_size)
     }
 
     decreases piece.end - start
@@ -234,8 +233,8 @@ fn Plan.sort_out(
     edit part = parts[chosen]
     proof if weight <= limit {
       a_part_is_parted(tree, center, were, before, branch, chosen)
-      pieces.a_branch_is_a_row(tree, center, branch, min(most, 127))
-      pieces.rows_join(tree, center, part.members, branch, min(most, 127))
+      pieces.a_branch_is_a_row(tree, center, branch, min(most, max_branch_size))
+      pieces.rows_join(tree, center, part.members, branch, min(most, max_branch_size))
     }
 
     part.is_large = weight > limit

@@ -6,7 +6,7 @@ fn plan_for(shape: Shape, node_count: Size, limit: BranchLimit, seed: Int) -> Pl
 }
 
 test "each node is in one cell, and no cell is too large" (shape: Shape, seed: Int) {
-  (node_count, limit) = (1 + seed.floor_mod(600), each(1, 3, 127))
+  (node_count, limit) = (1 + seed.floor_mod(600), each(1, 3, max_branch_size))
   plan = plan_for(shape, node_count, limit, seed)
   var seen = List<u32>()
   for cell in plan.cells {
@@ -30,7 +30,7 @@ test "two cells are on opposite sides just once" (shape: Shape, seed: Int) {
 
 test "a cell has one center for each level, and few sides whatever the shape" {
   node_count = 4096
-  for cell in plan_for(each(Shape.all), node_count, each(1, 127), 5).cells {
+  for cell in plan_for(each(Shape.all), node_count, each(1, max_branch_size), 5).cells {
     expect Set.of(cell.routes.map(route => route.center) + [cell.center]).size == cell.level + 1
     expect 2 << cell.level <= node_count and cell.routes.size <= 2 * 12
   }

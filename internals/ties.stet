@@ -7,7 +7,7 @@
 part of marking
 
 // A page of up to this many takes one batch, and no count.
-const first_batch = 32
+pub const first_batch = 32
 
 pub fn Marking.list_keeping_ties(
   self,
@@ -16,7 +16,7 @@ pub fn Marking.list_keeping_ties(
   most: Int,
   after: Nearest?,
 ) -> List<Nearest> fails NoSuchNode {
-  spec overhead = 3 * log2(@index.tree.size()) + 2 + 2 * 255
+  spec overhead = search_overhead(@index.tree.size())
   proved require @is_sound()
   claim succeeds == @index.tree.has(from)
   claim succeeds or fails NoSuchNode { node: from }

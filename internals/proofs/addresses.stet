@@ -5,22 +5,22 @@ part of addresses
 // The part of a path that's above a level.
 spec fn path_above(path: u32, level: Int) -> u32 {
   opaque
-  if 0 <= level < depth { path & ((u32(1) << path_shifts[level]) - 1) } else { path }
+  if 0 <= level < cell_depth { path & ((u32(1) << path_shifts[level]) - 1) } else { path }
 }
 
 // The branch that a path is in at a level, or 0 if it's alone there.
 spec fn branch_at(path: u32, level: Int) -> u32 {
   opaque
-  if 0 <= level < depth { path_above(path, level + 1) >> path_shifts[level] } else { 0 }
+  if 0 <= level < cell_depth { path_above(path, level + 1) >> path_shifts[level] } else { 0 }
 }
 
 // The most members that a branch has at a level.
 spec fn most_at(level: Int) -> Int {
-  if 0 <= level < depth { 127 >> level } else { 0 }
+  if 0 <= level < cell_depth { max_branch_size >> level } else { 0 }
 }
 
 proof fn a_number_fits(path: u32, level: Int, number: u32) {
-  require 0 <= level < depth - 1, path_above(path, level) == path, number <= most_at(level)
+  require 0 <= level < cell_depth - 1, path_above(path, level) == path, number <= most_at(level)
 
   spec inner = path | number <<% path_shifts[level]
   claim number << path_shifts[level] == number <<% path_shifts[level]
@@ -30,7 +30,7 @@ proof fn a_number_fits(path: u32, level: Int, number: u32) {
 }
 
 proof fn a_path_starts_alike(path: u32, level: Int) {
-  require 0 <= level < depth
+  require 0 <= level < cell_depth
 
   spec start = path_above(path, level + 1)
   claim path_above(path, level) == path_above(start, level)
@@ -39,7 +39,7 @@ proof fn a_path_starts_alike(path: u32, level: Int) {
 }
 
 proof fn paths_part(a: u32, b: u32, level: Int) {
-  require 0 <= level < depth,
+  require 0 <= level < cell_depth,
     path_above(a, level) == path_above(b, level),
     branch_at(a, level) != branch_at(b, level)
   claim parting_level(a, b) == level
@@ -100,7 +100,9 @@ proof fn a_piece_is_a_chain(tree: Outline, piece: [Member]) {
 // Whether these members' distances from a center fit in an L.
 spec fn are_near<L: Length>(tree: Outline, members: [Member], center: Int) -> Bool {
   if L.longest_edge() is some(longest) {
-    every member in members { tree.distance(member.at, center) <= 127 * longest }
+    every member in members {
+      tree.distance(member.at, center) <= max_branch_size * longest
+    }
   }
 }
 
@@ -136,7 +138,7 @@ spec fn keeps<L: Length>(
   before.size == after.size == positions.size and every i, at in positions {
     after[i].node == before[i].node
       and (holds(members, at) or identical(after[i], before[i]))
-      and every k in 0..min(level + 1, depth) {
+      and every k in 0..min(level + 1, cell_depth) {
         after[i].address.at_level(k) == before[i].address.at_level(k)
       }
   }
@@ -193,7 +195,7 @@ spec fn are_numbered<L: Length>(
     address = points[i].address
     if holds(done, at) {
       if address.path == path {
-        address.at_level(depth - 1) == address.at_level(level)
+        address.at_level(cell_depth - 1) == address.at_level(level)
           and is_alone_in(tree, row, center, at)
       } else {
         1 <= branch_at(address.path, level) <= count
@@ -223,7 +225,7 @@ proof fn a_branch_is_finished<L: Length>(
   count: Int,
   inner: u32,
 ) {
-  require 0 <= level < depth,
+  require 0 <= level < cell_depth,
     path_above(path, level) == path,
     count >= 0,
     are_parted(tree, center, done, branch)
@@ -281,7 +283,7 @@ proof fn a_branch_is_finished<L: Length>(
     (x, y) = (after[i].address.path, after[j].address.path)
     prove tree.passes(a, center, b)
     if x == y {
-      prove x == path and parting_level(x, y) == depth - 1
+      prove x == path and parting_level(x, y) == cell_depth - 1
     } else {
       paths_part(x, y, level)
     }

@@ -122,7 +122,7 @@ spec fn are_next<L: Length>(tree: Outline, cells: [CellPlan], first: Int, rows: 
 proof fn a_cell_fits(tree: Outline, cells: [CellPlan], side_count: Int, i: Int) {
   require plans.divides(tree, cells, side_count), 0 <= i < cells.size
   claim i < plans.member_count(cells[..i + 1]) <= tree.size()
-  claim cells[i].routes.size <= 2 * log2(tree.size()) + cells[i].level + 2 <= 255
+  claim cells[i].routes.size <= 2 * log2(tree.size()) + cells[i].level + 2 <= u8.max_value()
 
   halving.log2_is_a_logarithm(tree.size(), log2(tree.size()))
   halving.thirds_take_twice_as_long(tree.size())
@@ -315,14 +315,14 @@ pub proof fn has_few_stops<L: Length>(index: Index<L>, node: u32) {
   prove every route in plan.routes { plans.is_from(plan.above, plan.center, route) }
 }
 
-// No more than this many different nodes are in the same cell as one.
+// No more different nodes are in the same cell as one than a cell has room for.
 pub proof fn cells_are_small<L: Length>(index: Index<L>, node: u32, points: [Point<L>]) {
   require index.is_sound(), index.tree.has(node), points.all_distinct(point => point.node)
   require every point in points {
     index.tree.has(point.node) and index.cell_of(point.node) == index.cell_of(node)
   }
 
-  claim points.size <= 255
+  claim points.size <= max_cell_size
 
   row = index.rows[index.cell_of(node)]
   pigeonhole(points, point => point.node, row.points.map(point => point.node))

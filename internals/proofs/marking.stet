@@ -612,7 +612,8 @@ proof fn a_cell_counts_its_nodes<L: Length, K: Packed>(
 
 proof fn a_cell_has_few_marks<L: Length, K: Packed>(marks: Marking<L, K>, from: u32) {
   require marks.is_sound(), marks.index.tree.has(from)
-  claim marks.by_cell.get(marks.index.cell_of(from)) is some(cell) and cell.points.size <= 255
+  claim marks.by_cell.get(marks.index.cell_of(from)) is some(cell)
+    and cell.points.size <= max_cell_size
 
   index.cells_are_small(marks.index, from, marks.by_cell[marks.index.cell_of(from)].points)
 }

@@ -266,19 +266,25 @@ proof fn members_are_near(tree: Outline, piece: [Member], longest: Int, i: Int, 
 }
 
 pub proof fn a_piece_is_near(tree: Outline, piece: [Member], longest: Int, j: Int) {
-  require is_piece(tree, piece), tree.has_edges_within(longest), 0 <= j < piece.size <= 127
-  claim every i, member in piece { tree.distance(member.at, piece[j].at) <= 126 * longest } by {
+  require is_piece(tree, piece),
+    tree.has_edges_within(longest),
+    0 <= j < piece.size <= max_branch_size
+  claim every i, member in piece {
+    tree.distance(member.at, piece[j].at) <= (max_branch_size - 1) * longest
+  } by {
     members_are_near(tree, piece, longest, i, j)
   }
 }
 
-// No member of a small branch is more than 127 edges from its center.
+// No member of a small branch is more than max_branch_size edges from its center.
 pub proof fn a_branch_is_near(tree: Outline, center: u32, branch: [Member], longest: Int) {
   require is_branch(tree, center, branch),
     tree.has_edges_within(longest),
     tree.has(center),
-    branch.size <= 127
-  claim every member in branch { tree.distance(member.at, center) <= 127 * longest }
+    branch.size <= max_branch_size
+  claim every member in branch {
+    tree.distance(member.at, center) <= max_branch_size * longest
+  }
 
   if holds(branch, center) { return }
   next = neighbor(tree, center, branch[0].at)

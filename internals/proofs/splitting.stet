@@ -28,7 +28,8 @@ spec fn is_part(tree: Outline, center: u32, level: Int, part: Part) -> Bool {
   if part.is_large {
     part.runs.size == 1 and 1 < part.members.size <= most and is_branch(tree, center, part.members)
   } else {
-    part.members.size <= 255 and is_row(tree, center, part.members, min(most, 127))
+    part.members.size <= max_cell_size
+      and is_row(tree, center, part.members, min(most, max_branch_size))
   }
 }
 
