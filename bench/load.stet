@@ -4,31 +4,9 @@
 // one skeleton for each thousand. The argument is the number of nodes, which is a million if it's
 // left out. The answers' checksums go to standard output, and the times to standard error.
 
-import centroid { Edge, Marks, Tree }
+import centroid { Marks, Tree }
 import random
-
-type Shape = line | feeder | binary | bushy
-
-fn make_edges(shape: Shape, node_count: Size, edit rng: random.Rng) -> List<Edge> {
-  var names = List.filled_by(node_count, i => u32(i))
-  rng.shuffle(edit names)
-  trunk = node_count / 4 + 1
-  var edges = List.filled_by(node_count - 1, i => {
-    parent = match shape {
-      :line => i
-      :feeder if i + 1 < trunk => i
-      :feeder => if rng.below(3) == 0 { rng.below(trunk) } else { i }
-      :binary => i / 2
-      :bushy => rng.below(i + 1)
-    }
-
-    (from, to) = if rng.chance(0.5) { (parent, i + 1) } else { (i + 1, parent) }
-    Edge { from: names[from], to: names[to], length: rng.below(10_001) }
-  })
-
-  rng.shuffle(edit edges)
-  edges
-}
+import /tests/shapes { Shape }
 
 type Call = nearest(u32) | count(u32, Int) | mark(u32) | unmark(u32) | distance(u32, u32)
 
@@ -109,7 +87,7 @@ fn timed<R, E>(edit elapsed: Duration, work: fn() -> R fails E) -> R fails E {
 
 fn index(shape: Shape, node_count: Size, edit elapsed: Duration) -> Tree {
   var rng = random.new(1)
-  edges = make_edges(shape, node_count, edit rng)
+  edges = shape.shuffled_edges(node_count, edit rng, source => source.below(10_001))
   timed(edit elapsed, () => Tree.new(node_count, edges))
 }
 
@@ -142,7 +120,7 @@ fn main() -> u8 {
   requested = if Env.args().first() is some(arg) { arg.to_int() } else { 1_000_000 }
   if requested is some(node_count) and 1 <= node_count <= 1 << 30 {
     var total = 0s
-    for shape in Shape.all { total += run(shape, node_count) }
+    for shape in [Shape.line, :feeder, :binary, :bushy] { total += run(shape, node_count) }
     Log.line("in all {total}")
     return 0
   }

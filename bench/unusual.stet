@@ -1,10 +1,9 @@
 // Times each call on inputs that are unlike load.stet's: tiny trees, dense marks, a star, lengths
 // that need wide numbers, and ties everywhere. The times are in nanoseconds for each call.
 
-import centroid { Edge, Marks, Nearest, NoSuchNode, Tree, TreeError }
+import centroid { Marks, Nearest, NoSuchNode, Tree, TreeError }
 import random
-
-type Shape = line | star | bushy
+import /tests/shapes { Shape }
 
 table Input   | shape: Shape | node_count: Size | longest: Int      | percent_marked: Int {
   four_nodes  | :bushy       | 4                | 10_000            | 50
@@ -41,16 +40,7 @@ fn page_sum(marks: Marks, from: Int, after: Nearest?) -> Int fails NoSuchNode {
 fn run(input: Input) {
   var rng = random.new(1), line = input.name.pad_end(11)
   node_count = input.node_count
-  edges = List.filled_by(node_count - 1, i => {
-    parent = match input.shape {
-      :line => i
-      :star => 0
-      :bushy => rng.below(i + 1)
-    }
-
-    Edge { from: parent, to: i + 1, length: rng.between(0, input.longest) }
-  })
-
+  edges = input.shape.edges(node_count, edit rng, source => source.between(0, input.longest))
   tree = Tree.new(node_count, edges)
   var marks = Marks.new(tree)
   for node in 0..node_count {

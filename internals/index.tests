@@ -1,6 +1,7 @@
 import random
 import /tests/plain/plain
-import /tests/trees { Lengths, Sample, Shape, edge }
+import /tests/shapes { Shape }
+import /tests/trees { Lengths, Sample, edge }
 import ./cell_sizes { max_branch_size }
 
 fn check_index<L: Length>(sample: Sample, limit: BranchLimit, seed: Int) {

@@ -1,6 +1,7 @@
 import random
 import /tests/plain/plain
-import /tests/trees { Lengths, Sample, Shape }
+import /tests/shapes { Shape }
+import /tests/trees { Lengths, Sample }
 import ./cell_sizes { BranchLimit, max_branch_size }
 
 // Marks most of the nodes, and then unmarks most of them.

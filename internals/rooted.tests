@@ -1,5 +1,6 @@
 import /tests/plain/rooted as plain
-import /tests/trees { Lengths, Sample, Shape, edge }
+import /tests/shapes { Shape }
+import /tests/trees { Lengths, Sample, edge }
 
 fn check_hung(sample: Sample) {
   (tree, whole) = hang(sample.node_count, sample.edges)

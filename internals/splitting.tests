@@ -1,4 +1,5 @@
-import /tests/trees { Sample, Shape }
+import /tests/shapes { Shape }
+import /tests/trees { Sample }
 
 fn plan_for(shape: Shape, node_count: Size, limit: BranchLimit, seed: Int) -> Plan {
   (tree, whole) = rooted.hang(node_count, Sample.new(shape, :one, node_count, seed).edges)

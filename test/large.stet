@@ -3,25 +3,9 @@
 
 import centroid { Edge, Marks, Nearest, Tree }
 import random
+import /tests/shapes { Shape }
 
 const call_count = 100_000
-
-type Shape = line | star | binary | bushy
-
-fn make_edges(shape: Shape, node_count: Size, longest: Int, edit rng: random.Rng) -> List<Edge> {
-  var names = List.filled_by(node_count, i => i)
-  rng.shuffle(edit names)
-  List.filled_by(node_count - 1, i => {
-    parent = match shape {
-      :line => i
-      :star => 0
-      :binary => i / 2
-      :bushy => rng.below(i + 1)
-    }
-
-    Edge { from: names[parent], to: names[i + 1], length: rng.below(longest) }
-  })
-}
 
 // The distance from start to every node.
 fn walk(neighbors: [List<(Int, Int)>], start: Int) -> List<Int> {
@@ -80,7 +64,7 @@ fn time(name: Str, nodes: [Int], call: fn(Int) -> Int fails centroid.NoSuchNode)
 
 fn run(shape: Shape, node_count: Size, longest: Int) {
   var rng = random.new(1)
-  edges = make_edges(shape, node_count, longest, edit rng)
+  edges = shape.shuffled_edges(node_count, edit rng, source => source.below(longest))
   start = Clock.monotonic()
   tree = Tree.new(node_count, edges)
   elapsed = Clock.monotonic() - start
@@ -112,7 +96,7 @@ fn run(shape: Shape, node_count: Size, longest: Int) {
 fn main() -> u8 {
   requested = if Env.args().first() is some(arg) { arg.to_int() } else { 1_000_000 }
   if requested is some(node_count) and 1 <= node_count <= 1 << 30 {
-    for shape in Shape.all { run(shape, node_count, 1000) }
+    for shape in [Shape.line, :star, :binary, :bushy] { run(shape, node_count, 1000) }
 
     // On a million nodes, the first of these only just fits in narrow keys, and the second doesn't.
     for longest in [2_000_000, 30_000_000] { run(:line, node_count, longest) }

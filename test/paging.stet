@@ -1,15 +1,18 @@
 // Goes through a million marks in pages of ten, on trees where nearly all of them are tied, in
 // range or before the place. A page whose time grew with any of those would make this take hours.
 
-import centroid { Edge, Marks, Nearest, Tree }
+import centroid { Marks, Nearest, Tree }
+import random
+import /tests/shapes { Shape }
 
 const node_count = 1_000_000
 const largest = Int.max_value()
 
 fn at(node: Int, distance: Int) -> Nearest { Nearest { node, distance } }
 
-fn mark_all(length: Int, parent_of: fn(Int) -> Int) -> Marks {
-  edges = List.filled_by(node_count - 1, i => Edge { from: parent_of(i + 1), to: i + 1, length })
+fn mark_all(shape: Shape, length: Int) -> Marks {
+  var rng = random.new(1)
+  edges = shape.edges(node_count, edit rng, _ => length)
   var marks = Marks.new(Tree.new(node_count, edges))
   for node in 0..node_count { marks.mark(node) }
   marks
@@ -72,7 +75,7 @@ fn check_huge_tie(star: Marks) {
 }
 
 fn check_star() {
-  star = mark_all(1, _ => 0)
+  star = mark_all(:star, 1)
   check_page(star.list_within(2, 2, 4), [at(2, 0), at(0, 1), at(1, 2), at(3, 2)])
   check_page(star.list_within(2, 2, 4, after: at(999_997, 2)), [at(999_998, 2), at(999_999, 2)])
   check_huge_tie(star)
@@ -80,7 +83,7 @@ fn check_star() {
 }
 
 fn check_line() {
-  line = mark_all(1, node => node - 1)
+  line = mark_all(:line, 1)
   check_page(line.list_within(500_000, largest, 3, after: at(100_000, 400_000)), [
     at(900_000, 400_000),
     at(99_999, 400_001),
@@ -97,10 +100,5 @@ fn check_line() {
 fn main() {
   check_star()
   check_line()
-  check_all_pages(
-    "a binary tree with no lengths",
-    mark_all(0, node => (node - 1) / 2),
-    777_777,
-    _ => 0,
-  )
+  check_all_pages("a binary tree with no lengths", mark_all(:binary, 0), 777_777, _ => 0)
 }

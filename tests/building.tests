@@ -1,6 +1,7 @@
 import centroid { Edge, Marks, NoSuchNode, Tree, TreeError }
 import random
-import ./trees { Sample, Shape, edge, walk }
+import ./shapes { Shape }
+import ./trees { Sample, edge, walk }
 
 test "a tree may have one node, or none" {
   expect Tree.new(0, []).node_count() == 0

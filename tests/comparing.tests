@@ -3,7 +3,8 @@
 import centroid { Edge, Marks, Nearest, Tree, TreeError }
 import random
 import ./plain/plain
-import ./trees { Lengths, Sample, Shape, edge }
+import ./shapes { Shape }
+import ./trees { Lengths, Sample, edge }
 
 // Marks about as many nodes as it has steps, and then unmarks most of those.
 fn compare(sample: Sample, step_count: Size, seed: Int) {

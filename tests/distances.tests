@@ -1,5 +1,6 @@
 import centroid { NoSuchNode, Tree }
-import ./trees { Lengths, Sample, Shape, edge, walk }
+import ./shapes { Shape }
+import ./trees { Lengths, Sample, edge, walk }
 
 test "a distance is the sum of the lengths on the path" {
   tree = Tree.new(4, [edge(0, 1, 5), edge(1, 2, 7), edge(3, 1, 2)])

@@ -1,7 +1,8 @@
 import centroid { Marks, Nearest, NoSuchNode, Tree }
 import parallel
 import random
-import ./trees { Lengths, Sample, Shape, edge, walk }
+import ./shapes { Shape }
+import ./trees { Lengths, Sample, edge, walk }
 
 const largest = Int.max_value()
 

@@ -1,7 +1,8 @@
 import centroid { Marks, Nearest, NoSuchNode, Tree }
 import parallel
 import random
-import ./trees { Lengths, Sample, Shape, edge, walk }
+import ./shapes { Shape }
+import ./trees { Lengths, Sample, edge, walk }
 
 // 0 -5- 1 -7- 2, with 3 hanging from 1 by 2.
 fn fork() -> Tree { Tree.new(4, [edge(0, 1, 5), edge(1, 2, 7), edge(3, 1, 2)]) }

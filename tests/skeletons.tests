@@ -1,6 +1,7 @@
 import centroid { NoSuchNode, Skeleton, Tree }
 import random
-import ./trees { Lengths, Sample, Shape, edge, walk }
+import ./shapes { Shape }
+import ./trees { Lengths, Sample, edge, walk }
 
 // 1 -1- 0 -2- 2 -4- 3, with 4 and 5 hanging from 3 by 8 and 16.
 fn branching() -> Tree {

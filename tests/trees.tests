@@ -2,10 +2,9 @@
 
 import centroid { Edge, Tree }
 import random
+import ./shapes { Shape }
 
 pub fn edge(from: Int, to: Int, length: Int) -> Edge { Edge { from, to, length } }
-
-pub type Shape = line | star | binary | caterpillar | broom | stringy | bushy
 
 // Zeros and small lengths make many ties. Huge ones add up to nearly the largest Int.
 pub type Lengths = zero | one | small | varied | huge
@@ -14,32 +13,15 @@ pub data Sample { node_count: Size, edges: List<Edge> }
 
 // A tree whose nodes are numbered at random, with its edges in any order and either direction.
 pub fn Sample.new(shape: Shape, lengths: Lengths, node_count: Size, seed: Int) -> Sample {
-  var rng = random.new(seed), names = List.filled_by(node_count, i => i), edges = List<Edge>()
-  rng.shuffle(edit names)
-  for i in 1..node_count {
-    parent = match shape {
-      :line => i - 1
-      :star => 0
-      :binary => (i - 1) / 2
-      :caterpillar => (i - 1) / 2 * 2
-      :broom => min(i - 1, node_count / 2)
-      :stringy => rng.between(max(i - 3, 0), i - 1)
-      :bushy => rng.below(i)
-    }
+  var rng = random.new(seed)
+  edges = shape.shuffled_edges(node_count, edit rng, source => match lengths {
+    :zero => 0
+    :one => 1
+    :small => source.below(3)
+    :varied => source.below(1000)
+    :huge => Int.max_value() / (node_count - 1) - source.below(2)
+  })
 
-    length = match lengths {
-      :zero => 0
-      :one => 1
-      :small => rng.below(3)
-      :varied => rng.below(1000)
-      :huge => Int.max_value() / (node_count - 1) - rng.below(2)
-    }
-
-    (from, to) = if rng.chance(0.5) { (i, parent) } else { (parent, i) }
-    edges.push(edge(names[from], names[to], length))
-  }
-
-  rng.shuffle(edit edges)
   Sample { node_count, edges }
 }
 
