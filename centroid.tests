@@ -1,13 +1,14 @@
 // Whole trees on either side of the two places where the index switches to wider numbers.
 
 import ./internals/cell_sizes { max_branch_size }
-import ./tests/trees { edge, walk }
+import ./tests/trees { edge }
+import ./tests/walks { check_queries, in_order, walk }
 
 // Marks the probes one at a time and then unmarks them, and asks from each after every change.
 fn check_probes(edges: [Edge], probes: [Int], is_narrow: Bool) {
   var marks = Marks.new(Tree.new(edges.size + 1, edges)), marked = List<Int>()
   expect (marks.marking is :narrow(_)) == is_narrow
-  walks = probes.map(from => walk(edges, from))
+  walked = probes.map(from => walk(edges, from))
   for node in probes + probes {
     if marks.mark(node) {
       marked.push(node)
@@ -16,22 +17,9 @@ fn check_probes(edges: [Edge], probes: [Int], is_narrow: Bool) {
     }
 
     for i, from in probes {
-      distances = walks[i]
+      distances = walked[i]
       expect marks.tree.distance(from, node) == distances[node]
-      best = marked.map(mark => (distances[mark], mark)).min()
-      expect marks.nearest(from) == best.map(pair => Nearest { node: pair.1, distance: pair.0 })
-      in_order = marked
-        .map(mark => Nearest { node: mark, distance: distances[mark] })
-        .sorted_by(entry => (entry.distance, entry.node))
-      for limit in probes.map(probe => distances[probe]) + [Int.max_value()] {
-        for radius in [limit - 1, limit] {
-          expect marks.count_within(from, radius) == marked.count(mark => distances[mark] <= radius)
-          in_range = in_order.filter(entry => entry.distance <= radius)
-          expect marks.list_within(from, radius, 99) == in_range
-          place = Nearest { node: Int.max_value(), distance: radius }
-          expect marks.list_within(from, Int.max_value(), 99, place) == in_order[in_range.size..]
-        }
-      }
+      check_queries(marks, from, in_order(distances, marked), probes.map(probe => distances[probe]))
     }
   }
 }

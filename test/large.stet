@@ -1,49 +1,19 @@
 // Times each call on large trees of several shapes, and checks some answers against a full walk.
 // The argument is the number of nodes, which is a million if it's left out.
 
-import centroid { Edge, Marks, Nearest, Tree }
+import centroid { Edge, Marks, Tree }
 import random
 import /tests/shapes { Shape }
+import /tests/walks { check_queries, in_order, walk }
 
 const call_count = 100_000
 
-// The distance from start to every node.
-fn walk(neighbors: [List<(Int, Int)>], start: Int) -> List<Int> {
-  var distances = List.filled(neighbors.size, 0), pending: List<(Int, Int)> = [(start, start)]
-  while pending.pop() is some((node, previous)) {
-    for (next, length) in neighbors[node] {
-      if next == previous { continue }
-      distances[next] = distances[node] + length
-      pending.push((next, node))
-    }
-  }
-
-  distances
-}
-
 fn check_answers(edges: [Edge], marks: Marks, starts: [Int]) {
-  var neighbors = List.filled(edges.size + 1, List<(Int, Int)>())
-  for edge in edges {
-    neighbors[edge.from].push((edge.to, edge.length))
-    neighbors[edge.to].push((edge.from, edge.length))
-  }
-
-  marked = List.filled_by(neighbors.size, node => node).filter(node => marks.has(node))
+  marked = List.filled_by(edges.size + 1, node => node).filter(node => marks.has(node))
   skeleton = marks.tree.skeleton(starts + marked)
   for start in starts {
-    distances = walk(neighbors, start)
-    best = marked.map(node => (distances[node], node)).min()
-    expected = best.map(((distance, node)) => Nearest { node, distance })
-    if marks.nearest(start) != expected { panic("a nearest mark is wrong") }
-    radius = distances[0]
-    count = marked.count(node => distances[node] <= radius)
-    if marks.count_within(start, radius) != count { panic("a count is wrong") }
-    in_order = marked
-      .map(node => Nearest { node, distance: distances[node] })
-      .sorted_by(entry => (entry.distance, entry.node))
-    if marks.list_within(start, radius, Int.max_value()) != in_order[..count] {
-      panic("a list is wrong")
-    }
+    distances = walk(edges, start)
+    check_queries(marks, start, in_order(distances, marked), [distances[0]])
 
     // Each edge has to lead straight toward the start, or straight away from it.
     if skeleton.edges.any(

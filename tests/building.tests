@@ -1,7 +1,8 @@
 import centroid { Edge, Marks, NoSuchNode, Tree, TreeError }
 import random
 import ./shapes { Shape }
-import ./trees { Sample, edge, walk }
+import ./trees { Sample, edge }
+import ./walks { walk }
 
 test "a tree may have one node, or none" {
   expect Tree.new(0, []).node_count() == 0

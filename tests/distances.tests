@@ -1,6 +1,7 @@
 import centroid { NoSuchNode, Tree }
 import ./shapes { Shape }
-import ./trees { Lengths, Sample, edge, walk }
+import ./trees { Lengths, Sample, edge }
+import ./walks { walk }
 
 test "a distance is the sum of the lengths on the path" {
   tree = Tree.new(4, [edge(0, 1, 5), edge(1, 2, 7), edge(3, 1, 2)])

@@ -2,7 +2,8 @@ import centroid { Marks, Nearest, NoSuchNode, Tree }
 import parallel
 import random
 import ./shapes { Shape }
-import ./trees { Lengths, Sample, edge, walk }
+import ./trees { Lengths, Sample, edge }
+import ./walks { in_order, walk }
 
 const largest = Int.max_value()
 
@@ -85,20 +86,13 @@ test "a list reaches along the longest path that's accepted" {
   expect marks.list_within(0, largest, 5, after: at(each(2, largest), largest)).is_empty()
 }
 
-// What a walk of the whole tree gives.
-fn walked(sample: Sample, marks: Marks, from: Int, radius: Int) -> List<Nearest> {
-  entries = walk(sample.edges, from).map((node, distance) => at(node, distance))
-  in_range = entries.filter(entry => marks.has(entry.node) and entry.distance <= radius)
-  in_range.sorted_by(entry => (entry.distance, entry.node))
-}
-
-fn mark_some(sample: Sample, share: F64, edit rng: random.Rng) -> Marks {
+// Marks about this share of the nodes, and also returns those.
+fn mark_some(sample: Sample, share: F64, edit rng: random.Rng) -> (Marks, List<Int>) {
+  marked = List.filled_by(sample.node_count, node => node).filter(_ => rng.chance(share))
   var marks = Marks.new(sample.tree())
-  for node in 0..sample.node_count {
-    if rng.chance(share) { marks.mark(node) }
-  }
-
-  marks
+  for node in marked { marks.mark(node) }
+  for node in 0..sample.node_count { expect marks.has(node) == marked.has(node) }
+  (marks, marked)
 }
 
 // Joins pages of random sizes, until one is empty.
@@ -121,11 +115,12 @@ fn join_pages(
 test "pages of any sizes join up into the whole list" (shape: Shape, lengths: Lengths, seed: Int) {
   var rng = random.new(seed)
   sample = Sample.new(shape, lengths, rng.between(1, 200), seed)
-  marks = mark_some(sample, rng.float(), edit rng)
+  (marks, marked) = mark_some(sample, rng.float(), edit rng)
   from = rng.below(sample.node_count)
+  expected = in_order(walk(sample.edges, from), marked)
   for radius in [marks.tree.distance(from, 0), largest] {
     whole = marks.list_within(from, radius, largest)
-    expect whole == walked(sample, marks, from, radius)
+    expect whole == expected.filter(entry => entry.distance <= radius)
     for keep_ties in [false, true] {
       expect join_pages(marks, from, radius, keep_ties, edit rng) == whole
     }
@@ -138,8 +133,8 @@ test "pages of any sizes join up into the whole list" (shape: Shape, lengths: Le
 test "a page goes on from any place" (shape: Shape, lengths: Lengths, place: Nearest, most: Int) {
   var rng = random.new(most)
   sample = Sample.new(shape, lengths, rng.between(1, 60), most)
-  marks = mark_some(sample, 0.7, edit rng)
-  whole = walked(sample, marks, 0, largest)
+  (marks, marked) = mark_some(sample, 0.7, edit rng)
+  whole = in_order(walk(sample.edges, 0), marked)
 
   // A generated distance is seldom a mark's, so each of those is tried too.
   for distance in [place.distance] + whole.map(entry => entry.distance) {
@@ -152,14 +147,14 @@ test "a page goes on from any place" (shape: Shape, lengths: Lengths, place: Nea
 test "several cores can list from one set of marks at once" {
   var rng = random.new(1)
   sample = Sample.new(:bushy, each(Lengths.small, :huge), 600, 1)
-  marks = mark_some(sample, 0.8, edit rng)
+  (marks, marked) = mark_some(sample, 0.8, edit rng)
   lists = parallel.filled_by(8, from => {
     var own = random.new(from)
     [false, true].map(keep_ties => join_pages(marks, from, largest, keep_ties, edit own))
   })
 
   for from, both in lists {
-    for list in both { expect list == walked(sample, marks, from, largest) }
+    for list in both { expect list == in_order(walk(sample.edges, from), marked) }
   }
 }
 
@@ -263,9 +258,9 @@ test "a page of any size differs only by a tie that's held over" (
 ) {
   var rng = random.new(seed)
   sample = Sample.new(shape, lengths, rng.between(1, 200), seed)
-  marks = mark_some(sample, 0.9, edit rng)
+  (marks, marked) = mark_some(sample, 0.9, edit rng)
   from = rng.below(sample.node_count)
-  whole = walked(sample, marks, from, largest)
+  whole = in_order(walk(sample.edges, from), marked)
   done = rng.below(whole.size / 4 + 1)
   rest = whole[done..]
   for most in 1..rest.size + 2 {

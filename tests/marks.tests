@@ -2,7 +2,8 @@ import centroid { Marks, Nearest, NoSuchNode, Tree }
 import parallel
 import random
 import ./shapes { Shape }
-import ./trees { Lengths, Sample, edge, walk }
+import ./trees { Lengths, Sample, edge }
+import ./walks { check_queries, in_order, walk }
 
 // 0 -5- 1 -7- 2, with 3 hanging from 1 by 2.
 fn fork() -> Tree { Tree.new(4, [edge(0, 1, 5), edge(1, 2, 7), edge(3, 1, 2)]) }
@@ -81,22 +82,12 @@ test "a detour that's longer than any Int isn't mistaken for the answer" {
   expect marks.count_within(3, most) == 1 and marks.count_within(1, most - 1) == 0
 }
 
-fn check_against_walk(sample: Sample, marks: Marks, marked: Set<Int>, from: Int) {
-  distances = walk(sample.edges, from)
-  best = marked.map(node => (distances[node], node)).min()
-  expect marks.nearest(from) == best.map(((distance, node)) => Nearest { node, distance })
+// Asks from a node, with the distances of a few marks as the radii.
+fn check_from(sample: Sample, marks: Marks, marked: Set<Int>, from: Int) {
   expect marks.has(from) == marked.has(from)
-
-  // A count can only change at a mark's distance, so try those and the radii just under them.
-  for limit in marked.keys().first_items(6).map(node => distances[node]) + [0, Int.max_value()] {
-    for radius in [limit - 1, limit] {
-      expect marks.count_within(from, radius) == marked.count(node => distances[node] <= radius)
-    }
-  }
-
-  in_order = marked.map(node => (distances[node], node)).sorted()
-  expect marks.list_within(from, Int.max_value(), Int.max_value())
-    == in_order.map(((distance, node)) => Nearest { node, distance })
+  (distances, nodes) = (walk(sample.edges, from), marked.keys())
+  limits = nodes.first_items(6).map(node => distances[node])
+  check_queries(marks, from, in_order(distances, nodes), limits)
 }
 
 // Marks and unmarks at random, mostly marking at first and mostly unmarking later.
@@ -112,7 +103,7 @@ fn check_changes(sample: Sample, step_count: Size, seed: Int) {
       expect marks.unmark(target) == marked.swap_remove(target)
     }
 
-    check_against_walk(sample, marks, marked, rng.below(sample.node_count))
+    check_from(sample, marks, marked, rng.below(sample.node_count))
   }
 }
 
@@ -141,7 +132,7 @@ test "answers match a full walk for every set of marks on small trees" {
           marks.unmark(node)
         }
 
-        for from in 0..node_count { check_against_walk(sample, marks, marked, from) }
+        for from in 0..node_count { check_from(sample, marks, marked, from) }
       }
     }
   }

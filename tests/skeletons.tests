@@ -1,7 +1,8 @@
 import centroid { NoSuchNode, Skeleton, Tree }
 import random
 import ./shapes { Shape }
-import ./trees { Lengths, Sample, edge, walk }
+import ./trees { Lengths, Sample, edge }
+import ./walks { walk }
 
 // 1 -1- 0 -2- 2 -4- 3, with 4 and 5 hanging from 3 by 8 and 16.
 fn branching() -> Tree {

@@ -1,4 +1,4 @@
-// Trees for the other tests to use, and the full walk that they compare answers with.
+// Trees for the other tests to use.
 
 import centroid { Edge, Tree }
 import random
@@ -26,23 +26,3 @@ pub fn Sample.new(shape: Shape, lengths: Lengths, node_count: Size, seed: Int) -
 }
 
 pub fn Sample.tree(self) -> Tree { Tree.new(@node_count, @edges) }
-
-// The distance from start to each node that the edges lead to.
-pub fn walk(edges: [Edge], start: Int) -> Map<Int, Int> {
-  var leaving = Map<Int, List<(Int, Int)>>()
-  for each in edges {
-    leaving.get_or_insert(each.from, []).push((each.to, each.length))
-    leaving.get_or_insert(each.to, []).push((each.from, each.length))
-  }
-
-  var distances = Map.of_pairs([(start, 0)]), pending: List<Int> = [start]
-  while pending.pop() is some(node) {
-    for (next, length) in leaving.get_or_insert(node, []) {
-      if distances.has(next) { continue }
-      distances[next] = distances[node] + length
-      pending.push(next)
-    }
-  }
-
-  distances
-}
