@@ -22,9 +22,14 @@ fn check_page(page: [Nearest], expected: [Nearest]) {
   if page != expected { panic("a page is {page}, and not {expected}") }
 }
 
-fn check_all_pages(name: Str, marks: Marks, from: Int, distance_to: fn(Int) -> Int) {
+fn check_both_kinds_of_page(name: Str, marks: Marks, from: Int, distance_to: fn(Int) -> Int) {
   var expected = List.filled_by(node_count, node => at(node, distance_to(node)))
   expected.sort_by(entry => (entry.distance, entry.node))
+  check_plain_pages(name, marks, from, expected)
+  check_pages_keeping_ties(name, marks, from, expected)
+}
+
+fn check_plain_pages(name: Str, marks: Marks, from: Int, expected: [Nearest]) {
   check_page(marks.list_within(from, largest, largest), expected)
 
   start = Clock.monotonic()
@@ -43,7 +48,6 @@ fn check_all_pages(name: Str, marks: Marks, from: Int, distance_to: fn(Int) -> I
 
   check_page(marks.list_within(from, largest, 10, after: place), [])
   Console.print("{name}: {(Clock.monotonic() - start).ms()} ms")
-  check_pages_keeping_ties(name, marks, from, expected)
 }
 
 fn check_pages_keeping_ties(name: Str, marks: Marks, from: Int, expected: [Nearest]) {
@@ -79,7 +83,13 @@ fn check_star() {
   check_page(star.list_within(2, 2, 4), [at(2, 0), at(0, 1), at(1, 2), at(3, 2)])
   check_page(star.list_within(2, 2, 4, after: at(999_997, 2)), [at(999_998, 2), at(999_999, 2)])
   check_huge_tie(star)
-  check_all_pages("a star", star, 2, node => if node == 2 { 0 } else if node == 0 { 1 } else { 2 })
+  check_both_kinds_of_page("a star", star, 2, node => if node == 2 {
+    0
+  } else if node == 0 {
+    1
+  } else {
+    2
+  })
 }
 
 fn check_line() {
@@ -94,11 +104,11 @@ fn check_line() {
     List.filled_by(9, i => [at(499_999 - i, i + 1), at(500_001 + i, i + 1)]).flat_map(pair => pair)
   check_page(line.list_within(500_000, largest, 10, keep_ties: true), [at(500_000, 0)] + pairs[..8])
   check_page(line.list_within(500_000, largest, 10, at(500_004, 4), keep_ties: true), pairs[8..])
-  check_all_pages("a line", line, 500_000, node => (node - 500_000).abs())
+  check_both_kinds_of_page("a line", line, 500_000, node => (node - 500_000).abs())
 }
 
 fn main() {
   check_star()
   check_line()
-  check_all_pages("a binary tree with no lengths", mark_all(:binary, 0), 777_777, _ => 0)
+  check_both_kinds_of_page("a binary tree with no lengths", mark_all(:binary, 0), 777_777, _ => 0)
 }
