@@ -8,6 +8,17 @@
 
 part of marking
 
+// What a list from one node merges. There's a source for each stop, and then one for the cell.
+type Sources<K: Packed> {
+  cell_number: u32,
+  cell: Cell,
+  stops: [Stop],
+  reach: Reach,
+  // The wanted keys of the cell's own marks, in order.
+  own: List<K>,
+  window: ProofOnly<Window>,
+}
+
 pub simd fn Marking.list_within(
   self,
   from: Int,
@@ -33,42 +44,106 @@ pub simd fn Marking.list_within(
   proof an_empty_page(self, here.node, radius, most, after)
   if radius < 0 or most <= 0 { return [] }
 
+  (low, high) = @wanted_keys(radius, after)
+  sources = @find_sources(here, label.cell, low, high)
+  var fronts = @first_fronts(sources, low)
+  entries = @merge(sources, edit fronts, high, most)
+  proof a_merge_ends(self, sources.window, fronts, entries, radius, most, after)
+  entries
+}
+
+// The first and the last key that are in range and after the place.
+inline fn Marking.wanted_keys(self, radius: Int, after: Nearest?) -> (K, K) {
+  proved require @is_sized() and radius >= 0
+  claim 0 <= result.0.value() <= K.top()
+    and keys.starts_after(after, K.unit(@bits), @span, 1 << @bits, result.0.value())
+  claim result.1.value() == @key(min(radius, @span), (1 << @bits) - 1) < K.top()
+  claim never panics
+
   // A larger radius has no more marks, and wouldn't fit in a key.
-  proof keys.is_in_range<K>(@span, @bits, min(radius, @span), (1 << @bits) - 1)
-  high = keys.last_at<K>(min(radius, @span), @bits)
-  low = keys.start_after<K>(after, @span, @bits)
+  limit = min(radius, @span)
+  proof keys.is_in_range<K>(@span, @bits, limit, (1 << @bits) - 1)
+  (keys.start_after<K>(after, @span, @bits), keys.last_at<K>(limit, @bits))
+}
+
+inline fn Marking.find_sources(
+  self,
+  here: Point<L>,
+  cell_number: u32,
+  low: K,
+  high: K,
+) -> Sources<K> {
   spec window = Window { from: here.node, low: low.value(), high: high.value() }
+  proved require @can_list(window)
+  proved require cell_number == @index.cell_of(here.node)
+    and identical(here, @index.point(here.node))
+  claim @are_sources(result) and identical(result.window, window)
+  claim result.stops.size + max_echoes <= search_overhead(@index.tree.size())
+  claim CellMarks.keys_between.calls.size == 1
+  claim never panics
 
   proof describes(@index, here.node)
   proof has_few_stops(@index, here.node)
   proof sees_its_cell(self, here.node)
   proof a_cell_has_few_marks(self, here.node)
-  cell = @index.cells[label.cell]
-  reach = @index.reach(cell, here.node, here.address)
-  stops = @index.stops_of(cell)
-  prove identical(stops, @index.stops_at(here.node))
-  own = @by_cell[label.cell].keys_between<K>(here, low, high, @bits, proof_only(@span))
+  cell = @index.cells[cell_number]
+  Sources {
+    cell_number,
+    cell,
+    stops: @index.stops_of(cell),
+    reach: @index.reach(cell, here.node, here.address),
+    own: @by_cell[cell_number].keys_between<K>(here, low, high, @bits, proof_only(@span)),
+    window: proof_only(window),
+  }
+}
 
-  // There's a front for each stop, and then one for the cell.
+inline fn Marking.first_fronts(self, sources: Sources<K>, low: K) -> List<K> {
+  spec window = sources.window
+  proved require @are_sources(sources) and window.low == low.value() <= K.top()
+  claim @is_merging(window, result, [])
+  claim KeySets.first_from.calls.size == sources.stops.size
+  claim never panics
+
   var fronts = List<K>()
-  fronts.reserve_exact(stops.size + 1)
-  for i, stop in stops {
+  fronts.reserve_exact(sources.stops.size + 1)
+  for i in 0..sources.stops.size {
     invariant fronts.size == i == KeySets.first_from.calls.size
     invariant every j, front in fronts { @is_front(window, j, window.low, front.value()) }
 
-    fronts.push(@side_front(proof_only(window), proof_only(i), stop, reach.distance(stop), low))
+    fronts.push(@side_front(sources, i, low))
   }
 
-  fronts.push(@cell_front(proof_only(window), own, low))
+  fronts.push(@cell_front(sources, low))
   proof a_merge_begins(self, window, fronts)
+  fronts
+}
 
+// Takes the least front again and again, until there are enough entries or it's past `high`.
+inline fn Marking.merge(
+  self,
+  sources: Sources<K>,
+  edit fronts: [K],
+  high: K,
+  most: Int,
+) -> List<Nearest> {
+  spec window = sources.window
+  proved require @are_sources(sources) and @is_merging(window, fronts, [])
+  proved require window.high == high.value() <= @key(@span, (1 << @bits) - 1) and most > 0
+  claim @is_merging(window, fronts, result) and result.size <= most
+  claim result.size == most or every front in fronts { front.value() > window.high }
+  claim KeySets.first_from.calls.size <= result.size + max_echoes
+  claim never panics
+  claim terminates
+
+  proof a_cell_has_few_marks(self, window.from)
+  proof has_sizes(@index)
   var entries = List<Nearest>()
   while entries.size < most {
     invariant @is_merging(window, fronts, entries)
-      and fronts.size == stops.size + 1
+      and fronts.size == sources.stops.size + 1
       and entries.size <= most
     invariant KeySets.first_from.calls.size + @echoes_left(window.from, fronts)
-      <= stops.size + entries.size + max_echoes
+      <= entries.size + max_echoes
     decreases most - entries.size + @echoes_left(window.from, fronts)
 
     i = find_least(fronts)
@@ -77,62 +152,54 @@ pub simd fn Marking.list_within(
     proof a_front_is_a_mark(self, window, fronts, entries, i)
     entry = keys.as_nearest(key, @bits)
     spec before = fronts
-    if i == stops.size {
-      fronts[i] = @cell_front(proof_only(window), own, key.next())
-    } else {
-      fronts[i] = @side_front(
-        proof_only(window),
-        proof_only(i),
-        stops[i],
-        reach.distance(stops[i]),
-        key.next(),
-      )
-    }
-
+    fronts[i] = @front(sources, i, key.next())
     proof a_front_is_taken(self, window, before, entries, i, fronts[i], entry)
     proof echoes_run_out(self, window, before, i, fronts[i], u32(entry.node))
-    if not @index.is_echo(label.cell, cell, i, u32(entry.node)) { entries.push(entry) }
+    if not @index.is_echo(sources.cell_number, sources.cell, i, u32(entry.node)) {
+      entries.push(entry)
+    }
   }
 
-  proof a_merge_ends(self, window, fronts, entries, radius, most, after)
   entries
 }
 
-// The first key from `low` on of the side opposite a stop, as it's seen from this far away.
-inline fn Marking.side_front(
-  self,
-  window: ProofOnly<Window>,
-  i: ProofOnly<Int>,
-  stop: Stop,
-  distance: Int,
-  low: K,
-) -> K {
-  proved require @can_list(window) and 0 <= low.value() <= K.top()
-  proved require 0 <= i < @index.stops_at(window.from).size
-    and identical(stop, @index.stops_at(window.from)[i])
-  proved require distance == @index.to_center(window.from, stop)
+// The first key of source i from `low` on.
+inline fn Marking.front(self, sources: Sources<K>, i: Size, low: K) -> K {
+  proved require @are_sources(sources) and i <= sources.stops.size
+  proved require sources.window.low <= low.value() <= K.top()
+  claim @is_front(sources.window, i, low.value(), result.value())
+  claim KeySets.first_from.calls.size <= 1
+  claim never panics
+
+  if i == sources.stops.size { @cell_front(sources, low) } else { @side_front(sources, i, low) }
+}
+
+// The same, of the side opposite stop i. That keeps its keys by their distance from its center.
+inline fn Marking.side_front(self, sources: Sources<K>, i: Size, low: K) -> K {
+  spec window = sources.window
+  proved require @are_sources(sources) and i < sources.stops.size and 0 <= low.value() <= K.top()
   claim @is_front(window, i, low.value(), result.value())
   claim KeySets.first_from.calls.size == 1
   claim never panics
 
   proof has_offers(self, window.from, i)
+  stop = sources.stops[i]
+  distance = sources.reach.distance(stop)
   proof keys.is_in_range<K>(@span, @bits, distance, 0)
   first = @by_side.first_from(stop.side ^ 1, low.farther(-distance, @bits))
   proof a_side_has_a_front(self, window, i, low.value(), first.value())
   first.farther(distance, @bits)
 }
 
-// The same, of the keys of the node's own cell.
-inline fn Marking.cell_front(self, window: ProofOnly<Window>, own: [K], low: K) -> K {
-  proved require @can_list(window)
-    and window.low <= low.value()
-    and @are_own(window, own)
-    and own.is_sorted()
-  claim @is_front(window, @index.stops_at(window.from).size, low.value(), result.value())
+// The same, of the node's own cell.
+inline fn Marking.cell_front(self, sources: Sources<K>, low: K) -> K {
+  proved require @are_sources(sources) and sources.window.low <= low.value()
+  claim @is_front(sources.window, sources.stops.size, low.value(), result.value())
   claim never panics
 
+  own = sources.own
   first = own.get(own.partition_point(key => key < low)) else K.absent()
-  proof a_cell_has_a_front(self, window, own, low.value(), first.value())
+  proof a_cell_has_a_front(self, sources.window, own, low.value(), first.value())
   first
 }
 

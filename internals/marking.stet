@@ -12,8 +12,8 @@ import ./cell_marks { CellMarks }
 import ./cell_sizes { max_cell_size }
 import ./halving { log2 }
 import ./index {
-  Index, Stop, crosses_once, describes, faces_itself, has_few_stops, has_sizes, max_echoes,
-  neighbors_agree,
+  Cell, Index, Reach, Stop, crosses_once, describes, faces_itself, has_few_stops, has_sizes,
+  max_echoes, neighbors_agree,
 }
 import ./key_sets { Head, KeySets }
 import ./keys { NodeBits, Packed, key_of }

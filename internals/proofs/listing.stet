@@ -66,6 +66,21 @@ spec fn Marking.are_own(self, window: Window, own: [K]) -> Bool {
     )
 }
 
+// Whether these are the sources of their window's node.
+spec fn Marking.are_sources(self, sources: Sources<K>) -> Bool {
+  from = sources.window.from
+  @can_list(sources.window)
+    and sources.cell_number == @index.cell_of(from)
+    and sources.cell == @index.cell_at(from)
+    and sources.cell.stop_count == sources.stops.size
+    and identical(sources.stops, @index.stops_at(from))
+    and @are_own(sources.window, sources.own)
+    and sources.own.is_sorted()
+    and every stop in sources.stops {
+      0 <= sources.reach.to_gate(stop) == @index.to_center(from, stop) - stop.beyond
+    }
+}
+
 proof fn a_side_has_a_front<L: Length, K: Packed>(
   marks: Marking<L, K>,
   window: Window,
