@@ -32,6 +32,8 @@ pub fn Marking.list_keeping_ties(
   claim terminates
 
   if most <= 0 { return @list_within(from, radius, most, after) }
+
+  // The batches ask for at most one entry past the page, which is enough to show where it ends.
   var asked = min(most, first_batch) + 1
   var entries = @list_within(from, radius, asked, after)
 
@@ -50,29 +52,15 @@ pub fn Marking.list_keeping_ties(
     invariant Marking.count_within.calls.size <= 2 * batches - 2
     decreases most + 1 - asked
 
-    last = entries[asked - 1]
-    proof a_page_is_sorted(self, from, radius, after, entries)
-    nearer = entries.partition_point(entry => entry.distance < last.distance)
-    proof the_last_tie_is_counted(self, from, radius, after, entries, nearer)
-
-    // A tie that begins the page is never held over, since no later page would have more room.
-    if nearer > 0 and (asked > most or nearer + @count_at(from, last.distance) > most) {
-      proof a_tie_is_held_over(self, from, radius, most, after, entries, nearer)
-      proof halving.logs_keep_order(kept, nearer)
-      prove batches * overhead <= (log2(nearer) + 1) * overhead
-      entries.truncate(nearer)
-      return entries
-    }
-
-    if asked > most {
-      proof a_tie_is_split(self, from, radius, most, after, entries)
-      proof halving.logs_keep_order(kept, most)
-      entries.truncate(most)
+    if @page_end(from, proof_only(radius), most, proof_only(after), entries) is some(end) {
+      proof halving.logs_keep_order(kept, end)
+      prove batches * overhead <= (log2(end) + 1) * overhead
+      entries.truncate(end)
       return entries
     }
 
     batch = min(asked, most - asked + 1)
-    more = @list_within(from, radius, batch, last)
+    more = @list_within(from, radius, batch, entries[asked - 1])
     proof pages_join(self, from, radius, after, entries, batch, more)
     entries.append(more)
     spec kept = asked
@@ -83,6 +71,61 @@ pub fn Marking.list_keeping_ties(
   proof halving.logs_keep_order(kept, entries.size)
   prove batches * overhead <= (log2(entries.size) + 1) * overhead
   entries
+}
+
+// How many of the entries so far make the page, or none if they all stay and it may go on. That
+// depends on the tie at their end.
+inline fn Marking.page_end(
+  self,
+  from: Int,
+  radius: ProofOnly<Int>,
+  most: Int,
+  after: ProofOnly<Nearest?>,
+  entries: [Nearest],
+) -> Size? fails NoSuchNode {
+  proved require @is_sound() and @index.tree.has(from) and most > 0 and 0 < entries.size <= most + 1
+  proved require @is_page(from, radius, entries.size, after, entries)
+  claim succeeds
+    and if result is some(end) {
+      end < entries.size
+        and @is_page_keeping_ties(from, radius, most, after, entries[..end])
+        and (end == most or every i in end..entries.size {
+          not @stays(from, radius, most, after, entries[0].distance, entries[i].distance)
+        })
+    } else {
+      entries.size <= most
+        and @stays(
+          from,
+          radius,
+          most,
+          after,
+          entries[0].distance,
+          entries[entries.size - 1].distance,
+        )
+    }
+
+  claim Marking.count_within.calls.size <= 2
+  claim never panics
+
+  distance = entries[entries.size - 1].distance
+  proof a_page_is_sorted(self, from, radius, after, entries)
+  tie_start = entries.partition_point(entry => entry.distance < distance)
+  proof the_last_tie_is_counted(self, from, radius, after, entries, tie_start)
+
+  // Once we've seen one entry past the page, it takes no count to know that its tie doesn't fit.
+  is_past_page = entries.size > most
+
+  // A tie that begins the page is never held over, since no later page would have more room.
+  if tie_start == 0 {
+    if not is_past_page { return none }
+    proof a_tie_is_split(self, from, radius, most, after, entries)
+    return most
+  }
+
+  fits = not is_past_page and tie_start + @count_at(from, distance) <= most
+  if fits { return none }
+  proof a_tie_is_held_over(self, from, radius, most, after, entries, tie_start)
+  tie_start
 }
 
 // How many marks are at exactly this distance.

@@ -60,7 +60,7 @@ proof fn a_page_is_cut<L: Length, K: Packed>(
   claim marks.is_page(from, radius, size, after, page[..size])
 }
 
-// The tie at a page's end begins at `nearer`. If there are entries before it, a count gives its
+// The tie at a page's end begins at `tie_start`. If there are entries before it, a count gives its
 // size.
 proof fn the_last_tie_is_counted<L: Length, K: Packed>(
   marks: Marking<L, K>,
@@ -68,24 +68,24 @@ proof fn the_last_tie_is_counted<L: Length, K: Packed>(
   radius: Int,
   after: Nearest?,
   page: [Nearest],
-  nearer: Int,
+  tie_start: Int,
 ) {
   spec distance = page[page.size - 1].distance
 
-  require 0 <= nearer < page.size, marks.is_page(from, radius, page.size, after, page)
-  require every i, entry in page { (i < nearer) == (entry.distance < distance) }
+  require 0 <= tie_start < page.size, marks.is_page(from, radius, page.size, after, page)
+  require every i, entry in page { (i < tie_start) == (entry.distance < distance) }
 
   spec through = marks.wanted_through(from, radius, after, distance)
   claim page.size <= through
-  claim if nearer > 0 {
-    through == nearer + marks.within(from, distance) - marks.within(from, distance - 1)
+  claim if tie_start > 0 {
+    through == tie_start + marks.within(from, distance) - marks.within(from, distance - 1)
   }
 
   node_count = marks.index.tree.size()
   entries_are_counted(marks, from, radius, after, page, distance, node_count)
-  if nearer > 0 {
-    entries_are_counted(marks, from, radius, after, page[..nearer], distance - 1, node_count)
-    prove marks.wanted_through(from, radius, after, distance - 1) == nearer
+  if tie_start > 0 {
+    entries_are_counted(marks, from, radius, after, page[..tie_start], distance - 1, node_count)
+    prove marks.wanted_through(from, radius, after, distance - 1) == tie_start
     prove distance <= radius
       and comes_after(after, page[0].node, page[0].distance)
       and page[0].distance < distance
@@ -170,19 +170,19 @@ proof fn a_tie_is_held_over<L: Length, K: Packed>(
   most: Int,
   after: Nearest?,
   page: [Nearest],
-  nearer: Int,
+  tie_start: Int,
 ) {
   spec distance = page[page.size - 1].distance
 
-  require 0 < nearer < page.size,
-    nearer <= most,
+  require 0 < tie_start < page.size,
+    tie_start <= most,
     marks.is_page(from, radius, page.size, after, page)
-  require every i, entry in page { (i < nearer) == (entry.distance < distance) }
+  require every i, entry in page { (i < tie_start) == (entry.distance < distance) }
   require marks.wanted_through(from, radius, after, distance) > most
 
-  claim marks.is_page_keeping_ties(from, radius, most, after, page[..nearer])
+  claim marks.is_page_keeping_ties(from, radius, most, after, page[..tie_start])
 
-  a_page_is_cut(marks, from, radius, after, page, nearer)
+  a_page_is_cut(marks, from, radius, after, page, tie_start)
   prove every node in 0..marks.index.tree.size() {
     if marks.index.tree.walk(from, node) >= distance {
       marks.wanted_through(from, radius, after, marks.index.tree.walk(from, node)) > most
