@@ -88,14 +88,14 @@ pub inline fn Address.distance_to_center(self) -> Int { @distances[0].to_int() }
 pub inline fn Address.is_alone(self) -> Bool { @path == 0 }
 
 // The distance to a node of the same cell, by way of the center that separates the two.
-pub inline fn Point.distance(self, node: u32, address: Address<L>) -> Int {
-  proved require 0 <= @gap(Point { node, address }) <= Int.max_value()
-  claim result == @gap(Point { node, address })
+pub inline fn Point.distance(self, other: Point<L>) -> Int {
+  proved require 0 <= @gap(other) <= Int.max_value()
+  claim result == @gap(other)
   claim never panics
 
-  if @node == node { return 0 }
-  level = path_levels[(@address.path ^ address.path).trailing_zeros()]
-  @address.distances[level].to_int() + address.distances[level].to_int()
+  if @node == other.node { return 0 }
+  level = path_levels[(@address.path ^ other.address.path).trailing_zeros()]
+  @address.distances[level].to_int() + other.address.distances[level].to_int()
 }
 
 pub spec fn Point.gap(self, other: Point<L>) -> Int {

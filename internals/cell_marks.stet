@@ -4,7 +4,7 @@
 // cell's center. That order settles the marks in a node's other branches, and one in its own branch
 // is at least as far from it as their distances from the center differ.
 
-import ./addresses { Address, Length, Point }
+import ./addresses { Length, Point }
 import ./cell_sizes { max_cell_size }
 import ./keys { NodeBits, Packed, key_of }
 
@@ -73,15 +73,13 @@ pub inline fn CellMarks.remove(edit self, node: u32) -> Point<L>? {
 // The key of the mark that's nearest to a node of this cell. `is_marked` is about that node.
 pub inline fn CellMarks.nearest<L, K: Packed>(
   self,
-  node: u32,
-  address: Address<L>,
+  from: Point<L>,
   is_marked: Bool,
   bits: NodeBits,
   span: ProofOnly<Int>,
 ) -> K {
-  spec from = Point { node, address }
   proved require @is_seen_from(from, span) and @has_keys<K>(from, span, bits)
-  proved require not @is_crowded() or is_marked == @has(node)
+  proved require not @is_crowded() or is_marked == @has(from.node)
 
   // It may try every mark, so there have to be few of them, however large the tree is.
   proved require @points.size <= max_cell_size
@@ -89,13 +87,11 @@ pub inline fn CellMarks.nearest<L, K: Packed>(
     and is_least<L, K>(@points, from, bits, result.value())
   claim never panics
 
-  if @is_crowded() {
-    return @nearest_in_order<K>(Point { node, address }, is_marked, bits, span)
-  }
+  if @is_crowded() { return @nearest_in_order<K>(from, is_marked, bits, span) }
 
   var best = K.absent()
   for mark in @points {
-    best = min(best, K.pack(mark.distance(node, address), mark.node, bits))
+    best = min(best, K.pack(mark.distance(from), mark.node, bits))
   }
 
   best
@@ -115,7 +111,7 @@ fn CellMarks.nearest_in_order<L, K: Packed>(
   claim never panics
 
   proof keys_are_in_range<L, K>(self, from, span, bits)
-  var best = K.pack(@points[0].distance(from.node, from.address), @points[0].node, bits)
+  var best = K.pack(@points[0].distance(from), @points[0].node, bits)
   if is_marked { best = min(best, K.pack(0, from.node, bits)) }
   if from.address.is_alone() { return best }
 
@@ -126,7 +122,7 @@ fn CellMarks.nearest_in_order<L, K: Packed>(
 
     proof keys.is_in_range<K>(span, bits, mark.address.at_level(0) - from.address.at_level(0), 0)
     if K.pack(from_center(mark) - from_center(from), 0, bits) > best { break }
-    best = min(best, K.pack(mark.distance(from.node, from.address), mark.node, bits))
+    best = min(best, K.pack(mark.distance(from), mark.node, bits))
   }
 
   prove is_least<L, K>(@points[place..], from, bits, best.value())
@@ -136,7 +132,7 @@ fn CellMarks.nearest_in_order<L, K: Packed>(
 
     proof keys.is_in_range<K>(span, bits, from.address.at_level(0) - mark.address.at_level(0), 0)
     if K.pack(from_center(from) - from_center(mark), 0, bits) > best { break }
-    best = min(best, K.pack(mark.distance(from.node, from.address), mark.node, bits))
+    best = min(best, K.pack(mark.distance(from), mark.node, bits))
   }
 
   best
@@ -163,7 +159,7 @@ pub inline fn CellMarks.keys_between<L, K: Packed>(
   for i, mark in @points {
     invariant are_keys_between<L, K>(@points[..i], from, bits, low.value(), high.value(), found)
 
-    key = K.pack(mark.distance(from.node, from.address), mark.node, bits)
+    key = K.pack(mark.distance(from), mark.node, bits)
     if low <= key <= high { found.push(key) }
   }
 
@@ -176,27 +172,23 @@ pub data Counts { within: Int, echoes: Int }
 
 pub inline fn CellMarks.count(
   self,
-  node: u32,
-  address: Address<L>,
+  from: Point<L>,
   is_marked: Bool,
   radius: Int,
   span: ProofOnly<Int>,
 ) -> Counts {
-  spec from = Point { node, address }
   proved require @is_seen_from(from, span)
     and radius >= 0
-    and (not @is_crowded() or is_marked == @has(node))
+    and (not @is_crowded() or is_marked == @has(from.node))
   claim result.within == @within(from, radius) and result.echoes == @echoes_within(from, radius)
   claim never panics
 
-  if @is_crowded() {
-    return @count_in_order(Point { node, address }, is_marked, radius, span)
-  }
+  if @is_crowded() { return @count_in_order(from, is_marked, radius, span) }
 
-  past_center = radius - address.distance_to_center()
+  past_center = radius - from_center(from)
   var within = 0, echoes = 0
   for mark in @points {
-    within += Int(mark.distance(node, address) <= radius)
+    within += Int(mark.distance(from) <= radius)
     echoes += Int(from_center(mark) <= past_center)
   }
 
@@ -260,7 +252,7 @@ inline fn count_nearby<L: Length>(
   for i, mark in rest[..end] {
     invariant count == rest[..i].count(each => each.gap(from) <= radius)
 
-    count += Int(mark.distance(from.node, from.address) <= radius)
+    count += Int(mark.distance(from) <= radius)
   }
 
   count

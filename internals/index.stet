@@ -51,6 +51,10 @@ pub spec fn Reach.to_gate(self, stop: Stop) -> Int { @to_gates[stop.gate] }
 
 pub data Label<L: Length> { cell: u32, address: Address<L> }
 
+pub inline fn Label.point(self, node: Int) -> Point<L> {
+  Point { node: u32(node), address: @address }
+}
+
 pub type Index<L: Length> {
   // This is indexed by node.
   labels: List<Label<L>>,
@@ -269,9 +273,10 @@ pub inline fn Index.stops_of(self, cell: Cell) -> [Stop] {
   @stops[cell.first_stop..][..cell.stop_count]
 }
 
-pub inline fn Index.reach(self, cell: Cell, node: u32, address: Address<L>) -> Reach {
+pub inline fn Index.reach(self, cell: Cell, from: Point<L>) -> Reach {
+  spec node = from.node
   proved require @is_sound() and @tree.has(node) and cell == @cell_at(node)
-  proved require identical(address, @point(node).address)
+  proved require identical(from, @point(node))
   claim every stop in @stops_at(node) {
     0 <= result.least <= result.to_gate(stop) == @to_center(node, stop) - stop.beyond
   }
@@ -279,14 +284,14 @@ pub inline fn Index.reach(self, cell: Cell, node: u32, address: Address<L>) -> R
   claim never panics
 
   proof describes(self, node)
-  var reach = Reach { to_gates: [0; max_gates], least: address.distance_to_center() }
+  var reach = Reach { to_gates: [0; max_gates], least: from.address.distance_to_center() }
   reach.to_gates[0] = reach.least
   for i, gate in @gates[cell.first_gate..][..cell.gate_count] {
     invariant every k in 0..i + 1 {
       0 <= reach.least <= reach.to_gates[k] == to_gate(@gates_at(node), k, @point(node))
     }
 
-    reach.to_gates[i + 1] = gate.distance(node, address)
+    reach.to_gates[i + 1] = gate.distance(from)
     reach.least = min(reach.least, reach.to_gates[i + 1])
   }
 
@@ -303,7 +308,7 @@ pub simd fn Index.distance(self, from: Int, to: Int) -> Int fails NoSuchNode {
   prove @tree.walk(from, to) <= Int.max_value()
   if start.cell == end.cell {
     proof neighbors_agree(self, u32(from), u32(to))
-    return Point { node: u32(from), address: start.address }.distance(u32(to), end.address)
+    return start.point(from).distance(end.point(to))
   }
 
   // The two rows agree until they fork. A hub is on both sides of its last pair, so if they get as
@@ -321,21 +326,21 @@ pub simd fn Index.distance(self, from: Int, to: Int) -> Int fails NoSuchNode {
   }
 
   prove i == fork
-  @distance_to(a, u32(from), start.address, a_stops[i])
-    + @distance_to(b, u32(to), end.address, b_stops[i])
+  @distance_to(a, start.point(from), a_stops[i]) + @distance_to(b, end.point(to), b_stops[i])
 }
 
 // The distance from a node to one stop's center.
-inline fn Index.distance_to(self, cell: Cell, node: u32, address: Address<L>, stop: Stop) -> Int {
+inline fn Index.distance_to(self, cell: Cell, from: Point<L>, stop: Stop) -> Int {
+  spec node = from.node
   proved require @is_sound() and @tree.has(node) and cell == @cell_at(node)
-  proved require identical(address, @point(node).address)
+  proved require identical(from, @point(node))
     and any each in @stops_at(node) { identical(each, stop) }
   claim result == @to_center(node, stop)
   claim never panics
 
   proof describes(self, node)
-  if stop.gate == 0 { return address.distance_to_center() + stop.beyond }
-  @gates[cell.first_gate + stop.gate - 1].distance(node, address) + stop.beyond
+  if stop.gate == 0 { return from.address.distance_to_center() + stop.beyond }
+  @gates[cell.first_gate + stop.gate - 1].distance(from) + stop.beyond
 }
 
 // The claims above, and the lemmas in proofs/, are written in these terms.

@@ -40,7 +40,7 @@ pub simd fn Marking.list_within(
 
   proof has_sizes(@index)
   label = @index.label(from)
-  here = Point { node: u32(from), address: label.address }
+  here = label.point(from)
   proof an_empty_page(self, here.node, radius, most, after)
   if radius < 0 or most <= 0 { return [] }
 
@@ -91,7 +91,7 @@ inline fn Marking.find_sources(
     cell_number,
     cell,
     stops: @index.stops_of(cell),
-    reach: @index.reach(cell, here.node, here.address),
+    reach: @index.reach(cell, here),
     own: @by_cell[cell_number].keys_between<K>(here, low, high, @bits, proof_only(@span)),
     window: proof_only(window),
   }

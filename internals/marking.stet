@@ -115,7 +115,7 @@ pub simd fn Marking.mark(edit self, node: Int) -> Bool fails NoSuchNode {
   claim terminates
 
   label = @index.label(node)
-  point = Point { node: u32(node), address: label.address }
+  point = label.point(node)
   if @has(point.node) { return false }
   proof keys_are_their_nodes(self, point.node)
   flip(edit @groups, point.node, label.cell)
@@ -198,7 +198,7 @@ inline fn Marking.find_leaves(edit self, home: u32, point: Point<L>, change: i32
   proof describes(@index, node)
   proof key_sets.can_change(@by_side, change)
   cell = @index.cells[home]
-  reach = @index.reach(cell, point.node, point.address)
+  reach = @index.reach(cell, point)
   prove identical(@index.stops_of(cell), stops)
   for i, stop in reverse @index.stops_of(cell) {
     invariant @by_side.is_changing(change)
@@ -260,22 +260,17 @@ pub simd fn Marking.nearest(self, from: Int) -> Nearest? fails NoSuchNode {
 
   proof has_sizes(@index)
   label = @index.label(from)
-  node = u32(from)
+  here = label.point(from)
+  node = here.node
   proof describes(@index, node)
   proof has_few_stops(@index, node)
   proof sees_its_cell(self, node)
   proof a_cell_has_few_marks(self, node)
   @index.prefetch(label.cell)
   marks = @by_cell[label.cell]
-  var best = marks.nearest<K>(
-    node,
-    label.address,
-    marks.is_crowded() and @has(node),
-    @bits,
-    proof_only(@span),
-  )
+  var best = marks.nearest<K>(here, marks.is_crowded() and @has(node), @bits, proof_only(@span))
   cell = @index.cells[label.cell]
-  reach = @index.reach(cell, node, label.address)
+  reach = @index.reach(cell, here)
   stops = @index.stops_of(cell)
 
   proof its_cell_comes_first(self, node, best.value())
@@ -315,7 +310,8 @@ pub simd fn Marking.count_within(self, from: Int, radius: Int) -> Int fails NoSu
 
   proof has_sizes(@index)
   label = @index.label(from)
-  node = u32(from)
+  here = label.point(from)
+  node = here.node
   proof describes(@index, node)
   @index.prefetch(label.cell)
   if radius < 0 { return 0 }
@@ -323,7 +319,7 @@ pub simd fn Marking.count_within(self, from: Int, radius: Int) -> Int fails NoSu
   // A larger radius has no more marks, and wouldn't fit in a key.
   limit = min(radius, @span)
   cell = @index.cells[label.cell]
-  reach = @index.reach(cell, node, label.address)
+  reach = @index.reach(cell, here)
   stops = @index.stops_of(cell)
   prove identical(stops, @index.stops_at(node))
   proof nothing_is_counted_yet(self, node, limit, node_count)
@@ -349,13 +345,7 @@ pub simd fn Marking.count_within(self, from: Int, radius: Int) -> Int fails NoSu
   proof each_mark_counts_once(self, node, radius, node_count)
 
   marks = @by_cell[label.cell]
-  own = marks.count(
-    node,
-    label.address,
-    marks.is_crowded() and @has(node),
-    limit,
-    proof_only(@span),
-  )
+  own = marks.count(here, marks.is_crowded() and @has(node), limit, proof_only(@span))
 
   // Each echoing stop has counted the echoes that are in range.
   count + own.within - own.echoes * cell.echo_stop_count()
