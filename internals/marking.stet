@@ -361,7 +361,7 @@ inline fn Marking.count_beyond(self, stop: Stop, radius: Int) -> Int {
 
   head = @consult(stop)
   proof keys.is_in_range<K>(@span, @bits, radius, (1 << @bits) - 1)
-  last = K.pack(radius, u32((1 << @bits) - 1), @bits)
+  last = keys.last_at<K>(radius, @bits)
   if last >= head.ceiling { return head.count }
   if last >= head.first { @by_side.count_through(stop.side ^ 1, last) } else { 0 }
 }
