@@ -124,4 +124,4 @@ The code is in internals/.
 
 values.stet has the types that callers see, and plans.stet has what the splitting decides about a cell. To read a file without its proofs, run `stet doc FILE --code`.
 
-The rest is only for the claims. graphs.stet says what a tree is, outlines.stet what a walk is, and routes.stet what a skeleton is. b_trees.stet and halving.stet describe a B-tree and the logarithms, and proofs/ has each module's lemmas.
+The rest is only for the claims. graphs.stet says what a tree is, outlines.stet what a walk is, and skeleton_rules.stet what a skeleton is. b_trees.stet and halving.stet describe a B-tree and the logarithms, and proofs/ has each module's lemmas.

@@ -15,7 +15,7 @@ import ./internals/outlines
 import ./internals/pieces { Member }
 import ./internals/pools
 import ./internals/rooted { Rooted }
-import ./internals/routes
+import ./internals/skeleton_rules
 import ./internals/skeletons
 import ./internals/values { comes_after }
 
@@ -122,18 +122,18 @@ pub fn Tree.skeleton(self, chosen: [Int]) -> Skeleton fails NoSuchNode {
   }
 
   claim if succeeds {
-    routes.keeps_distances(result, @rooted.outline) and result.nodes.size <= 2 * chosen.size
+    skeleton_rules.keeps_distances(result, @rooted.outline) and result.nodes.size <= 2 * chosen.size
   }
 
   // It has every fork, and no node that it could do without.
   claim if succeeds {
     every node in 0..@node_count() {
-      result.nodes.has(node) == routes.is_fork(@rooted.outline, chosen, node)
+      result.nodes.has(node) == skeleton_rules.is_fork(@rooted.outline, chosen, node)
     }
   }
 
-  claim if succeeds { routes.joins_neighbors(result, @rooted.outline) }
-  claim if succeeds { routes.are_sorted(result.edges) }
+  claim if succeeds { skeleton_rules.joins_neighbors(result, @rooted.outline) }
+  claim if succeeds { skeleton_rules.are_sorted(result.edges) }
   claim never panics
   claim terminates
 

@@ -400,7 +400,7 @@ pub spec fn Index.center(self, cell: Int) -> u32 { @plans.get(cell)?.center else
 // The positions of the centers of the pieces that a node is in, from the first down to its cell's.
 pub spec fn Index.split_points(self, node: u32) -> [u32] {
   plan = @plans.get(@cell_of(node)) else return []
-  plan.above.map(level => level.center) + [plan.center]
+  plan.above.map(upper => upper.center) + [plan.center]
 }
 
 pub spec fn Index.to_center(self, node: u32, stop: Stop) -> Int {

@@ -183,7 +183,7 @@ inline fn KeySets.leaf_for(self, set: u32, key: K) -> (u32, K) {
 
 // Starts to add a key to a set, for a change of 1, or to remove one, for -1. This changes the
 // counts on the way to its leaf, and has that start loading.
-pub inline fn KeySets.find_leaf(edit self, set: u32, slot: ProofOnly<u32>, key: K, change: i32) {
+pub inline fn KeySets.begin_change(edit self, set: u32, slot: ProofOnly<u32>, key: K, change: i32) {
   spec before = (old @keys)[set].values
   spec after = before.with_item_at(slot, if change == 1 { key.value() } else { K.top() })
   proved require @is_changing(change) and set < @keys.size and not @is_due(set)

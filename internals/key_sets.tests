@@ -21,11 +21,11 @@ fn check_sets<K: Packed>(size: Size, adding: Order, removing: Order, seed: Int) 
       edit model = models[set]
       at = model.partition_point(each => each < number)
       if is_adding and model.get(at) != number {
-        sets.find_leaf(set, proof_only(u32(number)), K.pack(number, 1, 4), 1)
+        sets.begin_change(set, proof_only(u32(number)), K.pack(number, 1, 4), 1)
         sets.finish_inserting()
         model.insert(at, number)
       } else if not is_adding and (round == 3 or rng.chance(0.9)) {
-        sets.find_leaf(set, proof_only(u32(number)), K.pack(number, 1, 4), -1)
+        sets.begin_change(set, proof_only(u32(number)), K.pack(number, 1, 4), -1)
         sets.finish_removing()
         model.remove(at)
       }

@@ -123,7 +123,7 @@ pub simd fn Marking.mark(edit self, node: Int) -> Bool fails NoSuchNode {
   @by_cell[label.cell].add(point)
   prove lists_marks(@index, @groups, @by_cell)
 
-  @find_leaves(label.cell, point, 1)
+  @begin_changes(label.cell, point, 1)
   @by_side.finish_inserting()
   proof keys_follow_marks(
     @index,
@@ -168,13 +168,13 @@ pub simd fn Marking.unmark(edit self, node: Int) -> Bool fails NoSuchNode {
   }
 
   prove lists_marks(@index, @groups, @by_cell)
-  @find_leaves(home, point, -1)
+  @begin_changes(home, point, -1)
   @by_side.finish_removing()
   true
 }
 
 // Starts to add a node's key to each of its cell's sides, for a change of 1, or else to remove it.
-inline fn Marking.find_leaves(edit self, home: u32, point: Point<L>, change: i32) {
+inline fn Marking.begin_changes(edit self, home: u32, point: Point<L>, change: i32) {
   spec node = point.node
   spec unit = K.unit(old @bits)
   spec stops = (old @index).stops_at(node)
@@ -218,7 +218,7 @@ inline fn Marking.find_leaves(edit self, home: u32, point: Point<L>, change: i32
     proof keys.is_in_range<K>(@span, @bits, @index.to_center(node, stop), node)
     prove identical(stops[i..], [stop] + stops[i + 1..])
       and identical(stops[..i + 1], stops[..i] + [stop])
-    @by_side.find_leaf(
+    @by_side.begin_change(
       stop.side,
       proof_only(node),
       K.pack(reach.distance(stop), point.node, @bits),

@@ -13,7 +13,7 @@ pub data Route { side: u32, center: u32, gate: u32 }
 pub data Run { start: u32, end: u32 }
 
 // A center above a piece, and its neighbor in that piece's direction.
-pub data Level { center: u32, gate: u32 }
+pub data UpperCenter { center: u32, gate: u32 }
 
 pub data CellPlan {
   center: u32,
@@ -25,7 +25,7 @@ pub data CellPlan {
   // A hub's last two routes are opposite sides, as hubs.stet explains.
   is_hub: Bool,
   members: ProofOnly<List<Member>>,
-  above: ProofOnly<List<Level>>,
+  above: ProofOnly<List<UpperCenter>>,
 }
 
 // Copies a cell's members out of the plan's.
@@ -72,9 +72,9 @@ pub spec fn CellPlan.is_sound(self, tree: Outline) -> Bool {
 }
 
 // Whether a route's center and gate are those of levels above, or else are this center.
-pub spec fn is_from(above: [Level], center: u32?, route: Route) -> Bool {
-  (center == route.center or any level in above { level.center == route.center })
-    and (center == route.gate or any level in above { level.gate == route.gate })
+pub spec fn is_from(above: [UpperCenter], center: u32?, route: Route) -> Bool {
+  (center == route.center or any upper in above { upper.center == route.center })
+    and (center == route.gate or any upper in above { upper.gate == route.gate })
 }
 
 pub spec fn leads_out(tree: Outline, center: u32, members: [Member], route: Route) -> Bool {

@@ -9,7 +9,7 @@ import ./outlines {
   Outline, is_symmetric, leaves_by, meeting_is_above, meetings_in_order, meetings_of_three,
 }
 import ./rooted { Rooted }
-import ./routes { has_route, is_between, is_median }
+import ./skeleton_rules { has_trail, is_between, is_median }
 import ./values { Edge, NoSuchNode, Skeleton }
 
 // A node of the skeleton, with its edge toward the root. `parent` is an index among these, and the
@@ -24,14 +24,14 @@ pub fn extract(tree: Rooted, chosen: [Int]) -> Skeleton fails NoSuchNode {
 
   claim if succeeds {
     every node in 0..tree.nodes.size {
-      result.nodes.has(node) == routes.is_fork(tree.outline, chosen, node)
+      result.nodes.has(node) == skeleton_rules.is_fork(tree.outline, chosen, node)
     }
   }
 
-  claim if succeeds { routes.keeps_distances(result, tree.outline) }
-  claim if succeeds { routes.joins_neighbors(result, tree.outline) }
+  claim if succeeds { skeleton_rules.keeps_distances(result, tree.outline) }
+  claim if succeeds { skeleton_rules.joins_neighbors(result, tree.outline) }
   claim if succeeds {
-    routes.are_sorted(result.edges) and result.nodes.size <= 2 * chosen.size
+    skeleton_rules.are_sorted(result.edges) and result.nodes.size <= 2 * chosen.size
   }
 
   claim never panics
@@ -54,7 +54,7 @@ pub fn extract(tree: Rooted, chosen: [Int]) -> Skeleton fails NoSuchNode {
 
   prove are_enough(tree.outline, ends, kept)
   prove every node in 0..tree.nodes.size {
-    (any each in kept { each.node == node }) == routes.is_fork(tree.outline, chosen, node)
+    (any each in kept { each.node == node }) == skeleton_rules.is_fork(tree.outline, chosen, node)
   } by {
     the_forks_are_needed(tree.outline, chosen, ends, node)
   }
@@ -350,9 +350,9 @@ inline fn leave_out(tree: ProofOnly<Outline>, edit kept: List<Kept>, top: u32, g
 
 fn describe(tree: ProofOnly<Outline>, kept: [Kept], top: ProofOnly<u32>) -> Skeleton {
   proved require is_joined_up(tree, kept, top) and kept.size <= 1 << 31
-  claim routes.keeps_distances(result, tree)
-    and routes.joins_neighbors(result, tree)
-    and routes.are_sorted(result.edges)
+  claim skeleton_rules.keeps_distances(result, tree)
+    and skeleton_rules.joins_neighbors(result, tree)
+    and skeleton_rules.are_sorted(result.edges)
     and lists_nodes(kept, result.nodes)
   claim never panics
 
@@ -400,7 +400,7 @@ inline fn list_edges(
   ranks: [u32],
 ) -> List<Edge> {
   proved require is_joined_up(tree, kept, top) and are_ranked(kept, order, ranks)
-  claim are_edges(kept, top, result) and routes.are_sorted(result)
+  claim are_edges(kept, top, result) and skeleton_rules.are_sorted(result)
   claim never panics
 
   joins = list_joins(tree, kept, top, proof_only(order), ranks)

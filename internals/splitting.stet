@@ -16,8 +16,8 @@ import ./halving { halved, log2, log_thirds, logs_keep_order }
 import ./outlines { Outline }
 import ./pieces { Member, all_pass, are_parted, holds, is_boundary, is_branch, is_piece, is_row }
 import ./plans {
-  CellPlan, Level, Route, Run, are_apart, cells_hold, fork_at, is_from, leads_out, member_count,
-  stores,
+  CellPlan, UpperCenter, Route, Run, are_apart, cells_hold, fork_at, is_from, leads_out,
+  member_count, stores,
 }
 import ./rooted { Rooted }
 
@@ -57,7 +57,7 @@ fn Part.empty(weight: Size) -> Part {
 }
 
 // A center whose parts are being placed, and how many centers are above it.
-data Cut { center: u32, level: Size, limit: BranchLimit, above: ProofOnly<List<Level>> }
+data Cut { center: u32, level: Size, limit: BranchLimit, above: ProofOnly<List<UpperCenter>> }
 
 // Makes cells of a piece, which these routes lead out of.
 // allow(deep-input): A cell is on at most 92 sides, and each takes at most three calls.
@@ -67,7 +67,7 @@ fn Plan.split(
   limit: BranchLimit,
   piece: Part,
   level: Size,
-  above: ProofOnly<List<Level>>,
+  above: ProofOnly<List<UpperCenter>>,
   routes: [Route],
 ) {
   proved require level == above.size and is_ready(tree.outline, piece.members, above, routes)
@@ -109,7 +109,7 @@ fn Plan.cut_up(
   limit: BranchLimit,
   piece: Part,
   level: Size,
-  above: ProofOnly<List<Level>>,
+  above: ProofOnly<List<UpperCenter>>,
   routes: [Route],
 ) -> (u32, List<Part>) {
   proved require level == above.size and is_ready(tree.outline, piece.members, above, routes)
@@ -360,7 +360,7 @@ fn Plan.fill_side(edit self, tree: Rooted, cut: Cut, parts: [Part], routes: [Rou
     cut.limit,
     part,
     cut.level + 1,
-    proof_only(cut.above + [Level { center: cut.center, gate }]),
+    proof_only(cut.above + [UpperCenter { center: cut.center, gate }]),
     longer,
   )
 }
@@ -390,7 +390,7 @@ fn Plan.move_gates(self, tree: Rooted, cut: Cut, branch: Part, edit routes: [Rou
   proved require @can_place(tree.outline, cut, [branch], routes) and branch.is_large
   claim has_same_sides(routes, old routes)
   claim every route in routes {
-    is_from(cut.above + [Level { center: cut.center, gate: result }], none, route)
+    is_from(cut.above + [UpperCenter { center: cut.center, gate: result }], none, route)
       and tree.outline.has(route.center)
       and holds(branch.members, route.gate)
       and all_pass(tree.outline, branch.members, route.gate, route.center)
@@ -415,7 +415,7 @@ fn Plan.move_gates(self, tree: Rooted, cut: Cut, branch: Part, edit routes: [Rou
   }
 
   prove every i, route in routes {
-    is_from(cut.above + [Level { center: cut.center, gate: neighbor }], none, route)
+    is_from(cut.above + [UpperCenter { center: cut.center, gate: neighbor }], none, route)
       and all_pass(tree.outline, members, route.gate, route.center)
   } by {
     a_gate_moves(tree.outline, cut, members, neighbor, (old routes)[i])

@@ -52,7 +52,7 @@ spec fn are_gates<L: Length>(
   gates: [Point<L>],
 ) -> Bool {
   gates.all_distinct(gate => gate.node) and every gate in gates {
-    is_among(points, gate) and any level in plan.above { tree.node(level.gate) == gate.node }
+    is_among(points, gate) and any upper in plan.above { tree.node(upper.gate) == gate.node }
   }
 }
 
@@ -70,7 +70,7 @@ proof fn gates_are_few<L: Length>(
   claim gates.size <= min(points.size, max_gates - 1)
 
   halving.log2_is_a_logarithm(tree.size(), plan.level)
-  pigeonhole(gates, gate => gate.node, plan.above.map(level => tree.node(level.gate)))
+  pigeonhole(gates, gate => gate.node, plan.above.map(upper => tree.node(upper.gate)))
   pigeonhole(gates, gate => gate.node, points.map(point => point.node))
 }
 

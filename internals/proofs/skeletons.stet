@@ -545,7 +545,7 @@ spec fn are_edges(kept: [Kept], top: Int, edges: [Edge]) -> Bool {
     }
 }
 
-proof fn edges_make_a_route(tree: Outline, kept: [Kept], top: Int, edges: [Edge], i: Int, j: Int) {
+proof fn edges_make_a_trail(tree: Outline, kept: [Kept], top: Int, edges: [Edge], i: Int, j: Int) {
   require is_joined_up(tree, kept, top),
     are_edges(kept, top, edges),
     0 <= i < kept.size,
@@ -553,14 +553,14 @@ proof fn edges_make_a_route(tree: Outline, kept: [Kept], top: Int, edges: [Edge]
   decreases kept[i].at + kept[j].at
 
   spec (from, to) = (kept[i], kept[j])
-  claim has_route(edges, from.node, to.node, tree.distance(from.at, to.at), from.at + to.at)
+  claim has_trail(edges, from.node, to.node, tree.distance(from.at, to.at), from.at + to.at)
 
   if from.at > to.at {
     via = kept[from.parent]
-    edges_make_a_route(tree, kept, top, edges, from.parent, j)
+    edges_make_a_trail(tree, kept, top, edges, from.parent, j)
     is_symmetric(tree, via.at, to.at)
-    prove has_route(edges, from.node, via.node, from.length, from.at - via.at)
-    routes.routes_join(
+    prove has_trail(edges, from.node, via.node, from.length, from.at - via.at)
+    skeleton_rules.trails_join(
       edges,
       from.node,
       via.node,
@@ -572,9 +572,9 @@ proof fn edges_make_a_route(tree: Outline, kept: [Kept], top: Int, edges: [Edge]
     )
   } else if from.at < to.at {
     via = kept[to.parent]
-    edges_make_a_route(tree, kept, top, edges, i, to.parent)
-    prove has_route(edges, via.node, to.node, to.length, to.at - via.at)
-    routes.routes_join(
+    edges_make_a_trail(tree, kept, top, edges, i, to.parent)
+    prove has_trail(edges, via.node, to.node, to.length, to.at - via.at)
+    skeleton_rules.trails_join(
       edges,
       from.node,
       via.node,
@@ -592,14 +592,14 @@ proof fn edges_keep_distances(tree: Outline, kept: [Kept], top: Int, skeleton: S
 
   require is_joined_up(tree, kept, top), are_edges(kept, top, edges), lists_nodes(kept, nodes)
 
-  claim routes.keeps_distances(skeleton, tree)
+  claim skeleton_rules.keeps_distances(skeleton, tree)
 
   prove every i, from in kept {
     every j, to in kept {
-      routes.are_linked(edges, from.node, to.node, tree.walk(from.node, to.node))
+      skeleton_rules.are_linked(edges, from.node, to.node, tree.walk(from.node, to.node))
     }
   } by {
-    edges_make_a_route(tree, kept, top, edges, i, j)
+    edges_make_a_trail(tree, kept, top, edges, i, j)
   }
 }
 
@@ -607,7 +607,7 @@ proof fn edges_join_neighbors(tree: Outline, kept: [Kept], top: Int, skeleton: S
   require is_joined_up(tree, kept, top),
     are_edges(kept, top, skeleton.edges),
     lists_nodes(kept, skeleton.nodes)
-  claim routes.joins_neighbors(skeleton, tree)
+  claim skeleton_rules.joins_neighbors(skeleton, tree)
 
   prove every i, each in kept {
     every other in kept {
@@ -633,5 +633,5 @@ proof fn the_forks_are_needed(tree: Outline, chosen: [Int], ends: [u64], node: I
     any end in ends { low_half(end) == each }
   }
 
-  claim routes.is_fork(tree, chosen, node) == is_needed(tree, ends, tree.position(node))
+  claim skeleton_rules.is_fork(tree, chosen, node) == is_needed(tree, ends, tree.position(node))
 }

@@ -9,7 +9,7 @@ spec fn parts_hold(parts: [Part], position: Int) -> Bool {
 spec fn weight_of(parts: [Part]) -> Int { parts.sum(part => part.weight) }
 
 // Whether a piece is ready to be split, with these routes leading out of it.
-spec fn is_ready(tree: Outline, piece: [Member], above: [Level], routes: [Route]) -> Bool {
+spec fn is_ready(tree: Outline, piece: [Member], above: [UpperCenter], routes: [Route]) -> Bool {
   is_piece(tree, piece)
     and 1 <= piece.size <= halved(tree.size(), above.size)
     and (above.is_empty() or piece.size > 1)
@@ -388,7 +388,7 @@ proof fn a_gate_moves(tree: Outline, cut: Cut, branch: [Member], neighbor: u32, 
   require leads_out(tree, cut.center, branch, route), is_from(cut.above, cut.center, route)
 
   spec gate = if holds(branch, route.gate) { route.gate } else { neighbor }
-  spec above = cut.above + [Level { center: cut.center, gate: neighbor }]
+  spec above = cut.above + [UpperCenter { center: cut.center, gate: neighbor }]
   claim all_pass(tree, branch, gate, route.center) and is_from(above, none, Route { ..route, gate })
 }
 

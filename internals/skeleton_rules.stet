@@ -4,7 +4,7 @@ import ./outlines { Outline }
 import ./values { Edge, Skeleton }
 
 // A skeleton has one edge fewer than it has nodes, and connects them, so it's a tree. No edge is a
-// shortcut, and between any two nodes there's a route that's exactly as long as the real path.
+// shortcut, and between any two nodes there's a trail that's exactly as long as the real path.
 pub spec fn keeps_distances(skeleton: Skeleton, tree: Outline) -> Bool {
   Skeleton { nodes, edges } = skeleton
   edges.size == max(nodes.size - 1, 0)
@@ -18,17 +18,17 @@ pub spec fn keeps_distances(skeleton: Skeleton, tree: Outline) -> Bool {
 }
 
 pub spec fn are_linked(edges: [Edge], from: Int, to: Int, length: Int) -> Bool {
-  any hops: Size { has_route(edges, from, to, length, hops) }
+  any hops: Size { has_trail(edges, from, to, length, hops) }
 }
 
-// Whether at most this many edges lead from one node to another, and have this length in all.
-pub spec fn has_route(edges: [Edge], from: Int, to: Int, length: Int, hops: Int) -> Bool {
+// Whether a *trail* of at most this many edges leads from one node to another, and has this length.
+pub spec fn has_trail(edges: [Edge], from: Int, to: Int, length: Int, hops: Int) -> Bool {
   decreases hops
 
   (from == to and length == 0)
     or (hops > 0 and any edge in edges {
       touches(edge, from)
-        and has_route(edges, across(edge, from), to, length - edge.length, hops - 1)
+        and has_trail(edges, across(edge, from), to, length - edge.length, hops - 1)
     })
 }
 
@@ -93,7 +93,7 @@ pub proof fn a_median_is_the_lowest_meeting(tree: Outline, at: Int, a: Int, b: I
   }
 }
 
-pub proof fn routes_join(
+pub proof fn trails_join(
   edges: [Edge],
   from: Int,
   via: Int,
@@ -103,24 +103,24 @@ pub proof fn routes_join(
   hops: Int,
   more: Int,
 ) {
-  require has_route(edges, from, via, first, hops),
-    has_route(edges, via, to, second, more),
+  require has_trail(edges, from, via, first, hops),
+    has_trail(edges, via, to, second, more),
     hops >= 0,
     more >= 0
   decreases hops
-  claim has_route(edges, from, to, first + second, hops + more)
+  claim has_trail(edges, from, to, first + second, hops + more)
 
   if from == via and first == 0 {
     more_hops_will_do(edges, via, to, second, more, hops + more)
   } else if first_edge(edges, from, via, first, hops) is some(edge) {
-    routes_join(edges, across(edge, from), via, to, first - edge.length, second, hops - 1, more)
+    trails_join(edges, across(edge, from), via, to, first - edge.length, second, hops - 1, more)
   }
 }
 
 proof fn more_hops_will_do(edges: [Edge], from: Int, to: Int, length: Int, hops: Int, more: Int) {
-  require has_route(edges, from, to, length, hops), hops <= more
+  require has_trail(edges, from, to, length, hops), hops <= more
   decreases hops
-  claim has_route(edges, from, to, length, more)
+  claim has_trail(edges, from, to, length, more)
 
   if hops > 0 and first_edge(edges, from, to, length, hops) is some(edge) {
     more_hops_will_do(edges, across(edge, from), to, length - edge.length, hops - 1, more - 1)
@@ -130,6 +130,6 @@ proof fn more_hops_will_do(edges: [Edge], from: Int, to: Int, length: Int, hops:
 spec fn first_edge(edges: [Edge], from: Int, to: Int, length: Int, hops: Int) -> Edge? {
   edges.first_where(
     edge => touches(edge, from)
-      and has_route(edges, across(edge, from), to, length - edge.length, hops - 1)
+      and has_trail(edges, across(edge, from), to, length - edge.length, hops - 1)
   )
 }
