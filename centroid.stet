@@ -237,6 +237,7 @@ pub fn Marks.nearest(self, from: Int) -> Nearest? fails NoSuchNode {
   claim Marking.consult.calls.size <= 3 * log2(@tree.node_count()) + 2
   claim never uses KeySets.head except [Marking.consult]
   claim never uses KeySets.count_through
+  claim never uses KeySets.first_from
 
   // It also searches one cell, which CellMarks.nearest limits to max_cell_size marks.
   claim CellMarks.nearest.calls.size <= 1

@@ -227,7 +227,8 @@ inline fn Marking.begin_changes(edit self, home: u32, point: Point<L>, change: i
   }
 }
 
-// What's known of the marks beyond a stop's center. This is a query's only way to those.
+// The first key and the count of the marks beyond a stop's center. `nearest` reads no more of those
+// than this, so its claims count these calls. A count or a list also searches their set.
 pub inline fn Marking.consult(self, stop: Stop) -> read Head<K> {
   proved require @by_side.is_settled() and stop.side ^ 1 == opposite(stop.side) < @by_side.keys.size
   claim result.bounds(@offers(stop)) and result.count == below(@offers(stop), K.top())

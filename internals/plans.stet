@@ -196,16 +196,6 @@ pub proof fn one_run(all: [Member], runs: [Run], members: [Member]) {
     == (run.start <= run.end <= all.size and identical(members, all[run.start..run.end]))
 }
 
-pub proof fn a_run_grows(all: [Member], runs: [Run], members: [Member], end: u32) {
-  spec last = runs.size - 1
-
-  require stores(all, runs, members), last >= 0, runs[last].end <= end <= all.size
-
-  spec grown = runs.with_item_at(last, Run { ..runs[last], end })
-  spec more = members + all[runs[last].end..end]
-  claim stores(all, grown, more)
-}
-
 proof fn runs_give_the_members(all: [Member], runs: [Run], members: [Member]) {
   require stores(all, runs, members)
   decreases runs.size

@@ -96,7 +96,7 @@ fn Plan.split(
 
     proof placings_join(tree.outline, center, start, halfway, self, parts, 1, routes)
     prove continues(halfway.cells[start.cells.size], routes, start.side_count, @side_count)
-  } else {}
+  }
 
   proof a_piece_is_placed(tree.outline, old self, start, self, piece, parts)
 }

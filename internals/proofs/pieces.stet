@@ -48,16 +48,6 @@ pub proof fn a_row_fits_more(tree: Outline, center: u32, row: [Member], most: In
   }
 }
 
-pub proof fn take_a_branch(tree: Outline, center: u32, row: [Member], most: Int) {
-  require is_row(tree, center, row, most), row.size > 0
-
-  spec size = row[0].weight
-  claim 1 <= size <= min(row.size, max(most, 1))
-    and is_branch(tree, center, row[..size])
-    and is_row(tree, center, row[size..], most)
-    and are_parted(tree, center, row[..size], row[size..])
-}
-
 // A loop over a row is at the start of a branch.
 pub spec fn is_boundary(tree: Outline, center: u32, row: [Member], most: Int, start: Int) -> Bool {
   0 <= start <= row.size
