@@ -38,10 +38,8 @@ pub simd fn Marking.list_within(
   claim never panics
   claim terminates
 
-  proof has_sizes(@index)
   label = @index.label(from)
   here = label.point(from)
-  proof an_empty_page(self, here.node, radius, most, after)
   if radius < 0 or most <= 0 { return [] }
 
   (low, high) = @wanted_keys(radius, after)
@@ -62,7 +60,6 @@ inline fn Marking.wanted_keys(self, radius: Int, after: Nearest?) -> (K, K) {
 
   // A larger radius has no more marks, and wouldn't fit in a key.
   limit = min(radius, @span)
-  proof keys.is_in_range<K>(@span, @bits, limit, (1 << @bits) - 1)
   (keys.start_after<K>(after, @span, @bits), keys.last_at<K>(limit, @bits))
 }
 
@@ -82,7 +79,6 @@ inline fn Marking.find_sources(
   claim CellMarks.keys_between.calls.size == 1
   claim never panics
 
-  proof describes(@index, here.node)
   proof has_few_stops(@index, here.node)
   proof sees_its_cell(self, here.node)
   proof a_cell_has_few_marks(self, here.node)
@@ -106,12 +102,7 @@ inline fn Marking.first_fronts(self, sources: Sources<K>, low: K) -> List<K> {
 
   var fronts = List<K>()
   fronts.reserve_exact(sources.stops.size + 1)
-  for i in 0..sources.stops.size {
-    invariant fronts.size == i == KeySets.first_from.calls.size
-    invariant every j, front in fronts { @is_front(window, j, window.low, front.value()) }
-
-    fronts.push(@side_front(sources, i, low))
-  }
+  for i in 0..sources.stops.size { fronts.push(@side_front(sources, i, low)) }
 
   fronts.push(@cell_front(sources, low))
   proof a_merge_begins(self, window, fronts)
@@ -139,9 +130,12 @@ inline fn Marking.merge(
   proof has_sizes(@index)
   var entries = List<Nearest>()
   while entries.size < most {
+    // The entries are just the marks that the fronts have gone past.
     invariant @is_merging(window, fronts, entries)
       and fronts.size == sources.stops.size + 1
       and entries.size <= most
+
+    // Each search is for an entry, or else uses up an echo.
     invariant KeySets.first_from.calls.size + @echoes_left(window.from, fronts)
       <= entries.size + max_echoes
     decreases most - entries.size + @echoes_left(window.from, fronts)

@@ -42,6 +42,8 @@ pub fn Marking.list_keeping_ties(
   spec var batches = 1
   while entries.size == asked {
     invariant @is_page(from, radius, asked, after, entries)
+
+    // The batches at most double, and stop one entry past the page.
     invariant 0 <= kept <= entries.size <= asked <= most + 1 and kept < asked
     invariant asked <= max(2 * kept, first_batch + 1)
     invariant kept == 0
@@ -54,7 +56,6 @@ pub fn Marking.list_keeping_ties(
 
     if @page_end(from, proof_only(radius), most, proof_only(after), entries) is some(end) {
       proof halving.logs_keep_order(kept, end)
-      prove batches * overhead <= (log2(end) + 1) * overhead
       entries.truncate(end)
       return entries
     }
@@ -69,7 +70,6 @@ pub fn Marking.list_keeping_ties(
   }
 
   proof halving.logs_keep_order(kept, entries.size)
-  prove batches * overhead <= (log2(entries.size) + 1) * overhead
   entries
 }
 
@@ -108,7 +108,6 @@ inline fn Marking.page_end(
   claim never panics
 
   distance = entries[entries.size - 1].distance
-  proof a_page_is_sorted(self, from, radius, after, entries)
   tie_start = entries.partition_point(entry => entry.distance < distance)
   proof the_last_tie_is_counted(self, from, radius, after, entries, tie_start)
 

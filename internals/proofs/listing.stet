@@ -280,17 +280,6 @@ proof fn echoes_run_out<L: Length, K: Packed>(
     <= marks.echoes_at(from, fronts, i)
 }
 
-proof fn an_empty_page<L: Length, K: Packed>(
-  marks: Marking<L, K>,
-  from: u32,
-  radius: Int,
-  most: Int,
-  after: Nearest?,
-) {
-  require marks.is_sound(), marks.index.tree.has(from)
-  claim if radius < 0 or most <= 0 { marks.is_page(from, radius, most, after, []) }
-}
-
 proof fn a_merge_ends<L: Length, K: Packed>(
   marks: Marking<L, K>,
   window: Window,

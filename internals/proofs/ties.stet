@@ -20,19 +20,6 @@ spec fn Marking.stays(
   distance == first or @wanted_through(from, radius, after, distance) <= most
 }
 
-proof fn a_page_is_sorted<L: Length, K: Packed>(
-  marks: Marking<L, K>,
-  from: Int,
-  radius: Int,
-  after: Nearest?,
-  page: [Nearest],
-) {
-  require marks.is_page(from, radius, page.size, after, page)
-  claim every i, entry in page {
-    entry.distance >= 0 and every j in 0..i { page[j].distance <= entry.distance }
-  }
-}
-
 proof fn pages_join<L: Length, K: Packed>(
   marks: Marking<L, K>,
   from: Int,
