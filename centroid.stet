@@ -287,7 +287,7 @@ pub fn Marks.list_within(
   claim if succeeds and not keep_ties { @is_page(from, radius, most, after, result) }
   claim if succeeds and keep_ties { @is_page_keeping_ties(from, radius, most, after, result) }
 
-  // Each entry takes at most one search of a side, and there are few others.
+  // Each entry takes at most one search of a side. search_overhead says what the others are for.
   claim if succeeds and not keep_ties {
     KeySets.first_from.calls.size <= result.size + search_overhead(@tree.node_count())
   }

@@ -33,16 +33,8 @@ test "levels and distances don't depend on the size of a cell" (
 }
 
 test "a full cell has room for each of its levels and branches" {
-  check_index<u32>(
-    Sample.new(
-      each(Shape.all),
-      :varied,
-      each(max_cell_size - 1, max_cell_size, max_cell_size + 1),
-      1,
-    ),
-    max_branch_size,
-    1,
-  )
+  node_count = max_cell_size + each(-1, 0, 1)
+  check_index<u32>(Sample.new(each(Shape.all), :varied, node_count, 1), max_branch_size, 1)
 
   // Legs of two nodes make as many numbered branches as there can be.
   legs = List.filled_by(max_cell_size - 1, i => edge(if i % 2 == 0 { 0 } else { i }, i + 1, i))
